@@ -1,0 +1,22 @@
+# Notes
+
+## Open questions about the spec
+- **What does a member's mass have to agree with?** We took the group's mass, which is the one that
+  its apex implies, just as times are measured from the apex. So two members on opposite sides of
+  the apex may be up to twice the tolerance apart.
+- **When do retention times overlap?** A station sends one time and no peak width. We took it to mean
+  at most one window from the apex, either way, and the apex to be the group's most intense feature.
+- **Does a batch outlive the server?** The spec doesn't mention saving, so one run is one batch, held
+  in memory. A restart begins a new batch, whose revisions count from 1 again.
+- **Who declares the adducts?** The table is in the source. It has positive ions of one molecule, as
+  the spec's charges and examples are all of that kind.
+
+## Rules that must always hold
+1. Every feature is in exactly one group, at every revision. None is lost or counted twice.
+2. Revision numbers only rise, a past revision never changes, and a subscriber misses none.
+3. Every member of a group elutes within the window around the group's apex.
+4. A member's neutral mass is the one that the adduct table implies, and agrees with its group's. Two
+   masses agree exactly when their difference times a million is at most the tolerance times the
+   larger.
+5. No feature is given an adduct whose charge differs from its own.
+6. The groups depend on which features have arrived, and not on the order that they arrived in.
