@@ -1,0 +1,80 @@
+// A detected feature, and the ways in which it can be read as an adduct.
+must not panic
+
+import ./adducts { Adduct, Charge }
+import ./masses { Mass, Mz, Ppm }
+
+const name_characters =
+  ascii_set_where(c => c is 'a'..='z' | 'A'..='Z' | '0'..='9' | '.' | ':' | '_' | '-')
+
+// A station names each feature, so that one that's sent again isn't counted twice.
+pub type Name = Text where 1 <= it.size <= 64 and it.bytes.all(byte => name_characters.has(byte))
+pub type Millis = Int where 0 <= it <= 1_000_000_000
+pub type Intensity = Int where it >= 0
+
+pub data Feature { name: Name, mz: Mz, charge: Charge, time: Millis, intensity: Intensity }
+
+// `window` is how far a member's retention time may be from its apex's, either way.
+pub data Tolerances { ppm: Ppm, window: Millis }
+
+// An adduct that a feature might be, and the neutral mass that follows.
+pub data Reading { adduct: Adduct, mass: Mass }
+
+pub spec fn Reading.is_true_of(self, feature: Feature) -> Bool {
+  @adduct.charge == feature.charge and @mass == feature.mz * feature.charge - @adduct.shift
+}
+
+pub fn Feature.read_as(self, adduct: Adduct) -> Reading? {
+  claim if result is some(reading) { reading.adduct == adduct and reading.is_true_of(self) }
+
+  Reading { adduct, mass: try masses.neutral_mass(@mz, @charge, adduct) }
+}
+
+// All of the feature's readings, in the order of the adduct table.
+pub fn Feature.readings(self) -> List<Reading> { Adduct.all.filter_map(adduct => @read_as(adduct)) }
+
+// With nothing else to go by, a feature is taken to be protonated.
+pub fn Feature.plain_reading(self) -> Reading {
+  claim result.is_true_of(self)
+
+  adduct: Adduct = match @charge {
+    1 => :proton
+    2 => :two_protons
+    3 => :three_protons
+    else => :four_protons
+  }
+
+  @read_as(adduct) else panic("every m/z is above a proton's")
+}
+
+// Returns the feature's first reading that agrees with `mass`.
+pub fn Feature.explain(self, mass: Mass, tolerance: Ppm) -> Reading? {
+  claim if result is some(reading) {
+    reading.is_true_of(self) and masses.are_within(reading.mass, mass, tolerance)
+  }
+
+  claim if result is none {
+    every adduct: Adduct {
+      if @read_as(adduct) is some(other) { not masses.are_within(other.mass, mass, tolerance) }
+    }
+  }
+
+  for adduct in Adduct.all {
+    if @read_as(adduct) is some(reading) and masses.agree(reading.mass, mass, tolerance) {
+      return reading
+    }
+  }
+
+  none
+}
+
+pub fn Feature.elutes_with(self, apex: Feature, window: Millis) -> Bool {
+  claim result == (apex.time - window <= @time <= apex.time + window)
+
+  (@time - apex.time).abs() <= window
+}
+
+// The more intense feature is the stronger. Names settle a tie, since the order of arrival mustn't.
+pub fn Feature.is_stronger_than(self, other: Feature) -> Bool {
+  if @intensity != other.intensity { @intensity > other.intensity } else { @name < other.name }
+}

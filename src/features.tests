@@ -1,0 +1,32 @@
+fn feature(mz: Mz, charge: Charge) -> Feature {
+  Feature { name: "f", mz, charge, time: 60_000, intensity: 100 }
+}
+
+test "a feature is read as each adduct of its charge that leaves it a mass" {
+  adducts = feature(20_000_000, 1).readings().map(reading => reading.adduct)
+  expect adducts == [:proton, :ammonium]
+}
+
+test "a feature's plain reading is the table's first for its charge" (mz: Mz, charge: Charge) {
+  expect feature(mz, charge).plain_reading() == feature(mz, charge).readings()[0]
+}
+
+test "a feature is explained by the adduct that gives the mass" {
+  sodiated = feature(203_052_609, 1)
+  expect sodiated.explain(180_063_000, 5) == Reading { adduct: :sodium, mass: 180_063_388 }
+  expect sodiated.explain(180_062_000, 5) is none
+}
+
+test "the window includes both of its ends" {
+  apex = feature(200_000_000, 1)
+  offset = each(-5001, -5000, 0, 5000, 5001)
+  other = Feature { ..apex, time: apex.time + offset }
+  expect other.elutes_with(apex, 5000) == (offset.abs() != 5001)
+}
+
+test "of two features, exactly one is the stronger" (a: Intensity, b: Intensity) {
+  first = Feature { ..feature(200_000_000, 1), name: "a", intensity: a }
+  second = Feature { ..first, name: "b", intensity: b }
+  expect first.is_stronger_than(second) == (a >= b)
+  expect second.is_stronger_than(first) == (a < b)
+}
