@@ -1,0 +1,150 @@
+// The features of a batch, divided into groups. This module keeps every division valid, and leaves
+// the choice of a good one to its caller.
+must only panic explicitly
+
+import ./features { Feature, Reading, Tolerances }
+import ./masses
+
+// Features are numbered from 0 as they arrive. A group goes by the id of its apex.
+pub type FeatureId = Size
+
+pub data Placement { apex: FeatureId, reading: Reading }
+
+// A record that a feature was moved, and of where it had been.
+pub data Move { id: FeatureId, from: Placement }
+
+// Each list has an item for each feature. A group is an apex and its followers.
+pub type Groups {
+  pub readonly tolerances: Tolerances,
+  pub readonly features: List<Feature> = [],
+  pub readonly placements: List<Placement> = [],
+  followers: List<Set<FeatureId>> = [],
+} where placements.size == features.size and followers.size == features.size
+  // **One group each.** A feature's apex leads a group, and only that group lists the feature.
+  claim every placement in @placements {
+    placement.apex < @placements.size and @placements[placement.apex].apex == placement.apex
+  }
+  claim every apex in 0..@followers.size {
+    every id: FeatureId {
+      @followers[apex].has(id)
+        == (id != apex and id < @placements.size and @placements[id].apex == apex)
+    }
+  }
+
+  // **Adducts.** A feature's adduct has its charge, and its mass is the one that the table implies.
+  claim every id, placement in @placements { placement.reading.is_true_of(@features[id]) }
+
+  // **Co-elution and agreement.** Every member fits its group's apex.
+  claim every id, placement in @placements {
+    placement.apex < @features.size
+      and is_near(@features[id], @features[placement.apex], @tolerances)
+      and masses.are_within(
+        placement.reading.mass,
+        @placements[placement.apex].reading.mass,
+        @tolerances.ppm,
+      )
+  }
+
+spec fn is_near(member: Feature, apex: Feature, tolerances: Tolerances) -> Bool {
+  member.intensity <= apex.intensity
+    and apex.time - tolerances.window <= member.time <= apex.time + tolerances.window
+}
+
+pub fn Groups.new(tolerances: Tolerances) -> Groups { Groups { tolerances } }
+
+pub fn Groups.is_apex(self, id: FeatureId) -> Bool {
+  require id < @placements.size
+
+  @placements[id].apex == id
+}
+
+// Lists a group, with its apex first.
+pub fn Groups.members(self, apex: FeatureId) -> List<FeatureId> {
+  require apex < @placements.size and @placements[apex].apex == apex
+  claim every id: FeatureId {
+    result.count(member => member == id)
+      == if id < @placements.size and @placements[id].apex == apex { 1 } else { 0 }
+  }
+
+  [apex] + @followers[apex].keys()
+}
+
+// Adds a feature in a group of its own.
+pub fn Groups.add(edit self, take feature: Feature) -> FeatureId {
+  claim @features == old @features + [old feature] and result == (old @features).size
+
+  id = @features.size
+  @placements.push(Placement { apex: id, reading: feature.plain_reading() })
+  @followers.push(Set())
+  @features.push(feature)
+  id
+}
+
+// Moves a feature into an apex's group if it fits there. Its own followers are each left alone.
+pub fn Groups.offer(edit self, id: FeatureId, apex: FeatureId, edit moves: List<Move>) {
+  require id < @placements.size and apex < @placements.size
+  require id != apex and @placements[apex].apex == apex
+  claim @features == old @features
+
+  reading = @fit(id, apex, @placements[apex].reading) else return
+  @isolate(id, edit moves)
+  @placements[id] = Placement { apex, reading }
+  @followers[apex].add(id)
+}
+
+// Gives a feature a new reading. It's left alone, since its group had another mass.
+pub fn Groups.reread(edit self, id: FeatureId, reading: Reading, edit moves: List<Move>) {
+  require id < @placements.size
+  proved require reading.is_true_of(@features[id])
+  claim @features == old @features
+
+  @isolate(id, edit moves)
+  @placements[id].reading = reading
+}
+
+// Returns the reading that a feature would have in the group of an apex that was read that way, or
+// none if it couldn't be in that group.
+pub fn Groups.fit(self, id: FeatureId, apex: FeatureId, apex_reading: Reading) -> Reading? {
+  require id < @features.size and apex < @features.size
+
+  feature = @features[id]
+  if not @features[apex].is_stronger_than(feature) { return none }
+  if not feature.elutes_with(@features[apex], @tolerances.window) { return none }
+  feature.explain(apex_reading.mass, @tolerances.ppm)
+}
+
+// Leaves a feature in a group of its own, and each of its followers too.
+fn Groups.isolate(edit self, id: FeatureId, edit moves: List<Move>) {
+  require id < @placements.size
+  claim @features == old @features and @tolerances == old @tolerances
+  claim every other, placement in old @placements {
+    @placements[other].reading == placement.reading
+      and @placements[other].apex
+        == if other == id or placement.apex == id { other } else { placement.apex }
+  }
+
+  @detach(id, edit moves)
+  while not @followers[id].is_empty() {
+    invariant @features == old @features and @tolerances == old @tolerances
+    invariant @placements[id].apex == id
+    invariant every other, placement in old @placements {
+      @placements[other].reading == placement.reading
+        and (@placements[other].apex == placement.apex
+          or (@placements[other].apex == other and (other == id or placement.apex == id)))
+    }
+
+    @detach(@followers[id].key_at(0), edit moves)
+  }
+
+  @followers[id].shrink_to_fit()
+}
+
+// Takes a feature out of its apex's group. An apex stays where it is.
+fn Groups.detach(edit self, id: FeatureId, edit moves: List<Move>) {
+  require id < @placements.size
+
+  from = @placements[id]
+  moves.push(Move { id, from })
+  @followers[from.apex].swap_remove(id)
+  @placements[id].apex = id
+}
