@@ -1,0 +1,123 @@
+// Chooses the groups, and mends them as each feature arrives.
+//
+// The groups are always those that this would give for all the features so far:
+// 1. The strongest feature that has no group yet becomes an apex.
+// 2. It's read as whichever adduct brings the most different adducts into its group.
+// 3. Every feature that has no group yet, and fits this one, joins it. Then go back to 1.
+//
+// An apex's choice depends only on the features near it that no stronger apex has taken. So an
+// arrival only unsettles the apexes near it, and each feature that they move only unsettles weaker
+// ones. Settling them from the strongest down visits each at most once.
+import sorted { SortedSet }
+import ./adducts { Adduct }
+import ./features { Feature, Reading, Tolerances }
+import ./groups { FeatureId, Groups, Move, Placement }
+import ./ion_index { IonIndex }
+
+pub type Grouper {
+  pub readonly groups: Groups,
+  all: IonIndex,
+  // The apexes as of the last arrival. Any that this one makes are queued as they're moved.
+  apexes: IonIndex,
+}
+
+// Features that may have to choose again, with the strongest first.
+type Queue = SortedSet<(Int, Text, FeatureId)>
+
+pub fn Grouper.new(tolerances: Tolerances) -> Grouper {
+  Grouper { groups: Groups(tolerances), all: IonIndex(tolerances), apexes: IonIndex(tolerances) }
+}
+
+// Adds a feature, whose name has to be new. Returns a move for each earlier feature that now has
+// another group or adduct, in the order of their ids.
+pub fn Grouper.add(edit self, feature: Feature) -> List<Move> {
+  new_id = @groups.add(feature)
+  @all.add(new_id, feature)
+
+  var unsettled: Queue = SortedSet.new(), origins = Map<FeatureId, Placement>()
+  for id in [new_id] + @apexes_near(new_id) { @enqueue(edit unsettled, id) }
+  while unsettled.pop_first() is some((_, _, apex)) {
+    if not @groups.is_apex(apex) { continue }  // A stronger one has taken it meanwhile.
+    for move in @settle(apex) {
+      if move.id != new_id and not origins.has(move.id) { origins[move.id] = move.from }
+      @enqueue_affected(edit unsettled, move.id, apex)
+    }
+  }
+
+  var moves = origins.map((id, from) => Move { id, from })
+  moves.retain(move => move.from != @groups.placements[move.id])
+  moves.sort_by(move => move.id)
+  @update_apexes(new_id, moves)
+  moves
+}
+
+// Gives an apex its best reading, and all the features that fit it and are free to join.
+fn Grouper.settle(edit self, apex: FeatureId) -> List<Move> {
+  var moves = List<Move>()
+  reading = @best_reading(apex)
+  if reading != @groups.placements[apex].reading { @groups.reread(apex, reading, edit moves) }
+
+  for id in @free_features(apex, reading) {
+    if @groups.placements[id].apex != apex { @groups.offer(id, apex, edit moves) }
+  }
+
+  moves
+}
+
+// A tie goes to the reading that comes first in the adduct table.
+fn Grouper.best_reading(self, apex: FeatureId) -> Reading {
+  claim result.is_true_of(@groups.features[apex])
+
+  readings = @groups.features[apex].readings()
+  readings.min_by(reading => -@adduct_count(apex, reading))
+    else panic("a feature can always be read as protonated")
+}
+
+// Counts the different adducts that an apex's group would have if the apex were read that way.
+fn Grouper.adduct_count(self, apex: FeatureId, reading: Reading) -> Size {
+  var seen: List<Adduct> = [reading.adduct]
+  for id in @free_features(apex, reading) {
+    if @groups.fit(id, apex, reading) is some(fit) { seen.push_unique(fit.adduct) }
+  }
+
+  seen.size
+}
+
+// Returns the features that might fit a reading of an apex, apart from those of stronger apexes.
+fn Grouper.free_features(self, apex: FeatureId, reading: Reading) -> List<FeatureId> {
+  @all.near(@groups.features[apex].time, reading.mass)
+    .filter(id => not @is_stronger(@groups.placements[id].apex, apex))
+}
+
+// Queues whichever features could choose differently, now that `mover` has moved the feature `id`.
+fn Grouper.enqueue_affected(self, edit unsettled: Queue, id: FeatureId, mover: FeatureId) {
+  for other in [id] + @apexes_near(id) {
+    if @groups.is_apex(other) and @is_stronger(mover, other) { @enqueue(edit unsettled, other) }
+  }
+}
+
+fn Grouper.enqueue(self, edit unsettled: Queue, id: FeatureId) {
+  feature = @groups.features[id]
+  _ = unsettled.add((-feature.intensity, feature.name, id))
+}
+
+// Returns the apexes that could share a group with a feature, however either was read.
+fn Grouper.apexes_near(self, id: FeatureId) -> List<FeatureId> {
+  feature = @groups.features[id]
+  feature.readings().flat_map(reading => @apexes.near(feature.time, reading.mass))
+}
+
+fn Grouper.is_stronger(self, id: FeatureId, other: FeatureId) -> Bool {
+  @groups.features[id].is_stronger_than(@groups.features[other])
+}
+
+fn Grouper.update_apexes(edit self, new_id: FeatureId, moves: [Move]) {
+  if @groups.is_apex(new_id) { @apexes.add(new_id, @groups.features[new_id]) }
+  for move in moves {
+    if @groups.is_apex(move.id) {
+      @apexes.add(move.id, @groups.features[move.id])
+    } else if move.from.apex == move.id {
+      @apexes.remove(move.id, @groups.features[move.id])
+    }
+  }
+}

@@ -1,0 +1,66 @@
+import ./masses { Mz }
+
+const tolerances = Tolerances { ppm: 5, window: 5000 }
+
+// Glucose, as three adducts.
+const protonated = 181_070_664
+const sodiated = 203_052_609
+const ammoniated = 198_097_214
+
+fn ion(name: features.Name, mz: Mz, seconds: u8, intensity: u16) -> Feature {
+  Feature { name, mz, charge: 1, time: Int(seconds) * 1000, intensity }
+}
+
+fn grouper_of(arrivals: [Feature]) -> Grouper {
+  var grouper = Grouper(tolerances)
+  for feature in arrivals { _ = grouper.add(feature) }
+  grouper
+}
+
+// Gives each feature's name, adduct and apex, in the order of the names.
+fn Grouper.describe(self) -> List<Text> {
+  List
+    .filled_by(@groups.features.size, id => {
+      placement = @groups.placements[id]
+      apex = @groups.features[placement.apex]
+      "{@groups.features[id].name} {placement.reading.adduct.label} {apex.name}"
+    })
+    .sorted()
+}
+
+test "a late feature explains an earlier one better" {
+  var grouper = grouper_of([ion("a", sodiated, 60, 900)])
+  expect grouper.describe() == ["a [M+H]+ a"]
+  expect grouper.add(ion("b", protonated, 61, 100)).map(move => move.id) == [0]
+  expect grouper.describe() == ["a [M+Na]+ a", "b [M+H]+ a"]
+}
+
+test "a late feature ties two groups together" {
+  var grouper = grouper_of([ion("a", sodiated, 56, 200), ion("b", ammoniated, 64, 100)])
+  expect grouper.describe() == ["a [M+H]+ a", "b [M+H]+ b"]
+  expect grouper.add(ion("c", protonated, 60, 900)).map(move => move.id) == [0, 1]
+  expect grouper.describe() == ["a [M+Na]+ c", "b [M+NH4]+ c", "c [M+H]+ c"]
+}
+
+test "a new apex sheds a member that's outside its window, which then takes another" {
+  var grouper = grouper_of([
+    ion("a", protonated, 60, 500),
+    ion("b", sodiated, 64, 400),
+    ion("c", ammoniated, 68, 300),
+  ])
+  expect grouper.describe() == ["a [M+H]+ a", "b [M+Na]+ a", "c [M+H]+ c"]
+  _ = grouper.add(ion("d", protonated, 56, 900))
+  expect grouper.describe() == ["a [M+H]+ d", "b [M+Na]+ b", "c [M+NH4]+ b", "d [M+H]+ d"]
+}
+
+test "two stations' sightings of one ion share a group, and a weaker one moves nothing" {
+  var grouper = grouper_of([ion("b", protonated, 60, 500), ion("a", protonated + 300, 60, 500)])
+  expect grouper.describe() == ["a [M+H]+ a", "b [M+H]+ a"]
+  expect grouper.add(ion("c", protonated, 60, 0)).is_empty()
+}
+
+test "ions of different charges share a group" {
+  doubly_charged = Feature { ..ion("b", 91_038_971, 60, 100), charge: 2 }
+  grouper = grouper_of([ion("a", sodiated, 60, 900), doubly_charged])
+  expect grouper.describe() == ["a [M+Na]+ a", "b [M+2H]2+ a"]
+}
