@@ -1,4 +1,5 @@
 import ./masses { Mz }
+import ./model { Assignment }
 
 const tolerances = Tolerances { ppm: 5, window: 5000 }
 
@@ -63,4 +64,57 @@ test "ions of different charges share a group" {
   doubly_charged = Feature { ..ion("b", 91_038_971, 60, 100), charge: 2 }
   grouper = grouper_of([ion("a", sodiated, 60, 900), doubly_charged])
   expect grouper.describe() == ["a [M+Na]+ a", "b [M+2H]2+ a"]
+}
+
+fn Grouper.assignments(self) -> Map<Text, Assignment> {
+  var assigned = Map<Text, Assignment>()
+  for id, placement in @groups.placements {
+    Reading { adduct, mass } = placement.reading
+    apex = @groups.features[placement.apex].name
+    assigned[@groups.features[id].name] = Assignment { adduct, mass, apex }
+  }
+
+  assigned
+}
+
+fn check_each_arrival(arrivals: [Feature], limits: Tolerances) {
+  var grouper = Grouper(limits)
+  for at, feature in arrivals {
+    before = copy grouper.groups.placements
+    moves = grouper.add(feature)
+    expect grouper.assignments() == model.assign(arrivals[..at + 1], limits)
+
+    everyone = List.filled_by(at, id => Move { id, from: before[id] })
+    expect moves == everyone.filter(move => move.from != grouper.groups.placements[move.id])
+  }
+}
+
+// The model ignores the order of arrival, so this also shows that the order doesn't matter.
+test "after each arrival, the groups are the model's and every move is reported" (seed: u64) {
+  check_each_arrival(model.crowded_features(seed, 40), tolerances)
+}
+
+test "the groups are the model's at the narrowest and widest tolerances" (seed: u64) {
+  limits = Tolerances { ppm: each(0, 1000), window: each(0, 1_000_000_000) }
+  check_each_arrival(model.crowded_features(seed, 15), limits)
+}
+
+test "the groups are the model's for any features" (drawn: List<Feature>, limits: Tolerances) {
+  named = List.filled_by(drawn.size, at => Feature { ..drawn[at], name: "f{at}" })
+  check_each_arrival(named, limits)
+}
+
+// Sodium and ammonium differ by 5 Da, which is within 1,000 ppm of such a mass.
+test "a feature that fits as several adducts is read as the first" {
+  heavy = [ion("a", 9_000_000_000, 60, 900), ion("b", 9_020_000_000, 60, 100)]
+  check_each_arrival(heavy, Tolerances { ppm: 1000, window: 0 })
+}
+
+// Each ion is within a window of just its neighbors, so the pairs form from the strong end.
+test "one arrival can regroup a whole chain" {
+  chain = List.filled_by(30, at => ion("f{at}", protonated, u8(at * 4), u16(at)))
+  check_each_arrival(chain, tolerances)
+
+  var grouper = grouper_of(chain[..29])
+  expect grouper.add(chain[29]).size == 29
 }
