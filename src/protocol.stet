@@ -1,15 +1,10 @@
 // The line protocol, which README.md describes: how requests are read and replies are written.
 import ./adducts { Adduct }
+import ./refusal { Refusal }
 
 type Daltons = Decimal(6)
 
 pub type Request = adducts
-
-pub table Refusal | word: Str {
-  unknown_command | "unknown-command"
-  too_long        | "too-long"
-  busy            | "busy"
-}
 
 pub fn parse(line: [u8]) -> Request fails Refusal {
   text = line.utf8() else fail Refusal.unknown_command

@@ -1,0 +1,56 @@
+// One sample batch: its features, their groups and every revision so far. Nothing here waits.
+import ./features { Feature, Name, Reading, Tolerances }
+import ./grouper { Grouper }
+import ./groups { FeatureId, Placement }
+import ./history { Change, History }
+import ./refusal { Refusal }
+
+pub type Batch {
+  pub readonly grouper: Grouper,
+  pub readonly history: History = History(),
+  ids: Map<Text, FeatureId> = Map(),
+}
+
+// A feature and its place in a group, as clients see it.
+pub data Ion { feature: Feature, reading: Reading, apex: Name }
+
+pub fn Batch.new(tolerances: Tolerances) -> Batch { Batch { grouper: Grouper(tolerances) } }
+
+// Adds a feature, and returns the number of the revision that did so. If a station sends the same
+// feature again, as after losing its connection, it gets the same number and nothing changes.
+pub fn Batch.accept(edit self, feature: Feature, has_room: Bool) -> Size fails Refusal {
+  // **The past stays.** The history only grows.
+  claim @history.latest() >= old @history.latest()
+  claim @history.revisions[..old @history.latest()] == old @history.revisions
+  claim if fails { identical(self, old self) }
+
+  if @ids.get(feature.name) is some(known) {
+    if @grouper.groups.features[known] != feature { fail Refusal.name_taken }
+    return known + 1  // Each feature makes one revision.
+  }
+
+  if not has_room { fail Refusal.full }
+
+  id = @grouper.groups.features.size
+  @ids[feature.name] = id
+  moves = @grouper.add(feature)
+  changed = [id] + moves.map(move => move.id)
+  @history.record(changed.map(each_id => Change { id: each_id, placement: @placement(each_id) }))
+  @history.latest()
+}
+
+// Returns the members of the group that the named feature is in. Its apex comes first, and then the
+// others in the order that they arrived.
+pub fn Batch.group_of(self, name: Str) -> List<Ion> fails Refusal {
+  id = @ids.get(name) else fail Refusal.unknown_feature
+  var members = @grouper.groups.members(@placement(id).apex)
+  members[1..].sort()
+  members.map(member => @ion(member, @placement(member)))
+}
+
+fn Batch.placement(self, id: FeatureId) -> Placement { @grouper.groups.placements[id] }
+
+fn Batch.ion(self, id: FeatureId, placement: Placement) -> Ion {
+  all = @grouper.groups.features
+  Ion { feature: all[id], reading: placement.reading, apex: all[placement.apex].name }
+}

@@ -1,0 +1,46 @@
+import ./model
+
+const tolerances = Tolerances { ppm: 5, window: 5000 }
+const sodiated = Feature { name: "na", mz: 203_052_609, charge: 1, time: 60_000, intensity: 900 }
+const protonated = Feature { name: "h", mz: 181_070_664, charge: 1, time: 61_000, intensity: 100 }
+
+fn batch_of(arrivals: [Feature]) -> Batch {
+  var batch = Batch(tolerances)
+  for feature in arrivals { _ = batch.accept(feature, true) }
+  batch
+}
+
+test "each new feature makes the next revision, and one that's sent again makes none" {
+  var batch = Batch(tolerances)
+  expect batch.accept(sodiated, true) == 1
+  expect batch.accept(protonated, true) == 2
+  expect batch.accept(sodiated, true) == 1
+  expect batch.accept(Feature { ..sodiated, intensity: 901 }, true) fails :name_taken
+  expect batch.history.latest() == 2
+}
+
+test "a full batch refuses only new features" {
+  var batch = batch_of([sodiated])
+  expect batch.accept(protonated, false) fails :full
+  expect batch.accept(sodiated, false) == 1
+  expect batch.group_of("h") fails :unknown_feature
+}
+
+test "a group is found by any of its members, and lists its apex first" {
+  batch = batch_of([protonated, sodiated])
+  group = batch.group_of(each("h", "na"))
+  expect group.map(ion => "{ion.feature.name} {ion.reading.adduct.label} {ion.apex}")
+    == ["na [M+Na]+ na", "h [M+H]+ na"]
+}
+
+test "replaying the revisions gives the placements as they were at each" (seed: u64) {
+  var batch = Batch(tolerances), replica = Map<FeatureId, Placement>()
+  for feature in model.crowded_features(seed, 30) {
+    number = batch.accept(feature, true)
+    for change in batch.history.revisions[number - 1].changes {
+      replica[change.id] = change.placement
+    }
+
+    expect replica.values() == batch.grouper.groups.placements
+  }
+}
