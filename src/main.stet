@@ -4,24 +4,34 @@ import cli
 import net
 import tasks
 import server/listener
+import server/mailbox
+import ./features { Tolerances }
+import ./masses { Ppm }
+import ./owner { Owner }
 import ./talk
+
+type Window = Duration where 0s <= it <= 1h and it.micros() % 1000 == 0
 
 // Groups the features that acquisition stations send into adduct sets.
 data Options is cli.Cli {
   listen: net.Address,  // where stations and analysts connect
+  ppm: Ppm = 5,         // how far apart two masses may be and still agree, in parts per million
+  window: Window = 5s,  // how long before or after its group's apex a feature may elute
 }
 
 // The exit code is 2 for a bad option, and 1 for any other failure.
 fn main() {
-  options = cli.read<Options>("adducts")
-  address = options.listen
-  has_listened = listener.serve(
-    address.host,
-    address.port,
-    talk.options,
-    port => Console.line("listening on {address.line_with_port(port)}"),
-    connection => talk.handle_connection(edit connection),
-    talk.send_goodbye,
-  )
-  if not has_listened { tasks.quit(1) }
+  Options { listen: address, ppm, window } = cli.read<Options>("adducts")
+  with Owner = mailbox.new() {
+    has_listened = listener.serve(
+      address.host,
+      address.port,
+      talk.options,
+      port => Console.line("listening on {address.line_with_port(port)}"),
+      connection => talk.handle_connection(edit connection),
+      talk.send_goodbye,
+      background: () => owner.run(Tolerances { ppm, window: window.ms() }),
+    )
+    if not has_listened { tasks.quit(1) }
+  }
 }

@@ -1,4 +1,5 @@
 // These tests run the real main on a simulated network and clock.
+import tasks
 import server/scenarios { checkpoint, send_sigterm, write_bytes }
 
 fn with_server(scenario: fn()) {
@@ -8,6 +9,66 @@ fn with_server(scenario: fn()) {
 // Sends text on the named connection, which stays open, and returns what arrives within a second.
 fn send(connection: Str, text: Str) -> Text {
   write_bytes(connection, text, 1s).bytes().utf8_lossy()
+}
+
+// Glucose, as three adducts.
+const sodiated = "FEATURE na 203.052609 1 60 900\n"
+const protonated = "FEATURE h 181.070664 1 61.5 100\n"
+const ammoniated = "FEATURE nh4 198.097214 1 58 300\n"
+
+test "features from two stations are grouped, and an analyst can query the group" with scenarios {
+  with_server(() => {
+    expect send("one", sodiated) == "OK 0 revision=1\n"
+    expect send("analyst", "GROUP na\n")
+      == "OK 1 revision=1\nION na 203.052609 1 60.000 900 [M+H]+ 202.045333 na\n"
+
+    expect send("two", protonated) == "OK 0 revision=2\n"
+    expect send("analyst", "GROUP h\n").lines() == [
+      "OK 2 revision=2",
+      "ION na 203.052609 1 60.000 900 [M+Na]+ 180.063388 na",
+      "ION h 181.070664 1 61.500 100 [M+H]+ 180.063388 na",
+    ]
+  })
+}
+
+test "a refusal changes nothing, and the station can carry on" with scenarios {
+  with_server(() => {
+    lines = "{sodiated}FEATURE na 200 1 60 900\nFEATURE x 200 5 60 900\nGROUP x\n{protonated}"
+    expect send("station", lines).lines() == [
+      "OK 0 revision=1",
+      "ERR name-taken",
+      "ERR bad-charge",
+      "ERR unknown-feature",
+      "OK 0 revision=2",
+    ]
+  })
+}
+
+test "a line that's cut off isn't taken for a feature" with scenarios {
+  with_server(() => {
+    expect send("station", "FEATURE na 203.052609 1 60 9") == ""
+    scenarios.close("station")
+    expect send("station", sodiated) == "OK 0 revision=1\n"
+  })
+}
+
+test "stations that send at once get a revision for each different feature" with scenarios {
+  with_server(() => {
+    lines = [sodiated, protonated, ammoniated, sodiated]
+    replies = simulate(only: [], () => tasks.map_index(4, at => send("station-{at}", lines[at])))
+    expect replies[..3].sorted() == List.filled_by(3, at => "OK 0 revision={at + 1}\n")
+    expect replies[3] == replies[0]
+    expect send("analyst", "GROUP h\n").starts_with("OK 3 revision=3\nION na ")
+  })
+}
+
+test "the tolerance and the window are options" with scenarios {
+  settings = ["--listen", "127.0.0.1:8090", "--ppm", "10", "--window", "1.5s"]
+  scenarios.run(main, settings: settings, () => {
+    _ = send("station", "{sodiated}FEATURE h 181.072464 1 61.5 100\n{ammoniated}")
+    members = send("analyst", "GROUP na\n").lines()[1..].map(line => copy line.words().list()[1])
+    expect members == ["na", "h"]
+  })
 }
 
 test "ADDUCTS lists the table" with scenarios {

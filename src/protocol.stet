@@ -1,26 +1,74 @@
-// The line protocol, which README.md describes: how requests are read and replies are written.
-import ./adducts { Adduct }
+// The line protocol, which README.md describes: how commands are read and replies are written.
+import ./adducts { Adduct, Charge }
+import ./batch { Ion }
+import ./features { Feature, Intensity, Millis, Name }
+import ./masses { Mz }
+import ./owner { Answer, Request }
 import ./refusal { Refusal }
 
 type Daltons = Decimal(6)
+type Seconds = Decimal(3)
 
-pub type Request = adducts
+pub type Command = adducts | ask(Request)
 
-pub fn parse(line: [u8]) -> Request fails Refusal {
+// ## Commands
+
+pub fn parse(line: [u8]) -> Command fails Refusal {
   text = line.utf8() else fail Refusal.unknown_command
   match text.words().list() {
+    ["FEATURE", name, mz, charge, time, intensity] =>
+      :ask(:add(parse_feature(name, mz, charge, time, intensity)))
+    ["GROUP", name] => :ask(:group(parse_name(name)))
     ["ADDUCTS"] => :adducts
+    ["FEATURE" | "GROUP" | "ADDUCTS", ..] => fail Refusal.field_count
     else => fail Refusal.unknown_command
   }
 }
 
-pub fn adduct_table() -> Text {
-  var reply = "OK {Adduct.all.size}\n"
-  for adduct in Adduct.all {
-    reply.add("ADDUCT {adduct.label} {adduct.charge} {Daltons.units(adduct.shift)}\n")
+fn parse_feature(name: Str, mz: Str, charge: Str, time: Str, intensity: Str) -> Feature {
+  Feature {
+    name: parse_name(name),
+    mz: parse_mz(mz) else fail Refusal.bad_mz,
+    charge: parse_charge(charge) else fail Refusal.bad_charge,
+    time: parse_time(time) else fail Refusal.bad_time,
+    intensity: parse_intensity(intensity) else fail Refusal.bad_intensity,
   }
-
-  reply
 }
 
-pub fn error_line(refusal: Refusal) -> Text { "ERR {refusal.word}\n" }
+fn parse_name(text: Str) -> Name { Name.of(text) else fail Refusal.bad_name }
+fn parse_mz(text: Str) -> Mz? { Mz.of((try Daltons.read(text)).units) }
+fn parse_charge(text: Str) -> Charge? { Charge.of(try text.to_int()) }
+fn parse_time(text: Str) -> Millis? { Millis.of((try Seconds.read(text)).units) }
+fn parse_intensity(text: Str) -> Intensity? { Intensity.of(try text.to_int()) }
+
+// ## Replies
+
+pub fn reply(answer: Answer) -> Text {
+  match answer {
+    :added(revision) => "OK 0 revision={revision}\n"
+    :group(revision, ions) => "OK {ions.size} revision={revision}\n{ion_lines(ions)}"
+    :refused(reason) => error_line(reason)
+  }
+}
+
+pub fn adduct_table() -> Text {
+  var lines = "OK {Adduct.all.size}\n"
+  for adduct in Adduct.all {
+    lines.add("ADDUCT {adduct.label} {adduct.charge} {Daltons.units(adduct.shift)}\n")
+  }
+
+  lines
+}
+
+pub fn error_line(reason: Refusal) -> Text { "ERR {reason.word}\n" }
+
+fn ion_lines(ions: [Ion]) -> Text {
+  var lines = ""
+  for ion in ions {
+    Feature { name, mz, charge, time, intensity } = ion.feature
+    lines.add("ION {name} {Daltons.units(mz)} {charge} {Seconds.units(time)} {intensity} ")
+    lines.add("{ion.reading.adduct.label} {Daltons.units(ion.reading.mass)} {ion.apex}\n")
+  }
+
+  lines
+}

@@ -3,6 +3,12 @@ pub table Refusal | word: Str {
   unknown_command | "unknown-command"
   too_long        | "too-long"
   busy            | "busy"
+  field_count     | "field-count"
+  bad_name        | "bad-name"
+  bad_mz          | "bad-mz"
+  bad_charge      | "bad-charge"
+  bad_time        | "bad-time"
+  bad_intensity   | "bad-intensity"
   name_taken      | "name-taken"
   full            | "full"
   unknown_feature | "unknown-feature"

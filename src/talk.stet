@@ -1,6 +1,8 @@
 // Handles one connection: it reads each line, parses it, and sends the reply.
 import net
 import server/listener
+import server/mailbox
+import ./owner { Answer, Owner, Request }
 import ./protocol
 
 const max_line_size = 256
@@ -16,16 +18,25 @@ pub fn handle_connection(edit connection: listener.Connection) {
   loop {
     connection.mark_idle()
     line = connection.read_line(max_line_size)
+    command = protocol.parse(line) catch reason {
+      connection.send(protocol.error_line(reason))
 
-    // An unknown command closes the connection, since the client may speak some other protocol.
-    request = protocol.parse(line) catch refusal {
-      return connection.send(protocol.error_line(refusal))
+      // A client with an unknown command may be speaking some other protocol.
+      if reason is :unknown_command { return }
+      continue
     }
 
-    match request {
+    match command {
       :adducts => connection.send(protocol.adduct_table())
+      :ask(request) => connection.send(protocol.reply(ask(request)))
     }
   }
+}
+
+// The call only fails as this connection or the server is stopped. A feature may have been added by
+// then, so the client gets no reply, and not a refusal.
+fn ask(request: Request) -> Answer fails listener.EndReason {
+  mailbox.call(Owner, request) catch _ { fail listener.EndReason.aborted }
 }
 
 // The listener calls this whenever a connection ends, unless handle_connection returned normally.

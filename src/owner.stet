@@ -1,0 +1,30 @@
+// The one task that holds the batch. Connections send it requests, which it answers in turn, so
+// nobody sees a regrouping that's half done.
+import server/config
+import server/mailbox
+import ./batch { Batch, Ion }
+import ./features { Feature, Name, Tolerances }
+import ./refusal { Refusal }
+
+pub type Request = add(Feature) | group(Name)
+
+// Each answer says which revision it's about.
+pub type Answer = added(revision: Size) | group(revision: Size, ions: List<Ion>) | refused(Refusal)
+
+pub shared port Owner = mailbox.Mailbox<Request, Answer>
+
+// Runs until it's canceled.
+pub fn run(tolerances: Tolerances) {
+  var current = Batch(tolerances)
+  mailbox.serve(Owner, request => answer(edit current, request, config.has_memory_for_growth()))
+}
+
+pub fn answer(edit current: Batch, request: Request, has_room: Bool) -> Answer {
+  latest = current.history.latest()
+  match request {
+    :add(feature) => Answer.added(current.accept(feature, has_room))
+    :group(name) => Answer.group(latest, current.group_of(name))
+  } catch reason {
+    :refused(reason)
+  }
+}

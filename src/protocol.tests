@@ -1,0 +1,37 @@
+test "a feature's fields are read exactly" {
+  feature = Feature { name: "q1:7", mz: 181_070_664, charge: 2, time: 61_500, intensity: 0 }
+  expect parse("FEATURE q1:7 181.070664 2 61.5 0") == :ask(:add(feature))
+}
+
+fn refusal_of(line: Str) -> Refusal? {
+  _ = parse(line) catch reason { return reason }
+  none
+}
+
+test "a refusal names the field that's wrong" {
+  (line, reason) = each(
+    ("FEATURE a/b 200 1 60 5", Refusal.bad_name),
+    ("FEATURE {"a".repeat(65)} 200 1 60 5", Refusal.bad_name),
+    ("FEATURE a 1.007276 1 60 5", Refusal.bad_mz),
+    ("FEATURE a 200.0000001 1 60 5", Refusal.bad_mz),
+    ("FEATURE a 1000000.000001 1 60 5", Refusal.bad_mz),
+    ("FEATURE a 200 0 60 5", Refusal.bad_charge),
+    ("FEATURE a 200 -1 60 5", Refusal.bad_charge),
+    ("FEATURE a 200 5 60 5", Refusal.bad_charge),
+    ("FEATURE a 200 1 -0.001 5", Refusal.bad_time),
+    ("FEATURE a 200 1 1000000.001 5", Refusal.bad_time),
+    ("FEATURE a 200 1 60 -1", Refusal.bad_intensity),
+    ("FEATURE a 200 1 60 9223372036854775808", Refusal.bad_intensity),
+    ("FEATURE a 200 1 60", Refusal.field_count),
+    ("GROUP", Refusal.field_count),
+    ("feature a 200 1 60 5", Refusal.unknown_command),
+    ("", Refusal.unknown_command),
+  )
+  expect refusal_of(line) == reason
+}
+
+test "a feature is shown as a station could send it" (drawn: Feature) {
+  line = ion_lines([Ion { feature: drawn, reading: drawn.plain_reading(), apex: drawn.name }])
+  fields = line.words().list()[1..6].join(" ")
+  expect parse("FEATURE {fields}") == :ask(:add(drawn))
+}
