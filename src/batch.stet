@@ -2,7 +2,7 @@
 import ./features { Feature, Name, Reading, Tolerances }
 import ./grouper { Grouper }
 import ./groups { FeatureId, Placement }
-import ./history { Change, History }
+import ./history { Change, History, RevisionNumber }
 import ./refusal { Refusal }
 
 pub type Batch {
@@ -13,6 +13,12 @@ pub type Batch {
 
 // A feature and its place in a group, as clients see it.
 pub data Ion { feature: Feature, reading: Reading, apex: Name }
+
+// A revision as clients see it. The first ion is the feature that arrived.
+pub data Update { number: Size, ions: List<Ion> }
+
+// Part of a long answer. If there's more, `next` is where to begin the next query.
+pub data Page<T> { items: List<T>, next: Int? }
 
 pub fn Batch.new(tolerances: Tolerances) -> Batch { Batch { grouper: Grouper(tolerances) } }
 
@@ -46,6 +52,19 @@ pub fn Batch.group_of(self, name: Str) -> List<Ion> fails Refusal {
   var members = @grouper.groups.members(@placement(id).apex)
   members[1..].sort()
   members.map(member => @ion(member, @placement(member)))
+}
+
+// Returns the revisions from `first` through `last`, or those that fit in `max_ions`. The one after
+// the latest may be asked for, since that's where a reader that's up to date would begin.
+pub fn Batch.updates(self, first: RevisionNumber, last: Size, max_ions: Size) -> Page<Update> {
+  if first > @history.latest() + 1 { fail Refusal.future_revision }
+  items = @history.page(first, last, max_ions).map(revision => Update {
+    number: revision.number,
+    ions: revision.changes.map(change => @ion(change.id, change.placement)),
+  })
+
+  next = first + items.size
+  Page { items, next: if next <= min(last, @history.latest()) { next } else { none } }
 }
 
 fn Batch.placement(self, id: FeatureId) -> Placement { @grouper.groups.placements[id] }

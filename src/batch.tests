@@ -44,3 +44,10 @@ test "replaying the revisions gives the placements as they were at each" (seed: 
     expect replica.values() == batch.grouper.groups.placements
   }
 }
+
+test "a page of history says where the next one begins, until the last" {
+  batch = batch_of([sodiated, protonated])
+  expect batch.updates(1, 9, 2).next == 2
+  expect batch.updates(2, 9, 2).next is none
+  expect batch.updates(1, 1, 2).next is none
+}

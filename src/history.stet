@@ -3,6 +3,11 @@ must only panic explicitly
 
 import ./groups { FeatureId, Placement }
 
+// No history reaches this revision.
+pub const no_end = 1 << 56
+
+pub type RevisionNumber = Int where 1 <= it <= no_end
+
 // Where a feature was put. It stays there until a later revision has a change for it.
 pub data Change { id: FeatureId, placement: Placement }
 
@@ -22,4 +27,23 @@ pub fn History.record(edit self, take changes: List<Change>) {
   claim @revisions[..old @latest()] == old @revisions
 
   @revisions.push(Revision { number: @latest() + 1, changes })
+}
+
+// Returns as many of the revisions from `first` through `last` as have `max_changes` between them.
+// A revision is never split, so the first is returned whatever its size.
+pub fn History.page(self, first: RevisionNumber, last: Size, max_changes: Size) -> [Revision] {
+  // **No gaps.** A reader that asks next for the revision after the page misses none.
+  claim every at, revision in result { revision.number == first + at and revision.number <= last }
+  claim result.is_empty() == (first > min(last, @latest()))
+
+  limit = min(last, @latest())
+  if first > limit { return @revisions[..0] }
+
+  var end = first, room = max_changes - @revisions[first - 1].changes.size
+  while end < limit and @revisions[end].changes.size <= room {
+    room -= @revisions[end].changes.size
+    end += 1
+  }
+
+  @revisions[first - 1..end]
 }

@@ -62,6 +62,23 @@ test "stations that send at once get a revision for each different feature" with
   })
 }
 
+test "HISTORY shows each revision as it was made" with scenarios {
+  with_server(() => {
+    expect send("analyst", "HISTORY 1\n") == "OK 0 revision=0\n"
+    _ = send("station", "{sodiated}{protonated}{ammoniated}")
+    expect send("analyst", "HISTORY 1 2\n").lines() == [
+      "OK 5 revision=3",
+      "REVISION 1 1",
+      "ION na 203.052609 1 60.000 900 [M+H]+ 202.045333 na",
+      "REVISION 2 2",
+      "ION h 181.070664 1 61.500 100 [M+H]+ 180.063388 na",
+      "ION na 203.052609 1 60.000 900 [M+Na]+ 180.063388 na",
+    ]
+    expect send("analyst", "HISTORY 3\n").starts_with("OK 2 revision=3\nREVISION 3 1\nION nh4 ")
+    expect send("analyst", "HISTORY 4\nHISTORY 5\n") == "OK 0 revision=3\nERR future-revision\n"
+  })
+}
+
 test "the tolerance and the window are options" with scenarios {
   settings = ["--listen", "127.0.0.1:8090", "--ppm", "10", "--window", "1.5s"]
   scenarios.run(main, settings: settings, () => {

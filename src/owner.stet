@@ -2,14 +2,22 @@
 // nobody sees a regrouping that's half done.
 import server/config
 import server/mailbox
-import ./batch { Batch, Ion }
+import ./batch { Batch, Ion, Page, Update }
 import ./features { Feature, Name, Tolerances }
+import ./history { RevisionNumber }
 import ./refusal { Refusal }
 
-pub type Request = add(Feature) | group(Name)
+// A long answer comes in pages of about this many lines, so that it doesn't hold up the stations.
+const page_size = 1000
+
+pub type Request = add(Feature) | group(Name) | history(first: RevisionNumber, last: Size)
 
 // Each answer says which revision it's about.
-pub type Answer = added(revision: Size) | group(revision: Size, ions: List<Ion>) | refused(Refusal)
+pub type Answer =
+  | added(revision: Size)
+  | group(revision: Size, ions: List<Ion>)
+  | history(revision: Size, page: Page<Update>)
+  | refused(Refusal)
 
 pub shared port Owner = mailbox.Mailbox<Request, Answer>
 
@@ -24,6 +32,7 @@ pub fn answer(edit current: Batch, request: Request, has_room: Bool) -> Answer {
   match request {
     :add(feature) => Answer.added(current.accept(feature, has_room))
     :group(name) => Answer.group(latest, current.group_of(name))
+    :history(first, last) => Answer.history(latest, current.updates(first, last, page_size))
   } catch reason {
     :refused(reason)
   }

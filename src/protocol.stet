@@ -1,7 +1,8 @@
 // The line protocol, which README.md describes: how commands are read and replies are written.
 import ./adducts { Adduct, Charge }
-import ./batch { Ion }
+import ./batch { Ion, Update }
 import ./features { Feature, Intensity, Millis, Name }
+import ./history { RevisionNumber }
 import ./masses { Mz }
 import ./owner { Answer, Request }
 import ./refusal { Refusal }
@@ -19,8 +20,10 @@ pub fn parse(line: [u8]) -> Command fails Refusal {
     ["FEATURE", name, mz, charge, time, intensity] =>
       :ask(:add(parse_feature(name, mz, charge, time, intensity)))
     ["GROUP", name] => :ask(:group(parse_name(name)))
+    ["HISTORY", first] => :ask(:history(parse_revision(first), history.no_end))
+    ["HISTORY", first, last] => :ask(parse_history(first, last))
     ["ADDUCTS"] => :adducts
-    ["FEATURE" | "GROUP" | "ADDUCTS", ..] => fail Refusal.field_count
+    ["FEATURE" | "GROUP" | "HISTORY" | "ADDUCTS", ..] => fail Refusal.field_count
     else => fail Refusal.unknown_command
   }
 }
@@ -35,6 +38,17 @@ fn parse_feature(name: Str, mz: Str, charge: Str, time: Str, intensity: Str) -> 
   }
 }
 
+fn parse_history(first_text: Str, last_text: Str) -> Request {
+  (first, last) = (parse_revision(first_text), parse_revision(last_text))
+  if first > last { fail Refusal.bad_range }
+  :history(first, last)
+}
+
+fn parse_revision(text: Str) -> RevisionNumber {
+  number = text.to_int() else fail Refusal.bad_revision
+  RevisionNumber.of(number) else fail Refusal.bad_revision
+}
+
 fn parse_name(text: Str) -> Name { Name.of(text) else fail Refusal.bad_name }
 fn parse_mz(text: Str) -> Mz? { Mz.of((try Daltons.read(text)).units) }
 fn parse_charge(text: Str) -> Charge? { Charge.of(try text.to_int()) }
@@ -47,6 +61,11 @@ pub fn reply(answer: Answer) -> Text {
   match answer {
     :added(revision) => "OK 0 revision={revision}\n"
     :group(revision, ions) => "OK {ions.size} revision={revision}\n{ion_lines(ions)}"
+    :history(revision, page) => {
+      count = page.items.sum(update => 1 + update.ions.size)
+      next = if page.next is some(number) { " next={number}" } else { "" }
+      "OK {count} revision={revision}{next}\n{update_lines(page.items)}"
+    }
     :refused(reason) => error_line(reason)
   }
 }
@@ -61,6 +80,12 @@ pub fn adduct_table() -> Text {
 }
 
 pub fn error_line(reason: Refusal) -> Text { "ERR {reason.word}\n" }
+
+fn update_lines(updates: [Update]) -> Text {
+  updates
+    .map(update => "REVISION {update.number} {update.ions.size}\n{ion_lines(update.ions)}")
+    .join("")
+}
 
 fn ion_lines(ions: [Ion]) -> Text {
   var lines = ""

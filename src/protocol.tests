@@ -23,6 +23,9 @@ test "a refusal names the field that's wrong" {
     ("FEATURE a 200 1 60 -1", Refusal.bad_intensity),
     ("FEATURE a 200 1 60 9223372036854775808", Refusal.bad_intensity),
     ("FEATURE a 200 1 60", Refusal.field_count),
+    ("HISTORY 0", Refusal.bad_revision),
+    ("HISTORY 1 x", Refusal.bad_revision),
+    ("HISTORY 3 2", Refusal.bad_range),
     ("GROUP", Refusal.field_count),
     ("feature a 200 1 60 5", Refusal.unknown_command),
     ("", Refusal.unknown_command),

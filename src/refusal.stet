@@ -9,6 +9,9 @@ pub table Refusal | word: Str {
   bad_charge      | "bad-charge"
   bad_time        | "bad-time"
   bad_intensity   | "bad-intensity"
+  bad_revision    | "bad-revision"
+  bad_range       | "bad-range"
+  future_revision | "future-revision"
   name_taken      | "name-taken"
   full            | "full"
   unknown_feature | "unknown-feature"
