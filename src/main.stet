@@ -7,7 +7,7 @@ import server/listener
 import server/mailbox
 import ./features { Tolerances }
 import ./masses { Ppm }
-import ./owner { Owner }
+import ./owner { Announcement, Latest, Owner }
 import ./talk
 
 type Window = Duration where 0s <= it <= 1h and it.micros() % 1000 == 0
@@ -22,7 +22,7 @@ data Options is cli.Cli {
 // The exit code is 2 for a bad option, and 1 for any other failure.
 fn main() {
   Options { listen: address, ppm, window } = cli.read<Options>("adducts")
-  with Owner = mailbox.new() {
+  with Owner = mailbox.new(), Latest = Announcement {} {
     has_listened = listener.serve(
       address.host,
       address.port,

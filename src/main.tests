@@ -1,6 +1,6 @@
 // These tests run the real main on a simulated network and clock.
 import tasks
-import server/scenarios { checkpoint, send_sigterm, write_bytes }
+import server/scenarios { checkpoint, send_sigterm, wait, write_bytes }
 
 fn with_server(scenario: fn()) {
   scenarios.run(main, settings: ["--listen", "127.0.0.1:8090"], scenario)
@@ -9,6 +9,13 @@ fn with_server(scenario: fn()) {
 // Sends text on the named connection, which stays open, and returns what arrives within a second.
 fn send(connection: Str, text: Str) -> Text {
   write_bytes(connection, text, 1s).bytes().utf8_lossy()
+}
+
+fn receive(connection: Str) -> Text { send(connection, "") }
+
+// The numbers of the revisions in some text.
+fn revision_numbers(text: Str) -> List<Int> {
+  text.lines().filter_map(line => (try line.strip_prefix("REVISION ")).cut(' ').0.to_int())
 }
 
 // Glucose, as three adducts.
@@ -79,6 +86,53 @@ test "HISTORY shows each revision as it was made" with scenarios {
   })
 }
 
+test "a subscriber gets the revisions that it asked for, and then each new one" with scenarios {
+  with_server(() => {
+    _ = send("station", "{sodiated}{protonated}")
+    expect revision_numbers(send("late", "SUBSCRIBE 2\n")) == [2]
+    expect send("live", "SUBSCRIBE 3\n") == "OK 0 revision=2\n"
+
+    _ = send("station", "{ammoniated}{sodiated}")
+    for subscriber in ["late", "live"] {
+      expect receive(subscriber)
+        == "REVISION 3 1\nION nh4 198.097214 1 58.000 300 [M+NH4]+ 180.063388 na\n"
+    }
+  })
+}
+
+test "a subscription can't begin in the future, or be started again" with scenarios {
+  with_server(() => {
+    expect send("analyst", "SUBSCRIBE 2\nSUBSCRIBE 1\n") == "ERR future-revision\nOK 0 revision=0\n"
+    expect revision_numbers(send("analyst", sodiated)) == [1]
+    expect send("analyst", "SUBSCRIBE 1\n") == "ERR subscribed\n"
+  })
+}
+
+test "a subscriber may be silent for longer than a station" with scenarios {
+  with_server(() => {
+    _ = send("subscriber", "SUBSCRIBE 1\n")
+    _ = send("station", sodiated)
+    wait(2h, jumps: 4)
+    expect write_bytes("station", "", 1s).is_closed()
+    _ = send("another", protonated)
+    expect revision_numbers(receive("subscriber")) == [1, 2]
+  })
+}
+
+// The revisions are more than the 64 KB that the simulated socket holds, and more than a page.
+test "a subscriber that stops reading holds up nobody, and misses nothing" with scenarios {
+  with_server(() => {
+    _ = send("slow", "SUBSCRIBE 1\n")
+    lines = List.filled_by(1500, at => "FEATURE f{at} {200 + at} 1 60 5\n").join("")
+    expect send("station", lines).ends_with("OK 0 revision=1500\n")
+    expect send("analyst", "HISTORY 1\n").starts_with("OK 2000 revision=1500 next=1001\n")
+
+    all = List.filled_by(1500, at => at + 1)
+    expect revision_numbers(receive("slow")) == all
+    expect revision_numbers(send("late", "SUBSCRIBE 1\n")) == all
+  })
+}
+
 test "the tolerance and the window are options" with scenarios {
   settings = ["--listen", "127.0.0.1:8090", "--ppm", "10", "--window", "1.5s"]
   scenarios.run(main, settings: settings, () => {
@@ -109,6 +163,7 @@ test "a line that isn't a command closes the connection" with scenarios {
 test "a shutdown doesn't wait for an idle client" with scenarios {
   with_server(() => {
     expect send("analyst", "ADDUCTS\n").starts_with("OK")
+    expect send("subscriber", "SUBSCRIBE 1\n").starts_with("OK")
     since = checkpoint()
     send_sigterm()
     expect since.exit_codes() == [0]

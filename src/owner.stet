@@ -1,5 +1,6 @@
 // The one task that holds the batch. Connections send it requests, which it answers in turn, so
 // nobody sees a regrouping that's half done.
+import tasks
 import server/config
 import server/mailbox
 import ./batch { Batch, Ion, Page, Update }
@@ -21,10 +22,27 @@ pub type Answer =
 
 pub shared port Owner = mailbox.Mailbox<Request, Answer>
 
+// The number of the latest revision, which subscribers can watch without troubling the owner.
+pub shared port Latest = Announcement { number, announce }
+pub data Announcement { revision: Size = 0 }
+pub const revision_added = tasks.Notify.new()
+
+pub fn Announcement.number(self) -> Size { @revision }
+
+pub fn Announcement.announce(edit self, revision: Size) {
+  if revision == @revision { return }
+  @revision = revision
+  revision_added.wake_all()
+}
+
 // Runs until it's canceled.
 pub fn run(tolerances: Tolerances) {
   var current = Batch(tolerances)
-  mailbox.serve(Owner, request => answer(edit current, request, config.has_memory_for_growth()))
+  mailbox.serve(Owner, request => {
+    reply = answer(edit current, request, config.has_memory_for_growth())
+    Latest.announce(current.history.latest())
+    reply
+  })
 }
 
 pub fn answer(edit current: Batch, request: Request, has_room: Bool) -> Answer {

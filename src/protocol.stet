@@ -10,7 +10,7 @@ import ./refusal { Refusal }
 type Daltons = Decimal(6)
 type Seconds = Decimal(3)
 
-pub type Command = adducts | ask(Request)
+pub type Command = adducts | subscribe(first: RevisionNumber) | ask(Request)
 
 // ## Commands
 
@@ -22,8 +22,9 @@ pub fn parse(line: [u8]) -> Command fails Refusal {
     ["GROUP", name] => :ask(:group(parse_name(name)))
     ["HISTORY", first] => :ask(:history(parse_revision(first), history.no_end))
     ["HISTORY", first, last] => :ask(parse_history(first, last))
+    ["SUBSCRIBE", first] => :subscribe(parse_revision(first))
     ["ADDUCTS"] => :adducts
-    ["FEATURE" | "GROUP" | "HISTORY" | "ADDUCTS", ..] => fail Refusal.field_count
+    ["FEATURE" | "GROUP" | "HISTORY" | "SUBSCRIBE" | "ADDUCTS", ..] => fail Refusal.field_count
     else => fail Refusal.unknown_command
   }
 }
@@ -81,7 +82,7 @@ pub fn adduct_table() -> Text {
 
 pub fn error_line(reason: Refusal) -> Text { "ERR {reason.word}\n" }
 
-fn update_lines(updates: [Update]) -> Text {
+pub fn update_lines(updates: [Update]) -> Text {
   updates
     .map(update => "REVISION {update.number} {update.ions.size}\n{ion_lines(update.ions)}")
     .join("")

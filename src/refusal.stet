@@ -12,6 +12,7 @@ pub table Refusal | word: Str {
   bad_revision    | "bad-revision"
   bad_range       | "bad-range"
   future_revision | "future-revision"
+  subscribed      | "subscribed"
   name_taken      | "name-taken"
   full            | "full"
   unknown_feature | "unknown-feature"

@@ -2,7 +2,8 @@
 import net
 import server/listener
 import server/mailbox
-import ./owner { Answer, Owner, Request }
+import ./history { RevisionNumber }
+import ./owner { Answer, Latest, Owner, Request, revision_added }
 import ./protocol
 
 const max_line_size = 256
@@ -15,9 +16,11 @@ pub const options: listener.Options = listener.Options {
 }
 
 pub fn handle_connection(edit connection: listener.Connection) {
+  // A subscriber's next revision. It reads the history at its own pace, so a slow one misses
+  // nothing, and holds up nobody.
+  var unsent: RevisionNumber? = none
   loop {
-    connection.mark_idle()
-    line = connection.read_line(max_line_size)
+    line = next_line(edit connection, edit unsent)
     command = protocol.parse(line) catch reason {
       connection.send(protocol.error_line(reason))
 
@@ -28,9 +31,53 @@ pub fn handle_connection(edit connection: listener.Connection) {
 
     match command {
       :adducts => connection.send(protocol.adduct_table())
+      :subscribe(first) => subscribe(edit connection, edit unsent, first)
       :ask(request) => connection.send(protocol.reply(ask(request)))
     }
   }
+}
+
+// Waits for the client's next line, and sends a subscriber its revisions meanwhile.
+fn next_line(edit connection: listener.Connection, edit unsent: RevisionNumber?) -> List<u8> {
+  connection.mark_idle()
+  while unsent is some(first) {
+    next = send_revisions(edit connection, first)
+    unsent = next
+    return connection.read_line_or(max_line_size, revision_added, () => Latest.number() >= next)
+      else continue
+  }
+
+  connection.read_line(max_line_size)
+}
+
+fn subscribe(
+  edit connection: listener.Connection,
+  edit unsent: RevisionNumber?,
+  first: RevisionNumber,
+) {
+  // A second subscription could take the client's revisions backward.
+  if unsent is not none { return connection.send(protocol.error_line(:subscribed)) }
+
+  // Asking for no revisions just checks that the history can be read from there.
+  answer = ask(:history(first, first - 1))
+  connection.send(protocol.reply(answer))
+  if answer is :refused(_) { return }
+  unsent = first
+  connection.idle_timeout = forever  // It may only listen. TCP keepalive drops a dead one.
+}
+
+// Sends the revisions from `first` to the one that's the latest now, and returns the next number.
+fn send_revisions(edit connection: listener.Connection, first: RevisionNumber) -> RevisionNumber {
+  last = Latest.number()
+  var next = first
+  while next <= last {
+    :history(_, page) = ask(:history(next, last)) else panic("an announced revision can be read")
+    connection.send(protocol.update_lines(page.items))
+    connection.mark_idle()
+    next += page.items.size
+  }
+
+  next
 }
 
 // The call only fails as this connection or the server is stopped. A feature may have been added by
