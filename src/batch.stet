@@ -1,18 +1,23 @@
 // One sample batch: its features, their groups and every revision so far. Nothing here waits.
-import ./features { Feature, Name, Reading, Tolerances }
+import sorted { SortedSet }
+import ./features { Feature, Millis, Name, Reading, Tolerances }
 import ./grouper { Grouper }
 import ./groups { FeatureId, Placement }
 import ./history { Change, History, RevisionNumber }
+import ./masses { Mass }
 import ./refusal { Refusal }
 
 pub type Batch {
   pub readonly grouper: Grouper,
   pub readonly history: History = History(),
   ids: Map<Text, FeatureId> = Map(),
+  by_mass: SortedSet<(Int, FeatureId)> = SortedSet.new(),  // each group's mass and apex
 }
 
 // A feature and its place in a group, as clients see it.
 pub data Ion { feature: Feature, reading: Reading, apex: Name }
+
+pub data Summary { apex: Name, mass: Mass, time: Millis, member_count: Size }
 
 // A revision as clients see it. The first ion is the feature that arrived.
 pub data Update { number: Size, ions: List<Ion> }
@@ -41,6 +46,12 @@ pub fn Batch.accept(edit self, feature: Feature, has_room: Bool) -> Size fails R
   @ids[feature.name] = id
   moves = @grouper.add(feature)
   changed = [id] + moves.map(move => move.id)
+  for move in moves { _ = @by_mass.remove((move.from.reading.mass, move.id)) }
+  for each_id in changed {
+    Placement { apex, reading } = @placement(each_id)
+    if apex == each_id { _ = @by_mass.add((reading.mass, apex)) }
+  }
+
   @history.record(changed.map(each_id => Change { id: each_id, placement: @placement(each_id) }))
   @history.latest()
 }
@@ -52,6 +63,19 @@ pub fn Batch.group_of(self, name: Str) -> List<Ion> fails Refusal {
   var members = @grouper.groups.members(@placement(id).apex)
   members[1..].sort()
   members.map(member => @ion(member, @placement(member)))
+}
+
+// Returns the groups whose masses are from `low` through `high`, lightest first. After
+// `max_groups`, the page ends as soon as the mass changes, so that the next one can begin at a
+// mass.
+pub fn Batch.groups_between(self, low: Size, high: Size, max_groups: Size) -> Page<Summary> {
+  var items = List<Summary>()
+  for (mass, apex) in @by_mass.iter().at_least((low, 0)).less_than((high + 1, 0)) {
+    if items.size >= max_groups and items.last()?.mass != mass { return Page { items, next: mass } }
+    items.push(@summary(apex))
+  }
+
+  Page { items, next: none }
 }
 
 // Returns the revisions from `first` through `last`, or those that fit in `max_ions`. The one after
@@ -68,6 +92,16 @@ pub fn Batch.updates(self, first: RevisionNumber, last: Size, max_ions: Size) ->
 }
 
 fn Batch.placement(self, id: FeatureId) -> Placement { @grouper.groups.placements[id] }
+
+fn Batch.summary(self, apex: FeatureId) -> Summary {
+  feature = @grouper.groups.features[apex]
+  Summary {
+    apex: feature.name,
+    mass: @placement(apex).reading.mass,
+    time: feature.time,
+    member_count: @grouper.groups.member_count(apex),
+  }
+}
 
 fn Batch.ion(self, id: FeatureId, placement: Placement) -> Ion {
   all = @grouper.groups.features

@@ -51,3 +51,22 @@ test "a page of history says where the next one begins, until the last" {
   expect batch.updates(2, 9, 2).next is none
   expect batch.updates(1, 1, 2).next is none
 }
+
+test "the pages of a mass range have each of the model's groups once" (seed: u64) {
+  arrivals = model.crowded_features(seed, 40)
+  batch = batch_of(arrivals)
+  var listed = List<Summary>(), next: Int? = 0
+  while next is some(low) {
+    page = batch.groups_between(low, masses.max_mass, 2)
+    listed.extend(page.items)
+    next = page.next
+  }
+
+  assigned = model.assign(arrivals, tolerances)
+  expected = assigned
+    .filter((name, assignment) => assignment.apex == name)
+    .map((name, own) => (own.mass, name, assigned.count((_, other) => other.apex == name)))
+  expect listed.map(group => group.mass).is_sorted()
+  expect listed.map(group => (Int(group.mass), Text(group.apex), Int(group.member_count))).sorted()
+    == expected.sorted()
+}

@@ -69,6 +69,13 @@ pub fn Groups.members(self, apex: FeatureId) -> List<FeatureId> {
   [apex] + @followers[apex].keys()
 }
 
+pub fn Groups.member_count(self, apex: FeatureId) -> Size {
+  require apex < @placements.size and @placements[apex].apex == apex
+  claim result == @members(apex).size
+
+  1 + @followers[apex].size
+}
+
 // Adds a feature in a group of its own.
 pub fn Groups.add(edit self, take feature: Feature) -> FeatureId {
   claim @features == old @features + [old feature] and result == (old @features).size

@@ -69,6 +69,20 @@ test "stations that send at once get a revision for each different feature" with
   })
 }
 
+test "RANGE lists the groups by the masses that they have now, with both ends" with scenarios {
+  with_server(() => {
+    _ = send("station", "{sodiated}FEATURE x 191 1 5 1\n")
+    expect send("analyst", "RANGE 0 1000\n")
+      == "OK 2 revision=2\nGROUP x 189.992724 5.000 1\nGROUP na 202.045333 60.000 1\n"
+
+    _ = send("station", protonated)
+    expect send("analyst", "RANGE 180.063388 189.992724\n")
+      == "OK 2 revision=3\nGROUP na 180.063388 60.000 2\nGROUP x 189.992724 5.000 1\n"
+    expect send("analyst", "RANGE 180.063389 189.992723\nRANGE 200 1000\n")
+      == "OK 0 revision=3\nOK 0 revision=3\n"
+  })
+}
+
 test "HISTORY shows each revision as it was made" with scenarios {
   with_server(() => {
     expect send("analyst", "HISTORY 1\n") == "OK 0 revision=0\n"
@@ -126,6 +140,7 @@ test "a subscriber that stops reading holds up nobody, and misses nothing" with 
     lines = List.filled_by(1500, at => "FEATURE f{at} {200 + at} 1 60 5\n").join("")
     expect send("station", lines).ends_with("OK 0 revision=1500\n")
     expect send("analyst", "HISTORY 1\n").starts_with("OK 2000 revision=1500 next=1001\n")
+    expect send("analyst", "RANGE 0 2000\n").starts_with("OK 1000 revision=1500 next=1198.992724\n")
 
     all = List.filled_by(1500, at => at + 1)
     expect revision_numbers(receive("slow")) == all

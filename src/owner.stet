@@ -3,7 +3,7 @@
 import tasks
 import server/config
 import server/mailbox
-import ./batch { Batch, Ion, Page, Update }
+import ./batch { Batch, Ion, Page, Summary, Update }
 import ./features { Feature, Name, Tolerances }
 import ./history { RevisionNumber }
 import ./refusal { Refusal }
@@ -11,12 +11,17 @@ import ./refusal { Refusal }
 // A long answer comes in pages of about this many lines, so that it doesn't hold up the stations.
 const page_size = 1000
 
-pub type Request = add(Feature) | group(Name) | history(first: RevisionNumber, last: Size)
+pub type Request =
+  | add(Feature)
+  | group(Name)
+  | range(low: Size, high: Size)
+  | history(first: RevisionNumber, last: Size)
 
 // Each answer says which revision it's about.
 pub type Answer =
   | added(revision: Size)
   | group(revision: Size, ions: List<Ion>)
+  | range(revision: Size, page: Page<Summary>)
   | history(revision: Size, page: Page<Update>)
   | refused(Refusal)
 
@@ -50,6 +55,7 @@ pub fn answer(edit current: Batch, request: Request, has_room: Bool) -> Answer {
   match request {
     :add(feature) => Answer.added(current.accept(feature, has_room))
     :group(name) => Answer.group(latest, current.group_of(name))
+    :range(low, high) => Answer.range(latest, current.groups_between(low, high, page_size))
     :history(first, last) => Answer.history(latest, current.updates(first, last, page_size))
   } catch reason {
     :refused(reason)

@@ -1,6 +1,6 @@
 // The line protocol, which README.md describes: how commands are read and replies are written.
 import ./adducts { Adduct, Charge }
-import ./batch { Ion, Update }
+import ./batch { Ion, Summary, Update }
 import ./features { Feature, Intensity, Millis, Name }
 import ./history { RevisionNumber }
 import ./masses { Mz }
@@ -20,11 +20,13 @@ pub fn parse(line: [u8]) -> Command fails Refusal {
     ["FEATURE", name, mz, charge, time, intensity] =>
       :ask(:add(parse_feature(name, mz, charge, time, intensity)))
     ["GROUP", name] => :ask(:group(parse_name(name)))
+    ["RANGE", low, high] => :ask(parse_range(low, high))
     ["HISTORY", first] => :ask(:history(parse_revision(first), history.no_end))
     ["HISTORY", first, last] => :ask(parse_history(first, last))
     ["SUBSCRIBE", first] => :subscribe(parse_revision(first))
     ["ADDUCTS"] => :adducts
-    ["FEATURE" | "GROUP" | "HISTORY" | "SUBSCRIBE" | "ADDUCTS", ..] => fail Refusal.field_count
+    ["FEATURE" | "GROUP" | "RANGE" | "HISTORY" | "SUBSCRIBE" | "ADDUCTS", ..] =>
+      fail Refusal.field_count
     else => fail Refusal.unknown_command
   }
 }
@@ -37,6 +39,17 @@ fn parse_feature(name: Str, mz: Str, charge: Str, time: Str, intensity: Str) -> 
     time: parse_time(time) else fail Refusal.bad_time,
     intensity: parse_intensity(intensity) else fail Refusal.bad_intensity,
   }
+}
+
+fn parse_range(low_text: Str, high_text: Str) -> Request {
+  (low, high) = (parse_mass(low_text), parse_mass(high_text))
+  if low > high { fail Refusal.bad_range }
+  :range(low, high)
+}
+
+fn parse_mass(text: Str) -> Size {
+  daltons = Daltons.read(text) else fail Refusal.bad_mass
+  Size.of(daltons.units) else fail Refusal.bad_mass
 }
 
 fn parse_history(first_text: Str, last_text: Str) -> Request {
@@ -62,6 +75,10 @@ pub fn reply(answer: Answer) -> Text {
   match answer {
     :added(revision) => "OK 0 revision={revision}\n"
     :group(revision, ions) => "OK {ions.size} revision={revision}\n{ion_lines(ions)}"
+    :range(revision, page) => {
+      next = if page.next is some(mass) { " next={Daltons.units(mass)}" } else { "" }
+      "OK {page.items.size} revision={revision}{next}\n{page.items.map(summary_line).join("")}"
+    }
     :history(revision, page) => {
       count = page.items.sum(update => 1 + update.ions.size)
       next = if page.next is some(number) { " next={number}" } else { "" }
@@ -86,6 +103,11 @@ pub fn update_lines(updates: [Update]) -> Text {
   updates
     .map(update => "REVISION {update.number} {update.ions.size}\n{ion_lines(update.ions)}")
     .join("")
+}
+
+fn summary_line(summary: Summary) -> Text {
+  Summary { apex, mass, time, member_count } = summary
+  "GROUP {apex} {Daltons.units(mass)} {Seconds.units(time)} {member_count}\n"
 }
 
 fn ion_lines(ions: [Ion]) -> Text {

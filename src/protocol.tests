@@ -23,6 +23,8 @@ test "a refusal names the field that's wrong" {
     ("FEATURE a 200 1 60 -1", Refusal.bad_intensity),
     ("FEATURE a 200 1 60 9223372036854775808", Refusal.bad_intensity),
     ("FEATURE a 200 1 60", Refusal.field_count),
+    ("RANGE -1 5", Refusal.bad_mass),
+    ("RANGE 5 4.999999", Refusal.bad_range),
     ("HISTORY 0", Refusal.bad_revision),
     ("HISTORY 1 x", Refusal.bad_revision),
     ("HISTORY 3 2", Refusal.bad_range),
