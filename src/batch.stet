@@ -8,6 +8,7 @@ import ./masses { Mass }
 import ./refusal { Refusal }
 
 pub type Batch {
+  id: Text,  // lets a client that reconnects tell whether its revision numbers still apply
   pub readonly grouper: Grouper,
   pub readonly history: History = History(),
   ids: Map<Text, FeatureId> = Map(),
@@ -25,7 +26,15 @@ pub data Update { number: Size, ions: List<Ion> }
 // Part of a long answer. If there's more, `next` is where to begin the next query.
 pub data Page<T> { items: List<T>, next: Int? }
 
-pub fn Batch.new(tolerances: Tolerances) -> Batch { Batch { grouper: Grouper(tolerances) } }
+pub data Status { id: Text, group_count: Size, tolerances: Tolerances }
+
+pub fn Batch.new(id: Str, tolerances: Tolerances) -> Batch {
+  Batch { id, grouper: Grouper(tolerances) }
+}
+
+pub fn Batch.status(self) -> Status {
+  Status { id: @id, group_count: @by_mass.size(), tolerances: @grouper.groups.tolerances }
+}
 
 // Adds a feature, and returns the number of the revision that did so. If a station sends the same
 // feature again, as after losing its connection, it gets the same number and nothing changes.

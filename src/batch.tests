@@ -5,13 +5,13 @@ const sodiated = Feature { name: "na", mz: 203_052_609, charge: 1, time: 60_000,
 const protonated = Feature { name: "h", mz: 181_070_664, charge: 1, time: 61_000, intensity: 100 }
 
 fn batch_of(arrivals: [Feature]) -> Batch {
-  var batch = Batch(tolerances)
+  var batch = Batch("test", tolerances)
   for feature in arrivals { _ = batch.accept(feature, true) }
   batch
 }
 
 test "each new feature makes the next revision, and one that's sent again makes none" {
-  var batch = Batch(tolerances)
+  var batch = Batch("test", tolerances)
   expect batch.accept(sodiated, true) == 1
   expect batch.accept(protonated, true) == 2
   expect batch.accept(sodiated, true) == 1
@@ -34,7 +34,7 @@ test "a group is found by any of its members, and lists its apex first" {
 }
 
 test "replaying the revisions gives the placements as they were at each" (seed: u64) {
-  var batch = Batch(tolerances), replica = Map<FeatureId, Placement>()
+  var batch = Batch("test", tolerances), replica = Map<FeatureId, Placement>()
   for feature in model.crowded_features(seed, 30) {
     number = batch.accept(feature, true)
     for change in batch.history.revisions[number - 1].changes {

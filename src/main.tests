@@ -157,6 +157,21 @@ test "the tolerance and the window are options" with scenarios {
   })
 }
 
+test "STATUS describes the batch, and a restart begins another" with scenarios {
+  with_server(() => {
+    _ = send("station", "{sodiated}{protonated}")
+    first = send("analyst", "STATUS\n")
+    (counts, batch) = first.cut_text(" batch=")
+    expect counts == "OK 0 revision=2 groups=1 ppm=5 window=5.000"
+
+    scenarios.start([])
+    second = send("returning", "STATUS\n")
+    (new_counts, new_batch) = second.cut_text(" batch=")
+    expect new_counts == "OK 0 revision=0 groups=0 ppm=5 window=5.000"
+    expect new_batch != batch
+  })
+}
+
 test "ADDUCTS lists the table" with scenarios {
   with_server(() => {
     lines = send("analyst", "ADDUCTS\r\n").lines()

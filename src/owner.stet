@@ -1,9 +1,10 @@
 // The one task that holds the batch. Connections send it requests, which it answers in turn, so
 // nobody sees a regrouping that's half done.
+import codec
 import tasks
 import server/config
 import server/mailbox
-import ./batch { Batch, Ion, Page, Summary, Update }
+import ./batch { Batch, Ion, Page, Status, Summary, Update }
 import ./features { Feature, Name, Tolerances }
 import ./history { RevisionNumber }
 import ./refusal { Refusal }
@@ -16,6 +17,7 @@ pub type Request =
   | group(Name)
   | range(low: Size, high: Size)
   | history(first: RevisionNumber, last: Size)
+  | status
 
 // Each answer says which revision it's about.
 pub type Answer =
@@ -23,6 +25,7 @@ pub type Answer =
   | group(revision: Size, ions: List<Ion>)
   | range(revision: Size, page: Page<Summary>)
   | history(revision: Size, page: Page<Update>)
+  | status(revision: Size, Status)
   | refused(Refusal)
 
 pub shared port Owner = mailbox.Mailbox<Request, Answer>
@@ -42,7 +45,7 @@ pub fn Announcement.announce(edit self, revision: Size) {
 
 // Runs until it's canceled.
 pub fn run(tolerances: Tolerances) {
-  var current = Batch(tolerances)
+  var current = Batch(codec.hex(Random.bytes(8)), tolerances)
   mailbox.serve(Owner, request => {
     reply = answer(edit current, request, config.has_memory_for_growth())
     Latest.announce(current.history.latest())
@@ -57,6 +60,7 @@ pub fn answer(edit current: Batch, request: Request, has_room: Bool) -> Answer {
     :group(name) => Answer.group(latest, current.group_of(name))
     :range(low, high) => Answer.range(latest, current.groups_between(low, high, page_size))
     :history(first, last) => Answer.history(latest, current.updates(first, last, page_size))
+    :status => Answer.status(latest, current.status())
   } catch reason {
     :refused(reason)
   }

@@ -24,8 +24,9 @@ pub fn parse(line: [u8]) -> Command fails Refusal {
     ["HISTORY", first] => :ask(:history(parse_revision(first), history.no_end))
     ["HISTORY", first, last] => :ask(parse_history(first, last))
     ["SUBSCRIBE", first] => :subscribe(parse_revision(first))
+    ["STATUS"] => :ask(:status)
     ["ADDUCTS"] => :adducts
-    ["FEATURE" | "GROUP" | "RANGE" | "HISTORY" | "SUBSCRIBE" | "ADDUCTS", ..] =>
+    ["FEATURE" | "GROUP" | "RANGE" | "HISTORY" | "SUBSCRIBE" | "STATUS" | "ADDUCTS", ..] =>
       fail Refusal.field_count
     else => fail Refusal.unknown_command
   }
@@ -83,6 +84,10 @@ pub fn reply(answer: Answer) -> Text {
       count = page.items.sum(update => 1 + update.ions.size)
       next = if page.next is some(number) { " next={number}" } else { "" }
       "OK {count} revision={revision}{next}\n{update_lines(page.items)}"
+    }
+    :status(revision, status) => {
+      limits = "ppm={status.tolerances.ppm} window={Seconds.units(status.tolerances.window)}"
+      "OK 0 revision={revision} groups={status.group_count} {limits} batch={status.id}\n"
     }
     :refused(reason) => error_line(reason)
   }
