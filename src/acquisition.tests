@@ -1,0 +1,169 @@
+// A whole acquisition on a simulated network. Scripted stations send features late, out of order
+// and in pieces, while a slow subscriber follows the revisions.
+import fake_net
+import random
+import sim
+import test_peers { Client, Step, with_peers }
+import server/listener
+import server/mailbox
+import ./batch { Batch }
+import ./features { Feature, Tolerances }
+import ./model
+import ./owner { Announcement, Answer, Latest, Owner, Request }
+import ./talk
+
+type Daltons = Decimal(6)
+type Seconds = Decimal(3)
+
+const port = 7000
+const tolerances = Tolerances { ppm: 5, window: 5000 }
+
+// ## The server
+
+// The real owner keeps its batch in a local variable. This one keeps it where `always` can see it.
+shared port Watched = WatchedBatch { answer, latest, has_one_group_each }
+data WatchedBatch { batch: Batch = Batch("test", tolerances) }
+
+fn WatchedBatch.answer(edit self, request: Request) -> Answer {
+  owner.answer(edit @batch, request, true)
+}
+
+fn WatchedBatch.latest(self) -> Size { @batch.history.latest() }
+
+// Goes by what an analyst would be told: the groups in the whole mass range, and their members.
+fn WatchedBatch.has_one_group_each(self) -> Bool {
+  var listed = List<Text>()
+  for group in @batch.groups_between(0, 1 << 50, 1000).items {
+    members = @batch.group_of(group.apex) catch _ { return false }
+    for member in members { listed.push(member.feature.name) }
+  }
+
+  arrived = @batch.grouper.groups.features.map(feature => Text(feature.name))
+  listed.sorted() == arrived.sorted() and Set.of(listed).size == @latest()
+}
+
+fn run_server() -> Bool {
+  listener.serve(
+    "127.0.0.1",
+    port,
+    talk.options,
+    _ => {},
+    connection => talk.handle_connection(edit connection),
+    talk.send_goodbye,
+    background: () => mailbox.serve(Owner, request => {
+      answer = Watched.answer(request)
+      Latest.announce(Watched.latest())
+      answer
+    }),
+  )
+}
+
+// ## The clients
+
+fn feature_line(feature: Feature) -> Text {
+  Feature { name, mz, charge, time, intensity } = feature
+  "FEATURE {name} {Daltons.units(mz)} {charge} {Seconds.units(time)} {intensity}\n"
+}
+
+// Sends each line in two pieces, and now and then is late.
+fn sending(edit rng: random.Rng, detected: [Feature]) -> List<Step> {
+  var steps = [Step { after_ms: 100, action: :dial(port) }] + List<Step>()
+  for feature in detected {
+    line = feature_line(feature)
+    cut = 1 + rng.below(line.size - 1)
+    steps.push(test_peers.send(if rng.below(4) == 0 { 2000 } else { rng.below(3) }, line[..cut]))
+    steps.push(test_peers.send(rng.below(3), line[cut..]))
+  }
+
+  steps
+}
+
+// The last station loses its connection in the middle of a line, and then sends everything again.
+fn stations(seed: u64, detected: [Feature]) -> List<Client> {
+  var rng = random.new(seed)
+  third = detected.size / 3
+  last = detected[2 * third..]
+  interrupted = sending(edit rng, last)[..6] + [Step { action: :close }]
+  [
+    Client { name: "first", steps: sending(edit rng, detected[..third]) },
+    Client { name: "second", steps: sending(edit rng, detected[third..2 * third]) },
+    Client { name: "last", steps: interrupted + sending(edit rng, last) },
+  ]
+}
+
+fn slow_subscriber() -> Client {
+  Client {
+    name: "subscriber",
+    steps: [
+      Step { after_ms: 101, action: :dial(port) },
+      Step { action: :limit_reads(300, 500) },
+      test_peers.send(0, "SUBSCRIBE 1\n"),
+    ],
+  }
+}
+
+// Applies each revision that a subscriber received, and compares the result with the model's groups
+// for the features that had arrived by then. Returns their names, in the order of arrival.
+fn check_revisions(lines: [Str], detected: [Feature]) -> List<Text> {
+  var arrived = List<Feature>(), replica = Map<Text, Text>(), at = 0
+  while at < lines.size {
+    ["REVISION", number, count] = lines[at].words().list() else panic("not a revision")
+    expect number.to_int() == arrived.size + 1
+
+    ions = lines[at + 1..at + 1 + (count.to_int() else panic("not a count"))]
+    for ion in ions {
+      replica[ion.words().list()[1]] = ion.words().list()[6..].join(" ")
+    }
+
+    name = ions[0].words().list()[1]
+    arrived.push(detected.first_where(feature => feature.name == name) else panic("never sent"))
+
+    expected = model.assign(arrived, tolerances).map((each_name, own) => {
+      (copy each_name, "{own.adduct.label} {Daltons.units(own.mass)} {own.apex}")
+    })
+
+    expect replica == Map.of_pairs(expected)
+    at += 1 + ions.size
+  }
+
+  arrived.map(feature => Text(feature.name))
+}
+
+with fake_net, Owner = mailbox.new(), Latest = Announcement {}, Watched = WatchedBatch {}
+
+test "each feature is in exactly one group throughout an acquisition" (seed: u64) {
+  detected = model.crowded_features(seed, 15)
+  var heard = Map<Text, Text>()
+  outcome = always(
+    () => Watched.has_one_group_each(),
+    () => simulate(
+      only: [],
+      () => with_peers(
+        50s,
+        [],
+        stations(seed, detected) + [slow_subscriber()],
+        (event, received) => {
+          if event.kind is :opened { heard[event.peer] = "" }
+          heard.get_or_insert(event.peer, "").add(received.utf8_lossy())
+          received.clear()
+          []
+        },
+        run_server,
+      ),
+    ),
+  )
+  expect outcome.unfinished_steps.is_empty()
+
+  pushed = heard["subscriber"].lines()
+  expect pushed[0].starts_with("OK 0 revision=")
+  arrived = check_revisions(pushed[1..], detected)
+  expect arrived.size == detected.size
+
+  // Each station was told the revision in which each of its features arrived.
+  replies = "{heard["first"]}{heard["second"]}{heard["last"]}".lines()
+  expect replies.size == detected.size
+  for at, feature in detected {
+    revision = replies[at].trim_prefix("OK 0 revision=").to_int() else panic("a refusal")
+    expect arrived[revision - 1] == feature.name
+  }
+}
