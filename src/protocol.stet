@@ -72,22 +72,32 @@ fn parse_intensity(text: Str) -> Intensity? { Intensity.of(try text.to_int()) }
 
 // ## Replies
 
-pub fn reply(answer: Answer) -> Text {
+// The number of lines that follow a reply's first.
+pub fn line_count(answer: Answer) -> Size {
   match answer {
-    :added(revision) => "OK 0 revision={revision}\n"
-    :group(revision, ions) => "OK {ions.size} revision={revision}\n{ion_lines(ions)}"
+    :added(_) | :status(_, _) | :refused(_) => 0
+    :group(_, ions) => ions.size
+    :range(_, page) => page.items.size
+    :history(_, page) => page.items.sum(update => 1 + update.ions.size)
+  }
+}
+
+pub fn reply(answer: Answer) -> Text {
+  ok = "OK {line_count(answer)}"
+  match answer {
+    :added(revision) => "{ok} revision={revision}\n"
+    :group(revision, ions) => "{ok} revision={revision}\n{ion_lines(ions)}"
     :range(revision, page) => {
       next = if page.next is some(mass) { " next={Daltons.units(mass)}" } else { "" }
-      "OK {page.items.size} revision={revision}{next}\n{page.items.map(summary_line).join("")}"
+      "{ok} revision={revision}{next}\n{page.items.map(summary_line).join("")}"
     }
     :history(revision, page) => {
-      count = page.items.sum(update => 1 + update.ions.size)
       next = if page.next is some(number) { " next={number}" } else { "" }
-      "OK {count} revision={revision}{next}\n{update_lines(page.items)}"
+      "{ok} revision={revision}{next}\n{update_lines(page.items)}"
     }
     :status(revision, status) => {
       limits = "ppm={status.tolerances.ppm} window={Seconds.units(status.tolerances.window)}"
-      "OK 0 revision={revision} groups={status.group_count} {limits} batch={status.id}\n"
+      "{ok} revision={revision} groups={status.group_count} {limits} batch={status.id}\n"
     }
     :refused(reason) => error_line(reason)
   }

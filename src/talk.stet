@@ -7,9 +7,11 @@ import ./owner { Answer, Latest, Owner, Request, revision_added }
 import ./protocol
 
 const max_line_size = 256
+const memory_per_reply_line = 512  // A line is about 100 bytes, and is copied as the reply grows.
 
-// A station may be silent for a whole injection, but not in the middle of a line.
 pub const options: listener.Options = listener.Options {
+  memory_per_connection: 256 << 10,  // a page of a reply, for a client that reads slowly
+  // A station may be silent for a whole injection, but not in the middle of a line.
   idle_timeout: 1h,
   read_timeout: 60s,
   shutdown_timeout: 4s,
@@ -32,7 +34,11 @@ pub fn handle_connection(edit connection: listener.Connection) {
     match command {
       :adducts => connection.send(protocol.adduct_table())
       :subscribe(first) => subscribe(edit connection, edit unsent, first)
-      :ask(request) => connection.send(protocol.reply(ask(request)))
+      :ask(request) => {
+        answer = ask(request)
+        make_room(edit connection, answer)
+        connection.send(protocol.reply(answer))
+      }
     }
   }
 }
@@ -71,13 +77,20 @@ fn send_revisions(edit connection: listener.Connection, first: RevisionNumber) -
   last = Latest.number()
   var next = first
   while next <= last {
-    :history(_, page) = ask(:history(next, last)) else panic("an announced revision can be read")
+    answer = ask(:history(next, last))
+    :history(_, page) = answer else panic("an announced revision can be read")
+    make_room(edit connection, answer)
     connection.send(protocol.update_lines(page.items))
     connection.mark_idle()
     next += page.items.size
   }
 
   next
+}
+
+// When many clients want long replies at once, they take turns at the memory to format them.
+fn make_room(edit connection: listener.Connection, answer: Answer) {
+  connection.reserve_memory(protocol.line_count(answer) * memory_per_reply_line)
 }
 
 // The call only fails as this connection or the server is stopped. A feature may have been added by
