@@ -1,19 +1,117 @@
 // Runs the built server, for what a simulation can't show: real sockets, speed and memory.
+import error
 import exec
 import net
+import random
 import settings
+import streams
+import tasks
+
+type Daltons = Decimal(6)
+
+// Each of four stations sees one of these adducts of every molecule.
+const shifts = [1_007_276, 22_989_221, 18_033_826, 38_963_158]
+const molecule_count = 25_000
+
+fn check(condition: Bool, what: Str) {
+  if not condition { panic("expected {what}") }
+}
+
+fn with_server(port: net.Port, memory: Setting, scenario: fn() fails error.Error) {
+  program = Env.get("PROGRAM") else panic("PROGRAM isn't set")
+  command = exec.any_program(program, ["--listen", "127.0.0.1:{port}"])
+  start = exec.Start {
+    output: :pipe,
+    error: :inherit,
+    settings: [exec.EnvVar { name: "STET_MEMORY", value: memory }],
+  }
+
+  :started(server) = exec.start(command, start) else panic("the server didn't start")
+  check(Exec.stream(server, :output)?.next() is not none, "the server to start")
+  scenario()
+  check(exec.stop(server, :term, 10s) is :exited(0), "the server to stop cleanly")
+}
+
+// Sends the requests on a new connection, closes its sending side, and returns every line that
+// comes.
+fn exchange(port: net.Port, requests: Str) -> List<Text> {
+  connection = net.connect("127.0.0.1", port)
+  (lines, _) = tasks.all(
+    () => read_lines(connection, _ => false),
+    () => {
+      connection.add(requests)
+      _ = Net.shutdown(connection)
+    },
+  )
+  lines
+}
+
+fn read_lines(connection: net.Conn, is_last: fn(Str) -> Bool) -> List<Text> {
+  var reader = streams.LineReader.new(1000), lines = List<Text>()
+  while connection.next_line(edit reader) {
+    line = reader.line().utf8_lossy()
+    lines.push(line)
+    if is_last(line) { break }
+  }
+
+  lines
+}
+
+// Molecules that elute together are too close in mass to pass for each other's adducts, and too far
+// apart to agree. So each makes one group of four, in whatever order its ions come.
+fn station_requests(station: Size) -> Text {
+  var rng = random.new(u64(station))
+  var lines = List.filled_by(molecule_count, molecule => {
+    mz = Daltons.units(200_000_000 + molecule % 100 * 10_000 + shifts[station])
+    "FEATURE s{station}:{molecule} {mz} 1 {molecule / 100 * 20 + station} {rng.below(1_000_000)}\n"
+  })
+
+  rng.shuffle(edit lines)
+  lines.join("")
+}
+
+fn check_revisions(lines: [Text], count: Size) {
+  numbers = lines.filter_map(line => (try line.strip_prefix("REVISION ")).cut(' ').0.to_int())
+  check(numbers == List.filled_by(count, at => at + 1), "every revision once, in order")
+}
+
+fn large_batch(port: net.Port) {
+  total = shifts.size * molecule_count
+  subscriber = net.connect("127.0.0.1", port)
+  subscriber.add("SUBSCRIBE 1\n")
+  (pushed, replies) = tasks.all(
+    () => read_lines(subscriber, line => line.starts_with("REVISION {total} ")),
+    () => tasks.map_index(shifts.size, station => exchange(port, station_requests(station))),
+  )
+  check_revisions(pushed, total)
+  check(Set.of(replies.join([])).size == total, "a different revision for each feature")
+
+  var groups = List<Text>(), next: Text? = "0"
+  while next is some(low) {
+    page = exchange(port, "RANGE {low} 1000\n")
+    groups.extend(page[1..])
+    next = page[0].cut_text(" next=").1.map(mass => copy mass)
+  }
+
+  check(groups.size == molecule_count, "a group for each molecule")
+  check(groups.all(line => line.ends_with(" 4")), "four members in each group")
+}
+
+// One ion's sightings come in rising intensity, so each takes over the whole group. That's the
+// fastest way to grow the history.
+fn full_batch(port: net.Port) {
+  count = 3000
+  replies = exchange(port, List.filled_by(count, at => "FEATURE f{at} 200 1 60 {at}\n").join(""))
+  accepted = replies.count(line => line.starts_with("OK"))
+  check(500 < accepted < count, "the memory to fill")
+  check(replies.count(line => line == "ERR full") == count - accepted, "the rest to be refused")
+
+  check(exchange(port, "GROUP f0\n").size == 1 + accepted, "a full batch to list its group")
+  check_revisions(exchange(port, "SUBSCRIBE 1\n"), accepted)
+}
 
 fn main() {
-  program = Env.get("PROGRAM") else panic("PROGRAM isn't set")
   port = settings.port("PORT") else panic("PORT isn't set")
-  command = exec.any_program(program, ["--listen", "127.0.0.1:{port}"])
-  :started(server) = exec.start(command, exec.Start { output: :pipe, error: :inherit })
-    else panic("the server didn't start")
-  if Exec.stream(server, :output)?.next() is none { panic("the server didn't start") }
-
-  analyst = net.connect("127.0.0.1", port)
-  analyst.add("ADDUCTS\n")
-  if not (analyst.next() else []).starts_with("OK") { panic("no adduct table") }
-
-  if exec.stop(server, :term, 10s) is not :exited(0) { panic("the server didn't stop cleanly") }
+  with_server(port, "1G", () => large_batch(port))
+  with_server(port, "40M", () => full_batch(port))
 }
