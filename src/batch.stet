@@ -44,6 +44,17 @@ pub fn Batch.accept(edit self, feature: Feature, has_room: Bool) -> Size fails R
   claim @history.revisions[..old @history.latest()] == old @history.revisions
   claim if fails { identical(self, old self) }
 
+  // **Nothing is lost.** A new name is accepted if there's room, and makes exactly one revision.
+  spec is_new = not (old @ids).has(feature.name)
+  claim if is_new { succeeds == has_room } else { identical(self, old self) }
+  claim if is_new and succeeds {
+    @grouper.groups.features == old @grouper.groups.features + [feature]
+      and @history.latest() == old @history.latest() + 1
+      and result == @history.latest()
+  }
+
+  claim @grouper.groups.tolerances == old @grouper.groups.tolerances
+
   if @ids.get(feature.name) is some(known) {
     if @grouper.groups.features[known] != feature { fail Refusal.name_taken }
     return known + 1  // Each feature makes one revision.

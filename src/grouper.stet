@@ -31,6 +31,9 @@ pub fn Grouper.new(tolerances: Tolerances) -> Grouper {
 // Adds a feature, whose name has to be new. Returns a move for each earlier feature that now has
 // another group or adduct, in the order of their ids.
 pub fn Grouper.add(edit self, feature: Feature) -> List<Move> {
+  claim @groups.features == old @groups.features + [feature]
+  claim @groups.tolerances == old @groups.tolerances
+
   new_id = @groups.add(feature)
   @all.add(new_id, feature)
 

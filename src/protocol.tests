@@ -23,6 +23,7 @@ test "a refusal names the field that's wrong" {
     ("FEATURE a 200 1 60 -1", Refusal.bad_intensity),
     ("FEATURE a 200 1 60 9223372036854775808", Refusal.bad_intensity),
     ("FEATURE a 200 1 60", Refusal.field_count),
+    ("RANGE 1 x", Refusal.bad_mass),
     ("RANGE -1 5", Refusal.bad_mass),
     ("RANGE 5 4.999999", Refusal.bad_range),
     ("HISTORY 0", Refusal.bad_revision),
@@ -34,6 +35,8 @@ test "a refusal names the field that's wrong" {
   )
   expect refusal_of(line) == reason
 }
+
+expect parse([0xff]) fails :unknown_command
 
 test "a feature is shown as a station could send it" (drawn: Feature) {
   line = ion_lines([Ion { feature: drawn, reading: drawn.plain_reading(), apex: drawn.name }])
