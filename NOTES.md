@@ -20,3 +20,17 @@
    larger.
 5. No feature is given an adduct whose charge differs from its own.
 6. The groups depend on which features have arrived, and not on the order that they arrived in.
+
+## Other rules
+- Of two equally intense features, the one whose name sorts first is the stronger.
+- Where adducts explain a feature equally well, the earlier row of the table wins. So a feature on its
+  own is taken to be protonated.
+- A group may have the same adduct several times, as when several stations see one ion.
+- `GROUP` lists the members after the apex in their order of arrival. So does a revision after its
+  first ion, and so does `RANGE` for apexes of equal mass.
+- A page never splits a revision, or groups of equal mass. Each page of a `RANGE` is of the revision
+  that it names, so a group that changes between pages may be in both or in neither.
+- A last line with no newline is ignored, since it may have been cut off.
+- A client is disconnected after an hour of silence unless it has subscribed, and after a minute in
+  the middle of a line or of not reading what it's sent.
+- A subscriber that closes its sending side gets the revisions so far, and is then disconnected.
