@@ -10,7 +10,8 @@ import ./masses { Ppm }
 import ./owner { Announcement, Latest, Owner }
 import ./talk
 
-type Window = Duration where 0s <= it <= 1h and it.micros() % 1000 == 0
+type Window = Duration
+  where 0s <= it <= 1h and it.micros() % 1000 == 0, "must be whole milliseconds, up to 1h"
 
 // Groups the features that acquisition stations send into adduct sets.
 data Options is cli.Cli {
