@@ -1,6 +1,6 @@
 // The line protocol, which README.md describes: how commands are read and replies are written.
 import ./adducts { Adduct, Charge }
-import ./batch { Ion, Summary, Update }
+import ./batch { Ion, Summary }
 import ./features { Feature, Intensity, Millis, Name }
 import ./history { RevisionNumber }
 import ./masses { Mz }
@@ -72,34 +72,37 @@ fn parse_intensity(text: Str) -> Intensity? { Intensity.of(try text.to_int()) }
 
 // ## Replies
 
-// The number of lines that follow a reply's first.
-pub fn line_count(answer: Answer) -> Size {
+// Says how many lines follow, and which revision they're about.
+pub fn first_line(answer: Answer) -> Text {
   match answer {
-    :added(_) | :status(_, _) | :refused(_) => 0
-    :group(_, ions) => ions.size
-    :range(_, page) => page.items.size
-    :history(_, page) => page.items.sum(update => 1 + update.ions.size)
-  }
-}
-
-pub fn reply(answer: Answer) -> Text {
-  ok = "OK {line_count(answer)}"
-  match answer {
-    :added(revision) => "{ok} revision={revision}\n"
-    :group(revision, ions) => "{ok} revision={revision}\n{ion_lines(ions)}"
+    :added(revision) => "OK 0 revision={revision}\n"
+    :group(revision, ions) => "OK {ions.size} revision={revision}\n"
     :range(revision, page) => {
       next = if page.next is some(mass) { " next={Daltons.units(mass)}" } else { "" }
-      "{ok} revision={revision}{next}\n{page.items.map(summary_line).join("")}"
+      "OK {page.items.size} revision={revision}{next}\n"
     }
     :history(revision, page) => {
       next = if page.next is some(number) { " next={number}" } else { "" }
-      "{ok} revision={revision}{next}\n{update_lines(page.items)}"
+      "OK {page.items.sum(update => 1 + update.ions.size)} revision={revision}{next}\n"
     }
     :status(revision, status) => {
       limits = "ppm={status.tolerances.ppm} window={Seconds.units(status.tolerances.window)}"
-      "{ok} revision={revision} groups={status.group_count} {limits} batch={status.id}\n"
+      "OK 0 revision={revision} groups={status.group_count} {limits} batch={status.id}\n"
     }
     :refused(reason) => error_line(reason)
+  }
+}
+
+// Passes `write` each line that follows the first.
+pub fn each_line<E>(answer: Answer, write: fn(Str) fails E) {
+  match answer {
+    :added(_) | :status(_, _) | :refused(_) => {}
+    :group(_, ions) => for ion in ions { write(ion_line(ion)) }
+    :range(_, page) => for summary in page.items { write(summary_line(summary)) }
+    :history(_, page) => for update in page.items {
+      write("REVISION {update.number} {update.ions.size}\n")
+      for ion in update.ions { write(ion_line(ion)) }
+    }
   }
 }
 
@@ -114,24 +117,13 @@ pub fn adduct_table() -> Text {
 
 pub fn error_line(reason: Refusal) -> Text { "ERR {reason.word}\n" }
 
-pub fn update_lines(updates: [Update]) -> Text {
-  updates
-    .map(update => "REVISION {update.number} {update.ions.size}\n{ion_lines(update.ions)}")
-    .join("")
-}
-
 fn summary_line(summary: Summary) -> Text {
   Summary { apex, mass, time, member_count } = summary
   "GROUP {apex} {Daltons.units(mass)} {Seconds.units(time)} {member_count}\n"
 }
 
-fn ion_lines(ions: [Ion]) -> Text {
-  var lines = ""
-  for ion in ions {
-    Feature { name, mz, charge, time, intensity } = ion.feature
-    lines.add("ION {name} {Daltons.units(mz)} {charge} {Seconds.units(time)} {intensity} ")
-    lines.add("{ion.reading.adduct.label} {Daltons.units(ion.reading.mass)} {ion.apex}\n")
-  }
-
-  lines
+fn ion_line(ion: Ion) -> Text {
+  Feature { name, mz, charge, time, intensity } = ion.feature
+  sent = "{name} {Daltons.units(mz)} {charge} {Seconds.units(time)} {intensity}"
+  "ION {sent} {ion.reading.adduct.label} {Daltons.units(ion.reading.mass)} {ion.apex}\n"
 }

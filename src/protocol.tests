@@ -39,7 +39,7 @@ test "a refusal names the field that's wrong" {
 expect parse([0xff]) fails :unknown_command
 
 test "a feature is shown as a station could send it" (drawn: Feature) {
-  line = ion_lines([Ion { feature: drawn, reading: drawn.plain_reading(), apex: drawn.name }])
+  line = ion_line(Ion { feature: drawn, reading: drawn.plain_reading(), apex: drawn.name })
   fields = line.words().list()[1..6].join(" ")
   expect parse("FEATURE {fields}") == :ask(:add(drawn))
 }

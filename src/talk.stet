@@ -7,7 +7,7 @@ import ./owner { Answer, Latest, Owner, Request, revision_added }
 import ./protocol
 
 const max_line_size = 256
-const memory_per_reply_line = 512  // A line is about 100 bytes, and is copied as the reply grows.
+const piece_size = 16 << 10
 
 pub const options: listener.Options = listener.Options {
   memory_per_connection: 256 << 10,  // a page of a reply, for a client that reads slowly
@@ -34,11 +34,7 @@ pub fn handle_connection(edit connection: listener.Connection) {
     match command {
       :adducts => connection.send(protocol.adduct_table())
       :subscribe(first) => subscribe(edit connection, edit unsent, first)
-      :ask(request) => {
-        answer = ask(request)
-        make_room(edit connection, answer)
-        connection.send(protocol.reply(answer))
-      }
+      :ask(request) => send_reply(edit connection, ask(request))
     }
   }
 }
@@ -66,7 +62,7 @@ fn subscribe(
 
   // Asking for no revisions just checks that the history can be read from there.
   answer = ask(:history(first, first - 1))
-  connection.send(protocol.reply(answer))
+  send_reply(edit connection, answer)
   if answer is :refused(_) { return }
   unsent = first
   connection.idle_timeout = forever  // It may only listen. TCP keepalive drops a dead one.
@@ -79,8 +75,7 @@ fn send_revisions(edit connection: listener.Connection, first: RevisionNumber) -
   while next <= last {
     answer = ask(:history(next, last))
     :history(_, page) = answer else panic("an announced revision can be read")
-    make_room(edit connection, answer)
-    connection.send(protocol.update_lines(page.items))
+    send_lines(edit connection, "", answer)
     connection.mark_idle()
     next += page.items.size
   }
@@ -88,9 +83,22 @@ fn send_revisions(edit connection: listener.Connection, first: RevisionNumber) -
   next
 }
 
-// When many clients want long replies at once, they take turns at the memory to format them.
-fn make_room(edit connection: listener.Connection, answer: Answer) {
-  connection.reserve_memory(protocol.line_count(answer) * memory_per_reply_line)
+fn send_reply(edit connection: listener.Connection, answer: Answer) {
+  send_lines(edit connection, protocol.first_line(answer), answer)
+}
+
+// Sends a piece at a time, because a full batch leaves too little memory to format a whole answer.
+fn send_lines(edit connection: listener.Connection, heading: Str, answer: Answer) {
+  var piece = copy heading
+  protocol.each_line(answer, line => {
+    piece.add(line)
+    if piece.size >= piece_size {
+      connection.send(piece)
+      piece.clear()
+    }
+  })
+
+  connection.send(piece)
 }
 
 // The call only fails as this connection or the server is stopped. A feature may have been added by
