@@ -1,4 +1,4 @@
-import ./model
+import ./model { Assignment }
 
 const tolerances = Tolerances { ppm: 5, window: 5000 }
 const sodiated = Feature { name: "na", mz: 203_052_609, charge: 1, time: 60_000, intensity: 900 }
@@ -10,6 +10,10 @@ fn batch_of(arrivals: [Feature]) -> Batch {
   batch
 }
 
+fn Ion.assignment(self) -> Assignment {
+  Assignment { adduct: @reading.adduct, mass: @reading.mass, apex: @apex }
+}
+
 test "each new feature makes the next revision, and one that's sent again makes none" {
   var batch = Batch("test", tolerances)
   expect batch.accept(sodiated, true) == 1
@@ -17,6 +21,24 @@ test "each new feature makes the next revision, and one that's sent again makes 
   expect batch.accept(sodiated, true) == 1
   expect batch.accept(Feature { ..sodiated, intensity: 901 }, true) fails :name_taken
   expect batch.history.latest() == 2
+}
+
+test "a feature that's sent again gets its own revision, however long ago that was" (seed: u64) {
+  arrivals = model.crowded_features(seed, 60)
+  var batch = batch_of(arrivals)
+  for at, feature in arrivals { expect batch.accept(feature, at % 2 == 0) == at + 1 }
+  expect batch.history.latest() == 60
+}
+
+test "a name is taken by a feature that differs in any field" {
+  var batch = batch_of([sodiated])
+  other = each(
+    Feature { ..sodiated, mz: sodiated.mz + 1 },
+    Feature { ..sodiated, charge: 2 },
+    Feature { ..sodiated, time: sodiated.time + 1 },
+    Feature { ..sodiated, intensity: sodiated.intensity - 1 },
+  )
+  expect batch.accept(other, each(true, false)) fails :name_taken
 }
 
 test "a full batch refuses only new features" {
@@ -31,6 +53,34 @@ test "a group is found by any of its members, and lists its apex first" {
   group = batch.group_of(each("h", "na"))
   expect group.map(ion => "{ion.feature.name} {ion.reading.adduct.label} {ion.apex}")
     == ["na [M+Na]+ na", "h [M+H]+ na"]
+}
+
+test "each group is the model's, with its apex and then the rest as they arrived" (seed: u64) {
+  arrivals = model.crowded_features(seed, 40)
+  batch = batch_of(arrivals)
+  assigned = model.assign(arrivals, tolerances)
+  for name, own in assigned {
+    followers = arrivals
+      .map(feature => Text(feature.name))
+      .filter(other => other != own.apex and assigned[other].apex == own.apex)
+    group = batch.group_of(name)
+    expect group.map(ion => Text(ion.feature.name)) == [own.apex] + followers
+    expect group.all(ion => ion.assignment() == assigned[ion.feature.name])
+  }
+}
+
+test "a revision has the new feature, and then those that it moved as they arrived" (seed: u64) {
+  arrivals = model.crowded_features(seed, 25)
+  var before = Map<Text, Assignment>()
+  updates = batch_of(arrivals).updates(1, 25, 1000).items
+  expect updates.size == 25
+  for at, update in updates {
+    after = model.assign(arrivals[..at + 1], tolerances)
+    moved = arrivals[..at].filter(feature => before[feature.name] != after[feature.name])
+    expect update.ions.map(ion => copy ion.feature) == [arrivals[at]] + moved
+    expect update.ions.all(ion => ion.assignment() == after[ion.feature.name])
+    before = after
+  }
 }
 
 test "replaying the revisions gives the placements as they were at each" (seed: u64) {
@@ -69,4 +119,17 @@ test "the pages of a mass range have each of the model's groups once" (seed: u64
   expect listed.map(group => group.mass).is_sorted()
   expect listed.map(group => (Int(group.mass), Text(group.apex), Int(group.member_count))).sorted()
     == expected.sorted()
+}
+
+test "groups of equal mass stay on one page, in the order that their apexes arrived" {
+  batch = batch_of([
+    Feature { ..protonated, name: "c", time: 900_000, intensity: 2 },
+    Feature { ..protonated, name: "heavier", mz: protonated.mz + 1 },
+    Feature { ..protonated, name: "a", time: 300_000, intensity: 3 },
+    Feature { ..protonated, name: "b", time: 600_000, intensity: 1 },
+  ])
+  page = batch.groups_between(0, masses.max_mass, 1)
+  expect page.items.map(group => "{group.apex} {group.time}")
+    == ["c 900000", "a 300000", "b 600000"]
+  expect page.next == 180_063_389
 }
