@@ -13,9 +13,16 @@ fn send(connection: Str, text: Str) -> Text {
 
 fn receive(connection: Str) -> Text { send(connection, "") }
 
+fn is_closed(connection: Str) -> Bool { write_bytes(connection, "", 1s).is_closed() }
+
 // The numbers of the revisions in some text.
 fn revision_numbers(text: Str) -> List<Int> {
   text.lines().filter_map(line => (try line.strip_prefix("REVISION ")).cut(' ').0.to_int())
+}
+
+// Features that each stay in a group of their own.
+fn separate_features(count: Size) -> Text {
+  List.filled_by(count, at => "FEATURE f{at} {200 + at} 1 60 5\n").join("")
 }
 
 // Glucose, as three adducts.
@@ -127,7 +134,7 @@ test "a subscriber may be silent for longer than a station" with scenarios {
     _ = send("subscriber", "SUBSCRIBE 1\n")
     _ = send("station", sodiated)
     wait(2h, jumps: 4)
-    expect write_bytes("station", "", 1s).is_closed()
+    expect is_closed("station")
     _ = send("another", protonated)
     expect revision_numbers(receive("subscriber")) == [1, 2]
   })
@@ -137,8 +144,7 @@ test "a subscriber may be silent for longer than a station" with scenarios {
 test "a subscriber that stops reading holds up nobody, and misses nothing" with scenarios {
   with_server(() => {
     _ = send("slow", "SUBSCRIBE 1\n")
-    lines = List.filled_by(1500, at => "FEATURE f{at} {200 + at} 1 60 5\n").join("")
-    expect send("station", lines).ends_with("OK 0 revision=1500\n")
+    expect send("station", separate_features(1500)).ends_with("OK 0 revision=1500\n")
     expect send("analyst", "HISTORY 1\n").starts_with("OK 2000 revision=1500 next=1001\n")
     expect send("analyst", "RANGE 0 2000\n").starts_with("OK 1000 revision=1500 next=1198.992724\n")
 
@@ -154,6 +160,26 @@ test "the tolerance and the window are options" with scenarios {
     _ = send("station", "{sodiated}FEATURE h 181.072464 1 61.5 100\n{ammoniated}")
     members = send("analyst", "GROUP na\n").lines()[1..].map(line => copy line.words().list()[1])
     expect members == ["na", "h"]
+  })
+}
+
+test "a tolerance or a window beyond its limits is refused" with scenarios {
+  with_server(() => {
+    option = each("--ppm 1001", "--ppm=-1", "--ppm 2.5", "--window 3600001ms", "--window 1500us")
+    expect scenarios.run_command("--listen 127.0.0.1:8091 {option}").exit_code == 2
+  })
+}
+
+test "the widest tolerance and window are accepted" with scenarios {
+  settings = ["--listen", "127.0.0.1:8090", "--ppm", "1000", "--window", "1h"]
+  scenarios.run(main, settings: settings, () => {
+    expect send("analyst", "STATUS\n").contains(" ppm=1000 window=3600.000 ")
+  })
+}
+
+test "a server whose port is taken exits with 1" with scenarios {
+  with_server(() => {
+    expect scenarios.run_command("--listen 127.0.0.1:8090").exit_code == 1
   })
 }
 
@@ -187,6 +213,65 @@ test "a line that isn't a command closes the connection" with scenarios {
 
     long = write_bytes("b", "{"x".repeat(257)}\nADDUCTS\n", 1s)
     expect long.bytes() == "ERR too-long\n" and long.is_closed()
+  })
+}
+
+test "a line may have 256 bytes and no more, from a station or a subscriber" with scenarios {
+  with_server(() => {
+    if each(false, true) { _ = send("client", "SUBSCRIBE 1\n") }
+    longest = sodiated.trim().pad_end(256)
+    expect send("client", "{longest}\n").starts_with("OK 0 revision=1\n")
+    expect send("client", "{longest}\r\n") == "OK 0 revision=1\n"
+
+    refused = write_bytes("client", "{longest} \n", 1s)
+    expect refused.bytes() == "ERR too-long\n" and refused.is_closed()
+  })
+}
+
+test "a station may be silent for an hour between lines" with scenarios {
+  with_server(() => {
+    _ = send("station", sodiated)
+    wait(59m, jumps: 4)
+    expect send("station", protonated) == "OK 0 revision=2\n"
+    wait(61m, jumps: 4)
+    expect is_closed("station")
+  })
+}
+
+test "a station or a subscriber may be silent for a minute in the middle of a line" with scenarios {
+  with_server(() => {
+    if each(false, true) { _ = send("client", "SUBSCRIBE 1\n") }
+    _ = send("client", sodiated[..10])
+    wait(55s)
+    expect send("client", sodiated[10..]).starts_with("OK 0 revision=1\n")
+
+    _ = send("client", protonated.trim())
+    wait(65s)
+    expect is_closed("client")
+    expect send("analyst", "GROUP h\n") == "ERR unknown-feature\n"
+  })
+}
+
+test "the revisions that a subscriber is sent don't extend its minute for a line" with scenarios {
+  with_server(() => {
+    _ = send("subscriber", "SUBSCRIBE 1\nSTA")
+    for line in [sodiated, protonated, ammoniated] {
+      wait(25s)
+      _ = send("station", line)
+    }
+
+    expect is_closed("subscriber")
+  })
+}
+
+test "a client may go a minute without reading what it's sent" with scenarios {
+  with_server(() => {
+    for client in ["slow", "stalled"] { _ = send(client, "SUBSCRIBE 1\n") }
+    _ = send("station", separate_features(1500))
+    wait(50s)
+    expect revision_numbers(receive("slow")).size == 1500
+    wait(20s)
+    expect is_closed("stalled")
   })
 }
 
