@@ -4,13 +4,10 @@ import fake_net
 import random
 import sim
 import test_peers { Client, Step, with_peers }
-import server/listener
-import server/mailbox
 import ./batch { Batch }
 import ./features { Feature, Tolerances }
+import ./main
 import ./model
-import ./owner { Announcement, Answer, Latest, Owner, Request }
-import ./talk
 
 type Daltons = Decimal(6)
 type Seconds = Decimal(3)
@@ -20,13 +17,11 @@ const tolerances = Tolerances { ppm: 5, window: 5000 }
 
 // ## The server
 
-// The real owner keeps its batch in a local variable. This one keeps it where `always` can see it.
-shared port Watched = WatchedBatch { answer, latest, has_one_group_each }
+// A copy of the owner's batch as of its last request, where `always` can see it.
+shared port Watched = WatchedBatch { replace, latest, has_one_group_each }
 data WatchedBatch { batch: Batch = Batch("test", tolerances) }
 
-fn WatchedBatch.answer(edit self, request: Request) -> Answer {
-  owner.answer(edit @batch, request, true)
-}
+fn WatchedBatch.replace(edit self, batch: Batch) { @batch = batch }
 
 fn WatchedBatch.latest(self) -> Size { @batch.history.latest() }
 
@@ -43,19 +38,7 @@ fn WatchedBatch.has_one_group_each(self) -> Bool {
 }
 
 fn run_server() -> Bool {
-  listener.serve(
-    "127.0.0.1",
-    port,
-    talk.options,
-    _ => {},
-    connection => talk.handle_connection(edit connection),
-    talk.send_goodbye,
-    background: () => mailbox.serve(Owner, request => {
-      answer = Watched.answer(request)
-      Latest.announce(Watched.latest())
-      answer
-    }),
-  )
+  main.serve("127.0.0.1", port, tolerances, _ => {}, batch => Watched.replace(batch))
 }
 
 // ## The clients
@@ -129,7 +112,7 @@ fn check_revisions(lines: [Str], detected: [Feature]) -> List<Text> {
   arrived.map(feature => Text(feature.name))
 }
 
-with fake_net, Owner = mailbox.new(), Latest = Announcement {}, Watched = WatchedBatch {}
+with fake_net, Watched = WatchedBatch {}
 
 test "each feature is in exactly one group throughout an acquisition" (seed: u64) {
   detected = model.crowded_features(seed, 15)
@@ -153,6 +136,7 @@ test "each feature is in exactly one group throughout an acquisition" (seed: u64
     ),
   )
   expect outcome.unfinished_steps.is_empty()
+  expect Watched.latest() == detected.size
 
   pushed = heard["subscriber"].lines()
   expect pushed[0].starts_with("OK 0 revision=")

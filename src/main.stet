@@ -5,6 +5,7 @@ import net
 import tasks
 import server/listener
 import server/mailbox
+import ./batch { Batch }
 import ./features { Tolerances }
 import ./masses { Ppm }
 import ./owner { Announcement, Latest, Owner }
@@ -23,16 +24,33 @@ data Options is cli.Cli {
 // The exit code is 2 for a bad option, and 1 for any other failure.
 fn main() {
   Options { listen: address, ppm, window } = cli.read<Options>("adducts")
+  has_listened = serve(
+    address.host,
+    address.port,
+    Tolerances { ppm, window: window.ms() },
+    on_ready: port => Console.line("listening on {address.line_with_port(port)}"),
+    watch: _ => {},
+  )
+  if not has_listened { tasks.quit(1) }
+}
+
+// Serves one batch until the server is stopped. `watch` is for tests, as in `owner.run`.
+pub fn serve(
+  host: net.Host,
+  port: net.Port,
+  tolerances: Tolerances,
+  on_ready: concurrent fn(Int),
+  watch: concurrent fn(Batch),
+) -> Bool {
   with Owner = mailbox.new(), Latest = Announcement {} {
-    has_listened = listener.serve(
-      address.host,
-      address.port,
+    listener.serve(
+      host,
+      port,
       talk.options,
-      port => Console.line("listening on {address.line_with_port(port)}"),
+      on_ready,
       connection => talk.handle_connection(edit connection),
       talk.send_goodbye,
-      background: () => owner.run(Tolerances { ppm, window: window.ms() }),
+      background: () => owner.run(tolerances, watch),
     )
-    if not has_listened { tasks.quit(1) }
   }
 }

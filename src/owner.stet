@@ -43,17 +43,18 @@ pub fn Announcement.announce(edit self, revision: Size) {
   revision_added.wake_all()
 }
 
-// Runs until it's canceled.
-pub fn run(tolerances: Tolerances) {
+// Runs until it's canceled. `watch` lets a test see the batch after each request.
+pub fn run(tolerances: Tolerances, watch: fn(Batch)) {
   var current = Batch(codec.hex(Random.bytes(8)), tolerances)
   mailbox.serve(Owner, request => {
     reply = answer(edit current, request, config.has_memory_for_growth())
+    watch(current)
     Latest.announce(current.history.latest())
     reply
   })
 }
 
-pub fn answer(edit current: Batch, request: Request, has_room: Bool) -> Answer {
+fn answer(edit current: Batch, request: Request, has_room: Bool) -> Answer {
   latest = current.history.latest()
   match request {
     :add(feature) => Answer.added(current.accept(feature, has_room))
