@@ -34,33 +34,95 @@ pub fn Grouper.add(edit self, feature: Feature) -> List<Move> {
   claim @groups.features == old @groups.features + [feature]
   claim @groups.tolerances == old @groups.tolerances
 
+  // **Every move is reported,** and nothing else is.
+  claim every id, before in old @groups.placements {
+    @groups.placements[id] == before or result.any(move => move.id == id)
+  }
+
+  claim every move in result {
+    move.id < (old @groups.placements).size
+      and move.from == (old @groups.placements)[move.id]
+      and move.from != @groups.placements[move.id]
+  }
+
+  claim every j in 0..result.size {
+    every i in 0..j { result[i].id < result[j].id }
+  }
+
   new_id = @groups.add(feature)
   @all.add(new_id, feature)
+  moves = net_moves(@regroup(new_id), @groups.placements)
+  @update_apexes(new_id, moves)
+  moves
+}
+
+// Settles every apex that an arrival affects. Returns where each earlier feature that it touched
+// had been.
+fn Grouper.regroup(edit self, new_id: FeatureId) -> Map<FeatureId, Placement> {
+  proved require new_id == @groups.features.size - 1
+  spec before = old @groups.placements
+  claim @groups.features == old @groups.features and @groups.tolerances == old @groups.tolerances
+  claim every id, from in result { id < new_id and from == before[id] }
+  claim every id in 0..new_id { result.has(id) or @groups.placements[id] == before[id] }
 
   var unsettled: Queue = SortedSet.new(), origins = Map<FeatureId, Placement>()
   for id in [new_id] + @apexes_near(new_id) { @enqueue(edit unsettled, id) }
   while unsettled.pop_first() is some((_, _, apex)) {
+    invariant @groups.features == old @groups.features
+    invariant @groups.tolerances == old @groups.tolerances
+    invariant every id, from in origins { id < new_id and from == before[id] }
+    invariant every id in 0..new_id { origins.has(id) or @groups.placements[id] == before[id] }
+
     if not @groups.is_apex(apex) { continue }  // A stronger one has taken it meanwhile.
-    for move in @settle(apex) {
+    spec unmoved = @groups.placements
+    moves = @settle(apex)
+    for at, move in moves {
+      invariant every id, from in origins { id < new_id and from == before[id] }
+      invariant every id in 0..new_id { origins.has(id) or unmoved[id] == before[id] }
+      invariant every done in moves[..at] { done.id == new_id or origins.has(done.id) }
+
       if move.id != new_id and not origins.has(move.id) { origins[move.id] = move.from }
       @enqueue_affected(edit unsettled, move.id, apex)
     }
   }
 
+  origins
+}
+
+// Leaves out the features that ended up where they began, and orders the rest by id.
+fn net_moves(origins: Map<FeatureId, Placement>, placements: [Placement]) -> List<Move> {
+  proved require every id, _ in origins { id < placements.size }
+  claim every id, from in origins { from == placements[id] or result.any(move => move.id == id) }
+  claim every move in result {
+    origins.get(move.id) == move.from and move.from != placements[move.id]
+  }
+
+  claim every j in 0..result.size {
+    every i in 0..j { result[i].id < result[j].id }
+  }
+
   var moves = origins.map((id, from) => Move { id, from })
-  moves.retain(move => move.from != @groups.placements[move.id])
+  prove every id, _ in origins { moves.any(move => move.id == id) }
+  moves.retain(move => move.from != placements[move.id])
+  prove every id, from in origins { from == placements[id] or moves.any(move => move.id == id) }
   moves.sort_by(move => move.id)
-  @update_apexes(new_id, moves)
   moves
 }
 
 // Gives an apex its best reading, and all the features that fit it and are free to join.
 fn Grouper.settle(edit self, apex: FeatureId) -> List<Move> {
+  claim @groups.features == old @groups.features and @groups.tolerances == old @groups.tolerances
+  claim groups.accounts_for(result, old @groups.placements, @groups.placements)
+
   var moves = List<Move>()
   reading = @best_reading(apex)
   if reading != @groups.placements[apex].reading { @groups.reread(apex, reading, edit moves) }
 
   for id in @free_features(apex, reading) {
+    invariant @groups.features == old @groups.features
+    invariant @groups.tolerances == old @groups.tolerances
+    invariant groups.accounts_for(moves, old @groups.placements, @groups.placements)
+
     if @groups.placements[id].apex != apex { @groups.offer(id, apex, edit moves) }
   }
 

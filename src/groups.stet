@@ -50,6 +50,32 @@ spec fn is_near(member: Feature, apex: Feature, tolerances: Tolerances) -> Bool 
     and apex.time - tolerances.window <= member.time <= apex.time + tolerances.window
 }
 
+// Where a feature was before some moves, given where it is after them.
+pub spec fn origin(moves: [Move], id: Int, now: Placement) -> Placement {
+  if moves.find_where(move => move.id == id) is some(at) { moves[at].from } else { now }
+}
+
+// True if `moves` has a record of every difference between the placements before and after.
+pub spec fn accounts_for(moves: [Move], before: [Placement], after: [Placement]) -> Bool {
+  before.size == after.size
+    and (every move in moves { move.id < after.size })
+    and every id in 0..after.size { origin(moves, id, after[id]) == before[id] }
+}
+
+// True if whatever the earlier moves accounted for, the later ones do too.
+pub spec fn keeps_track(
+  earlier: [Move],
+  before: [Placement],
+  later: [Move],
+  after: [Placement],
+) -> Bool {
+  before.size == after.size
+    and (every move in later { move.id < after.size or earlier.has(move) })
+    and every id in 0..after.size {
+      origin(later, id, after[id]) == origin(earlier, id, before[id])
+    }
+}
+
 pub fn Groups.new(tolerances: Tolerances) -> Groups { Groups { tolerances } }
 
 pub fn Groups.is_apex(self, id: FeatureId) -> Bool {
@@ -79,6 +105,7 @@ pub fn Groups.member_count(self, apex: FeatureId) -> Size {
 // Adds a feature in a group of its own.
 pub fn Groups.add(edit self, take feature: Feature) -> FeatureId {
   claim @features == old @features + [old feature] and result == (old @features).size
+  claim @placements[..result] == old @placements
 
   id = @features.size
   @placements.push(Placement { apex: id, reading: feature.plain_reading() })
@@ -91,7 +118,8 @@ pub fn Groups.add(edit self, take feature: Feature) -> FeatureId {
 pub fn Groups.offer(edit self, id: FeatureId, apex: FeatureId, edit moves: List<Move>) {
   require id < @placements.size and apex < @placements.size
   require id != apex and @placements[apex].apex == apex
-  claim @features == old @features
+  claim @features == old @features and @placements[apex].apex == apex
+  claim keeps_track(old moves, old @placements, moves, @placements)
 
   reading = @fit(id, apex, @placements[apex].reading) else return
   @isolate(id, edit moves)
@@ -103,7 +131,8 @@ pub fn Groups.offer(edit self, id: FeatureId, apex: FeatureId, edit moves: List<
 pub fn Groups.reread(edit self, id: FeatureId, reading: Reading, edit moves: List<Move>) {
   require id < @placements.size
   proved require reading.is_true_of(@features[id])
-  claim @features == old @features
+  claim @features == old @features and @placements[id].apex == id
+  claim keeps_track(old moves, old @placements, moves, @placements)
 
   @isolate(id, edit moves)
   @placements[id].reading = reading
@@ -124,6 +153,8 @@ pub fn Groups.fit(self, id: FeatureId, apex: FeatureId, apex_reading: Reading) -
 fn Groups.isolate(edit self, id: FeatureId, edit moves: List<Move>) {
   require id < @placements.size
   claim @features == old @features and @tolerances == old @tolerances
+  claim keeps_track(old moves, old @placements, moves, @placements)
+  claim moves.any(move => move.id == id)
   claim every other, placement in old @placements {
     @placements[other].reading == placement.reading
       and @placements[other].apex
@@ -134,6 +165,8 @@ fn Groups.isolate(edit self, id: FeatureId, edit moves: List<Move>) {
   while not @followers[id].is_empty() {
     invariant @features == old @features and @tolerances == old @tolerances
     invariant @placements[id].apex == id
+    invariant keeps_track(old moves, old @placements, moves, @placements)
+    invariant moves.any(move => move.id == id)
     invariant every other, placement in old @placements {
       @placements[other].reading == placement.reading
         and (@placements[other].apex == placement.apex
@@ -149,6 +182,7 @@ fn Groups.isolate(edit self, id: FeatureId, edit moves: List<Move>) {
 // Takes a feature out of its apex's group. An apex stays where it is.
 fn Groups.detach(edit self, id: FeatureId, edit moves: List<Move>) {
   require id < @placements.size
+  claim keeps_track(old moves, old @placements, moves, @placements)
 
   from = @placements[id]
   moves.push(Move { id, from })
