@@ -3,7 +3,7 @@ import sorted { SortedSet }
 import ./features { Feature, Millis, Name, Reading, Tolerances }
 import ./grouper { Grouper }
 import ./groups { FeatureId, Placement }
-import ./history { Change, History, RevisionNumber }
+import ./history { Change, History, Revision, RevisionNumber }
 import ./masses { Mass }
 import ./refusal { Refusal }
 
@@ -13,6 +13,38 @@ pub type Batch {
   pub readonly history: History = History(),
   ids: Map<Text, FeatureId> = Map(),
   by_mass: SortedSet<(Int, FeatureId)> = SortedSet.new(),  // each group's mass and apex
+}
+  // **The history is complete.** Replaying it gives the groups that the server holds.
+  claim @history.revisions.size == @grouper.groups.features.size
+  claim every id: FeatureId {
+    history.replayed(@history.revisions, id) == @grouper.groups.placements.get(id)
+  }
+
+  // **At every revision.** Wherever a client stops replaying, its groups keep the rules.
+  claim every count in 0..=@history.revisions.size {
+    keeps_the_rules(
+      @history.revisions[..count],
+      @grouper.groups.features,
+      @grouper.groups.tolerances,
+    )
+  }
+
+// True if the revisions place each feature that had arrived by then, and no other, in a group that
+// it fits.
+spec fn keeps_the_rules(revisions: [Revision], all: [Feature], tolerances: Tolerances) -> Bool {
+  every id: FeatureId {
+    if history.replayed(revisions, id) is some(own) {
+      id < revisions.size <= all.size
+        and own.apex < revisions.size
+        and own.reading.is_true_of(all[id])
+        and groups.is_near(all[id], all[own.apex], tolerances)
+        and history.replayed(revisions, own.apex) is some(leader)
+        and leader.apex == own.apex
+        and masses.are_within(own.reading.mass, leader.reading.mass, tolerances.ppm)
+    } else {
+      id >= revisions.size
+    }
+  }
 }
 
 // A feature and its place in a group, as clients see it.
@@ -65,14 +97,21 @@ pub fn Batch.accept(edit self, feature: Feature, has_room: Bool) -> Size fails R
   id = @grouper.groups.features.size
   @ids[feature.name] = id
   moves = @grouper.add(feature)
+  placements = @grouper.groups.placements
   changed = [id] + moves.map(move => move.id)
   for move in moves { _ = @by_mass.remove((move.from.reading.mass, move.id)) }
   for each_id in changed {
-    Placement { apex, reading } = @placement(each_id)
+    Placement { apex, reading } = placements[each_id]
     if apex == each_id { _ = @by_mass.add((reading.mass, apex)) }
   }
 
-  @history.record(changed.map(each_id => Change { id: each_id, placement: @placement(each_id) }))
+  @history.record(changed.map(each_id => Change { id: each_id, placement: placements[each_id] }))
+  prove @history.revisions[..id] == old @history.revisions
+  prove every other: FeatureId {
+    history.replayed(@history.revisions, other) == placements.get(other)
+  }
+
+  prove keeps_the_rules(@history.revisions, @grouper.groups.features, @grouper.groups.tolerances)
   @history.latest()
 }
 

@@ -45,7 +45,7 @@ pub type Groups {
       )
   }
 
-spec fn is_near(member: Feature, apex: Feature, tolerances: Tolerances) -> Bool {
+pub spec fn is_near(member: Feature, apex: Feature, tolerances: Tolerances) -> Bool {
   member.intensity <= apex.intensity
     and apex.time - tolerances.window <= member.time <= apex.time + tolerances.window
 }

@@ -18,6 +18,14 @@ pub type History { pub readonly revisions: List<Revision> = [] }
   // **Rising numbers.** Revisions count up from 1, with no gaps.
   claim every at, revision in @revisions { revision.number == at + 1 }
 
+// Where a feature is, for a client that has kept the latest change for each in these revisions.
+pub spec fn replayed(revisions: [Revision], id: Int) -> Placement? {
+  last = revisions.last() else return none
+  at = last.changes.find_last_where(change => change.id == id)
+    else return replayed(revisions[..revisions.size - 1], id)
+  last.changes[at].placement
+}
+
 pub fn History.new() -> History { History {} }
 
 pub fn History.latest(self) -> Size { @revisions.size }
@@ -25,6 +33,7 @@ pub fn History.latest(self) -> Size { @revisions.size }
 pub fn History.record(edit self, take changes: List<Change>) {
   claim @latest() == old @latest() + 1
   claim @revisions[..old @latest()] == old @revisions
+  claim @revisions[old @latest()].changes == old changes
 
   @revisions.push(Revision { number: @latest() + 1, changes })
 }
