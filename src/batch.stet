@@ -29,6 +29,32 @@ pub type Batch {
     )
   }
 
+  // **Just what changed.** A revision has the new feature, and then only those that it moved.
+  claim every at, revision in @history.revisions {
+    is_exact(revision.changes, @history.revisions[..at])
+  }
+
+  // **The past stays.** Nothing changes a revision that has been made, or a feature that arrived.
+  claim every method {
+    (old @history.revisions).is_prefix_of(@history.revisions)
+      and (old @grouper.groups.features).is_prefix_of(@grouper.groups.features)
+      and @grouper.groups.tolerances == old @grouper.groups.tolerances
+      and @id == old @id
+  }
+
+// True if the changes are for the feature that came after the earlier revisions, and then for ones
+// that those had put somewhere else, in their order of arrival.
+spec fn is_exact(changes: [Change], earlier: [Revision]) -> Bool {
+  changes.size > 0
+    and changes[0].id == earlier.size
+    and (every change in changes { change.placement.apex <= earlier.size })
+    and every j in 1..changes.size {
+      changes[j].id < earlier.size
+        and history.replayed(earlier, changes[j].id) != changes[j].placement
+        and every i in 1..j { changes[i].id < changes[j].id }
+    }
+}
+
 // True if the revisions place each feature that had arrived by then, and no other, in a group that
 // it fits.
 spec fn keeps_the_rules(revisions: [Revision], all: [Feature], tolerances: Tolerances) -> Bool {
@@ -140,6 +166,25 @@ pub fn Batch.groups_between(self, low: Size, high: Size, max_groups: Size) -> Pa
 // Returns the revisions from `first` through `last`, or those that fit in `max_ions`. The one after
 // the latest may be asked for, since that's where a reader that's up to date would begin.
 pub fn Batch.updates(self, first: RevisionNumber, last: Size, max_ions: Size) -> Page<Update> {
+  claim fails == (first > @history.latest() + 1)
+
+  // **Revisions are read as they were made,** in order and with none left out.
+  claim if succeeds {
+    every at, update in result.items {
+      update.number == first + at
+        and update.number <= min(last, @history.latest())
+        and @shows_all(update.ions, @history.revisions[update.number - 1].changes)
+    }
+  }
+
+  claim if succeeds {
+    if result.next is some(next) {
+      first < next <= min(last, @history.latest()) and next == first + result.items.size
+    } else {
+      first + result.items.size > min(last, @history.latest())
+    }
+  }
+
   if first > @history.latest() + 1 { fail Refusal.future_revision }
   items = @history.page(first, last, max_ions).map(revision => Update {
     number: revision.number,
@@ -148,6 +193,21 @@ pub fn Batch.updates(self, first: RevisionNumber, last: Size, max_ions: Size) ->
 
   next = first + items.size
   Page { items, next: if next <= min(last, @history.latest()) { next } else { none } }
+}
+
+// True if the ion tells a client that this feature has this placement.
+spec fn Batch.shows(self, ion: Ion, id: Int, placement: Placement) -> Bool {
+  all = @grouper.groups.features
+  0 <= id < all.size
+    and placement.apex < all.size
+    and ion.feature == all[id]
+    and ion.reading == placement.reading
+    and ion.apex == all[placement.apex].name
+}
+
+spec fn Batch.shows_all(self, ions: [Ion], changes: [Change]) -> Bool {
+  ions.size == changes.size
+    and every at, change in changes { @shows(ions[at], change.id, change.placement) }
 }
 
 fn Batch.placement(self, id: FeatureId) -> Placement { @grouper.groups.placements[id] }

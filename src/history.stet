@@ -43,6 +43,7 @@ pub fn History.record(edit self, take changes: List<Change>) {
 pub fn History.page(self, first: RevisionNumber, last: Size, max_changes: Size) -> [Revision] {
   // **No gaps.** A reader that asks next for the revision after the page misses none.
   claim every at, revision in result { revision.number == first + at and revision.number <= last }
+  claim every at, revision in result { revision == @revisions[first - 1 + at] }
   claim result.is_empty() == (first > min(last, @latest()))
 
   limit = min(last, @latest())
