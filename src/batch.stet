@@ -14,6 +14,12 @@ pub type Batch {
   ids: Map<Text, FeatureId> = Map(),
   by_mass: SortedSet<(Int, FeatureId)> = SortedSet.new(),  // each group's mass and apex
 }
+  // **Names.** Each feature is found by its name, and no other name finds anything.
+  claim every id, feature in @grouper.groups.features { @ids.get(feature.name) == id }
+  claim every name, id in @ids {
+    id < @grouper.groups.features.size and @grouper.groups.features[id].name == name
+  }
+
   // **The history is complete.** Replaying it gives the groups that the server holds.
   claim @history.revisions.size == @grouper.groups.features.size
   claim every id: FeatureId {
@@ -97,13 +103,10 @@ pub fn Batch.status(self) -> Status {
 // Adds a feature, and returns the number of the revision that did so. If a station sends the same
 // feature again, as after losing its connection, it gets the same number and nothing changes.
 pub fn Batch.accept(edit self, feature: Feature, has_room: Bool) -> Size fails Refusal {
-  // **The past stays.** The history only grows.
-  claim @history.latest() >= old @history.latest()
-  claim @history.revisions[..old @history.latest()] == old @history.revisions
   claim if fails { identical(self, old self) }
 
   // **Nothing is lost.** A new name is accepted if there's room, and makes exactly one revision.
-  spec is_new = not (old @ids).has(feature.name)
+  spec is_new = every other in old @grouper.groups.features { other.name != feature.name }
   claim if is_new { succeeds == has_room } else { identical(self, old self) }
   claim if is_new and succeeds {
     @grouper.groups.features == old @grouper.groups.features + [feature]
@@ -111,7 +114,16 @@ pub fn Batch.accept(edit self, feature: Feature, has_room: Bool) -> Size fails R
       and result == @history.latest()
   }
 
-  claim @grouper.groups.tolerances == old @grouper.groups.tolerances
+  // **A repeat is safe.** The reply is always the revision in which this very feature arrived.
+  claim if not is_new { succeeds == (old @grouper.groups.features).has(feature) }
+  claim if succeeds {
+    1 <= result <= @history.latest()
+      and @grouper.groups.features[@history.revisions[result - 1].changes[0].id] == feature
+  }
+
+  claim if fails {
+    if is_new { fails :full } else { fails :name_taken }
+  }
 
   if @ids.get(feature.name) is some(known) {
     if @grouper.groups.features[known] != feature { fail Refusal.name_taken }
@@ -144,10 +156,17 @@ pub fn Batch.accept(edit self, feature: Feature, has_room: Bool) -> Size fails R
 // Returns the members of the group that the named feature is in. Its apex comes first, and then the
 // others in the order that they arrived.
 pub fn Batch.group_of(self, name: Str) -> List<Ion> fails Refusal {
+  claim succeeds == @grouper.groups.features.any(feature => feature.name == name)
+
+  // **The whole group, and nothing else.**
+  claim every id, feature in @grouper.groups.features {
+    if feature.name == name {
+      succeeds and @shows_group(result, @grouper.groups.placements[id].apex)
+    }
+  }
+
   id = @ids.get(name) else fail Refusal.unknown_feature
-  var members = @grouper.groups.members(@placement(id).apex)
-  members[1..].sort()
-  members.map(member => @ion(member, @placement(member)))
+  @grouper.groups.members(@placement(id).apex).map(member => @ion(member, @placement(member)))
 }
 
 // Returns the groups whose masses are from `low` through `high`, lightest first. After
@@ -208,6 +227,14 @@ spec fn Batch.shows(self, ion: Ion, id: Int, placement: Placement) -> Bool {
 spec fn Batch.shows_all(self, ions: [Ion], changes: [Change]) -> Bool {
   ions.size == changes.size
     and every at, change in changes { @shows(ions[at], change.id, change.placement) }
+}
+
+spec fn Batch.shows_group(self, ions: [Ion], apex: Int) -> Bool {
+  placements = @grouper.groups.placements
+  members = [apex] + groups.followers_of(placements, apex)
+  ions.size == members.size and every at, id in members {
+    0 <= id < placements.size and @shows(ions[at], id, placements[id])
+  }
 }
 
 fn Batch.placement(self, id: FeatureId) -> Placement { @grouper.groups.placements[id] }

@@ -84,15 +84,53 @@ pub fn Groups.is_apex(self, id: FeatureId) -> Bool {
   @placements[id].apex == id
 }
 
-// Lists a group, with its apex first.
+// A group's members apart from its apex, in their order of arrival.
+pub spec fn followers_of(placements: [Placement], apex: Int) -> [Int] {
+  claim every id in result {
+    0 <= id < placements.size and id != apex and placements[id].apex == apex
+  }
+
+  claim every id in 0..placements.size {
+    if id != apex and placements[id].apex == apex { result.has(id) }
+  }
+
+  claim every j in 0..result.size {
+    every i in 0..j { result[i] < result[j] }
+  }
+
+  range_list(0, placements.size).filter(id => id != apex and placements[id].apex == apex)
+}
+
+// Lists a group, with its apex first, and then the others in the order that they arrived.
 pub fn Groups.members(self, apex: FeatureId) -> List<FeatureId> {
   require apex < @placements.size and @placements[apex].apex == apex
+  claim result == [apex] + followers_of(@placements, apex)
   claim every id: FeatureId {
     result.count(member => member == id)
       == if id < @placements.size and @placements[id].apex == apex { 1 } else { 0 }
   }
 
-  [apex] + @followers[apex].keys()
+  var ids = @followers[apex].keys()
+  prove every id: FeatureId {
+    ids.count(member => member == id) == if @followers[apex].has(id) { 1 } else { 0 }
+  }
+
+  ids.sort()
+  prove every id: FeatureId {
+    ids.count(member => member == id) == if @followers[apex].has(id) { 1 } else { 0 }
+  }
+
+  spec expected = followers_of(@placements, apex)
+  prove every j in 0..ids.size {
+    every i in 0..j { ids[i] < ids[j] }
+  }
+
+  prove every id in ids { @followers[apex].has(id) }
+  prove every id in ids { expected.has(id) }
+  prove every id in expected { 0 <= id < @placements.size and @followers[apex].has(id) }
+  prove every id in expected { ids.has(id) }
+  proof same_members_sorted<Int>(ids, expected, (a, b) => a < b)
+  [apex] + ids
 }
 
 pub fn Groups.member_count(self, apex: FeatureId) -> Size {
