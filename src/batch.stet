@@ -1,24 +1,30 @@
 // One sample batch: its features, their groups and every revision so far. Nothing here waits.
-import sorted { SortedSet }
+import sorted { SortedMap }
 import ./features { Feature, Millis, Name, Reading, Tolerances }
 import ./grouper { Grouper }
-import ./groups { FeatureId, Placement }
+import ./groups { FeatureId, Move, Placement }
 import ./history { Change, History, Revision, RevisionNumber }
 import ./masses { Mass }
 import ./refusal { Refusal }
+
+// The keys are each group's mass and apex.
+type MassIndex = SortedMap<(Int, FeatureId), ()>
 
 pub type Batch {
   id: Text,  // lets a client that reconnects tell whether its revision numbers still apply
   pub readonly grouper: Grouper,
   pub readonly history: History = History(),
   ids: Map<Text, FeatureId> = Map(),
-  by_mass: SortedSet<(Int, FeatureId)> = SortedSet.new(),  // each group's mass and apex
+  by_mass: MassIndex = SortedMap.new(),
 }
   // **Names.** Each feature is found by its name, and no other name finds anything.
   claim every id, feature in @grouper.groups.features { @ids.get(feature.name) == id }
   claim every name, id in @ids {
     id < @grouper.groups.features.size and @grouper.groups.features[id].name == name
   }
+
+  // **Masses.** The index has each group under the mass that it has now, and nothing else.
+  claim @by_mass.is_valid() and indexes(@by_mass, @grouper.groups.placements)
 
   // **The history is complete.** Replaying it gives the groups that the server holds.
   claim @history.revisions.size == @grouper.groups.features.size
@@ -47,6 +53,14 @@ pub type Batch {
       and @grouper.groups.tolerances == old @grouper.groups.tolerances
       and @id == old @id
   }
+
+spec fn indexes(by_mass: MassIndex, placements: [Placement]) -> Bool {
+  every key: (Int, FeatureId) { by_mass.has(key) == is_group(key, placements) }
+}
+
+spec fn is_group(key: (Int, FeatureId), placements: [Placement]) -> Bool {
+  placements.get(key.1) is some(own) and own.apex == key.1 and own.reading.mass == key.0
+}
 
 // True if the changes are for the feature that came after the earlier revisions, and then for ones
 // that those had put somewhere else, in their order of arrival.
@@ -97,7 +111,7 @@ pub fn Batch.new(id: Str, tolerances: Tolerances) -> Batch {
 }
 
 pub fn Batch.status(self) -> Status {
-  Status { id: @id, group_count: @by_mass.size(), tolerances: @grouper.groups.tolerances }
+  Status { id: @id, group_count: @by_mass.size, tolerances: @grouper.groups.tolerances }
 }
 
 // Adds a feature, and returns the number of the revision that did so. If a station sends the same
@@ -137,12 +151,7 @@ pub fn Batch.accept(edit self, feature: Feature, has_room: Bool) -> Size fails R
   moves = @grouper.add(feature)
   placements = @grouper.groups.placements
   changed = [id] + moves.map(move => move.id)
-  for move in moves { _ = @by_mass.remove((move.from.reading.mass, move.id)) }
-  for each_id in changed {
-    Placement { apex, reading } = placements[each_id]
-    if apex == each_id { _ = @by_mass.add((reading.mass, apex)) }
-  }
-
+  reindex(edit @by_mass, moves, changed, placements)
   @history.record(changed.map(each_id => Change { id: each_id, placement: placements[each_id] }))
   prove @history.revisions[..id] == old @history.revisions
   prove every other: FeatureId {
@@ -151,6 +160,42 @@ pub fn Batch.accept(edit self, feature: Feature, has_room: Bool) -> Size fails R
 
   prove keeps_the_rules(@history.revisions, @grouper.groups.features, @grouper.groups.tolerances)
   @history.latest()
+}
+
+// Takes out the keys that the moved features had, and puts in those of the changed ones that are
+// apexes.
+fn reindex(edit by_mass: MassIndex, moves: [Move], changed: [FeatureId], placements: [Placement]) {
+  proved require by_mass.is_valid() and every id in changed { id < placements.size }
+  claim by_mass.is_valid()
+  claim every key: (Int, FeatureId) {
+    by_mass.has(key)
+      == ((changed.has(key.1) and is_group(key, placements))
+        or ((old by_mass).has(key)
+          and not moves.any(move => (move.from.reading.mass, move.id) == key)))
+  }
+
+  for at, move in moves {
+    invariant by_mass.is_valid()
+    invariant every key: (Int, FeatureId) {
+      by_mass.has(key)
+        == ((old by_mass).has(key)
+          and not moves[..at].any(done => (done.from.reading.mass, done.id) == key))
+    }
+
+    _ = by_mass.remove((move.from.reading.mass, move.id))
+  }
+
+  spec kept = by_mass
+  for at, id in changed {
+    invariant by_mass.is_valid()
+    invariant every key: (Int, FeatureId) {
+      by_mass.has(key)
+        == (kept.has(key) or (changed[..at].has(key.1) and is_group(key, placements)))
+    }
+
+    Placement { apex, reading } = placements[id]
+    if apex == id { _ = by_mass.put((reading.mass, apex), ()) }
+  }
 }
 
 // Returns the members of the group that the named feature is in. Its apex comes first, and then the
@@ -174,7 +219,8 @@ pub fn Batch.group_of(self, name: Str) -> List<Ion> fails Refusal {
 // mass.
 pub fn Batch.groups_between(self, low: Size, high: Size, max_groups: Size) -> Page<Summary> {
   var items = List<Summary>()
-  for (mass, apex) in @by_mass.iter().at_least((low, 0)).less_than((high + 1, 0)) {
+  for entry in @by_mass.iter().at_least((low, 0)).less_than((high + 1, 0)) {
+    (mass, apex) = entry.key
     if items.size >= max_groups and items.last()?.mass != mass { return Page { items, next: mass } }
     items.push(@summary(apex))
   }
