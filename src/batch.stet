@@ -218,8 +218,48 @@ pub fn Batch.group_of(self, name: Str) -> List<Ion> fails Refusal {
 // `max_groups`, the page ends as soon as the mass changes, so that the next one can begin at a
 // mass.
 pub fn Batch.groups_between(self, low: Size, high: Size, max_groups: Size) -> Page<Summary> {
+  spec end = result.next else high + 1
+
+  // **Just the groups in the range,** as far as the page goes.
+  claim every group in result.items { @is_current(group) and low <= group.mass < end }
+  claim every id, placement in @grouper.groups.placements {
+    if placement.apex == id and low <= placement.reading.mass < end {
+      result.items.any(group => group.apex == @grouper.groups.features[id].name)
+    }
+  }
+
+  // **Each once,** by mass and then by when its apex arrived.
+  claim every j in 1..result.items.size { @comes_before(result.items[j - 1], result.items[j]) }
+
+  // Only a full page ends early, so a reader that follows `next` gets to the end.
+  claim if result.next is some(next) { next <= high and result.items.size >= max_groups }
+
   var items = List<Summary>()
-  for entry in @by_mass.iter().at_least((low, 0)).less_than((high + 1, 0)) {
+  in_range = @by_mass.iter().at_least((low, 0)).less_than((high + 1, 0))
+  spec entries = in_range.entries()
+  proof in_range.is_ascending_when_valid()
+  prove every j in 0..entries.size {
+    every i in 0..j { entries[i].key < entries[j].key }
+  }
+
+  prove every entry in entries { @by_mass.has(entry.key) and low <= entry.key.0 <= high }
+  prove every entry in entries { is_group(entry.key, @grouper.groups.placements) }
+  prove every id, placement in @grouper.groups.placements {
+    if placement.apex == id and low <= placement.reading.mass <= high {
+      entries.any(entry => entry.key == (placement.reading.mass, id))
+    }
+  } by {
+    prove if placement.apex == id { @by_mass.has((placement.reading.mass, id)) }
+  }
+
+  for entry in in_range {
+    invariant items.size <= entries.size and _rest.entries() == entries[items.size..]
+    invariant every at, group in items {
+      @is_current(group)
+        and @ids.get(group.apex) == entries[at].key.1
+        and group.mass == entries[at].key.0
+    }
+
     (mass, apex) = entry.key
     if items.size >= max_groups and items.last()?.mass != mass { return Page { items, next: mass } }
     items.push(@summary(apex))
@@ -283,9 +323,29 @@ spec fn Batch.shows_group(self, ions: [Ion], apex: Int) -> Bool {
   }
 }
 
+// True if the summary is that of a group which the batch has now.
+spec fn Batch.is_current(self, group: Summary) -> Bool {
+  placements = @grouper.groups.placements
+  @ids.get(group.apex) is some(apex)
+    and apex < placements.size
+    and placements[apex].apex == apex
+    and group.mass == placements[apex].reading.mass
+    and group.time == @grouper.groups.features[apex].time
+    and group.member_count == 1 + groups.followers_of(placements, apex).size
+}
+
+spec fn Batch.comes_before(self, a: Summary, b: Summary) -> Bool {
+  @ids.get(a.apex) is some(first)
+    and @ids.get(b.apex) is some(second)
+    and (a.mass, first) < (b.mass, second)
+}
+
 fn Batch.placement(self, id: FeatureId) -> Placement { @grouper.groups.placements[id] }
 
 fn Batch.summary(self, apex: FeatureId) -> Summary {
+  proved require @grouper.groups.placements.get(apex)?.apex == apex
+  claim @is_current(result) and @ids.get(result.apex) == apex
+
   feature = @grouper.groups.features[apex]
   Summary {
     apex: feature.name,

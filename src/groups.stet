@@ -136,6 +136,7 @@ pub fn Groups.members(self, apex: FeatureId) -> List<FeatureId> {
 pub fn Groups.member_count(self, apex: FeatureId) -> Size {
   require apex < @placements.size and @placements[apex].apex == apex
   claim result == @members(apex).size
+  claim result == 1 + followers_of(@placements, apex).size
 
   1 + @followers[apex].size
 }
