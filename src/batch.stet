@@ -291,11 +291,7 @@ pub fn Batch.updates(self, first: RevisionNumber, last: Size, max_ions: Size) ->
   }
 
   if first > @history.latest() + 1 { fail Refusal.future_revision }
-  items = @history.page(first, last, max_ions).map(revision => Update {
-    number: revision.number,
-    ions: revision.changes.map(change => @ion(change.id, change.placement)),
-  })
-
+  items = @history.page(first, last, max_ions).map(revision => @update(revision))
   next = first + items.size
   Page { items, next: if next <= min(last, @history.latest()) { next } else { none } }
 }
@@ -355,7 +351,25 @@ fn Batch.summary(self, apex: FeatureId) -> Summary {
   }
 }
 
+fn Batch.update(self, revision: Revision) -> Update {
+  proved require @history.revisions.get(revision.number - 1) == revision
+  claim never panics
+  claim result.number == revision.number and @shows_all(result.ions, revision.changes)
+
+  prove is_exact(revision.changes, @history.revisions[..revision.number - 1])
+  prove every change in revision.changes {
+    change.id < revision.number and change.placement.apex < revision.number
+  }
+
+  Update {
+    number: revision.number,
+    ions: revision.changes.map(change => @ion(change.id, change.placement)),
+  }
+}
+
 fn Batch.ion(self, id: FeatureId, placement: Placement) -> Ion {
+  require id < @grouper.groups.features.size and placement.apex < @grouper.groups.features.size
+
   all = @grouper.groups.features
   Ion { feature: all[id], reading: placement.reading, apex: all[placement.apex].name }
 }

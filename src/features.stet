@@ -31,7 +31,13 @@ pub fn Feature.read_as(self, adduct: Adduct) -> Reading? {
 }
 
 // All of the feature's readings, in the order of the adduct table.
-pub fn Feature.readings(self) -> List<Reading> { Adduct.all.filter_map(adduct => @read_as(adduct)) }
+pub fn Feature.readings(self) -> List<Reading> {
+  claim not result.is_empty()
+  claim every reading in result { reading.is_true_of(self) }
+
+  prove @read_as(@plain_reading().adduct) is not none
+  Adduct.all.filter_map(adduct => @read_as(adduct))
+}
 
 // With nothing else to go by, a feature is taken to be protonated.
 pub fn Feature.plain_reading(self) -> Reading {

@@ -8,7 +8,7 @@
 // An apex's choice depends only on the features near it that no stronger apex has taken. So an
 // arrival only unsettles the apexes near it, and each feature that they move only unsettles weaker
 // ones. Settling them from the strongest down visits each at most once.
-import sorted { SortedSet }
+import sorted { SortedMap }
 import ./adducts { Adduct }
 import ./features { Feature, Reading, Tolerances }
 import ./groups { FeatureId, Groups, Move, Placement }
@@ -20,9 +20,16 @@ pub type Grouper {
   // The apexes as of the last arrival. Any that this one makes are queued as they're moved.
   apexes: IonIndex,
 }
+  // The indexes only have the ids of features that have arrived.
+  claim @all.has_only_ids_below(@groups.features.size)
+  claim @apexes.has_only_ids_below(@groups.features.size)
 
 // Features that may have to choose again, with the strongest first.
-type Queue = SortedSet<(Int, Text, FeatureId)>
+type Queue = SortedMap<(Int, Text, FeatureId), ()>
+
+spec fn Grouper.knows_all(self, queue: Queue) -> Bool {
+  queue.is_valid() and every entry in queue.entries() { entry.key.2 < @groups.features.size }
+}
 
 pub fn Grouper.new(tolerances: Tolerances) -> Grouper {
   Grouper { groups: Groups(tolerances), all: IonIndex(tolerances), apexes: IonIndex(tolerances) }
@@ -65,18 +72,26 @@ fn Grouper.regroup(edit self, new_id: FeatureId) -> Map<FeatureId, Placement> {
   claim every id, from in result { id < new_id and from == before[id] }
   claim every id in 0..new_id { result.has(id) or @groups.placements[id] == before[id] }
 
-  var unsettled: Queue = SortedSet.new(), origins = Map<FeatureId, Placement>()
-  for id in [new_id] + @apexes_near(new_id) { @enqueue(edit unsettled, id) }
-  while unsettled.pop_first() is some((_, _, apex)) {
+  var unsettled: Queue = SortedMap.new(), origins = Map<FeatureId, Placement>()
+  for id in [new_id] + @apexes_near(new_id) {
+    invariant @knows_all(unsettled)
+
+    @enqueue(edit unsettled, id)
+  }
+
+  while unsettled.pop_first() is some(strongest) {
+    invariant @knows_all(unsettled)
     invariant @groups.features == old @groups.features
     invariant @groups.tolerances == old @groups.tolerances
     invariant every id, from in origins { id < new_id and from == before[id] }
     invariant every id in 0..new_id { origins.has(id) or @groups.placements[id] == before[id] }
 
+    apex = strongest.key.2
     if not @groups.is_apex(apex) { continue }  // A stronger one has taken it meanwhile.
     spec unmoved = @groups.placements
     moves = @settle(apex)
     for at, move in moves {
+      invariant @knows_all(unsettled)
       invariant every id, from in origins { id < new_id and from == before[id] }
       invariant every id in 0..new_id { origins.has(id) or unmoved[id] == before[id] }
       invariant every done in moves[..at] { done.id == new_id or origins.has(done.id) }
@@ -111,6 +126,7 @@ fn net_moves(origins: Map<FeatureId, Placement>, placements: [Placement]) -> Lis
 
 // Gives an apex its best reading, and all the features that fit it and are free to join.
 fn Grouper.settle(edit self, apex: FeatureId) -> List<Move> {
+  require apex < @groups.features.size and @groups.is_apex(apex)
   claim @groups.features == old @groups.features and @groups.tolerances == old @groups.tolerances
   claim groups.accounts_for(result, old @groups.placements, @groups.placements)
 
@@ -121,6 +137,7 @@ fn Grouper.settle(edit self, apex: FeatureId) -> List<Move> {
   for id in @free_features(apex, reading) {
     invariant @groups.features == old @groups.features
     invariant @groups.tolerances == old @groups.tolerances
+    invariant @groups.placements[apex].apex == apex
     invariant groups.accounts_for(moves, old @groups.placements, @groups.placements)
 
     if @groups.placements[id].apex != apex { @groups.offer(id, apex, edit moves) }
@@ -131,6 +148,7 @@ fn Grouper.settle(edit self, apex: FeatureId) -> List<Move> {
 
 // A tie goes to the reading that comes first in the adduct table.
 fn Grouper.best_reading(self, apex: FeatureId) -> Reading {
+  require apex < @groups.features.size
   claim result.is_true_of(@groups.features[apex])
 
   readings = @groups.features[apex].readings()
@@ -140,6 +158,8 @@ fn Grouper.best_reading(self, apex: FeatureId) -> Reading {
 
 // Counts the different adducts that an apex's group would have if the apex were read that way.
 fn Grouper.adduct_count(self, apex: FeatureId, reading: Reading) -> Size {
+  require apex < @groups.features.size
+
   var seen: List<Adduct> = [reading.adduct]
   for id in @free_features(apex, reading) {
     if @groups.fit(id, apex, reading) is some(fit) { seen.push_unique(fit.adduct) }
@@ -150,33 +170,52 @@ fn Grouper.adduct_count(self, apex: FeatureId, reading: Reading) -> Size {
 
 // Returns the features that might fit a reading of an apex, apart from those of stronger apexes.
 fn Grouper.free_features(self, apex: FeatureId, reading: Reading) -> List<FeatureId> {
+  require apex < @groups.features.size
+  claim every id in result { id < @groups.features.size }
+
   @all.near(@groups.features[apex].time, reading.mass)
     .filter(id => not @is_stronger(@groups.placements[id].apex, apex))
 }
 
 // Queues whichever features could choose differently, now that `mover` has moved the feature `id`.
 fn Grouper.enqueue_affected(self, edit unsettled: Queue, id: FeatureId, mover: FeatureId) {
+  require id < @groups.features.size and mover < @groups.features.size
+  claim if @knows_all(old unsettled) { @knows_all(unsettled) }
+
   for other in [id] + @apexes_near(id) {
+    invariant if @knows_all(old unsettled) { @knows_all(unsettled) }
+
     if @groups.is_apex(other) and @is_stronger(mover, other) { @enqueue(edit unsettled, other) }
   }
 }
 
 fn Grouper.enqueue(self, edit unsettled: Queue, id: FeatureId) {
+  require id < @groups.features.size
+  claim if @knows_all(old unsettled) { @knows_all(unsettled) }
+
   feature = @groups.features[id]
-  _ = unsettled.add((-feature.intensity, feature.name, id))
+  _ = unsettled.put((-feature.intensity, feature.name, id), ())
 }
 
 // Returns the apexes that could share a group with a feature, however either was read.
 fn Grouper.apexes_near(self, id: FeatureId) -> List<FeatureId> {
+  require id < @groups.features.size
+  claim every other in result { other < @groups.features.size }
+
   feature = @groups.features[id]
   feature.readings().flat_map(reading => @apexes.near(feature.time, reading.mass))
 }
 
 fn Grouper.is_stronger(self, id: FeatureId, other: FeatureId) -> Bool {
+  require id < @groups.features.size and other < @groups.features.size
+
   @groups.features[id].is_stronger_than(@groups.features[other])
 }
 
 fn Grouper.update_apexes(edit self, new_id: FeatureId, moves: [Move]) {
+  proved require new_id < @groups.features.size
+    and every move in moves { move.id < @groups.features.size }
+
   if @groups.is_apex(new_id) { @apexes.add(new_id, @groups.features[new_id]) }
   for move in moves {
     if @groups.is_apex(move.id) {

@@ -1,5 +1,5 @@
 // Finds the features that elute near a time and could have a neutral mass.
-import sorted { SortedSet }
+import sorted { SortedMap }
 import ./features { Feature, Millis, Tolerances }
 import ./groups { FeatureId }
 import ./masses { Mass }
@@ -7,29 +7,73 @@ import ./masses { Mass }
 // There's an entry for each reading of a feature, which is its time slot, that mass and its id.
 pub type IonIndex {
   tolerances: Tolerances,
-  entries: SortedSet<(Int, Int, FeatureId)> = SortedSet.new(),
+  entries: SortedMap<(Int, Int, FeatureId), ()> = SortedMap.new(),
+}
+  claim @entries.is_valid()
+
+pub spec fn IonIndex.has_only_ids_below(self, count: Int) -> Bool {
+  every entry in @entries.entries() { entry.key.2 < count }
 }
 
 pub fn IonIndex.new(tolerances: Tolerances) -> IonIndex { IonIndex { tolerances } }
 
 pub fn IonIndex.add(edit self, id: FeatureId, feature: Feature) {
+  claim every count: Size {
+    if (old self).has_only_ids_below(count) and id < count { @has_only_ids_below(count) }
+  }
+
   slot = @slot(feature.time)
-  for reading in feature.readings() { _ = @entries.add((slot, reading.mass, id)) }
+  for reading in feature.readings() {
+    invariant every count: Size {
+      if (old self).has_only_ids_below(count) and id < count { @has_only_ids_below(count) }
+    }
+
+    _ = @entries.put((slot, reading.mass, id), ())
+  }
 }
 
 pub fn IonIndex.remove(edit self, id: FeatureId, feature: Feature) {
+  claim every count: Size {
+    if (old self).has_only_ids_below(count) { @has_only_ids_below(count) }
+  }
+
   slot = @slot(feature.time)
-  for reading in feature.readings() { _ = @entries.remove((slot, reading.mass, id)) }
+  for reading in feature.readings() {
+    invariant every count: Size {
+      if (old self).has_only_ids_below(count) { @has_only_ids_below(count) }
+    }
+
+    _ = @entries.remove((slot, reading.mass, id))
+  }
 }
 
 // Returns every feature within a window of `time` that has a reading which agrees with `mass`. It
 // may repeat one, or add some that elute a little further away.
 pub fn IonIndex.near(self, time: Millis, mass: Mass) -> List<FeatureId> {
+  claim every count: Size {
+    if @has_only_ids_below(count) {
+      every id in result { id < count }
+    }
+  }
+
   (low, high) = masses.agreeing_range(mass, @tolerances.ppm)
   var found = List<FeatureId>()
   for slot in @slot(time - @tolerances.window)..=@slot(time + @tolerances.window) {
+    invariant every count: Size {
+      if @has_only_ids_below(count) {
+        every id in found { id < count }
+      }
+    }
+
     for entry in @entries.iter().at_least((slot, low, 0)).less_than((slot, high + 1, 0)) {
-      found.push(entry.2)
+      invariant every count: Size {
+        if @has_only_ids_below(count) {
+          (every id in found { id < count })
+            and every left in _rest.entries() { left.key.2 < count }
+        }
+      }
+
+      found.push(entry.key.2)
     }
   }
 

@@ -1,6 +1,7 @@
 // The one task that holds the batch. Connections send it requests, which it answers in turn, so
 // nobody sees a regrouping that's half done.
 import codec
+import sorted
 import tasks
 import server/config
 import server/mailbox
@@ -55,6 +56,10 @@ pub fn run(tolerances: Tolerances, watch: fn(Batch)) {
 }
 
 fn answer(edit current: Batch, request: Request, has_room: Bool) -> Answer {
+  // A panic here would stop the server, and lose the batch. The exception is for an index that has
+  // 2^48 entries, which no memory holds.
+  claim never panics except [sorted.SortedMap.count_one_more]
+
   latest = current.history.latest()
   match request {
     :add(feature) => Answer.added(current.accept(feature, has_room))

@@ -15,6 +15,8 @@ pub type Command = adducts | subscribe(first: RevisionNumber) | ask(Request)
 // ## Commands
 
 pub fn parse(line: [u8]) -> Command fails Refusal {
+  claim never panics
+
   text = line.utf8() else fail Refusal.unknown_command
   match text.words().list() {
     ["FEATURE", name, mz, charge, time, intensity] =>
