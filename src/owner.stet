@@ -60,6 +60,12 @@ fn answer(edit current: Batch, request: Request, has_room: Bool) -> Answer {
   // 2^48 entries, which no memory holds.
   claim never panics except [sorted.SortedMap.count_one_more]
 
+  // **A query or a refusal changes nothing,** and a feature that's acknowledged is in the batch.
+  claim if result is not :added(_) { identical(current, old current) }
+  claim if result is :added(revision) {
+    request is :add(feature) and current.grouper.groups.features.get(revision - 1) == feature
+  }
+
   latest = current.history.latest()
   match request {
     :add(feature) => Answer.added(current.accept(feature, has_room))
