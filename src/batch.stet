@@ -6,16 +6,14 @@ import ./groups { FeatureId, Move, Placement }
 import ./history { Change, History, Revision, RevisionNumber }
 import ./masses { Mass }
 import ./refusal { Refusal }
-
-// The keys are each group's mass and apex.
-type MassIndex = SortedMap<(Int, FeatureId), ()>
+import ./mass_index
 
 pub type Batch {
   id: Text,  // lets a client that reconnects tell whether its revision numbers still apply
   pub readonly grouper: Grouper,
   pub readonly history: History = History(),
   ids: Map<Text, FeatureId> = Map(),
-  by_mass: MassIndex = SortedMap.new(),
+  by_mass: mass_index.MassIndex = SortedMap.new(),
 }
   // **Names.** Each feature is found by its name, and no other name finds anything.
   claim every id, feature in @grouper.groups.features { @ids.get(feature.name) == id }
@@ -24,7 +22,7 @@ pub type Batch {
   }
 
   // **Masses.** The index has each group under the mass that it has now, and nothing else.
-  claim @by_mass.is_valid() and indexes(@by_mass, @grouper.groups.placements)
+  claim @by_mass.is_valid() and mass_index.indexes(@by_mass, @grouper.groups.placements)
 
   // **The history is complete.** Replaying it gives the groups that the server holds.
   claim @history.revisions.size == @grouper.groups.features.size
@@ -53,14 +51,6 @@ pub type Batch {
       and @grouper.groups.tolerances == old @grouper.groups.tolerances
       and @id == old @id
   }
-
-spec fn indexes(by_mass: MassIndex, placements: [Placement]) -> Bool {
-  every key: (Int, FeatureId) { by_mass.has(key) == is_group(key, placements) }
-}
-
-spec fn is_group(key: (Int, FeatureId), placements: [Placement]) -> Bool {
-  placements.get(key.1) is some(own) and own.apex == key.1 and own.reading.mass == key.0
-}
 
 // True if the changes are for the feature that came after the earlier revisions, and then for ones
 // that those had put somewhere else, in their order of arrival.
@@ -111,6 +101,9 @@ pub fn Batch.new(id: Str, tolerances: Tolerances) -> Batch {
 }
 
 pub fn Batch.status(self) -> Status {
+  claim result.group_count == mass_index.apexes_of(@grouper.groups.placements).size
+
+  proof mass_index.has_an_entry_for_each_group(@by_mass, @grouper.groups.placements)
   Status { id: @id, group_count: @by_mass.size, tolerances: @grouper.groups.tolerances }
 }
 
@@ -151,7 +144,7 @@ pub fn Batch.accept(edit self, feature: Feature, has_room: Bool) -> Size fails R
   moves = @grouper.add(feature)
   placements = @grouper.groups.placements
   changed = [id] + moves.map(move => move.id)
-  reindex(edit @by_mass, moves, changed, placements)
+  mass_index.reindex(edit @by_mass, moves, changed, placements)
   @history.record(changed.map(each_id => Change { id: each_id, placement: placements[each_id] }))
   prove @history.revisions[..id] == old @history.revisions
   prove every other: FeatureId {
@@ -160,42 +153,6 @@ pub fn Batch.accept(edit self, feature: Feature, has_room: Bool) -> Size fails R
 
   prove keeps_the_rules(@history.revisions, @grouper.groups.features, @grouper.groups.tolerances)
   @history.latest()
-}
-
-// Takes out the keys that the moved features had, and puts in those of the changed ones that are
-// apexes.
-fn reindex(edit by_mass: MassIndex, moves: [Move], changed: [FeatureId], placements: [Placement]) {
-  proved require by_mass.is_valid() and every id in changed { id < placements.size }
-  claim by_mass.is_valid()
-  claim every key: (Int, FeatureId) {
-    by_mass.has(key)
-      == ((changed.has(key.1) and is_group(key, placements))
-        or ((old by_mass).has(key)
-          and not moves.any(move => (move.from.reading.mass, move.id) == key)))
-  }
-
-  for at, move in moves {
-    invariant by_mass.is_valid()
-    invariant every key: (Int, FeatureId) {
-      by_mass.has(key)
-        == ((old by_mass).has(key)
-          and not moves[..at].any(done => (done.from.reading.mass, done.id) == key))
-    }
-
-    _ = by_mass.remove((move.from.reading.mass, move.id))
-  }
-
-  spec kept = by_mass
-  for at, id in changed {
-    invariant by_mass.is_valid()
-    invariant every key: (Int, FeatureId) {
-      by_mass.has(key)
-        == (kept.has(key) or (changed[..at].has(key.1) and is_group(key, placements)))
-    }
-
-    Placement { apex, reading } = placements[id]
-    if apex == id { _ = by_mass.put((reading.mass, apex), ()) }
-  }
 }
 
 // Returns the members of the group that the named feature is in. Its apex comes first, and then the
@@ -243,7 +200,7 @@ pub fn Batch.groups_between(self, low: Size, high: Size, max_groups: Size) -> Pa
   }
 
   prove every entry in entries { @by_mass.has(entry.key) and low <= entry.key.0 <= high }
-  prove every entry in entries { is_group(entry.key, @grouper.groups.placements) }
+  prove every entry in entries { mass_index.is_group(entry.key, @grouper.groups.placements) }
   prove every id, placement in @grouper.groups.placements {
     if placement.apex == id and low <= placement.reading.mass <= high {
       entries.any(entry => entry.key == (placement.reading.mass, id))
