@@ -27,8 +27,24 @@ pub type Grouper {
 // Features that may have to choose again, with the strongest first.
 type Queue = SortedMap<(Int, Text, FeatureId), ()>
 
-spec fn Grouper.knows_all(self, queue: Queue) -> Bool {
-  queue.is_valid() and every entry in queue.entries() { entry.key.2 < @groups.features.size }
+spec fn is_sound(queue: Queue, all: [Feature]) -> Bool {
+  queue.is_valid() and every entry in queue.entries() {
+    all.get(entry.key.2) is some(feature)
+      and entry.key.0 == -feature.intensity
+      and entry.key.1 == feature.name
+  }
+}
+
+// True if the feature `id` comes after `other` in a queue.
+spec fn is_after(all: [Feature], id: Int, other: Int) -> Bool {
+  all.get(id) is some(a)
+    and all.get(other) is some(b)
+    and (a.intensity < b.intensity
+      or (a.intensity == b.intensity and (b.name < a.name or (a.name == b.name and other < id))))
+}
+
+spec fn is_all_after(queue: Queue, all: [Feature], id: Int) -> Bool {
+  every entry in queue.entries() { is_after(all, entry.key.2, id) }
 }
 
 pub fn Grouper.new(tolerances: Tolerances) -> Grouper {
@@ -74,26 +90,41 @@ fn Grouper.regroup(edit self, new_id: FeatureId) -> Map<FeatureId, Placement> {
 
   var unsettled: Queue = SortedMap.new(), origins = Map<FeatureId, Placement>()
   for id in [new_id] + @apexes_near(new_id) {
-    invariant @knows_all(unsettled)
+    invariant is_sound(unsettled, @groups.features)
 
     @enqueue(edit unsettled, id)
   }
 
+  // This ends, because only features that come after the one being settled are ever queued.
+  spec all = @groups.features
+  spec var waiting = range_list(0, all.size)
+  spec var last: Int? = none
   while unsettled.pop_first() is some(strongest) {
-    invariant @knows_all(unsettled)
+    decreases waiting.size
+    invariant if last is some(settled) { is_all_after(unsettled, all, settled) }
+    invariant every id in 0..all.size {
+      waiting.has(id) or (last is some(settled) and not is_after(all, id, settled))
+    }
+
+    invariant is_sound(unsettled, @groups.features)
     invariant @groups.features == old @groups.features
     invariant @groups.tolerances == old @groups.tolerances
     invariant every id, from in origins { id < new_id and from == before[id] }
     invariant every id in 0..new_id { origins.has(id) or @groups.placements[id] == before[id] }
 
     apex = strongest.key.2
+    prove waiting.has(apex)
+    prove is_all_after(unsettled, all, apex)
+    spec waiting = waiting.filter(id => id != apex)
+    spec last = some(apex)
     if not @groups.is_apex(apex) { continue }  // A stronger one has taken it meanwhile.
     spec unmoved = @groups.placements
     moves = @settle(apex)
     for at, move in moves {
-      invariant @knows_all(unsettled)
+      invariant is_sound(unsettled, @groups.features)
       invariant every id, from in origins { id < new_id and from == before[id] }
       invariant every id in 0..new_id { origins.has(id) or unmoved[id] == before[id] }
+      invariant is_all_after(unsettled, all, apex)
       invariant every done in moves[..at] { done.id == new_id or origins.has(done.id) }
 
       if move.id != new_id and not origins.has(move.id) { origins[move.id] = move.from }
@@ -180,10 +211,20 @@ fn Grouper.free_features(self, apex: FeatureId, reading: Reading) -> List<Featur
 // Queues whichever features could choose differently, now that `mover` has moved the feature `id`.
 fn Grouper.enqueue_affected(self, edit unsettled: Queue, id: FeatureId, mover: FeatureId) {
   require id < @groups.features.size and mover < @groups.features.size
-  claim if @knows_all(old unsettled) { @knows_all(unsettled) }
+  claim if is_sound(old unsettled, @groups.features)
+      and is_all_after(old unsettled, @groups.features, mover) {
+    is_all_after(unsettled, @groups.features, mover)
+  }
+
+  claim if is_sound(old unsettled, @groups.features) { is_sound(unsettled, @groups.features) }
 
   for other in [id] + @apexes_near(id) {
-    invariant if @knows_all(old unsettled) { @knows_all(unsettled) }
+    invariant if is_sound(old unsettled, @groups.features)
+        and is_all_after(old unsettled, @groups.features, mover) {
+      is_all_after(unsettled, @groups.features, mover)
+    }
+
+    invariant if is_sound(old unsettled, @groups.features) { is_sound(unsettled, @groups.features) }
 
     if @groups.is_apex(other) and @is_stronger(mover, other) { @enqueue(edit unsettled, other) }
   }
@@ -191,7 +232,7 @@ fn Grouper.enqueue_affected(self, edit unsettled: Queue, id: FeatureId, mover: F
 
 fn Grouper.enqueue(self, edit unsettled: Queue, id: FeatureId) {
   require id < @groups.features.size
-  claim if @knows_all(old unsettled) { @knows_all(unsettled) }
+  claim if is_sound(old unsettled, @groups.features) { is_sound(unsettled, @groups.features) }
 
   feature = @groups.features[id]
   _ = unsettled.put((-feature.intensity, feature.name, id), ())

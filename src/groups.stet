@@ -203,6 +203,7 @@ fn Groups.isolate(edit self, id: FeatureId, edit moves: List<Move>) {
   @detach(id, edit moves)
   while not @followers[id].is_empty() {
     invariant @features == old @features and @tolerances == old @tolerances
+    decreases @followers[id].size
     invariant @placements[id].apex == id
     invariant keeps_track(old moves, old @placements, moves, @placements)
     invariant moves.any(move => move.id == id)
@@ -212,7 +213,9 @@ fn Groups.isolate(edit self, id: FeatureId, edit moves: List<Move>) {
           or (@placements[other].apex == other and (other == id or placement.apex == id)))
     }
 
-    @detach(@followers[id].key_at(0), edit moves)
+    follower = @followers[id].key_at(0)
+    prove @followers[id].has(follower) and @placements[follower].apex == id
+    @detach(follower, edit moves)
   }
 
   @followers[id].shrink_to_fit()

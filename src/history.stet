@@ -28,7 +28,11 @@ pub spec fn replayed(revisions: [Revision], id: Int) -> Placement? {
 
 pub fn History.new() -> History { History {} }
 
-pub fn History.latest(self) -> Size { @revisions.size }
+pub fn History.latest(self) -> Size {
+  claim result == if @revisions.last() is some(revision) { revision.number } else { 0 }
+
+  @revisions.size
+}
 
 pub fn History.record(edit self, take changes: List<Change>) {
   claim @latest() == old @latest() + 1

@@ -56,9 +56,10 @@ pub fn run(tolerances: Tolerances, watch: fn(Batch)) {
 }
 
 fn answer(edit current: Batch, request: Request, has_room: Bool) -> Answer {
-  // A panic here would stop the server, and lose the batch. The exception is for an index that has
-  // 2^48 entries, which no memory holds.
+  // **Every request is answered.** A panic or an endless loop here would lose the batch. The
+  // exception is for an index that has 2^48 entries, which no memory holds.
   claim never panics except [sorted.SortedMap.count_one_more]
+  claim terminates
 
   // **A query or a refusal changes nothing,** and a feature that's acknowledged is in the batch.
   claim if result is not :added(_) { identical(current, old current) }
