@@ -313,11 +313,6 @@ fn Batch.update(self, revision: Revision) -> Update {
   claim never panics
   claim result.number == revision.number and @shows_all(result.ions, revision.changes)
 
-  prove is_exact(revision.changes, @history.revisions[..revision.number - 1])
-  prove every change in revision.changes {
-    change.id < revision.number and change.placement.apex < revision.number
-  }
-
   Update {
     number: revision.number,
     ions: revision.changes.map(change => @ion(change.id, change.placement)),

@@ -35,7 +35,6 @@ pub fn Feature.readings(self) -> List<Reading> {
   claim not result.is_empty()
   claim every reading in result { reading.is_true_of(self) }
 
-  prove @read_as(@plain_reading().adduct) is not none
   Adduct.all.filter_map(adduct => @read_as(adduct))
 }
 

@@ -166,11 +166,6 @@ fn Grouper.settle(edit self, apex: FeatureId) -> List<Move> {
   if reading != @groups.placements[apex].reading { @groups.reread(apex, reading, edit moves) }
 
   for id in @free_features(apex, reading) {
-    invariant @groups.features == old @groups.features
-    invariant @groups.tolerances == old @groups.tolerances
-    invariant @groups.placements[apex].apex == apex
-    invariant groups.accounts_for(moves, old @groups.placements, @groups.placements)
-
     if @groups.placements[id].apex != apex { @groups.offer(id, apex, edit moves) }
   }
 

@@ -125,10 +125,7 @@ pub fn Groups.members(self, apex: FeatureId) -> List<FeatureId> {
     every i in 0..j { ids[i] < ids[j] }
   }
 
-  prove every id in ids { @followers[apex].has(id) }
   prove every id in ids { expected.has(id) }
-  prove every id in expected { 0 <= id < @placements.size and @followers[apex].has(id) }
-  prove every id in expected { ids.has(id) }
   proof same_members_sorted<Int>(ids, expected, (a, b) => a < b)
   [apex] + ids
 }
@@ -202,11 +199,8 @@ fn Groups.isolate(edit self, id: FeatureId, edit moves: List<Move>) {
 
   @detach(id, edit moves)
   while not @followers[id].is_empty() {
-    invariant @features == old @features and @tolerances == old @tolerances
     decreases @followers[id].size
     invariant @placements[id].apex == id
-    invariant keeps_track(old moves, old @placements, moves, @placements)
-    invariant moves.any(move => move.id == id)
     invariant every other, placement in old @placements {
       @placements[other].reading == placement.reading
         and (@placements[other].apex == placement.apex

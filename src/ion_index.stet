@@ -23,13 +23,7 @@ pub fn IonIndex.add(edit self, id: FeatureId, feature: Feature) {
   }
 
   slot = @slot(feature.time)
-  for reading in feature.readings() {
-    invariant every count: Size {
-      if (old self).has_only_ids_below(count) and id < count { @has_only_ids_below(count) }
-    }
-
-    _ = @entries.put((slot, reading.mass, id), ())
-  }
+  for reading in feature.readings() { _ = @entries.put((slot, reading.mass, id), ()) }
 }
 
 pub fn IonIndex.remove(edit self, id: FeatureId, feature: Feature) {
@@ -38,13 +32,7 @@ pub fn IonIndex.remove(edit self, id: FeatureId, feature: Feature) {
   }
 
   slot = @slot(feature.time)
-  for reading in feature.readings() {
-    invariant every count: Size {
-      if (old self).has_only_ids_below(count) { @has_only_ids_below(count) }
-    }
-
-    _ = @entries.remove((slot, reading.mass, id))
-  }
+  for reading in feature.readings() { _ = @entries.remove((slot, reading.mass, id)) }
 }
 
 // Returns every feature within a window of `time` that has a reading which agrees with `mass`. It

@@ -71,13 +71,8 @@ pub proof fn has_an_entry_for_each_group(by_mass: MassIndex, placements: [Placem
 
   apexes = apexes_of(placements)
   entries = by_mass.entries()
-  by_mass.is_ascending_when_valid()
-  prove every entry in entries { by_mass.has(entry.key) and is_group(entry.key, placements) }
-  prove every entry in entries { apexes.has(entry.key.1) }
-  prove entries.all_distinct(entry => Int(entry.key.1))
   pigeonhole(entries, entry => Int(entry.key.1), apexes)
   listed = entries.map(entry => Int(entry.key.1))
   prove every id in apexes { by_mass.has((placements[id].reading.mass, id)) }
-  prove every id in apexes { listed.has(id) }
   pigeonhole(apexes, id => id, listed)
 }
