@@ -67,6 +67,28 @@ fn answer(edit current: Batch, request: Request, has_room: Bool) -> Answer {
     request is :add(feature) and current.grouper.groups.features.get(revision - 1) == feature
   }
 
+  // **Each request gets the batch's own answer,** so that the batch's claims are about replies.
+  spec now = (old current).history.latest()
+  claim match request {
+    :add(feature) => {
+      is_new = every other in old current.grouper.groups.features { other.name != feature.name }
+      (result is :added(_))
+        == if is_new { has_room } else { (old current.grouper.groups.features).has(feature) }
+    }
+    :group(name) => if current.group_of(name) returns ions {
+      result == :group(now, ions)
+    } else {
+      result == :refused(:unknown_feature)
+    }
+    :range(low, high) => result == :range(now, current.groups_between(low, high, page_size))
+    :history(first, last) => if current.updates(first, last, page_size) returns page {
+      result == :history(now, page)
+    } else {
+      result == :refused(:future_revision)
+    }
+    :status => result == :status(now, current.status())
+  }
+
   latest = current.history.latest()
   match request {
     :add(feature) => Answer.added(current.accept(feature, has_room))
