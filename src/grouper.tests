@@ -99,6 +99,16 @@ test "the groups are the model's at the narrowest and widest tolerances" (seed: 
   check_each_arrival(model.crowded_features(seed, 15), limits)
 }
 
+// Arrivals in rising intensity make the most moves, and those in falling intensity the fewest.
+test "a dense crowd ends in the model's groups, in any order of arrival" {
+  crowd = model.crowded_features(each(1, 2, 3), 300)
+  rising = crowd.sorted_by(feature => feature.intensity)
+  expected = model.assign(crowd, tolerances)
+  for arrivals in [crowd, rising, rising.reversed()] {
+    expect grouper_of(arrivals).assignments() == expected
+  }
+}
+
 test "the groups are the model's for any features" (drawn: List<Feature>, limits: Tolerances) {
   named = List.filled_by(drawn.size, at => Feature { ..drawn[at], name: "f{at}" })
   check_each_arrival(named, limits)

@@ -121,6 +121,16 @@ test "a subscriber gets the revisions that it asked for, and then each new one" 
   })
 }
 
+test "a subscriber gets each revision without waiting for the next" with scenarios {
+  with_server(() => {
+    _ = send("subscriber", "SUBSCRIBE 1\n")
+    for at, line in separate_features(30).lines() {
+      _ = send("station", "{line}\n")
+      expect revision_numbers(receive("subscriber")) == [at + 1]
+    }
+  })
+}
+
 test "a subscription can't begin in the future, or be started again" with scenarios {
   with_server(() => {
     expect send("analyst", "SUBSCRIBE 2\nSUBSCRIBE 1\n") == "ERR future-revision\nOK 0 revision=0\n"
@@ -198,11 +208,22 @@ test "STATUS describes the batch, and a restart begins another" with scenarios {
   })
 }
 
-test "ADDUCTS lists the table" with scenarios {
+test "ADDUCTS lists the table, in the order that settles ties" with scenarios {
   with_server(() => {
-    lines = send("analyst", "ADDUCTS\r\n").lines()
-    expect lines.size == 12
-    expect lines[..3] == ["OK 11", "ADDUCT [M+H]+ 1 1.007276", "ADDUCT [M+Na]+ 1 22.989221"]
+    expect send("analyst", "ADDUCTS\r\n").lines() == [
+      "OK 11",
+      "ADDUCT [M+H]+ 1 1.007276",
+      "ADDUCT [M+Na]+ 1 22.989221",
+      "ADDUCT [M+NH4]+ 1 18.033826",
+      "ADDUCT [M+K]+ 1 38.963158",
+      "ADDUCT [M+2H]2+ 2 2.014553",
+      "ADDUCT [M+H+Na]2+ 2 23.996497",
+      "ADDUCT [M+H+NH4]2+ 2 19.041102",
+      "ADDUCT [M+3H]3+ 3 3.021829",
+      "ADDUCT [M+2H+Na]3+ 3 25.003774",
+      "ADDUCT [M+4H]4+ 4 4.029106",
+      "ADDUCT [M+3H+Na]4+ 4 26.011050",
+    ]
   })
 }
 

@@ -3,6 +3,29 @@ test "a feature's fields are read exactly" {
   expect parse("FEATURE q1:7 181.070664 2 61.5 0") == :ask(:add(feature))
 }
 
+test "a feature's fields may be at either end of their ranges" {
+  least = Feature { name: "a", mz: 1_007_277, charge: 1, time: 0, intensity: 0 }
+  expect parse("FEATURE a 1.007277 1 0 0") == :ask(:add(least))
+
+  name = "z".repeat(64)
+  :ask(:add(most)) =
+    parse("FEATURE {name} 1000000 4 1000000 9223372036854775807") else panic("not a feature")
+  expect most.name == name and most.mz == 1_000_000_000_000 and most.charge == 4
+  expect most.time == 1_000_000_000 and most.intensity == Int.max_value()
+}
+
+test "a name has only letters, digits and four marks" {
+  allowed = "abcdefghijklmnopqrstuvwxyzABCDEFGHIJKLMNOPQRSTUVWXYZ0123456789.:_-"
+  for code in 0..=255 {
+    byte = u8(code)
+    expect (refusal_of("GROUP a{Char(byte)}b") is none) == allowed.bytes.has(byte)
+  }
+}
+
+expect parse("RANGE 5 5") == :ask(:range(5_000_000, 5_000_000))
+expect parse("HISTORY 3 3") == :ask(:history(3, 3))
+expect parse("HISTORY 3") == :ask(:history(3, 1 << 56))
+
 fn refusal_of(line: Str) -> Refusal? {
   _ = parse(line) catch reason { return reason }
   none
@@ -30,6 +53,12 @@ test "a refusal names the field that's wrong" {
     ("HISTORY 1 x", Refusal.bad_revision),
     ("HISTORY 3 2", Refusal.bad_range),
     ("GROUP", Refusal.field_count),
+    ("RANGE 1", Refusal.field_count),
+    ("HISTORY 1 2 3", Refusal.field_count),
+    ("SUBSCRIBE", Refusal.field_count),
+    ("SUBSCRIBE 0", Refusal.bad_revision),
+    ("STATUS now", Refusal.field_count),
+    ("ADDUCTS all", Refusal.field_count),
     ("feature a 200 1 60 5", Refusal.unknown_command),
     ("", Refusal.unknown_command),
   )
