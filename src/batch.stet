@@ -2,11 +2,11 @@
 import sorted { SortedMap }
 import ./features { Feature, Millis, Name, Reading, Tolerances }
 import ./grouper { Grouper }
-import ./groups { FeatureId, Move, Placement }
+import ./groups { FeatureId, Placement }
 import ./history { Change, History, Revision, RevisionNumber }
+import ./mass_index
 import ./masses { Mass }
 import ./refusal { Refusal }
-import ./mass_index
 
 pub type Batch {
   id: Text,  // lets a client that reconnects tell whether its revision numbers still apply
@@ -97,6 +97,8 @@ pub data Page<T> { items: List<T>, next: Int? }
 pub data Status { id: Text, group_count: Size, tolerances: Tolerances }
 
 pub fn Batch.new(id: Str, tolerances: Tolerances) -> Batch {
+  claim result.history.latest() == 0 and result.grouper.groups.tolerances == tolerances
+
   Batch { id, grouper: Grouper(tolerances) }
 }
 

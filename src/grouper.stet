@@ -27,6 +27,7 @@ pub type Grouper {
 // Features that may have to choose again, with the strongest first.
 type Queue = SortedMap<(Int, Text, FeatureId), ()>
 
+// True if each key is that of a feature which has arrived.
 spec fn is_sound(queue: Queue, all: [Feature]) -> Bool {
   queue.is_valid() and every entry in queue.entries() {
     all.get(entry.key.2) is some(feature)
