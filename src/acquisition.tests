@@ -13,6 +13,7 @@ type Daltons = Decimal(6)
 type Seconds = Decimal(3)
 
 const port = 7000
+const first_dial_ms = 2000  // well after the server listens, even if the simulator starts it late
 const tolerances = Tolerances { ppm: 5, window: 5000 }
 
 // ## The server
@@ -50,7 +51,7 @@ fn feature_line(feature: Feature) -> Text {
 
 // Sends each line in two pieces, and now and then is late.
 fn sending(edit rng: random.Rng, detected: [Feature]) -> List<Step> {
-  var steps = [Step { after_ms: 100, action: :dial(port) }] + List<Step>()
+  var steps = [Step { after_ms: first_dial_ms, action: :dial(port) }] + List<Step>()
   for feature in detected {
     line = feature_line(feature)
     cut = 1 + rng.below(line.size - 1)
@@ -78,7 +79,7 @@ fn slow_subscriber() -> Client {
   Client {
     name: "subscriber",
     steps: [
-      Step { after_ms: 101, action: :dial(port) },
+      Step { after_ms: first_dial_ms + 1, action: :dial(port) },
       Step { action: :limit_reads(300, 500) },
       test_peers.send(0, "SUBSCRIBE 1\n"),
     ],
@@ -112,17 +113,16 @@ fn check_revisions(lines: [Str], detected: [Feature]) -> List<Text> {
   arrived.map(feature => Text(feature.name))
 }
 
-with fake_net, Watched = WatchedBatch {}
-
-test "each feature is in exactly one group throughout an acquisition" (seed: u64) {
+fn check_acquisition(seed: u64, replay: Str = "") {
   detected = model.crowded_features(seed, 15)
   var heard = Map<Text, Text>()
   outcome = always(
     () => Watched.has_one_group_each(),
     () => simulate(
       only: [],
+      replay: replay,
       () => with_peers(
-        50s,
+        55s,
         [],
         stations(seed, detected) + [slow_subscriber()],
         (event, received) => {
@@ -151,3 +151,12 @@ test "each feature is in exactly one group throughout an acquisition" (seed: u64
     expect arrived[revision - 1] == feature.name
   }
 }
+
+with fake_net, Watched = WatchedBatch {}
+
+test "each feature is in exactly one group throughout an acquisition" (seed: u64) {
+  check_acquisition(seed)
+}
+
+// In this order of tasks, the server only listens after 114 ms.
+test "an acquisition whose server is slow to start" { check_acquisition(0, "order(125763139)") }
