@@ -110,8 +110,49 @@ fn full_batch(port: net.Port) {
   check_revisions(exchange(port, "SUBSCRIBE 1\n"), accepted)
 }
 
+// Each feature is within a window of just its neighbors, so they pair off from the strong end. One
+// more at that end gives all of them another partner, in a revision as large as the batch.
+fn largest_revision(port: net.Port) {
+  count = 46_000
+  chain = List.filled_by(count, at => "FEATURE f{at} 200 1 {4 + 4 * at} {count - at}\n")
+  replies = exchange(port, "{chain.join("")}FEATURE last 200 1 0 {count + 1}\n")
+  check(replies.last() == "OK 0 revision={count + 1}", "the whole chain to fit")
+
+  pushed = exchange(port, "SUBSCRIBE {count + 1}\n")
+  check(pushed.get(1) == "REVISION {count + 1} {count + 1}", "a revision that moves every feature")
+  names = pushed[2..].map(line => copy line.words().list()[1])
+  check(names == ["last"] + List.filled_by(count, at => "f{at}"), "each of its ions, in order")
+  check(exchange(port, "HISTORY {count + 1}\n")[1..] == pushed[1..], "the same from the history")
+}
+
+// Fills the batch with one ion, seen every `seconds`, under the longest names.
+fn fill_with_one_ion(port: net.Port, seconds: Size) {
+  lines = List.filled_by(20_000, at => "FEATURE {at.zero_pad(64)} 200 4 {at * seconds} 5\n")
+  check(exchange(port, lines.join("")).last() == "ERR full", "the memory to fill")
+}
+
+// Several analysts ask at once for a reply that would list the whole of a full batch.
+fn check_too_large(port: net.Port, query: Str) {
+  for replies in tasks.map_index(8, _ => exchange(port, "{query}\nHISTORY 1 1\n")) {
+    check(replies.size == 4 and replies[0] == "ERR too-large", "a refusal, and then an answer")
+  }
+}
+
+fn largest_group(port: net.Port) {
+  fill_with_one_ion(port, 0)
+  check_too_large(port, "GROUP {"0".repeat(64)}")
+}
+
+fn most_groups_of_one_mass(port: net.Port) {
+  fill_with_one_ion(port, 6)
+  check_too_large(port, "RANGE 0 1000")
+}
+
 fn main() {
   port = settings.port("PORT") else panic("PORT isn't set")
   with_server(port, "1G", () => large_batch(port))
   with_server(port, "40M", () => full_batch(port))
+  with_server(port, "40M", () => largest_revision(port))
+  with_server(port, "16M", () => largest_group(port))
+  with_server(port, "16M", () => most_groups_of_one_mass(port))
 }
