@@ -1,6 +1,8 @@
 // The one task that holds the batch. Connections send it requests, which it answers in turn, so
 // nobody sees a regrouping that's half done.
 import codec
+import runtime
+import serving
 import sorted
 import tasks
 import server/config
@@ -12,6 +14,9 @@ import ./refusal { Refusal }
 
 // A long answer comes in pages of about this many lines, so that it doesn't hold up the stations.
 const page_size = 1000
+
+// An ion with the longest names takes about 224 bytes, and is copied on its way to a connection.
+const bytes_per_item = 512
 
 pub type Request =
   | add(Feature)
@@ -28,6 +33,16 @@ pub type Answer =
   | history(revision: Size, page: Page<Update>)
   | status(revision: Size, Status)
   | refused(Refusal)
+
+// How many ions or groups an answer holds.
+spec fn Answer.item_count(self) -> Int {
+  match self {
+    :added(_) | :status(_, _) | :refused(_) => 0
+    :group(_, ions) => ions.size
+    :range(_, page) => page.items.size
+    :history(_, page) => page.items.sum(update => update.ions.size)
+  }
+}
 
 pub shared port Owner = mailbox.Mailbox<Request, Answer>
 
@@ -48,18 +63,31 @@ pub fn Announcement.announce(edit self, revision: Size) {
 pub fn run(tolerances: Tolerances, watch: fn(Batch)) {
   var current = Batch(codec.hex(Random.bytes(8)), tolerances)
   mailbox.serve(Owner, request => {
-    reply = answer(edit current, request, config.has_memory_for_growth())
+    reply = answer(edit current, request, config.has_memory_for_growth(), items_that_fit())
     watch(current)
     Latest.announce(current.history.latest())
     reply
   })
 }
 
-fn answer(edit current: Batch, request: Request, has_room: Bool) -> Answer {
+// How many items there's memory for in one answer. Nothing stops the owner at the memory limit, and
+// a server that it has taken past the limit can't answer anyone again.
+fn items_that_fit() -> Size {
+  limit = runtime.read(:memory_limit) else return Size.max_items()
+  used = runtime.read(:memory) else panic("memory that has a limit is measured")
+  max(page_size, (serving.Split.shut.of(limit) - used) / bytes_per_item)
+}
+
+fn answer(edit current: Batch, request: Request, has_room: Bool, max_items: Size) -> Answer {
+  proved require max_items >= page_size
+
   // **Every request is answered.** A panic or an endless loop here would lose the batch. The
   // exception is for an index that has 2^48 entries, which no memory holds.
   claim never panics except [sorted.SortedMap.count_one_more]
   claim terminates
+
+  // **An answer fits in the memory that's left,** however large the batch's groups and revisions.
+  claim result.item_count() <= max_items
 
   // **A query or a refusal changes nothing,** and a feature that's acknowledged is in the batch.
   claim if result is not :added(_) { identical(current, old current) }
