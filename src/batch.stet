@@ -88,8 +88,9 @@ pub data Ion { feature: Feature, reading: Reading, apex: Name }
 
 pub data Summary { apex: Name, mass: Mass, time: Millis, member_count: Size }
 
-// A revision as clients see it. The first ion is the feature that arrived.
-pub data Update { number: Size, ions: List<Ion> }
+// A revision as clients see it. The first ion is the feature that arrived. If the revision is too
+// large for a page, `ions` has only the first of them, and `Batch.ions_of` gives the rest.
+pub data Update { number: Size, ion_count: Size, ions: List<Ion> }
 
 // Part of a long answer. If there's more, `next` is where to begin the next query.
 pub data Page<T> { items: List<T>, next: Int? }
@@ -237,8 +238,15 @@ pub fn Batch.updates(self, first: RevisionNumber, last: Size, max_ions: Size) ->
     every at, update in result.items {
       update.number == first + at
         and update.number <= min(last, @history.latest())
-        and @shows_all(update.ions, @history.revisions[update.number - 1].changes)
+        and @shows_start(update, @history.revisions[update.number - 1].changes, max_ions)
     }
+  }
+
+  // A revision that doesn't fit in a page has one to itself.
+  claim if succeeds {
+    result.items.sum(update => update.ions.size) <= max_ions
+      and (result.items.size == 1
+        or every update in result.items { update.ions.size == update.ion_count })
   }
 
   claim if succeeds {
@@ -250,9 +258,22 @@ pub fn Batch.updates(self, first: RevisionNumber, last: Size, max_ions: Size) ->
   }
 
   if first > @history.latest() + 1 { fail Refusal.future_revision }
-  items = @history.page(first, last, max_ions).map(revision => @update(revision))
+  items = @history.page(first, last, max_ions).map(revision => @update(revision, max_ions))
   next = first + items.size
   Page { items, next: if next <= min(last, @history.latest()) { next } else { none } }
+}
+
+// Returns up to `max_ions` of a revision's ions, from the one at `start`.
+pub fn Batch.ions_of(self, number: RevisionNumber, start: Size, max_ions: Size) -> List<Ion> {
+  claim succeeds
+    == (number <= @history.latest() and start < @history.revisions[number - 1].changes.size)
+  claim if succeeds {
+    @shows_all(result, @history.revisions[number - 1].changes[start..].first_items(max_ions))
+  }
+
+  revision = @history.revisions.get(number - 1) else fail Refusal.future_revision
+  if start >= revision.changes.size { fail Refusal.bad_range }
+  @ions(revision.changes[start..].first_items(max_ions))
 }
 
 // True if the ion tells a client that this feature has this placement.
@@ -268,6 +289,10 @@ spec fn Batch.shows(self, ion: Ion, id: Int, placement: Placement) -> Bool {
 spec fn Batch.shows_all(self, ions: [Ion], changes: [Change]) -> Bool {
   ions.size == changes.size
     and every at, change in changes { @shows(ions[at], change.id, change.placement) }
+}
+
+spec fn Batch.shows_start(self, update: Update, changes: [Change], max_ions: Size) -> Bool {
+  update.ion_count == changes.size and @shows_all(update.ions, changes.first_items(max_ions))
 }
 
 spec fn Batch.shows_group(self, ions: [Ion], apex: Int) -> Bool {
@@ -310,15 +335,20 @@ fn Batch.summary(self, apex: FeatureId) -> Summary {
   }
 }
 
-fn Batch.update(self, revision: Revision) -> Update {
+fn Batch.update(self, revision: Revision, max_ions: Size) -> Update {
   proved require @history.revisions.get(revision.number - 1) == revision
   claim never panics
-  claim result.number == revision.number and @shows_all(result.ions, revision.changes)
+  claim result.number == revision.number and @shows_start(result, revision.changes, max_ions)
 
   Update {
     number: revision.number,
-    ions: revision.changes.map(change => @ion(change.id, change.placement)),
+    ion_count: revision.changes.size,
+    ions: @ions(revision.changes.first_items(max_ions)),
   }
+}
+
+fn Batch.ions(self, changes: [Change]) -> List<Ion> {
+  changes.map(change => @ion(change.id, change.placement))
 }
 
 fn Batch.ion(self, id: FeatureId, placement: Placement) -> Ion {

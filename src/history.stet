@@ -49,12 +49,17 @@ pub fn History.page(self, first: RevisionNumber, last: Size, max_changes: Size) 
   claim every at, revision in result { revision.number == first + at and revision.number <= last }
   claim every at, revision in result { revision == @revisions[first - 1 + at] }
   claim result.is_empty() == (first > min(last, @latest()))
+  claim result.size <= 1 or result.sum(revision => revision.changes.size) <= max_changes
 
   limit = min(last, @latest())
   if first > limit { return @revisions[..0] }
 
   var end = first, room = max_changes - @revisions[first - 1].changes.size
   while end < limit and @revisions[end].changes.size <= room {
+    invariant first <= end <= limit and (end == first or room >= 0)
+    invariant room
+      == max_changes - @revisions[first - 1..end].sum(each_one => each_one.changes.size)
+
     room -= @revisions[end].changes.size
     end += 1
   }

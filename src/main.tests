@@ -164,6 +164,25 @@ test "a subscriber that stops reading holds up nobody, and misses nothing" with 
   })
 }
 
+// The features pair off from the strong end, so one more there gives each of them another partner.
+test "a revision that's longer than a page is sent whole, in its place" with scenarios {
+  with_server(() => {
+    size = each(1000, 1001, 2001)
+    chain = List.filled_by(size - 1, at => "FEATURE f{at + 1} 200 1 {4 + 4 * at} {size - 1 - at}\n")
+    _ = send("station", "{chain.join("")}FEATURE f0 200 1 0 {size}\nFEATURE x 300 1 0 0\n")
+
+    ions = List.filled_by(size, at => {
+      "ION f{at} 200.000000 1 {4 * at}.000 {size - at} [M+H]+ 198.992724 f{at - at % 2}\n"
+    })
+
+    long = "REVISION {size} {size}\n{ions.join("")}"
+    next = "REVISION {size + 1} 1\nION x 300.000000 1 0.000 0 [M+H]+ 298.992724 x\n"
+    expect send("subscriber", "SUBSCRIBE {size}\n") == "OK 0 revision={size + 1}\n{long}{next}"
+    expect send("analyst", "HISTORY {size}\nHISTORY {size + 1}\n")
+      == "OK {1 + size} revision={size + 1} next={size + 1}\n{long}OK 2 revision={size + 1}\n{next}"
+  })
+}
+
 test "the tolerance and the window are options" with scenarios {
   settings = ["--listen", "127.0.0.1:8090", "--ppm", "10", "--window", "1.5s"]
   scenarios.run(main, settings: settings, () => {

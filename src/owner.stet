@@ -23,14 +23,16 @@ pub type Request =
   | group(Name)
   | range(low: Size, high: Size)
   | history(first: RevisionNumber, last: Size)
+  | more_ions(RevisionNumber, start: Size)
   | status
 
-// Each answer says which revision it's about.
+// Each answer that begins a reply says which revision it's about.
 pub type Answer =
   | added(revision: Size)
   | group(revision: Size, ions: List<Ion>)
   | range(revision: Size, page: Page<Summary>)
   | history(revision: Size, page: Page<Update>)
+  | more_ions(List<Ion>)
   | status(revision: Size, Status)
   | refused(Refusal)
 
@@ -38,7 +40,7 @@ pub type Answer =
 spec fn Answer.item_count(self) -> Int {
   match self {
     :added(_) | :status(_, _) | :refused(_) => 0
-    :group(_, ions) => ions.size
+    :group(_, ions) | :more_ions(ions) => ions.size
     :range(_, page) => page.items.size
     :history(_, page) => page.items.sum(update => update.ions.size)
   }
@@ -114,6 +116,11 @@ fn answer(edit current: Batch, request: Request, has_room: Bool, max_items: Size
     } else {
       result == :refused(:future_revision)
     }
+    :more_ions(number, start) => if current.ions_of(number, start, page_size) returns ions {
+      result == :more_ions(ions)
+    } else {
+      result is :refused(_)
+    }
     :status => result == :status(now, current.status())
   }
 
@@ -123,6 +130,7 @@ fn answer(edit current: Batch, request: Request, has_room: Bool, max_items: Size
     :group(name) => Answer.group(latest, current.group_of(name))
     :range(low, high) => Answer.range(latest, current.groups_between(low, high, page_size))
     :history(first, last) => Answer.history(latest, current.updates(first, last, page_size))
+    :more_ions(number, start) => Answer.more_ions(current.ions_of(number, start, page_size))
     :status => Answer.status(latest, current.status())
   } catch reason {
     :refused(reason)

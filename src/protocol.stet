@@ -85,8 +85,9 @@ pub fn first_line(answer: Answer) -> Text {
     }
     :history(revision, page) => {
       next = if page.next is some(number) { " next={number}" } else { "" }
-      "OK {page.items.sum(update => 1 + update.ions.size)} revision={revision}{next}\n"
+      "OK {page.items.sum(update => 1 + update.ion_count)} revision={revision}{next}\n"
     }
+    :more_ions(_) => ""  // They were counted in the reply that they continue.
     :status(revision, status) => {
       limits = "ppm={status.tolerances.ppm} window={Seconds.units(status.tolerances.window)}"
       "OK 0 revision={revision} groups={status.group_count} {limits} batch={status.id}\n"
@@ -99,10 +100,10 @@ pub fn first_line(answer: Answer) -> Text {
 pub fn each_line<E>(answer: Answer, write: fn(Str) fails E) {
   match answer {
     :added(_) | :status(_, _) | :refused(_) => {}
-    :group(_, ions) => for ion in ions { write(ion_line(ion)) }
+    :group(_, ions) | :more_ions(ions) => for ion in ions { write(ion_line(ion)) }
     :range(_, page) => for summary in page.items { write(summary_line(summary)) }
     :history(_, page) => for update in page.items {
-      write("REVISION {update.number} {update.ions.size}\n")
+      write("REVISION {update.number} {update.ion_count}\n")
       for ion in update.ions { write(ion_line(ion)) }
     }
   }

@@ -75,7 +75,7 @@ fn send_revisions(edit connection: listener.Connection, first: RevisionNumber) -
   while next <= last {
     answer = ask(:history(next, last))
     :history(_, page) = answer else panic("an announced revision can be read")
-    send_lines(edit connection, "", answer)
+    send_whole(edit connection, "", answer)
     connection.mark_idle()
     next += page.items.size
   }
@@ -84,7 +84,21 @@ fn send_revisions(edit connection: listener.Connection, first: RevisionNumber) -
 }
 
 fn send_reply(edit connection: listener.Connection, answer: Answer) {
-  send_lines(edit connection, protocol.first_line(answer), answer)
+  send_whole(edit connection, protocol.first_line(answer), answer)
+}
+
+// One revision can be as large as the batch, so the rest of a long one is fetched as it's sent.
+fn send_whole(edit connection: listener.Connection, heading: Str, answer: Answer) {
+  send_lines(edit connection, heading, answer)
+  :history(_, page) = answer else return
+  [update] = page.items else return
+  var sent = update.ions.size
+  while sent < update.ion_count {
+    more = ask(:more_ions(update.number, sent))
+    :more_ions(ions) = more else panic("a revision never changes")
+    send_lines(edit connection, "", more)
+    sent += ions.size
+  }
 }
 
 // Sends a piece at a time, because a full batch leaves too little memory to format a whole answer.
