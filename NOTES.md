@@ -20,6 +20,7 @@
    larger.
 5. No feature is given an adduct whose charge differs from its own.
 6. The groups depend on which features have arrived, and not on the order that they arrived in.
+7. No query takes the server past its memory limit, since that would lose the batch.
 
 ## Other rules
 - Of two equally intense features, the one whose name sorts first is the stronger.

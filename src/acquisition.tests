@@ -29,8 +29,9 @@ fn WatchedBatch.latest(self) -> Size { @batch.history.latest() }
 // Goes by what an analyst would be told: the groups in the whole mass range, and their members.
 fn WatchedBatch.has_one_group_each(self) -> Bool {
   var listed = List<Text>()
-  for group in @batch.groups_between(0, 1 << 50, 1000).items {
-    members = @batch.group_of(group.apex) catch _ { return false }
+  page = @batch.groups_between(0, 1 << 50, 1000, 1000) catch _ { return false }
+  for group in page.items {
+    members = @batch.group_of(group.apex, 1000) catch _ { return false }
     for member in members { listed.push(member.feature.name) }
   }
 

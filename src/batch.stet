@@ -160,43 +160,77 @@ pub fn Batch.accept(edit self, feature: Feature, has_room: Bool) -> Size fails R
 
 // Returns the members of the group that the named feature is in. Its apex comes first, and then the
 // others in the order that they arrived.
-pub fn Batch.group_of(self, name: Str) -> List<Ion> fails Refusal {
-  claim succeeds == @grouper.groups.features.any(feature => feature.name == name)
+pub fn Batch.group_of(self, name: Str, max_ions: Size) -> List<Ion> fails Refusal {
+  claim (fails :unknown_feature) == @grouper.groups.features.all(feature => feature.name != name)
+  claim if succeeds { result.size <= max_ions }
 
   // **The whole group, and nothing else.**
   claim every id, feature in @grouper.groups.features {
+    apex = @grouper.groups.placements[id].apex
     if feature.name == name {
-      succeeds and @shows_group(result, @grouper.groups.placements[id].apex)
+      if 1 + groups.followers_of(@grouper.groups.placements, apex).size <= max_ions {
+        succeeds and @shows_group(result, apex)
+      } else {
+        fails :too_large
+      }
     }
   }
 
   id = @ids.get(name) else fail Refusal.unknown_feature
-  @grouper.groups.members(@placement(id).apex).map(member => @ion(member, @placement(member)))
+  apex = @placement(id).apex
+  if @grouper.groups.member_count(apex) > max_ions { fail Refusal.too_large }
+  @grouper.groups.members(apex).map(member => @ion(member, @placement(member)))
 }
 
 // Returns the groups whose masses are from `low` through `high`, lightest first. After
-// `max_groups`, the page ends as soon as the mass changes, so that the next one can begin at a
-// mass.
-pub fn Batch.groups_between(self, low: Size, high: Size, max_groups: Size) -> Page<Summary> {
-  spec end = result.next else high + 1
+// `page_size`, the page ends as soon as the mass changes, so that the next one can begin at a
+// mass. It's refused if that would take it past `max_groups`.
+pub fn Batch.groups_between(
+  self,
+  low: Size,
+  high: Size,
+  page_size: Size,
+  max_groups: Size,
+) -> Page<Summary> fails Refusal {
+  proved require 1 <= page_size <= max_groups
 
   // **Just the groups in the range,** as far as the page goes.
-  claim every group in result.items { @is_current(group) and low <= group.mass < end }
-  claim every id, placement in @grouper.groups.placements {
-    if placement.apex == id and low <= placement.reading.mass < end {
-      result.items.any(group => group.apex == @grouper.groups.features[id].name)
+  claim if succeeds {
+    every group in result.items {
+      @is_current(group) and low <= group.mass < (result.next else high + 1)
+    }
+  }
+
+  claim if succeeds {
+    every id, placement in @grouper.groups.placements {
+      if placement.apex == id and low <= placement.reading.mass < (result.next else high + 1) {
+        result.items.any(group => group.apex == @grouper.groups.features[id].name)
+      }
     }
   }
 
   // **Each once,** by mass and then by when its apex arrived.
-  claim every j in 1..result.items.size { @comes_before(result.items[j - 1], result.items[j]) }
+  claim if succeeds {
+    every j in 1..result.items.size { @comes_before(result.items[j - 1], result.items[j]) }
+  }
 
   // Only a full page ends early, so a reader that follows `next` gets to the end.
-  claim if result.next is some(next) { next <= high and result.items.size >= max_groups }
+  claim if succeeds and result.next is some(next) {
+    next <= high and result.items.size >= page_size
+  }
+
+  // It's refused only if groups of one mass run from the end of the page past `max_groups`.
+  spec entries = @by_mass.iter().at_least((low, 0)).less_than((high + 1, 0)).entries()
+  claim if succeeds {
+    result.items.size <= max_groups
+  } else {
+    (fails :too_large)
+      and entries.size > max_groups
+      and entries[max_groups].key.0 == entries[page_size - 1].key.0
+  }
 
   var items = List<Summary>()
   in_range = @by_mass.iter().at_least((low, 0)).less_than((high + 1, 0))
-  spec entries = in_range.entries()
   proof in_range.is_ascending_when_valid()
   prove every j in 0..entries.size {
     every i in 0..j { entries[i].key < entries[j].key }
@@ -214,6 +248,11 @@ pub fn Batch.groups_between(self, low: Size, high: Size, max_groups: Size) -> Pa
 
   for entry in in_range {
     invariant items.size <= entries.size and _rest.entries() == entries[items.size..]
+    invariant items.size <= max_groups
+    invariant if items.size >= page_size {
+      entries[items.size - 1].key.0 == entries[page_size - 1].key.0
+    }
+
     invariant every at, group in items {
       @is_current(group)
         and @ids.get(group.apex) == entries[at].key.1
@@ -221,7 +260,8 @@ pub fn Batch.groups_between(self, low: Size, high: Size, max_groups: Size) -> Pa
     }
 
     (mass, apex) = entry.key
-    if items.size >= max_groups and items.last()?.mass != mass { return Page { items, next: mass } }
+    if items.size >= page_size and items.last()?.mass != mass { return Page { items, next: mass } }
+    if items.size == max_groups { fail Refusal.too_large }
     items.push(@summary(apex))
   }
 

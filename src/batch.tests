@@ -45,14 +45,20 @@ test "a full batch refuses only new features" {
   var batch = batch_of([sodiated])
   expect batch.accept(protonated, false) fails :full
   expect batch.accept(sodiated, false) == 1
-  expect batch.group_of("h") fails :unknown_feature
+  expect batch.group_of("h", 1000) fails :unknown_feature
 }
 
 test "a group is found by any of its members, and lists its apex first" {
   batch = batch_of([protonated, sodiated])
-  group = batch.group_of(each("h", "na"))
+  group = batch.group_of(each("h", "na"), 1000)
   expect group.map(ion => "{ion.feature.name} {ion.reading.adduct.label} {ion.apex}")
     == ["na [M+Na]+ na", "h [M+H]+ na"]
+}
+
+test "a group is listed whole if there's room, and otherwise refused" {
+  batch = batch_of([protonated, sodiated])
+  expect batch.group_of("h", 2).size == 2
+  expect batch.group_of("h", 1) fails :too_large
 }
 
 test "each group is the model's, with its apex and then the rest as they arrived" (seed: u64) {
@@ -63,7 +69,7 @@ test "each group is the model's, with its apex and then the rest as they arrived
     followers = arrivals
       .map(feature => Text(feature.name))
       .filter(other => other != own.apex and assigned[other].apex == own.apex)
-    group = batch.group_of(name)
+    group = batch.group_of(name, 1000)
     expect group.map(ion => Text(ion.feature.name)) == [own.apex] + followers
     expect group.all(ion => ion.assignment() == assigned[ion.feature.name])
   }
@@ -107,7 +113,7 @@ test "the pages of a mass range have each of the model's groups once" (seed: u64
   batch = batch_of(arrivals)
   var listed = List<Summary>(), next: Int? = 0
   while next is some(low) {
-    page = batch.groups_between(low, masses.max_mass, 2)
+    page = batch.groups_between(low, masses.max_mass, 2, 1000)
     listed.extend(page.items)
     next = page.next
   }
@@ -128,8 +134,9 @@ test "groups of equal mass stay on one page, in the order that their apexes arri
     Feature { ..protonated, name: "a", time: 300_000, intensity: 3 },
     Feature { ..protonated, name: "b", time: 600_000, intensity: 1 },
   ])
-  page = batch.groups_between(0, masses.max_mass, 1)
+  page = batch.groups_between(0, masses.max_mass, 1, 3)
   expect page.items.map(group => "{group.apex} {group.time}")
     == ["c 900000", "a 300000", "b 600000"]
   expect page.next == 180_063_389
+  expect batch.groups_between(0, masses.max_mass, 1, 2) fails :too_large
 }

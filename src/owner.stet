@@ -105,12 +105,18 @@ fn answer(edit current: Batch, request: Request, has_room: Bool, max_items: Size
       (result is :added(_))
         == if is_new { has_room } else { (old current.grouper.groups.features).has(feature) }
     }
-    :group(name) => if current.group_of(name) returns ions {
+    :group(name) => if current.group_of(name, max_items) returns ions {
       result == :group(now, ions)
+    } else if current.grouper.groups.features.any(feature => feature.name == name) {
+      result == :refused(:too_large)
     } else {
       result == :refused(:unknown_feature)
     }
-    :range(low, high) => result == :range(now, current.groups_between(low, high, page_size))
+    :range(low, high) => if current.groups_between(low, high, page_size, max_items) returns page {
+      result == :range(now, page)
+    } else {
+      result == :refused(:too_large)
+    }
     :history(first, last) => if current.updates(first, last, page_size) returns page {
       result == :history(now, page)
     } else {
@@ -127,8 +133,9 @@ fn answer(edit current: Batch, request: Request, has_room: Bool, max_items: Size
   latest = current.history.latest()
   match request {
     :add(feature) => Answer.added(current.accept(feature, has_room))
-    :group(name) => Answer.group(latest, current.group_of(name))
-    :range(low, high) => Answer.range(latest, current.groups_between(low, high, page_size))
+    :group(name) => Answer.group(latest, current.group_of(name, max_items))
+    :range(low, high) =>
+      Answer.range(latest, current.groups_between(low, high, page_size, max_items))
     :history(first, last) => Answer.history(latest, current.updates(first, last, page_size))
     :more_ions(number, start) => Answer.more_ions(current.ions_of(number, start, page_size))
     :status => Answer.status(latest, current.status())

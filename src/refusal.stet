@@ -17,4 +17,5 @@ pub table Refusal | word: Str {
   name_taken      | "name-taken"
   full            | "full"
   unknown_feature | "unknown-feature"
+  too_large       | "too-large"
 }

@@ -125,13 +125,17 @@ fn largest_revision(port: net.Port) {
   check(exchange(port, "HISTORY {count + 1}\n")[1..] == pushed[1..], "the same from the history")
 }
 
-// Fills the batch with one ion, seen every `seconds`, under the longest names.
-fn fill_with_one_ion(port: net.Port, seconds: Size) {
-  lines = List.filled_by(20_000, at => "FEATURE {at.zero_pad(64)} 200 4 {at * seconds} 5\n")
+// Fills the batch with one ion, under the longest names. The first `together` sightings make one
+// group, and each of the rest is a group of its own.
+fn fill_with_one_ion(port: net.Port, together: Size) {
+  lines = List.filled_by(30_000, at => {
+    "FEATURE {at.zero_pad(64)} 200 4 {if at < together { 0 } else { 6 * at }} {30_000 - at}\n"
+  })
+
   check(exchange(port, lines.join("")).last() == "ERR full", "the memory to fill")
 }
 
-// Several analysts ask at once for a reply that would list the whole of a full batch.
+// Several analysts ask at once for a reply that would list much of a full batch.
 fn check_too_large(port: net.Port, query: Str) {
   for replies in tasks.map_index(8, _ => exchange(port, "{query}\nHISTORY 1 1\n")) {
     check(replies.size == 4 and replies[0] == "ERR too-large", "a refusal, and then an answer")
@@ -139,12 +143,12 @@ fn check_too_large(port: net.Port, query: Str) {
 }
 
 fn largest_group(port: net.Port) {
-  fill_with_one_ion(port, 0)
+  fill_with_one_ion(port, 8000)
   check_too_large(port, "GROUP {"0".repeat(64)}")
 }
 
 fn most_groups_of_one_mass(port: net.Port) {
-  fill_with_one_ion(port, 6)
+  fill_with_one_ion(port, 1)
   check_too_large(port, "RANGE 0 1000")
 }
 
