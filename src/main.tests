@@ -58,6 +58,13 @@ test "a refusal changes nothing, and the station can carry on" with scenarios {
   })
 }
 
+test "a name in Latin-1 is refused, and the features after it are kept" with scenarios {
+  with_server(() => {
+    lines = concat(["FEATURE 5", [u8(0xb5)], "M:1 200 1 60 5\n", sodiated])
+    expect write_bytes("station", lines, 1s).bytes() == "ERR bad-name\nOK 0 revision=1\n"
+  })
+}
+
 test "a line that's cut off isn't taken for a feature" with scenarios {
   with_server(() => {
     expect send("station", "FEATURE na 203.052609 1 60 9") == ""

@@ -26,7 +26,7 @@ expect parse("RANGE 5 5") == :ask(:range(5_000_000, 5_000_000))
 expect parse("HISTORY 3 3") == :ask(:history(3, 3))
 expect parse("HISTORY 3") == :ask(:history(3, 1 << 56))
 
-fn refusal_of(line: Str) -> Refusal? {
+fn refusal_of(line: [u8]) -> Refusal? {
   _ = parse(line) catch reason { return reason }
   none
 }
@@ -66,6 +66,24 @@ test "a refusal names the field that's wrong" {
 }
 
 expect parse([0xff]) fails :unknown_command
+
+test "a byte that isn't UTF-8 is blamed on the field that it's in" {
+  (before, after, reason) = each(
+    ("FEATURE a", " 200 1 60 5", Refusal.bad_name),
+    ("FEATURE a 200", " 1 60 5", Refusal.bad_mz),
+    ("FEATURE a 200 1", " 60 5", Refusal.bad_charge),
+    ("FEATURE a 200 1 60", " 5", Refusal.bad_time),
+    ("FEATURE a 200 1 60 5", "", Refusal.bad_intensity),
+    ("GROUP ", "a", Refusal.bad_name),
+    ("RANGE 1 2", "", Refusal.bad_mass),
+    ("HISTORY 1", "", Refusal.bad_revision),
+    ("STATUS ", "", Refusal.field_count),
+    ("STATUS", "", Refusal.unknown_command),
+  )
+  for code in 0x80..=0xff {
+    expect refusal_of(concat([before, [u8(code)], after])) == reason
+  }
+}
 
 test "a feature is shown as a station could send it" (drawn: Feature) {
   line = ion_line(Ion { feature: drawn, reading: drawn.plain_reading(), apex: drawn.name })
