@@ -17,7 +17,7 @@ pub type Command = adducts | subscribe(first: RevisionNumber) | ask(Request)
 pub fn parse(line: [u8]) -> Command fails Refusal {
   claim never panics
 
-  text = line.utf8() else fail Refusal.unknown_command
+  text = line.utf8_lossy()  // No word may have U+FFFD, so a bad byte spoils just its own.
   match text.words().list() {
     ["FEATURE", name, mz, charge, time, intensity] =>
       :ask(:add(parse_feature(name, mz, charge, time, intensity)))
