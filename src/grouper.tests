@@ -128,3 +128,40 @@ test "one arrival can regroup a whole chain" {
   var grouper = grouper_of(chain[..29])
   expect grouper.add(chain[29]).size == 29
 }
+
+fn ion_of(number: Size, mass: Int, adduct: Adduct, seconds: u8, intensity: u16) -> Feature {
+  mz = (mass + adduct.shift) / adduct.charge
+  Feature { ..ion("f{number}", mz, seconds, intensity), charge: adduct.charge }
+}
+
+// Ions around 60 seconds that could each be an adduct of one of a feature's masses. Each has seven
+// followers of another mass, which keep most of them from joining each other.
+fn lookalikes(feature: Feature) -> List<Feature> {
+  var crowd = List<Feature>()
+  for own in feature.readings() {
+    for adduct in Adduct.all.filter(each_one => each_one.charge == 1) {
+      for spot in 0..8 {
+        seconds = u8(51 + spot / 2 * 6)
+        apex = ion_of(crowd.size, own.mass + spot % 2 * 4000 - 2000, adduct, seconds, 1000)
+        other = apex.readings().last_where(reading => reading.adduct != adduct)
+          else panic("there are four adducts of one charge")
+        crowd.push(apex)
+        for follower in Adduct.all.filter(each_one => each_one.charge > 1) {
+          crowd.push(ion_of(crowd.size, other.mass, follower, seconds, 500))
+        }
+      }
+    }
+  }
+
+  crowd
+}
+
+test "an arrival finds its group among scores of nearby apexes" {
+  last = ion("last", 500_000_000, 60, 0)
+  crowd = lookalikes(last)
+  partner = ion_of(crowd.size, last.readings()[each(0..4)].mass, :four_protons, 60, 2000)
+  grouper = grouper_of(crowd + [partner, last])
+  expect grouper.apexes_near(crowd.size + 1).size > 60
+  expect grouper.assignments()["last"].apex == partner.name
+  expect grouper.assignments() == model.assign(crowd + [partner, last], tolerances)
+}
