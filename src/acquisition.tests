@@ -161,3 +161,30 @@ test "each feature is in exactly one group throughout an acquisition" (seed: u64
 
 // In this order of tasks, the server only listens after 114 ms.
 test "an acquisition whose server is slow to start" { check_acquisition(0, "order(125763139)") }
+
+// The first 1,500 revisions are more than the socket holds, so the last is made while it's behind.
+test "a subscriber that's behind as it closes its side gets the revisions so far" {
+  first = List.filled_by(1500, at => "FEATURE f{at} {200 + at} 1 60 5\n").join("")
+  dial = Step { after_ms: first_dial_ms, action: :dial(port) }
+  station = [dial, test_peers.send(100, first), test_peers.send(2000, "FEATURE last 100 1 60 5\n")]
+  subscriber = [
+    dial,
+    Step { action: :limit_reads(0, 1) },
+    test_peers.send(0, "SUBSCRIBE 1\n"),
+    Step { after_ms: 5000, action: :shutdown },
+    Step { after_ms: 1000, action: :limit_reads(1 << 20, 1) },
+  ]
+  var heard = ""
+  _ = with_peers(
+    20s,
+    [],
+    [Client { name: "station", steps: station }, Client { name: "subscriber", steps: subscriber }],
+    (event, received) => {
+      if event.peer == "subscriber" { heard.add(received.utf8_lossy()) }
+      received.clear()
+      []
+    },
+    () => main.serve("127.0.0.1", port, tolerances, _ => {}, _ => {}),
+  )
+  expect heard.count("REVISION ") == 1501
+}

@@ -332,3 +332,19 @@ test "a shutdown doesn't wait for an idle client" with scenarios {
     expect checkpoint().at - since.at < 1000
   })
 }
+
+test "a subscriber that's behind at a shutdown gets the revisions so far" with scenarios {
+  with_server(() => {
+    _ = send("slow", "SUBSCRIBE 1\n")
+    _ = send("station", separate_features(1500))
+    _ = send("station", sodiated)
+    (_, heard) = tasks.all(
+      () => send_sigterm(),
+      () => {
+        _ = tasks.sleep(500ms)
+        receive("slow")
+      },
+    )
+    expect revision_numbers(heard).size == 1501
+  })
+}
