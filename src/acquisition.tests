@@ -162,29 +162,67 @@ test "each feature is in exactly one group throughout an acquisition" (seed: u64
 // In this order of tasks, the server only listens after 114 ms.
 test "an acquisition whose server is slow to start" { check_acquisition(0, "order(125763139)") }
 
-// The first 1,500 revisions are more than the socket holds, so the last is made while it's behind.
-test "a subscriber that's behind as it closes its side gets the revisions so far" {
-  first = List.filled_by(1500, at => "FEATURE f{at} {200 + at} 1 60 5\n").join("")
+// ## A subscriber that leaves
+
+const burst_size = 200  // With the longest names, two bursts' revisions overflow a socket.
+
+// A station sends a burst of features each second for four seconds. The subscriber begins to read
+// at `reads_at_ms`, and at `leaves_at_ms` it sends `last_words` and closes its sending side. It has
+// to get every revision that the station had been told of by then, whole and in order.
+fn check_leaving(reads_at_ms: Size, leaves_at_ms: Size, last_words: Str) {
+  names = List.filled_by(4 * burst_size, at => at.zero_pad(64))
+  lines = List.filled_by(names.size, at => "FEATURE {names[at]} {200 + at} 1 60 5\n")
   dial = Step { after_ms: first_dial_ms, action: :dial(port) }
-  station = [dial, test_peers.send(100, first), test_peers.send(2000, "FEATURE last 100 1 60 5\n")]
-  subscriber = [
-    dial,
-    Step { action: :limit_reads(0, 1) },
-    test_peers.send(0, "SUBSCRIBE 1\n"),
-    Step { after_ms: 5000, action: :shutdown },
-    Step { after_ms: 1000, action: :limit_reads(1 << 20, 1) },
+  bursts = lines.chunks(burst_size).map(burst => test_peers.send(1000, burst.join("")))
+  clients = [
+    Client { name: "station", steps: [dial] + bursts },
+    Client {
+      name: "subscriber",
+      steps: [
+        dial,
+        Step { action: :limit_reads(0, 1) },
+        test_peers.send(0, "SUBSCRIBE 1\n"),
+        test_peers.send(leaves_at_ms, last_words),
+        Step { action: :shutdown },
+      ],
+    },
+    Client {
+      name: "subscriber",
+      steps: [
+        Step { after_ms: first_dial_ms + 1 + reads_at_ms, action: :limit_reads(50_000, 100) },
+      ],
+    },
   ]
-  var heard = ""
+
+  var heard = "", acknowledged = 0
   _ = with_peers(
     20s,
     [],
-    [Client { name: "station", steps: station }, Client { name: "subscriber", steps: subscriber }],
+    clients,
     (event, received) => {
-      if event.peer == "subscriber" { heard.add(received.utf8_lossy()) }
+      if event.peer == "subscriber" {
+        heard.add(received.utf8_lossy())
+      } else if event.at_ms < first_dial_ms + leaves_at_ms {
+        acknowledged += received.count(byte => byte == '\n')
+      }
+
       received.clear()
       []
     },
     () => main.serve("127.0.0.1", port, tolerances, _ => {}, _ => {}),
   )
-  expect heard.count("REVISION ") == 1501
+
+  ions = heard.lines().filter_map(line => copy (try line.strip_prefix("ION ")).cut(' ').0)
+  expect ions.size >= acknowledged and ions == names[..ions.size]
+  expect heard.count("REVISION ") == ions.size and heard.ends_with("\n")
+}
+
+test "a subscriber that's behind as it closes its side gets the revisions so far" {
+  check_leaving(reads_at_ms: 6000, leaves_at_ms: 5000, "")
+}
+
+type Delay = Int where 0 <= it <= 6000
+
+test "whenever a subscriber leaves, it gets the revisions so far" (reads: Delay, leaves: Delay) {
+  check_leaving(reads, leaves, each("", "STATUS\n", "STA"))
 }
