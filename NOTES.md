@@ -34,4 +34,5 @@
 - A last line with no newline is ignored, since it may have been cut off.
 - A client is disconnected after an hour of silence unless it has subscribed, and after a minute in
   the middle of a line or of not reading what it's sent.
-- A subscriber that closes its sending side gets the revisions so far, and is then disconnected.
+- A subscriber that closes its sending side gets the revisions so far, and is then disconnected. The
+  same goes for a shutdown, which allows about 3 seconds, and then resets one that's still behind.

@@ -45,8 +45,21 @@ fn next_line(edit connection: listener.Connection, edit unsent: RevisionNumber?)
   while unsent is some(first) {
     next = send_revisions(edit connection, first)
     unsent = next
-    return connection.read_line_or(max_line_size, revision_added, () => Latest.number() >= next)
-      else continue
+    line = connection.read_line_or(
+      max_line_size,
+      revision_added,
+      () => Latest.number() >= next,
+    ) catch reason {
+      // A normal close tells a subscriber that it has every revision so far.
+      if reason is :closed | :draining {
+        _ = send_revisions(edit connection, next)
+        connection.flush()
+      }
+
+      fail reason
+    }
+
+    return line else continue
   }
 
   connection.read_line(max_line_size)
