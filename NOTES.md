@@ -10,6 +10,16 @@
   in memory. A restart begins a new batch, whose revisions count from 1 again.
 - **Who declares the adducts?** The table is in the source. It has positive ions of one molecule, as
   the spec's charges and examples are all of that kind.
+- **Should a shutdown stop the stations first?** For about 3 seconds it goes on acknowledging the
+  features that are already on their way. A subscriber that's up to date is disconnected at once, so
+  it doesn't get those revisions. We could refuse such features, or keep subscribers to the end.
+- **May one station fill the batch?** A group goes by its apex's name, so a new apex puts every member
+  in the history again. 5,000 sightings of one ion in rising intensity take 370 MB, and a full batch
+  refuses every station. Groups with lasting ids would avoid most of that, but change the protocol.
+- **Should `GROUP` come in pages?** It's one reply, and so are a `RANGE`'s groups of equal mass, so we
+  refuse one that the memory left can't hold. Pages would always work, but change the protocol.
+- **Do the lab's stations read their replies?** We took it that they do. One that sends its features
+  and closes without reading resets its own connection, and loses those that weren't yet read.
 
 ## Rules that must always hold
 1. Every feature is in exactly one group, at every revision. None is lost or counted twice.
@@ -31,6 +41,9 @@
   first ion, and so does `RANGE` for apexes of equal mass.
 - A page never splits a revision, or groups of equal mass. Each page of a `RANGE` is of the revision
   that it names, so a group that changes between pages may be in both or in neither.
+- `ERR full` goes by the memory in use, so a later feature, or the same one again, may be accepted.
+- A number may have a sign. An m/z, a mass or a time may also have an exponent, as in `1.5e3`.
+- A blank line is an unknown command, so it closes the connection.
 - A last line with no newline is ignored, since it may have been cut off.
 - A client is disconnected after an hour of silence unless it has subscribed, and after a minute in
   the middle of a line or of not reading what it's sent.
