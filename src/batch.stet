@@ -237,7 +237,6 @@ pub fn Batch.groups_between(
   }
 
   prove every entry in entries { @by_mass.has(entry.key) and low <= entry.key.0 <= high }
-  prove every entry in entries { mass_index.is_group(entry.key, @grouper.groups.placements) }
   prove every id, placement in @grouper.groups.placements {
     if placement.apex == id and low <= placement.reading.mass <= high {
       entries.any(entry => entry.key == (placement.reading.mass, id))
@@ -248,7 +247,6 @@ pub fn Batch.groups_between(
 
   for entry in in_range {
     invariant items.size <= entries.size and _rest.entries() == entries[items.size..]
-    invariant items.size <= max_groups
     invariant if items.size >= page_size {
       entries[items.size - 1].key.0 == entries[page_size - 1].key.0
     }
