@@ -1,25 +1,9 @@
 # Notes
 
 ## Open questions about the spec
-- **What does a member's mass have to agree with?** We took the group's mass, which is the one that
-  its apex implies, just as times are measured from the apex. So two members on opposite sides of
-  the apex may be up to twice the tolerance apart.
-- **When do retention times overlap?** A station sends one time and no peak width. We took it to mean
-  at most one window from the apex, either way, and the apex to be the group's most intense feature.
-- **Does a batch outlive the server?** The spec doesn't mention saving, so one run is one batch, held
-  in memory. A restart begins a new batch, whose revisions count from 1 again.
-- **Who declares the adducts?** The table is in the source. It has positive ions of one molecule, as
-  the spec's charges and examples are all of that kind.
 - **Should a shutdown stop the stations first?** For about 3 seconds it goes on acknowledging the
   features that are already on their way. A subscriber that's up to date is disconnected at once, so
   it doesn't get those revisions. We could refuse such features, or keep subscribers to the end.
-- **May one station fill the batch?** A group goes by its apex's name, so a new apex puts every member
-  in the history again. 5,000 sightings of one ion in rising intensity take 370 MB, and a full batch
-  refuses every station. Groups with lasting ids would avoid most of that, but change the protocol.
-- **Should `GROUP` come in pages?** It's one reply, and so are a `RANGE`'s groups of equal mass, so we
-  refuse one that the memory left can't hold. Pages would always work, but change the protocol.
-- **Do the lab's stations read their replies?** We took it that they do. One that sends its features
-  and closes without reading resets its own connection, and loses those that weren't yet read.
 
 ## Rules that must always hold
 1. Every feature is in exactly one group, at every revision. None is lost or counted twice.
@@ -33,6 +17,9 @@
 7. No query takes the server past its memory limit, since that would lose the batch.
 
 ## Other rules
+- A member's mass and time are compared with its apex's, and not with the other members'. So two
+  members may be up to twice the tolerance apart, and twice the window.
+- The adduct table is fixed. It has positive ions of one molecule.
 - Of two equally intense features, the one whose name sorts first is the stronger.
 - Where adducts explain a feature equally well, the earlier row of the table wins. So a feature on its
   own is taken to be protonated.
@@ -42,6 +29,12 @@
 - A page never splits a revision, or groups of equal mass. Each page of a `RANGE` is of the revision
   that it names, so a group that changes between pages may be in both or in neither.
 - `ERR full` goes by the memory in use, so a later feature, or the same one again, may be accepted.
+- Stations have no quotas, so one may fill the batch for all. A group goes by its apex's name, so a
+  new apex puts every member in the history again.
+- `GROUP` is always one reply, and never comes in pages.
+- A station has to read its replies. One that closes without doing so resets its own connection, and
+  loses the features that the server hadn't yet read.
+- A restart begins a new batch, whose revisions count from 1 again.
 - A number may have a sign. An m/z, a mass or a time may also have an exponent, as in `1.5e3`.
 - A blank line is an unknown command, so it closes the connection.
 - A last line with no newline is ignored, since it may have been cut off.
