@@ -348,3 +348,57 @@ test "a subscriber that's behind at a shutdown gets the revisions so far" with s
     expect revision_numbers(heard).size == 1501
   })
 }
+
+// ## Lines that are held over a shutdown
+
+const feature_a = "FEATURE a 203.052609 1 60 900\n"
+const first_revision = "REVISION 1 1\nION a 203.052609 1 60.000 900 [M+H]+ 202.045333 a\n"
+
+// Sends the first five bytes of each line on a connection of its own, then SIGTERM, and the rest
+// half a second later. Returns what each connection gets before it's closed.
+fn hold_over_shutdown(lines: [Str]) -> List<Text> {
+  for at, line in lines { expect send("held-{at}", line[..5]) == "" }
+  since = checkpoint()
+  (_, replies) = tasks.all(
+    () => send_sigterm(),
+    () => tasks.map_index(lines.size, at => {
+      _ = tasks.sleep(500ms)
+      reply = write_bytes("held-{at}", lines[at][5..], 1s)
+      expect reply.is_closed()
+      reply.bytes().utf8_lossy()
+    }),
+  )
+  expect since.exit_codes() == [0]
+  replies
+}
+
+test "a new feature is refused in a shutdown, so a subscriber has them all" with scenarios {
+  with_server(() => {
+    expect send("subscriber", "SUBSCRIBE 1\n") == "OK 0 revision=0\n"
+    expect send("station", feature_a) == "OK 0 revision=1\n"
+    expect hold_over_shutdown(["FEATURE b 181.070664 1 61.5 100\n"]) == ["ERR stopping\n"]
+
+    pushed = write_bytes("subscriber", "", 1s)
+    expect pushed.bytes() == first_revision and pushed.is_closed()
+  })
+}
+
+test "a shutdown changes no answer but that to a new feature" with scenarios {
+  with_server(() => {
+    expect send("station", feature_a) == "OK 0 revision=1\n"
+    replies = hold_over_shutdown([
+      feature_a,
+      "FEATURE a 203.052609 1 60 901\n",
+      "FEATURE c 200 5 60 5\n",
+      "RANGE 202 203\n",
+      "SUBSCRIBE 1\n",
+    ])
+    expect replies == [
+      "OK 0 revision=1\n",
+      "ERR name-taken\n",
+      "ERR bad-charge\n",
+      "OK 1 revision=1\nGROUP a 202.045333 60.000 1\n",
+      "OK 0 revision=1\n{first_revision}",
+    ]
+  })
+}
