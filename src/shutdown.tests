@@ -1,0 +1,127 @@
+// A shutdown on a simulated network, with the signal anywhere among three stations' requests.
+import fake_net
+import test_peers { Client, EventKind, Step, with_peers }
+import server/fakes { FakeSignal }
+import ./features { Tolerances }
+import ./main
+
+const port = 7000
+const start_ms = 2000  // well after the server listens, even if the simulator starts it late
+const stations = ["one", "two", "three"]
+const burst_count = 8
+const burst_size = 20
+const burst_gap_ms = 250
+
+// When the signal comes, after `start_ms`: from before the first burst to after the last.
+type SignalTime = Int where 200 <= it <= 2400
+
+// What a client received, and how its connection ended.
+data Heard { text: Text = "", end: EventKind? = none }
+
+// With the longest names, the revisions overflow a socket after about two thirds of the features.
+fn name_of(station: Size, at: Size) -> Text { "{station}:{at}".pad_start(64, '0') }
+
+fn mz_of(station: Size, at: Size) -> Int { 200 + stations.size * at + station }
+
+// Each burst but the last ends in the middle of a line, so a shutdown waits for all of them.
+fn station_client(station: Size) -> Client {
+  lines = List.filled_by(burst_count * burst_size, at => {
+    "FEATURE {name_of(station, at)} {mz_of(station, at)} 1 {10 * at} 5\n"
+  })
+
+  var steps: List<Step> = [Step { after_ms: start_ms, action: :dial(port) }]
+  steps.push(test_peers.send(0, "FEATU"))
+  for at, burst in lines.chunks(burst_size) {
+    next = if at + 1 < burst_count { "FEATU" } else { "" }
+    steps.push(test_peers.send(burst_gap_ms, "{burst.join("")[5..]}{next}"))
+  }
+
+  Client { name: stations[station], steps }
+}
+
+fn subscriber(name: Str, reads_at_ms: Size) -> Client {
+  Client {
+    name,
+    steps: [
+      Step { after_ms: start_ms, action: :dial(port) },
+      Step { action: :limit_reads(0, 1) },
+      test_peers.send(0, "SUBSCRIBE 1\n"),
+      Step { after_ms: reads_at_ms, action: :limit_reads(50_000, 10) },
+    ],
+  }
+}
+
+fn run_shutdown(signal_ms: SignalTime, subscribers: [Client]) -> Map<Text, Heard> {
+  var heard = Map<Text, Heard>()
+  with Signal = FakeSignal { at_ms: start_ms + signal_ms } {
+    outcome = with_peers(
+      20s,
+      [],
+      List.filled_by(stations.size, station_client) + subscribers,
+      (event, received) => {
+        edit own = heard.get_or_insert(event.peer, Heard {})
+        own.text.add(received.utf8_lossy())
+        received.clear()
+        if event.kind is :ended | :reset { own.end = event.kind }
+        []
+      },
+      () => main.serve("127.0.0.1", port, Tolerances { ppm: 5, window: 5000 }, _ => {}, _ => {}),
+    )
+    expect outcome.result == true
+  }
+
+  heard
+}
+
+// The lines of each revision that a station was told of, in order. Every other feature has to have
+// been refused as stopping, and none acknowledged after that.
+fn acknowledged(heard: Map<Text, Heard>) -> List<Text> {
+  var revisions = List<(Int, Text)>()
+  for station, peer in stations {
+    replies = heard[peer].text.lines()
+    expect replies.size == burst_count * burst_size
+    accepted = replies.find("ERR stopping") else replies.size
+    expect replies[accepted..].all(reply => reply == "ERR stopping")
+    for at, reply in replies[..accepted] {
+      number = reply.trim_prefix("OK 0 revision=").to_int() else panic("another refusal")
+      (name, mz) = (name_of(station, at), mz_of(station, at))
+      ion = "ION {name} {mz}.000000 1 {10 * at}.000 5 [M+H]+ {mz - 2}.992724 {name}"
+      revisions.push((number, "REVISION {number} 1\n{ion}\n"))
+    }
+  }
+
+  revisions.sort()
+  expect revisions.map(revision => revision.0) == List.filled_by(revisions.size, at => at + 1)
+  revisions.map(revision => copy revision.1)
+}
+
+// The subscriber got the acknowledged revisions and no others, and then a normal close.
+fn check_complete(heard: Map<Text, Heard>, peer: Str) {
+  revisions = acknowledged(heard)
+  expect heard[peer].end == :ended
+  expect heard[peer].text.count("REVISION ") == revisions.size
+  expect heard[peer].text == "OK 0 revision=0\n{revisions.join("")}"
+}
+
+with fake_net
+
+// How long after the signal a subscriber begins to read, well within the time allowed.
+type Delay = Int where 0 <= it <= 2500
+
+test "wherever the signal falls, subscribers get just what was acknowledged" (
+  signal: SignalTime,
+  delay: Delay,
+) {
+  subscribers = [subscriber("prompt", 0), subscriber("late", signal + delay)]
+  heard = simulate(only: [], () => run_shutdown(signal, subscribers))
+  check_complete(heard, "prompt")
+  check_complete(heard, "late")
+}
+
+test "the bursts before the signal are kept, and those after it are refused" {
+  bursts_before = each(1..burst_count)
+  signal = bursts_before * burst_gap_ms + 125
+  heard = run_shutdown(signal, [subscriber("late", signal + 500)])
+  expect acknowledged(heard).size == stations.size * bursts_before * burst_size
+  check_complete(heard, "late")
+}
