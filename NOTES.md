@@ -1,10 +1,5 @@
 # Notes
 
-## Open questions about the spec
-- **Should a shutdown stop the stations first?** For about 3 seconds it goes on acknowledging the
-  features that are already on their way. A subscriber that's up to date is disconnected at once, so
-  it doesn't get those revisions. We could refuse such features, or keep subscribers to the end.
-
 ## Rules that must always hold
 1. Every feature is in exactly one group, at every revision. None is lost or counted twice.
 2. Revision numbers only rise, a past revision never changes, and a subscriber misses none.
@@ -15,6 +10,9 @@
 5. No feature is given an adduct whose charge differs from its own.
 6. The groups depend on which features have arrived, and not on the order that they arrived in.
 7. No query takes the server past its memory limit, since that would lose the batch.
+8. At a shutdown, a subscriber that's closed normally has every revision, from its first on, that any
+   client was ever told of, however the signal falls among the stations' requests.
+9. A feature that's refused as `stopping` is in no group and no revision.
 
 ## Other rules
 - A member's mass and time are compared with its apex's, and not with the other members'. So two
@@ -40,5 +38,4 @@
 - A last line with no newline is ignored, since it may have been cut off.
 - A client is disconnected after an hour of silence unless it has subscribed, and after a minute in
   the middle of a line or of not reading what it's sent.
-- A subscriber that closes its sending side gets the revisions so far, and is then disconnected. The
-  same goes for a shutdown, which allows about 3 seconds, and then resets one that's still behind.
+- A subscriber that closes its sending side gets the revisions so far, and is then disconnected.

@@ -97,6 +97,9 @@ pub data Page<T> { items: List<T>, next: Int? }
 
 pub data Status { id: Text, group_count: Size, tolerances: Tolerances }
 
+// Whether a new feature can be taken now, or else why not.
+pub type Intake = open | full | stopping
+
 pub fn Batch.new(id: Str, tolerances: Tolerances) -> Batch {
   claim result.history.latest() == 0 and result.grouper.groups.tolerances == tolerances
 
@@ -112,12 +115,12 @@ pub fn Batch.status(self) -> Status {
 
 // Adds a feature, and returns the number of the revision that did so. If a station sends the same
 // feature again, as after losing its connection, it gets the same number and nothing changes.
-pub fn Batch.accept(edit self, feature: Feature, has_room: Bool) -> Size fails Refusal {
+pub fn Batch.accept(edit self, feature: Feature, intake: Intake) -> Size fails Refusal {
   claim if fails { identical(self, old self) }
 
-  // **Nothing is lost.** A new name is accepted if there's room, and makes exactly one revision.
+  // **Nothing is lost.** A new name is accepted if intake is open, and makes exactly one revision.
   spec is_new = every other in old @grouper.groups.features { other.name != feature.name }
-  claim if is_new { succeeds == has_room } else { identical(self, old self) }
+  claim if is_new { succeeds == (intake is :open) } else { identical(self, old self) }
   claim if is_new and succeeds {
     @grouper.groups.features == old @grouper.groups.features + [feature]
       and @history.latest() == old @history.latest() + 1
@@ -132,7 +135,13 @@ pub fn Batch.accept(edit self, feature: Feature, has_room: Bool) -> Size fails R
   }
 
   claim if fails {
-    if is_new { fails :full } else { fails :name_taken }
+    if not is_new {
+      fails :name_taken
+    } else if intake is :stopping {
+      fails :stopping
+    } else {
+      fails :full
+    }
   }
 
   if @ids.get(feature.name) is some(known) {
@@ -140,7 +149,11 @@ pub fn Batch.accept(edit self, feature: Feature, has_room: Bool) -> Size fails R
     return known + 1  // Each feature makes one revision.
   }
 
-  if not has_room { fail Refusal.full }
+  match intake {
+    :open => {}
+    :full => fail Refusal.full
+    :stopping => fail Refusal.stopping
+  }
 
   id = @grouper.groups.features.size
   @ids[feature.name] = id

@@ -6,7 +6,7 @@ const protonated = Feature { name: "h", mz: 181_070_664, charge: 1, time: 61_000
 
 fn batch_of(arrivals: [Feature]) -> Batch {
   var batch = Batch("test", tolerances)
-  for feature in arrivals { _ = batch.accept(feature, true) }
+  for feature in arrivals { _ = batch.accept(feature, :open) }
   batch
 }
 
@@ -16,17 +16,17 @@ fn Ion.assignment(self) -> Assignment {
 
 test "each new feature makes the next revision, and one that's sent again makes none" {
   var batch = Batch("test", tolerances)
-  expect batch.accept(sodiated, true) == 1
-  expect batch.accept(protonated, true) == 2
-  expect batch.accept(sodiated, true) == 1
-  expect batch.accept(Feature { ..sodiated, intensity: 901 }, true) fails :name_taken
+  expect batch.accept(sodiated, :open) == 1
+  expect batch.accept(protonated, :open) == 2
+  expect batch.accept(sodiated, :open) == 1
+  expect batch.accept(Feature { ..sodiated, intensity: 901 }, :open) fails :name_taken
   expect batch.history.latest() == 2
 }
 
 test "a feature that's sent again gets its own revision, however long ago that was" (seed: u64) {
   arrivals = model.crowded_features(seed, 60)
   var batch = batch_of(arrivals)
-  for at, feature in arrivals { expect batch.accept(feature, at % 2 == 0) == at + 1 }
+  for at, feature in arrivals { expect batch.accept(feature, Intake.all[at % 3]) == at + 1 }
   expect batch.history.latest() == 60
 }
 
@@ -38,14 +38,22 @@ test "a name is taken by a feature that differs in any field" {
     Feature { ..sodiated, time: sodiated.time + 1 },
     Feature { ..sodiated, intensity: sodiated.intensity - 1 },
   )
-  expect batch.accept(other, each(true, false)) fails :name_taken
+  expect batch.accept(other, each(Intake.all)) fails :name_taken
 }
 
 test "a full batch refuses only new features" {
   var batch = batch_of([sodiated])
-  expect batch.accept(protonated, false) fails :full
-  expect batch.accept(sodiated, false) == 1
+  expect batch.accept(protonated, :full) fails :full
+  expect batch.accept(sodiated, :full) == 1
   expect batch.group_of("h", 1000) fails :unknown_feature
+}
+
+test "a batch that's stopping refuses only new features" {
+  var batch = batch_of([sodiated])
+  expect batch.accept(protonated, :stopping) fails :stopping
+  expect batch.accept(sodiated, :stopping) == 1
+  expect batch.group_of("h", 1000) fails :unknown_feature
+  expect batch.history.latest() == 1
 }
 
 test "a group is found by any of its members, and lists its apex first" {
@@ -92,7 +100,7 @@ test "a revision has the new feature, and then those that it moved as they arriv
 test "replaying the revisions gives the placements as they were at each" (seed: u64) {
   var batch = Batch("test", tolerances), replica = Map<FeatureId, Placement>()
   for feature in model.crowded_features(seed, 30) {
-    number = batch.accept(feature, true)
+    number = batch.accept(feature, :open)
     for change in batch.history.revisions[number - 1].changes {
       replica[change.id] = change.placement
     }

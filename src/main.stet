@@ -40,7 +40,7 @@ pub fn serve(
   port: net.Port,
   tolerances: Tolerances,
   on_ready: concurrent fn(Int),
-  watch: concurrent fn(Batch),
+  watch: concurrent nonblocking fn(Batch),
 ) -> Bool {
   with Owner = mailbox.new(), Latest = Announcement {} {
     listener.serve(

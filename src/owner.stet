@@ -6,8 +6,9 @@ import serving
 import sorted
 import tasks
 import server/config
+import server/listener
 import server/mailbox
-import ./batch { Batch, Ion, Page, Status, Summary, Update }
+import ./batch { Batch, Intake, Ion, Page, Status, Summary, Update }
 import ./features { Feature, Name, Tolerances }
 import ./history { RevisionNumber }
 import ./refusal { Refusal }
@@ -62,14 +63,21 @@ pub fn Announcement.announce(edit self, revision: Size) {
 }
 
 // Runs until it's canceled. `watch` lets a test see the batch after each request.
-pub fn run(tolerances: Tolerances, watch: fn(Batch)) {
+pub fn run(tolerances: Tolerances, watch: nonblocking fn(Batch)) {
   var current = Batch(codec.hex(Random.bytes(8)), tolerances)
   mailbox.serve(Owner, request => {
-    reply = answer(edit current, request, config.has_memory_for_growth(), items_that_fit())
+    // Nothing may wait between here and the announcement. A subscriber that sees the server
+    // stopping takes the announced revision for the batch's last.
+    reply = answer(edit current, request, intake_now(), items_that_fit())
     watch(current)
     Latest.announce(current.history.latest())
     reply
   })
+}
+
+fn intake_now() -> Intake {
+  if listener.is_stopping() { return :stopping }
+  if config.has_memory_for_growth() { :open } else { :full }
 }
 
 // How many items there's memory for in one answer. Nothing stops the owner at the memory limit, and
@@ -80,7 +88,7 @@ fn items_that_fit() -> Size {
   max(page_size, (serving.Split.shut.of(limit) - used) / bytes_per_item)
 }
 
-fn answer(edit current: Batch, request: Request, has_room: Bool, max_items: Size) -> Answer {
+fn answer(edit current: Batch, request: Request, intake: Intake, max_items: Size) -> Answer {
   proved require max_items >= page_size
 
   // **Every request is answered.** A panic or an endless loop here would lose the batch. The
@@ -97,13 +105,20 @@ fn answer(edit current: Batch, request: Request, has_room: Bool, max_items: Size
     request is :add(feature) and current.grouper.groups.features.get(revision - 1) == feature
   }
 
+  // **A shutdown makes no revision,** and a feature that it refuses isn't in the batch.
+  claim if intake is :stopping { identical(current, old current) }
+  claim (result is :refused(:stopping))
+    == (intake is :stopping
+      and request is :add(feature)
+      and every other in current.grouper.groups.features { other.name != feature.name })
+
   // **Each request gets the batch's own answer,** so that the batch's claims are about replies.
   spec now = (old current).history.latest()
   claim match request {
     :add(feature) => {
       is_new = every other in old current.grouper.groups.features { other.name != feature.name }
       (result is :added(_))
-        == if is_new { has_room } else { (old current.grouper.groups.features).has(feature) }
+        == if is_new { intake is :open } else { (old current.grouper.groups.features).has(feature) }
     }
     :group(name) => if current.group_of(name, max_items) returns ions {
       result == :group(now, ions)
@@ -132,7 +147,7 @@ fn answer(edit current: Batch, request: Request, has_room: Bool, max_items: Size
 
   latest = current.history.latest()
   match request {
-    :add(feature) => Answer.added(current.accept(feature, has_room))
+    :add(feature) => Answer.added(current.accept(feature, intake))
     :group(name) => Answer.group(latest, current.group_of(name, max_items))
     :range(low, high) =>
       Answer.range(latest, current.groups_between(low, high, page_size, max_items))

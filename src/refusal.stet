@@ -16,6 +16,7 @@ pub table Refusal | word: Str {
   subscribed      | "subscribed"
   name_taken      | "name-taken"
   full            | "full"
+  stopping        | "stopping"
   unknown_feature | "unknown-feature"
   too_large       | "too-large"
 }

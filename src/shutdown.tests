@@ -1,5 +1,6 @@
 // A shutdown on a simulated network, with the signal anywhere among three stations' requests.
 import fake_net
+import sim
 import test_peers { Client, EventKind, Step, with_peers }
 import server/fakes { FakeSignal }
 import ./features { Tolerances }
@@ -23,7 +24,8 @@ fn name_of(station: Size, at: Size) -> Text { "{station}:{at}".pad_start(64, '0'
 
 fn mz_of(station: Size, at: Size) -> Int { 200 + stations.size * at + station }
 
-// Each burst but the last ends in the middle of a line, so a shutdown waits for all of them.
+// Each burst but the last ends in the middle of a line, so a shutdown waits for the next, unless
+// the network happens to pause at the end of a line.
 fn station_client(station: Size) -> Client {
   lines = List.filled_by(burst_count * burst_size, at => {
     "FEATURE {name_of(station, at)} {mz_of(station, at)} 1 {10 * at} 5\n"
@@ -79,7 +81,7 @@ fn acknowledged(heard: Map<Text, Heard>) -> List<Text> {
   var revisions = List<(Int, Text)>()
   for station, peer in stations {
     replies = heard[peer].text.lines()
-    expect replies.size == burst_count * burst_size
+    expect heard[peer].end == :ended  // A reset could have lost a reply.
     accepted = replies.find("ERR stopping") else replies.size
     expect replies[accepted..].all(reply => reply == "ERR stopping")
     for at, reply in replies[..accepted] {
@@ -112,6 +114,8 @@ test "wherever the signal falls, subscribers get just what was acknowledged" (
   signal: SignalTime,
   delay: Delay,
 ) {
+  // Each request is several waits, and longer delays would use up the time allowed for a shutdown.
+  sim.set_max_delay(2ms)
   subscribers = [subscriber("prompt", 0), subscriber("late", signal + delay)]
   heard = simulate(only: [], () => run_shutdown(signal, subscribers))
   check_complete(heard, "prompt")
@@ -122,6 +126,7 @@ test "the bursts before the signal are kept, and those after it are refused" {
   bursts_before = each(1..burst_count)
   signal = bursts_before * burst_gap_ms + 125
   heard = run_shutdown(signal, [subscriber("late", signal + 500)])
+  expect stations.all(peer => heard[peer].text.lines().size == burst_count * burst_size)
   expect acknowledged(heard).size == stations.size * bursts_before * burst_size
   check_complete(heard, "late")
 }
