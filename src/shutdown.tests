@@ -10,7 +10,7 @@ const port = 7000
 const start_ms = 2000  // well after the server listens, even if the simulator starts it late
 const stations = ["one", "two", "three"]
 const burst_count = 8
-const burst_size = 20
+const burst_size = 40
 const burst_gap_ms = 250
 
 // When the signal comes, after `start_ms`: from before the first burst to after the last.
@@ -19,7 +19,7 @@ type SignalTime = Int where 200 <= it <= 2400
 // What a client received, and how its connection ended.
 data Heard { text: Text = "", end: EventKind? = none }
 
-// With the longest names, the revisions overflow a socket after about two thirds of the features.
+// With the longest names, the revisions overflow a socket after about a third of the features.
 fn name_of(station: Size, at: Size) -> Text { "{station}:{at}".pad_start(64, '0') }
 
 fn mz_of(station: Size, at: Size) -> Int { 200 + stations.size * at + station }
@@ -97,12 +97,17 @@ fn acknowledged(heard: Map<Text, Heard>) -> List<Text> {
   revisions.map(revision => copy revision.1)
 }
 
-// The subscriber got the acknowledged revisions and no others, and then a normal close.
-fn check_complete(heard: Map<Text, Heard>, peer: Str) {
+// The subscriber got the acknowledged revisions and no others, and then a normal close. If it had
+// a refusal coming, that's between two of them or at the end.
+fn check_complete(heard: Map<Text, Heard>, peer: Str, refusal: Str = "") {
   revisions = acknowledged(heard)
+  text = heard[peer].text
   expect heard[peer].end == :ended
-  expect heard[peer].text.count("REVISION ") == revisions.size
-  expect heard[peer].text == "OK 0 revision=0\n{revisions.join("")}"
+  expect text.count("REVISION ") == revisions.size
+
+  before = text.cut_text("ERR ").0.count("REVISION ")
+  expect text
+    == "OK 0 revision=0\n{revisions[..before].join("")}{refusal}{revisions[before..].join("")}"
 }
 
 with fake_net
@@ -123,10 +128,47 @@ test "wherever the signal falls, subscribers get just what was acknowledged" (
 }
 
 test "the bursts before the signal are kept, and those after it are refused" {
+  fake_net.Network.set_faults(fake_net.no_faults)  // so that no burst pauses at the end of a line
   bursts_before = each(1..burst_count)
   signal = bursts_before * burst_gap_ms + 125
   heard = run_shutdown(signal, [subscriber("late", signal + 500)])
   expect stations.all(peer => heard[peer].text.lines().size == burst_count * burst_size)
   expect acknowledged(heard).size == stations.size * bursts_before * burst_size
   check_complete(heard, "late")
+}
+
+// ## A subscriber that ends its own connection
+
+// What it sends before it closes its sending side, and the refusal that it gets.
+data Parting { last_words: Text, refusal: Text = "" }
+
+const partings = [
+  Parting { last_words: "" },
+  Parting { last_words: "STA" },
+  Parting { last_words: "QUIT\n", refusal: "ERR unknown-command\n" },
+  Parting { last_words: "{"x".repeat(257)}\n", refusal: "ERR too-long\n" },
+]
+
+// The subscriber reads `pace` bytes every 10 ms, until it speeds up half a second after the signal.
+fn run_parting(
+  signal: SignalTime,
+  parts_at_ms: Size,
+  pace: Size,
+  parting: Parting,
+) -> Map<Text, Heard> {
+  steps = [
+    Step { after_ms: start_ms + 10, action: :limit_reads(pace, 10) },
+    test_peers.send(parts_at_ms, parting.last_words),
+    Step { action: :shutdown },
+  ]
+  run_shutdown(signal, [subscriber("parting", signal + 500), Client { name: "parting", steps }])
+}
+
+test "a subscriber that's behind at a shutdown gets every revision, despite a bad line" {
+  parting = partings[each(2, 3)]
+  check_complete(run_parting(2100, 1500, 0, parting), "parting", parting.refusal)
+}
+
+test "a subscriber that has closed its side and is still catching up gets every revision" {
+  check_complete(run_parting(1875, 1300, 200, partings[0]), "parting")
 }
