@@ -16,8 +16,9 @@ const burst_gap_ms = 250
 // When the signal comes, after `start_ms`: from before the first burst to after the last.
 type SignalTime = Int where 200 <= it <= 2400
 
-// What a client received, and how its connection ended.
-data Heard { text: Text = "", end: EventKind? = none }
+// What a client received, and how its connection ended. `last_sent_ms` is when the server last
+// sent it anything, after `start_ms`.
+data Heard { text: Text = "", end: EventKind? = none, connection: Int = -1, last_sent_ms: Int = 0 }
 
 // With the longest names, the revisions overflow a socket after about a third of the features.
 fn name_of(station: Size, at: Size) -> Text { "{station}:{at}".pad_start(64, '0') }
@@ -64,12 +65,20 @@ fn run_shutdown(signal_ms: SignalTime, subscribers: [Client]) -> Map<Text, Heard
         edit own = heard.get_or_insert(event.peer, Heard {})
         own.text.add(received.utf8_lossy())
         received.clear()
+        own.connection = event.connection
         if event.kind is :ended | :reset { own.end = event.kind }
         []
       },
       () => main.serve("127.0.0.1", port, Tolerances { ppm: 5, window: 5000 }, _ => {}, _ => {}),
     )
     expect outcome.result == true
+    for _, edit own in heard {
+      last_sent = outcome.traffic.last_where(event => {
+        event.connection == own.connection and event.side is :server and event.kind is :sent(_)
+      })
+
+      own.last_sent_ms = (last_sent else panic("every client is answered")).at - start_ms
+    }
   }
 
   heard
@@ -170,5 +179,22 @@ test "a subscriber that's behind at a shutdown gets every revision, despite a ba
 }
 
 test "a subscriber that has closed its side and is still catching up gets every revision" {
-  check_complete(run_parting(1875, 1300, 200, partings[0]), "parting")
+  heard = run_parting(1875, 1300, 200, partings[0])
+  expect heard["parting"].last_sent_ms > 1875
+  check_complete(heard, "parting")
+}
+
+// Bytes in 10 ms, from none to about as fast as the revisions come.
+type Pace = Int where 0 <= it <= 1000
+
+test "however a subscriber parts, it has every revision if it's still served in the shutdown" (
+  signal: SignalTime,
+  parts_at: SignalTime,
+  pace: Pace,
+) {
+  parting = partings[each(0..partings.size)]
+
+  // Its last words arrive before the signal, so that the server is sure to read them.
+  heard = run_parting(signal, min(parts_at, signal - 20), pace, parting)
+  if heard["parting"].last_sent_ms > signal { check_complete(heard, "parting", parting.refusal) }
 }
