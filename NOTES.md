@@ -39,3 +39,5 @@
 - A client is disconnected after an hour of silence unless it has subscribed, and after a minute in
   the middle of a line or of not reading what it's sent.
 - A subscriber that closes its sending side gets the revisions so far, and is then disconnected.
+  If a shutdown has begun by then, it gets them through the batch's last. So does one that's being
+  disconnected for a bad line or a timeout, and they may come after its `ERR`.

@@ -7,7 +7,7 @@ import ./features { Tolerances }
 import ./main
 
 const port = 7000
-const start_ms = 2000  // well after the server listens, even if the simulator starts it late
+const start_ms = 62_000  // so that a client can have been in the middle of a line for a minute
 const stations = ["one", "two", "three"]
 const burst_count = 8
 const burst_size = 40
@@ -58,7 +58,7 @@ fn run_shutdown(signal_ms: SignalTime, subscribers: [Client]) -> Map<Text, Heard
   var heard = Map<Text, Heard>()
   with Signal = FakeSignal { at_ms: start_ms + signal_ms } {
     outcome = with_peers(
-      20s,
+      80s,
       [],
       List.filled_by(stations.size, station_client) + subscribers,
       (event, received) => {
@@ -182,6 +182,16 @@ test "a subscriber that has closed its side and is still catching up gets every 
   heard = run_parting(1875, 1300, 200, partings[0])
   expect heard["parting"].last_sent_ms > 1875
   check_complete(heard, "parting")
+}
+
+test "a subscriber whose minute for a line runs out in a shutdown gets every revision" {
+  steps = [
+    Step { after_ms: start_ms + 1500 - 60_000, action: :dial(port) },
+    Step { action: :limit_reads(100, 1000) },
+    test_peers.send(0, "SUBSCRIBE 1\nSTA"),
+    Step { after_ms: 61_000, action: :limit_reads(50_000, 10) },
+  ]
+  check_complete(run_shutdown(2100, [Client { name: "stuck", steps }]), "stuck")
 }
 
 // Bytes in 10 ms, from none to about as fast as the revisions come.

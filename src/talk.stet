@@ -21,8 +21,31 @@ pub fn handle_connection(edit connection: listener.Connection) {
   // A subscriber's next revision. It reads the history at its own pace, so a slow one misses
   // nothing, and holds up nobody.
   var unsent: RevisionNumber? = none
+  answer_requests(edit connection, edit unsent) catch reason {
+    if reason is not :aborted { prepare_to_close(edit connection, unsent) }
+    fail reason
+  }
+
+  prepare_to_close(edit connection, unsent)
+}
+
+// In a shutdown, a normal close tells a subscriber that it has the batch's last revision, whatever
+// ended its connection.
+fn prepare_to_close(edit connection: listener.Connection, unsent: RevisionNumber?) {
+  first = unsent else return
+  connection.flush()  // This comes first, since a shutdown may begin while it waits.
+  if listener.is_stopping() {
+    _ = send_revisions(edit connection, first)
+    connection.flush()
+  }
+}
+
+fn answer_requests(edit connection: listener.Connection, edit unsent: RevisionNumber?) {
   loop {
-    line = next_line(edit connection, edit unsent)
+    line = next_line(edit connection, edit unsent) catch :too_long {
+      return connection.send(protocol.error_line(:too_long))
+    }
+
     command = protocol.parse(line) catch reason {
       connection.send(protocol.error_line(reason))
 
@@ -51,11 +74,7 @@ fn next_line(edit connection: listener.Connection, edit unsent: RevisionNumber?)
       () => Latest.number() >= next,
     ) catch reason {
       // A normal close tells a subscriber that it has every revision so far.
-      if reason is :closed | :draining {
-        _ = send_revisions(edit connection, next)
-        connection.flush()
-      }
-
+      if reason is :closed | :draining { unsent = send_revisions(edit connection, next) }
       fail reason
     }
 
@@ -138,7 +157,6 @@ fn ask(request: Request) -> Answer fails listener.EndReason {
 pub fn send_goodbye(socket: net.Conn, reason: listener.EndReason) {
   match reason {
     :full => _ = Net.write(socket, protocol.error_line(:busy))
-    :too_long => _ = Net.write(socket, protocol.error_line(:too_long))
-    :draining | :idle | :stopped(_) | :closed | :aborted => {}
+    :too_long | :draining | :idle | :stopped(_) | :closed | :aborted => {}
   }
 }
