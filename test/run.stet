@@ -6,6 +6,7 @@ import random
 import settings
 import streams
 import tasks
+import unix
 
 type Daltons = Decimal(6)
 
@@ -17,7 +18,7 @@ fn check(condition: Bool, what: Str) {
   if not condition { panic("expected {what}") }
 }
 
-fn with_server(port: net.Port, memory: Setting, scenario: fn() fails error.Error) {
+fn start_server(port: net.Port, memory: Setting) -> exec.Child {
   program = Env.get("PROGRAM") else panic("PROGRAM isn't set")
   command = exec.any_program(program, ["--listen", "127.0.0.1:{port}"])
   start = exec.Start {
@@ -28,8 +29,17 @@ fn with_server(port: net.Port, memory: Setting, scenario: fn() fails error.Error
 
   :started(server) = exec.start(command, start) else panic("the server didn't start")
   check(Exec.stream(server, :output)?.next() is not none, "the server to start")
+  server
+}
+
+fn stop_server(server: exec.Child, signal: unix.SignalKind, limit: Duration) {
+  check(exec.stop(server, signal, limit) is :exited(0), "the server to stop cleanly in {limit}")
+}
+
+fn with_server(port: net.Port, memory: Setting, scenario: fn() fails error.Error) {
+  server = start_server(port, memory)
   scenario()
-  check(exec.stop(server, :term, 10s) is :exited(0), "the server to stop cleanly")
+  stop_server(server, :term, 10s)
 }
 
 // Sends the requests on a new connection, closes its sending side, and returns every line that
@@ -152,6 +162,132 @@ fn most_groups_of_one_mass(port: net.Port) {
   check_too_large(port, "RANGE 0 1000")
 }
 
+// ## Shutdowns
+
+data Received { lines: List<Text>, was_reset: Bool }
+
+// A line that a reset cuts off is left out.
+fn read_to_end(connection: net.Conn) -> Received {
+  var bytes = List<u8>()
+  loop {
+    outcome = Net.read(connection, edit bytes, 64 << 10)
+    if outcome is :ok(_) { continue }
+    was_reset = outcome is not :closed
+    if was_reset { bytes.truncate((bytes.find_last('\n') else -1) + 1) }
+    return Received { lines: bytes.utf8_lossy().lines().map(line => copy line), was_reset }
+  }
+}
+
+// Sends a request whose reply is one line, and leaves the connection open.
+fn connect_and_ask(port: net.Port, request: Str) -> net.Conn {
+  connection = net.connect("127.0.0.1", port)
+  connection.add(request)
+  check(connection.next() is some(reply) and reply.starts_with("OK 0 "), "an answer")
+  connection
+}
+
+// Features that each stay in a group of their own.
+fn separate_features(station: Size, count: Size) -> Text {
+  lines = List.filled_by(count, at => {
+    "FEATURE s{station}:{at} {200 + at % 1000} 1 {at / 1000 * 60 + station * 20} 5\n"
+  })
+
+  lines.join("")
+}
+
+// Like `exchange`, for a server that may stop before it has read all the requests.
+fn send_until_stopped(port: net.Port, requests: Str) -> List<Text> {
+  connection = net.connect("127.0.0.1", port)
+  (replies, _) = tasks.all(() => read_to_end(connection), () => Net.write(connection, requests))
+  replies.lines
+}
+
+// Returns the name of the feature in each revision that a station was told of, in order.
+fn acknowledged_names(replies: [List<Text>]) -> List<Text> {
+  var told = List<(Int, Text)>()
+  for station, own in replies {
+    accepted = own.find("ERR stopping") else own.size
+    check(own[accepted..].all(line => line == "ERR stopping"), "nothing else after a refusal")
+    for at, line in own[..accepted] {
+      number = line.trim_prefix("OK 0 revision=").to_int() else panic("expected no other refusal")
+      told.push((number, "s{station}:{at}"))
+    }
+  }
+
+  told.sort()
+  check(told.map(pair => pair.0) == List.filled_by(told.size, at => at + 1), "no gaps")
+  told.map(pair => copy pair.1)
+}
+
+// SIGTERM comes while the stations are being answered. One subscriber keeps reading, and the other
+// begins half a second after the signal.
+fn shutdown_under_load(port: net.Port, station_count: Size) {
+  requests = List.filled_by(station_count, station => separate_features(station, 400_000))
+  server = start_server(port, "1G")
+  prompt = connect_and_ask(port, "SUBSCRIBE 1\n")
+  late = connect_and_ask(port, "SUBSCRIBE 1\n")
+  (pushed_late, pushed, replies) = tasks.all(
+    () => {
+      while exchange(port, "HISTORY 20000 20000\n").size < 3 { _ = tasks.sleep(10ms) }
+      stop_and_then(server, () => read_to_end(late))
+    },
+    () => read_to_end(prompt),
+    () => tasks.map(requests, own => send_until_stopped(port, own)),
+  )
+  check(replies.any(own => own.has("ERR stopping")), "the signal to come among the features")
+
+  names = acknowledged_names(replies)
+  check_revisions(pushed.lines, names.size)
+  ions = pushed.lines.filter_map(line => copy (try line.strip_prefix("ION ")).cut(' ').0)
+  check(ions == names, "the acknowledged features and no others")
+  check(not pushed.was_reset, "a normal close")
+  check(pushed_late == pushed, "the same for the late subscriber")
+}
+
+// Sends SIGTERM, and runs `client` half a second later.
+fn stop_and_then(server: exec.Child, client: concurrent fn() -> Received) -> Received {
+  (_, received) = tasks.all(
+    () => stop_server(server, :term, 5s),
+    () => {
+      _ = tasks.sleep(500ms)
+      client()
+    },
+  )
+  received
+}
+
+fn shutdown_when_full(port: net.Port) {
+  server = start_server(port, "16M")
+  fill_with_one_ion(port, 1)
+  station = connect_and_ask(port, "STATUS\nFEATU")
+  reply = stop_and_then(server, () => {
+    _ = Net.write(station, "RE new 300 1 60 5\n")
+    read_to_end(station)
+  })
+
+  check(reply.lines == ["ERR stopping"], "a full batch to say that it's stopping")
+}
+
+fn shutdown_with_stalled_subscriber(port: net.Port) {
+  server = start_server(port, "1G")
+  stalled = connect_and_ask(port, "SUBSCRIBE 1\n")
+  replies = exchange(port, separate_features(0, 200_000))
+  check(replies.last() == "OK 0 revision=200000", "every feature to be acknowledged")
+
+  stop_server(server, :term, 5s)
+  check(read_to_end(stalled).was_reset, "a reset, and not a normal close")
+}
+
+fn interrupt_when_idle(port: net.Port) {
+  server = start_server(port, "1G")
+  station = connect_and_ask(port, separate_features(0, 1))
+  subscriber = connect_and_ask(port, "SUBSCRIBE 2\n")
+
+  stop_server(server, :int, 1s)
+  closed = Received { lines: [], was_reset: false }
+  check(read_to_end(station) == closed and read_to_end(subscriber) == closed, "normal closes")
+}
+
 fn main() {
   port = settings.port("PORT") else panic("PORT isn't set")
   with_server(port, "1G", () => large_batch(port))
@@ -159,4 +295,9 @@ fn main() {
   with_server(port, "40M", () => largest_revision(port))
   with_server(port, "16M", () => largest_group(port))
   with_server(port, "16M", () => most_groups_of_one_mass(port))
+  shutdown_under_load(port, 1)
+  shutdown_under_load(port, 3)
+  shutdown_when_full(port)
+  shutdown_with_stalled_subscriber(port)
+  interrupt_when_idle(port)
 }
