@@ -278,6 +278,18 @@ fn shutdown_with_stalled_subscriber(port: net.Port) {
   check(read_to_end(stalled).was_reset, "a reset, and not a normal close")
 }
 
+// A second Ctrl-C, or a supervisor's SIGKILL, ends the process in the middle of its shutdown.
+fn shutdown_cut_short(port: net.Port, second_signal: unix.SignalKind) {
+  server = start_server(port, "1G")
+  stalled = connect_and_ask(port, "SUBSCRIBE 1\n")
+  _ = exchange(port, separate_features(0, 100_000))
+
+  check(Exec.signal(server, :int, false) is :done, "the first signal to be sent")
+  _ = tasks.sleep(500ms)
+  check(exec.stop(server, second_signal, 10s) is not :exited(0), "the shutdown to be cut short")
+  check(read_to_end(stalled).was_reset, "a reset from a server that was killed")
+}
+
 fn interrupt_when_idle(port: net.Port) {
   server = start_server(port, "1G")
   station = connect_and_ask(port, separate_features(0, 1))
@@ -299,5 +311,7 @@ fn main() {
   shutdown_under_load(port, 3)
   shutdown_when_full(port)
   shutdown_with_stalled_subscriber(port)
+  shutdown_cut_short(port, :int)
+  shutdown_cut_short(port, :kill)
   interrupt_when_idle(port)
 }
