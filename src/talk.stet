@@ -97,6 +97,9 @@ fn subscribe(
   send_reply(edit connection, answer)
   if answer is :refused(_) { return }
   unsent = first
+
+  // If the process is killed, the system would close normally, and a short copy would look final.
+  Net.reset_on_close(connection.socket)
   connection.idle_timeout = forever  // It may only listen. TCP keepalive drops a dead one.
 }
 
