@@ -4,23 +4,30 @@
 1. Every feature is in exactly one group, at every revision. None is lost or counted twice.
 2. Revision numbers only rise, a past revision never changes, and a subscriber misses none.
 3. Every member of a group elutes within the window around the group's apex.
-4. A member's neutral mass is the one that the adduct table implies, and agrees with its group's. Two
+4. A member's neutral mass is the one that the adduct table implies, less 1.003355 for each of its
+   steps, of which it has at most `--isotopes`. That mass is above 0, and agrees with its group's. Two
    masses agree exactly when their difference times a million is at most the tolerance times the
    larger.
 5. No feature is given an adduct whose charge differs from its own.
-6. The groups depend on which features have arrived, and not on the order that they arrived in.
+6. The groups depend on which features have arrived, and not on the order that they arrived in, with
+   any `--isotopes`.
 7. No query takes the server past its memory limit, since that would lose the batch.
 8. At a shutdown, a subscriber that's closed normally has every revision, from its first on, that any
    client was ever told of, however the signal falls among the stations' requests.
 9. A feature that's refused as `stopping` is in no group and no revision.
+10. At every revision, every heavy peak, even an apex, has a parent in its own group. That's a member
+    with the same adduct, one step lower, whose intensity times the group's neutral mass in daltons is
+    at least 500 times the heavy peak's.
 
 ## Other rules
 - A member's mass and time are compared with its apex's, and not with the other members'. So two
-  members may be up to twice the tolerance apart, and twice the window.
+  members, even a heavy peak and its parent, may be up to twice the tolerance apart, and twice the
+  window.
 - The adduct table is fixed. It has positive ions of one molecule.
 - Of two equally intense features, the one whose name sorts first is the stronger.
-- Where adducts explain a feature equally well, the earlier row of the table wins. So a feature on its
-  own is taken to be protonated.
+- Where adducts explain a feature equally well at one step, the earlier row of the table wins. So a
+  feature on its own is taken to be protonated, at step 0.
+- A peak of intensity 0 meets the intensity rule with any parent, even one of intensity 0.
 - A group may have the same adduct several times, as when several stations see one ion.
 - `GROUP` lists the members after the apex in their order of arrival. So does a revision after its
   first ion, and so does `RANGE` for apexes of equal mass.
