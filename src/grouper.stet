@@ -9,7 +9,7 @@
 // arrival only unsettles the apexes near it, and each feature that they move only unsettles weaker
 // ones. Settling them from the strongest down visits each at most once.
 import sorted { SortedMap }
-import ./adducts { Adduct }
+import ./drafts { Draft, Member }
 import ./features { Feature, Reading, Tolerances }
 import ./groups { FeatureId, Groups, Move, Placement }
 import ./ion_index { IonIndex }
@@ -163,36 +163,29 @@ fn Grouper.settle(edit self, apex: FeatureId) -> List<Move> {
   claim groups.accounts_for(result, old @groups.placements, @groups.placements)
 
   var moves = List<Move>()
-  reading = @best_reading(apex)
-  if reading != @groups.placements[apex].reading { @groups.reread(apex, reading, edit moves) }
-
-  for id in @free_features(apex, reading) {
-    if @groups.placements[id].apex != apex { @groups.offer(id, apex, edit moves) }
-  }
-
+  @groups.adopt(@best_draft(apex), edit moves)
   moves
 }
 
 // A tie goes to the reading that comes first in the adduct table.
-fn Grouper.best_reading(self, apex: FeatureId) -> Reading {
+fn Grouper.best_draft(self, apex: FeatureId) -> Draft {
   require apex < @groups.features.size
-  claim result.is_true_of(@groups.features[apex])
+  claim result.apex.id == apex
+  claim drafts.is_sound(result.apex, result.members, @groups.features, @groups.tolerances)
 
-  readings = @groups.features[apex].readings()
-  readings.min_by(reading => -@adduct_count(apex, reading))
-    else panic("a feature can always be read as protonated")
-}
+  var best: Draft? = none
+  for reading in @groups.features[apex].readings() {
+    // The apex is one of the candidates, so they're enough for at most as many adducts.
+    candidates = @free_features(apex, reading)
+    to_beat = best?.variety else 0
+    if candidates.size <= to_beat { continue }
 
-// Counts the different adducts that an apex's group would have if the apex were read that way.
-fn Grouper.adduct_count(self, apex: FeatureId, reading: Reading) -> Size {
-  require apex < @groups.features.size
-
-  var seen: List<Adduct> = [reading.adduct]
-  for id in @free_features(apex, reading) {
-    if @groups.fit(id, apex, reading) is some(fit) { seen.push_unique(fit.adduct) }
+    leader = Member { id: apex, reading }
+    draft = drafts.gather(leader, candidates, @groups.features, @groups.tolerances)
+    if draft.variety > to_beat { best = draft }
   }
 
-  seen.size
+  best else panic("a feature can always be read as protonated")
 }
 
 // Returns the features that might fit a reading of an apex, apart from those of stronger apexes.
@@ -246,7 +239,7 @@ fn Grouper.apexes_near(self, id: FeatureId) -> List<FeatureId> {
 fn Grouper.is_stronger(self, id: FeatureId, other: FeatureId) -> Bool {
   require id < @groups.features.size and other < @groups.features.size
 
-  @groups.features[id].is_stronger_than(@groups.features[other])
+  id != other and @groups.features[id].is_stronger_than(@groups.features[other])
 }
 
 fn Grouper.update_apexes(edit self, new_id: FeatureId, moves: [Move]) {

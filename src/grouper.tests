@@ -1,5 +1,6 @@
 import ./masses { Mz }
 import ./model { Assignment }
+import ./adducts { Adduct }
 
 const tolerances = Tolerances { ppm: 5, window: 5000 }
 

@@ -2,6 +2,7 @@
 // the choice of a good one to its caller.
 must only panic explicitly
 
+import ./drafts { Draft, Member }
 import ./features { Feature, Reading, Tolerances }
 import ./masses
 
@@ -144,84 +145,66 @@ pub fn Groups.add(edit self, take feature: Feature) -> FeatureId {
   claim @placements[..result] == old @placements
 
   id = @features.size
-  @placements.push(Placement { apex: id, reading: feature.plain_reading() })
+  @placements.push(alone(id, feature))
   @followers.push(Set())
   @features.push(feature)
   id
 }
 
-// Moves a feature into an apex's group if it fits there. Its own followers are each left alone.
-pub fn Groups.offer(edit self, id: FeatureId, apex: FeatureId, edit moves: List<Move>) {
-  require id < @placements.size and apex < @placements.size
-  require id != apex and @placements[apex].apex == apex
-  claim @features == old @features and @placements[apex].apex == apex
-  claim keeps_track(old moves, old @placements, moves, @placements)
-
-  reading = @fit(id, apex, @placements[apex].reading) else return
-  @isolate(id, edit moves)
-  @placements[id] = Placement { apex, reading }
-  @followers[apex].add(id)
-}
-
-// Gives a feature a new reading. It's left alone, since its group had another mass.
-pub fn Groups.reread(edit self, id: FeatureId, reading: Reading, edit moves: List<Move>) {
-  require id < @placements.size
-  proved require reading.is_true_of(@features[id])
-  claim @features == old @features and @placements[id].apex == id
-  claim keeps_track(old moves, old @placements, moves, @placements)
-
-  @isolate(id, edit moves)
-  @placements[id].reading = reading
-}
-
-// Returns the reading that a feature would have in the group of an apex that was read that way, or
-// none if it couldn't be in that group.
-pub fn Groups.fit(self, id: FeatureId, apex: FeatureId, apex_reading: Reading) -> Reading? {
-  require id < @features.size and apex < @features.size
-
-  feature = @features[id]
-  if not @features[apex].is_stronger_than(feature) { return none }
-  if not feature.elutes_with(@features[apex], @tolerances.window) { return none }
-  feature.explain(apex_reading.mass, @tolerances.ppm)
-}
-
-// Leaves a feature in a group of its own, and each of its followers too.
-fn Groups.isolate(edit self, id: FeatureId, edit moves: List<Move>) {
-  require id < @placements.size
+// Makes an apex's group the one that was drafted. A feature that loses its own place is left alone.
+pub fn Groups.adopt(edit self, draft: Draft, edit moves: List<Move>) {
+  proved require drafts.is_sound(draft.apex, draft.members, @features, @tolerances)
+  require @placements[draft.apex.id].apex == draft.apex.id
   claim @features == old @features and @tolerances == old @tolerances
   claim keeps_track(old moves, old @placements, moves, @placements)
-  claim moves.any(move => move.id == id)
-  claim every other, placement in old @placements {
-    @placements[other].reading == placement.reading
-      and @placements[other].apex
-        == if other == id or placement.apex == id { other } else { placement.apex }
+
+  // A group that only gains members is kept, since it may be large. Any other is made afresh.
+  apex = draft.apex.id
+  var newcomers = draft.members.filter(member => not @is_placed(member, apex))
+  if newcomers.any(member => @placements[member.id].apex == apex)
+      or draft.members.size - newcomers.size != @member_count(apex) {
+    @disband(apex, edit moves)
+    newcomers = draft.members
   }
 
-  @detach(id, edit moves)
-  while not @followers[id].is_empty() {
-    decreases @followers[id].size
-    invariant @placements[id].apex == id
-    invariant every other, placement in old @placements {
-      @placements[other].reading == placement.reading
-        and (@placements[other].apex == placement.apex
-          or (@placements[other].apex == other and (other == id or placement.apex == id)))
-    }
-
-    follower = @followers[id].key_at(0)
-    prove @followers[id].has(follower) and @placements[follower].apex == id
-    @detach(follower, edit moves)
+  for member in newcomers { @release(member.id, edit moves) }
+  for member in newcomers {
+    @placements[member.id] = Placement { apex, reading: member.reading }
+    if member.id != apex { @followers[apex].add(member.id) }
   }
-
-  @followers[id].shrink_to_fit()
 }
 
-// Takes a feature out of its apex's group. An apex stays where it is.
-fn Groups.detach(edit self, id: FeatureId, edit moves: List<Move>) {
+fn Groups.is_placed(self, member: Member, apex: FeatureId) -> Bool {
+  require member.id < @placements.size
+
+  @placements[member.id] == Placement { apex, reading: member.reading }
+}
+
+// Leaves a feature in a group of its own.
+fn Groups.release(edit self, id: FeatureId, edit moves: List<Move>) {
   require id < @placements.size
   claim keeps_track(old moves, old @placements, moves, @placements)
 
   from = @placements[id]
+  if from.apex == id { return @disband(id, edit moves) }
   moves.push(Move { id, from })
   @followers[from.apex].swap_remove(id)
-  @placements[id].apex = id
+  @placements[id] = alone(id, @features[id])
+}
+
+// Leaves each member of a group in a group of its own.
+fn Groups.disband(edit self, apex: FeatureId, edit moves: List<Move>) {
+  require apex < @placements.size and @placements[apex].apex == apex
+  claim keeps_track(old moves, old @placements, moves, @placements)
+
+  for id in @members(apex) {
+    moves.push(Move { id, from: @placements[id] })
+    @placements[id] = alone(id, @features[id])
+  }
+
+  @followers[apex] = Set()
+}
+
+fn alone(id: FeatureId, feature: Feature) -> Placement {
+  Placement { apex: id, reading: feature.plain_reading() }
 }

@@ -1,3 +1,4 @@
+import ./adducts { Adduct }
 import ./masses { Mz }
 
 const protonated = 181_070_664
@@ -15,12 +16,18 @@ fn groups_of(ions: [(Mz, features.Millis)]) -> Groups {
 
 fn Groups.apexes(self) -> List<FeatureId> { @placements.map(placement => placement.apex) }
 
+// Offers some features to an apex that's read as `adduct`.
+fn Groups.draft(self, apex: FeatureId, adduct: Adduct, offered: [FeatureId]) -> Draft {
+  reading = @features[apex].read_as(adduct) else panic("not a reading")
+  drafts.gather(Member { id: apex, reading }, offered, @features, @tolerances)
+}
+
 test "a feature joins a stronger one that it fits, and no other" {
   var groups = groups_of([(protonated, 0), (sodiated, 5000), (sodiated, 5001), (sodiated + 901, 0)])
   var moves = List<Move>()
-  groups.offer(0, 1, edit moves)
-  for id in 1..4 { groups.offer(id, 0, edit moves) }
+  expect groups.draft(1, :sodium, [0]).members.size == 1
 
+  groups.adopt(groups.draft(0, :proton, [3, 1, 2, 1]), edit moves)
   expect groups.apexes() == [0, 0, 2, 3]
   expect groups.members(0) == [0, 1]
   expect groups.placements[1].reading == Reading { adduct: :sodium, mass: 180_063_388 }
@@ -30,16 +37,24 @@ test "a feature joins a stronger one that it fits, and no other" {
 test "an apex that joins another group leaves its followers behind" {
   var groups = groups_of([(protonated, 0), (protonated, 4000), (protonated, 8000)])
   var moves = List<Move>()
-  groups.offer(2, 1, edit moves)
-  groups.offer(1, 0, edit moves)
+  groups.adopt(groups.draft(1, :proton, [2]), edit moves)
+  groups.adopt(groups.draft(0, :proton, [1]), edit moves)
   expect groups.apexes() == [0, 0, 2]
   expect moves.map(move => (move.id, move.from.apex)) == [(2, 2), (1, 1), (2, 1)]
 }
 
 test "an apex that's read another way loses its followers" {
   var groups = groups_of([(sodiated, 0), (sodiated, 0)]), moves = List<Move>()
-  groups.offer(1, 0, edit moves)
-  groups.reread(0, Reading { adduct: :sodium, mass: 180_063_388 }, edit moves)
+  groups.adopt(groups.draft(0, :proton, [1]), edit moves)
+  groups.adopt(groups.draft(0, :sodium, []), edit moves)
   expect groups.apexes() == [0, 1]
   expect groups.members(0) == [0]
+}
+
+test "a follower that a new draft leaves out is left alone" {
+  var groups = groups_of([(protonated, 0), (sodiated, 0), (sodiated, 0)]), moves = List<Move>()
+  groups.adopt(groups.draft(0, :proton, [1]), edit moves)
+  groups.adopt(groups.draft(0, :proton, [2]), edit moves)
+  expect groups.apexes() == [0, 1, 0]
+  expect groups.placements[1].reading.adduct == :proton
 }
