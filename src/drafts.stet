@@ -46,7 +46,7 @@ pub fn gather(
       continue
     }
 
-    reading = feature.explain(apex.reading.mass, limits.ppm) else continue
+    reading = feature.explain(apex.reading.mass, limits.ppm, 0, _ => true) else continue
     members.push(Member { id, reading })
     adducts.push_unique(reading.adduct)
   }

@@ -1,8 +1,8 @@
-// A detected feature, and the ways in which it can be read as an adduct.
+// A detected feature, and the ways in which it can be read as an adduct and a step.
 must not panic
 
 import ./adducts { Adduct, Charge }
-import ./masses { Mass, Mz, Ppm }
+import ./masses { Mass, Mz, Ppm, Step }
 
 const name_characters =
   ascii_set_where(c => c is 'a'..='z' | 'A'..='Z' | '0'..='9' | '.' | ':' | '_' | '-')
@@ -17,30 +17,34 @@ pub data Feature { name: Name, mz: Mz, charge: Charge, time: Millis, intensity: 
 // `window` is how far a member's retention time may be from its apex's, either way.
 pub data Tolerances { ppm: Ppm, window: Millis }
 
-// An adduct that a feature might be, and the neutral mass that follows.
-pub data Reading { adduct: Adduct, mass: Mass }
+// An adduct and a step that a feature might be, and the neutral mass that follows.
+pub data Reading { adduct: Adduct, step: Step, mass: Mass }
 
 pub spec fn Reading.is_true_of(self, feature: Feature) -> Bool {
-  @adduct.charge == feature.charge and @mass == feature.mz * feature.charge - @adduct.shift
+  @adduct.charge == feature.charge
+    and @mass == feature.mz * feature.charge - @adduct.shift - Int(@step) * 1_003_355
 }
 
-pub fn Feature.read_as(self, adduct: Adduct) -> Reading? {
-  claim if result is some(reading) { reading.adduct == adduct and reading.is_true_of(self) }
+pub fn Feature.read_as(self, adduct: Adduct, step: Step) -> Reading? {
+  claim if result is some(reading) {
+    reading.adduct == adduct and reading.step == step and reading.is_true_of(self)
+  }
 
-  Reading { adduct, mass: try masses.neutral_mass(@mz, @charge, adduct) }
+  mass = try masses.neutral_mass(@mz, @charge, adduct)
+  Reading { adduct, step, mass: try masses.without_carbon_13(mass, step) }
 }
 
-// All of the feature's readings, in the order of the adduct table.
-pub fn Feature.readings(self) -> List<Reading> {
-  claim not result.is_empty()
-  claim every reading in result { reading.is_true_of(self) }
+// All of the feature's readings at a step, in the order of the adduct table.
+pub fn Feature.readings(self, step: Step = 0) -> List<Reading> {
+  claim if step == 0 { not result.is_empty() }
+  claim every reading in result { reading.step == step and reading.is_true_of(self) }
 
-  Adduct.all.filter_map(adduct => @read_as(adduct))
+  Adduct.all.filter_map(adduct => @read_as(adduct, step))
 }
 
 // With nothing else to go by, a feature is taken to be protonated.
 pub fn Feature.plain_reading(self) -> Reading {
-  claim result.is_true_of(self)
+  claim result.step == 0 and result.is_true_of(self)
 
   adduct: Adduct = match @charge {
     1 => :proton
@@ -49,25 +53,36 @@ pub fn Feature.plain_reading(self) -> Reading {
     else => :four_protons
   }
 
-  @read_as(adduct) else panic("every m/z is above a proton's")
+  @read_as(adduct, 0) else panic("every m/z is above a proton's")
 }
 
-// Returns the feature's first reading that agrees with `mass`.
-pub fn Feature.explain(self, mass: Mass, tolerance: Ppm) -> Reading? {
+// Returns the feature's first reading at a step that agrees with `mass`, of the adducts that it may
+// be.
+pub fn Feature.explain(
+  self,
+  mass: Mass,
+  tolerance: Ppm,
+  step: Step,
+  may_be: fn(Adduct) -> Bool,
+) -> Reading? {
   claim if result is some(reading) {
-    reading.is_true_of(self) and masses.are_within(reading.mass, mass, tolerance)
+    reading.step == step
+      and reading.is_true_of(self)
+      and masses.are_within(reading.mass, mass, tolerance)
+      and may_be(reading.adduct)
   }
 
   claim if result is none {
     every adduct: Adduct {
-      if @read_as(adduct) is some(other) { not masses.are_within(other.mass, mass, tolerance) }
+      if @read_as(adduct, step) is some(other) and may_be(adduct) {
+        not masses.are_within(other.mass, mass, tolerance)
+      }
     }
   }
 
   for adduct in Adduct.all {
-    if @read_as(adduct) is some(reading) and masses.agree(reading.mass, mass, tolerance) {
-      return reading
-    }
+    reading = @read_as(adduct, step) else continue
+    if masses.agree(reading.mass, mass, tolerance) and may_be(adduct) { return reading }
   }
 
   none

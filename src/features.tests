@@ -5,6 +5,7 @@ fn feature(mz: Mz, charge: Charge) -> Feature {
 test "a feature is read as each adduct of its charge that leaves it a mass" {
   adducts = feature(20_000_000, 1).readings().map(reading => reading.adduct)
   expect adducts == [:proton, :ammonium]
+  expect feature(20_000_000, 1).readings(2).map(reading => reading.adduct) == [:proton]
 }
 
 test "a feature's plain reading is the table's first for its charge" (mz: Mz, charge: Charge) {
@@ -13,8 +14,23 @@ test "a feature's plain reading is the table's first for its charge" (mz: Mz, ch
 
 test "a feature is explained by the adduct that gives the mass" {
   sodiated = feature(203_052_609, 1)
-  expect sodiated.explain(180_063_000, 5) == Reading { adduct: :sodium, mass: 180_063_388 }
-  expect sodiated.explain(180_062_000, 5) is none
+  expect sodiated.explain(180_063_000, 5, 0, _ => true)
+    == Reading { adduct: :sodium, step: 0, mass: 180_063_388 }
+  expect sodiated.explain(180_062_000, 5, 0, _ => true) is none
+}
+
+test "a heavy peak is explained only at its own step" {
+  step = each(0, 1, 2, 3)
+  expected = Reading { adduct: :sodium, step: 2, mass: 180_063_388 }
+  expect feature(205_059_319, 1).explain(180_063_388, 5, u8(step), _ => true)
+    == if step == 2 { expected } else { none }
+}
+
+// Sodium and ammonium differ by 5 Da, which is within 1,000 ppm of such a mass.
+test "an adduct that a feature may not be leaves it to the next that agrees" {
+  large = feature(9_020_000_000, 1)
+  expect large.explain(9_000_000_000, 1000, 1, _ => true)?.adduct == :sodium
+  expect large.explain(9_000_000_000, 1000, 1, adduct => adduct != :sodium)?.adduct == :ammonium
 }
 
 test "the window includes both of its ends" {

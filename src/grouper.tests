@@ -70,7 +70,7 @@ test "ions of different charges share a group" {
 fn Grouper.assignments(self) -> Map<Text, Assignment> {
   var assigned = Map<Text, Assignment>()
   for id, placement in @groups.placements {
-    Reading { adduct, mass } = placement.reading
+    Reading { adduct, mass, .. } = placement.reading
     apex = @groups.features[placement.apex].name
     assigned[@groups.features[id].name] = Assignment { adduct, mass, apex }
   }

@@ -18,7 +18,7 @@ fn Groups.apexes(self) -> List<FeatureId> { @placements.map(placement => placeme
 
 // Offers some features to an apex that's read as `adduct`.
 fn Groups.draft(self, apex: FeatureId, adduct: Adduct, offered: [FeatureId]) -> Draft {
-  reading = @features[apex].read_as(adduct) else panic("not a reading")
+  reading = @features[apex].read_as(adduct, 0) else panic("not a reading")
   drafts.gather(Member { id: apex, reading }, offered, @features, @tolerances)
 }
 
@@ -30,7 +30,7 @@ test "a feature joins a stronger one that it fits, and no other" {
   groups.adopt(groups.draft(0, :proton, [3, 1, 2, 1]), edit moves)
   expect groups.apexes() == [0, 0, 2, 3]
   expect groups.members(0) == [0, 1]
-  expect groups.placements[1].reading == Reading { adduct: :sodium, mass: 180_063_388 }
+  expect groups.placements[1].reading == Reading { adduct: :sodium, step: 0, mass: 180_063_388 }
   expect moves.map(move => (move.id, move.from.reading.adduct)) == [(1, :proton)]
 }
 

@@ -2,7 +2,7 @@ import ./features { Reading }
 
 const change = Change {
   id: 0,
-  placement: Placement { apex: 0, reading: Reading { adduct: :proton, mass: 1 } },
+  placement: Placement { apex: 0, reading: Reading { adduct: :proton, step: 0, mass: 1 } },
 }
 
 // Pages a history whose revisions have 1, 2, 5 and 1 changes.

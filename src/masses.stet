@@ -12,6 +12,10 @@ pub type Mz = Int where 1_007_276 < it <= max_mz
 pub type Mass = Int where 0 < it <= max_mass
 pub type Ppm = Int where 0 <= it <= 1000
 
+// How many carbon-13 atoms an ion holds. It's a byte because the history keeps one for every move.
+pub type Step = u8 where it <= 5
+pub const step_mass = 1_003_355  // what a carbon-13 atom weighs beyond a carbon-12 one
+
 // Returns the mass of the molecule that would be seen at `mz` as this adduct. It's none if the
 // adduct has another charge, or would leave no mass for the molecule.
 pub fn neutral_mass(mz: Mz, charge: Charge, adduct: Adduct) -> Mass? {
@@ -20,6 +24,14 @@ pub fn neutral_mass(mz: Mz, charge: Charge, adduct: Adduct) -> Mass? {
 
   if adduct.charge != charge { return none }
   Mass.of(mz * charge - adduct.shift)
+}
+
+// Returns what a molecule would weigh with carbon-12 in place of its carbon-13, if that's above 0.
+pub fn without_carbon_13(mass: Mass, step: Step) -> Mass? {
+  claim (result is not none) == (mass > Int(step) * 1_003_355)
+  claim if result is some(lighter) { lighter + Int(step) * 1_003_355 == mass }
+
+  Mass.of(mass - Int(step) * step_mass)
 }
 
 // The spec's rule, word for word.

@@ -12,6 +12,14 @@ test neutral_mass {
   max_mz, 4, :four_protons     => 3_999_995_970_894
 }
 
+test without_carbon_13 {
+  181_066_743, 0 => 181_066_743
+  181_066_743, 1 => 180_063_388
+  185_080_163, 5 => 180_063_388
+  2_006_710, 2   => none
+  2_006_711, 2   => 1
+}
+
 // 5 ppm of the larger mass is exactly 1,000 micro-daltons, and of the smaller one slightly less.
 test agree {
   200_000_000, 199_999_000, 5 => true

@@ -1,7 +1,7 @@
 // The line protocol, which README.md describes: how commands are read and replies are written.
 import ./adducts { Adduct, Charge }
 import ./batch { Ion, Summary }
-import ./features { Feature, Intensity, Millis, Name }
+import ./features { Feature, Intensity, Millis, Name, Reading }
 import ./history { RevisionNumber }
 import ./masses { Mz }
 import ./owner { Answer, Request }
@@ -128,5 +128,7 @@ fn summary_line(summary: Summary) -> Text {
 fn ion_line(ion: Ion) -> Text {
   Feature { name, mz, charge, time, intensity } = ion.feature
   sent = "{name} {Daltons.units(mz)} {charge} {Seconds.units(time)} {intensity}"
-  "ION {sent} {ion.reading.adduct.label} {Daltons.units(ion.reading.mass)} {ion.apex}\n"
+  Reading { adduct, step, mass } = ion.reading
+  heavy = if step == 0 { "" } else { "/13C{step}" }
+  "ION {sent} {adduct.label}{heavy} {Daltons.units(mass)} {ion.apex}\n"
 }

@@ -90,3 +90,11 @@ test "a feature is shown as a station could send it" (drawn: Feature) {
   fields = line.words().list()[1..6].join(" ")
   expect parse("FEATURE {fields}") == :ask(:add(drawn))
 }
+
+test "a heavy peak's adduct is written with its step" {
+  feature = Feature { name: "n2", mz: 205_059_319, charge: 1, time: 61_000, intensity: 40 }
+  (step, shown) = each((0, "[M+Na]+ 182.070098"), (2, "[M+Na]+/13C2 180.063388"))
+  reading = feature.read_as(:sodium, u8(step)) else panic("not a reading")
+  expect ion_line(Ion { feature, reading, apex: "h0" })
+    == "ION n2 205.059319 1 61.000 40 {shown} h0\n"
+}
