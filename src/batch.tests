@@ -11,7 +11,7 @@ fn batch_of(arrivals: [Feature]) -> Batch {
 }
 
 fn Ion.assignment(self) -> Assignment {
-  Assignment { adduct: @reading.adduct, mass: @reading.mass, apex: @apex }
+  Assignment { adduct: @reading.adduct, step: @reading.step, mass: @reading.mass, apex: @apex }
 }
 
 test "each new feature makes the next revision, and one that's sent again makes none" {

@@ -3,53 +3,99 @@
 must only panic explicitly
 
 import ./adducts { Adduct }
-import ./features { Feature, Reading, Tolerances }
+import ./features { Feature, Intensity, Reading, Tolerances }
 import ./groups { FeatureId }
-import ./masses
+import ./masses { Mass, Step }
 
 pub data Member { id: FeatureId, reading: Reading }
 
-// `members` includes the apex. `variety` is how many different adducts they have.
+// `members` includes the apex. `variety` is how many different pairs of adduct and step there are.
 pub data Draft { apex: Member, members: List<Member>, variety: Size }
 
-// True if each member is read rightly and in just one way, and fits the apex.
+// The highest intensity among the members with an adduct and a step. If any of them can be a heavy
+// peak's parent, the one with that intensity can.
+data Peak { adduct: Adduct, step: Step, intensity: Intensity }
+
+// True if each member is read rightly and in just one way, fits the apex, and has any parent that
+// it needs.
 pub spec fn is_sound(apex: Member, members: [Member], all: [Feature], limits: Tolerances) -> Bool {
   apex.id < all.size and members.has(apex) and every member in members {
     member.id < all.size
       and member.reading.is_true_of(all[member.id])
+      and member.reading.step <= limits.isotopes
       and groups.is_near(all[member.id], all[apex.id], limits)
       and masses.are_within(member.reading.mass, apex.reading.mass, limits.ppm)
+      and has_parent(member, members, all, apex.reading.mass)
       and every other in members { other.id != member.id or other == member }
   }
 }
 
-// Gives an apex each of the candidates that fits it. They may repeat, and come in any order.
+pub spec fn has_parent(member: Member, members: [Member], all: [Feature], mass: Int) -> Bool {
+  member.reading.step == 0 or any parent in members {
+    parent.id < all.size
+      and member.id < all.size
+      and groups.is_parent(all[parent.id], parent.reading, all[member.id], member.reading, mass)
+  }
+}
+
+// Gives an apex each of the candidates that fits it, at the lowest step that it can. They may
+// repeat, and come in any order. It's none if that leaves the apex a heavy peak with no parent.
 pub fn gather(
   apex: Member,
   take candidates: List<FeatureId>,
   all: [Feature],
   limits: Tolerances,
-) -> Draft {
+) -> Draft? {
   proved require apex.id < all.size and apex.reading.is_true_of(all[apex.id])
-  proved require every id in candidates { id < all.size }
-  claim result.apex == apex and is_sound(apex, result.members, all, limits)
-
-  leader = all[apex.id]
-  candidates.sort()
-  candidates.dedup()
-
-  var members: List<Member> = [apex], adducts: List<Adduct> = [apex.reading.adduct]
-  members.reserve(candidates.size)
-  for id in candidates {
-    feature = all[id]
-    if not leader.is_stronger_than(feature) or not feature.elutes_with(leader, limits.window) {
-      continue
-    }
-
-    reading = feature.explain(apex.reading.mass, limits.ppm, 0, _ => true) else continue
-    members.push(Member { id, reading })
-    adducts.push_unique(reading.adduct)
+  proved require apex.reading.step <= limits.isotopes and every id in candidates { id < all.size }
+  claim if result is some(draft) {
+    draft.apex == apex and draft.variety > 0 and is_sound(apex, draft.members, all, limits)
+  } else {
+    apex.reading.step > 0
   }
 
-  Draft { apex, members, variety: adducts.size }
+  candidates.sort()
+  candidates.dedup()
+  var has_joined = List.filled(candidates.size, false)
+
+  leader = all[apex.id]
+  mass = apex.reading.mass
+  var members: List<Member> = [apex], peaks: List<Peak> = [peak_of(leader, apex.reading)]
+  members.reserve(candidates.size)
+  for step in 0..=limits.isotopes {
+    for at, id in candidates {
+      feature = all[id]
+      if has_joined[at] or not leader.is_stronger_than(feature) { continue }
+      if not feature.elutes_with(leader, limits.window) { continue }
+      reading = feature.explain(mass, limits.ppm, step, adduct => {
+        is_supported(Peak { adduct, step, intensity: feature.intensity }, peaks, mass)
+      }) else continue
+
+      has_joined[at] = true
+      members.push(Member { id, reading })
+      raise(edit peaks, peak_of(feature, reading))
+    }
+  }
+
+  if not is_supported(peak_of(leader, apex.reading), peaks, mass) { return none }
+  Draft { apex, members, variety: peaks.size }
+}
+
+fn peak_of(feature: Feature, reading: Reading) -> Peak {
+  Peak { adduct: reading.adduct, step: reading.step, intensity: feature.intensity }
+}
+
+// True if a peak needs no parent, or has one among `peaks`.
+fn is_supported(peak: Peak, peaks: [Peak], mass: Mass) -> Bool {
+  peak.step == 0 or peaks.any(parent => {
+    parent.adduct == peak.adduct
+      and parent.step + 1 == peak.step
+      and features.is_weak_enough(peak.intensity, parent.intensity, mass)
+  })
+}
+
+fn raise(edit peaks: List<Peak>, peak: Peak) {
+  at = peaks.find_where(other => other.adduct == peak.adduct and other.step == peak.step)
+    else return peaks.push(peak)
+  if peak.intensity > peaks[at].intensity { peaks[at] = peak }
 }

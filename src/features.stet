@@ -14,8 +14,9 @@ pub type Intensity = Int where it >= 0
 
 pub data Feature { name: Name, mz: Mz, charge: Charge, time: Millis, intensity: Intensity }
 
-// `window` is how far a member's retention time may be from its apex's, either way.
-pub data Tolerances { ppm: Ppm, window: Millis }
+// `window` is how far a member's retention time may be from its apex's, either way. `isotopes` is
+// the highest step that a member may have.
+pub data Tolerances { ppm: Ppm, window: Millis, isotopes: Step = 0 }
 
 // An adduct and a step that a feature might be, and the neutral mass that follows.
 pub data Reading { adduct: Adduct, step: Step, mass: Mass }
@@ -92,6 +93,13 @@ pub fn Feature.elutes_with(self, apex: Feature, window: Millis) -> Bool {
   claim result == (apex.time - window <= @time <= apex.time + window)
 
   (@time - apex.time).abs() <= window
+}
+
+// A larger molecule has more carbon, so from 500 Da a heavy peak may be as intense as its parent.
+pub fn is_weak_enough(heavy: Intensity, parent: Intensity, group_mass: Mass) -> Bool {
+  claim result == (heavy * 500 * 1_000_000 <= parent * group_mass)
+
+  i128(heavy) * 500_000_000 <= i128(parent) * i128(group_mass)
 }
 
 // The more intense feature is the stronger. Names settle a tie, since the order of arrival mustn't.

@@ -46,3 +46,14 @@ test "of two features, exactly one is the stronger" (a: Intensity, b: Intensity)
   expect first.is_stronger_than(second) == (a >= b)
   expect second.is_stronger_than(first) == (a < b)
 }
+
+test is_weak_enough {
+  3601, 10_000, 180_063_388 => true
+  3602, 10_000, 180_063_388 => false
+  7, 7, 500_000_000         => true
+  7, 7, 499_999_999         => false
+  0, 0, 1                   => true
+  1, 0, masses.max_mass     => false
+  Int.max_value(), Int.max_value(), masses.max_mass => true
+  Int.max_value(), Int.max_value() - 1, 500_000_000 => false
+}

@@ -2,8 +2,10 @@
 //
 // The groups are always those that this would give for all the features so far:
 // 1. The strongest feature that has no group yet becomes an apex.
-// 2. It's read as whichever adduct brings the most different adducts into its group.
-// 3. Every feature that has no group yet, and fits this one, joins it. Then go back to 1.
+// 2. It's read as whichever adduct and step bring the most different pairs of them into its group,
+//    and give it any parent that it needs.
+// 3. Every feature that has no group yet, and fits this one, joins it, step by step. A heavy peak
+//    only fits if it has a parent there. Then go back to 1.
 //
 // An apex's choice depends only on the features near it that no stronger apex has taken. So an
 // arrival only unsettles the apexes near it, and each feature that they move only unsettles weaker
@@ -53,7 +55,7 @@ pub fn Grouper.new(tolerances: Tolerances) -> Grouper {
 }
 
 // Adds a feature, whose name has to be new. Returns a move for each earlier feature that now has
-// another group or adduct, in the order of their ids.
+// another group or reading, in the order of their ids.
 pub fn Grouper.add(edit self, feature: Feature) -> List<Move> {
   claim @groups.features == old @groups.features + [feature]
   claim @groups.tolerances == old @groups.tolerances
@@ -167,22 +169,23 @@ fn Grouper.settle(edit self, apex: FeatureId) -> List<Move> {
   moves
 }
 
-// A tie goes to the reading that comes first in the adduct table.
+// A tie goes to the higher step, and then to the reading that comes first in the adduct table.
 fn Grouper.best_draft(self, apex: FeatureId) -> Draft {
   require apex < @groups.features.size
   claim result.apex.id == apex
   claim drafts.is_sound(result.apex, result.members, @groups.features, @groups.tolerances)
 
   var best: Draft? = none
-  for reading in @groups.features[apex].readings() {
-    // The apex is one of the candidates, so they're enough for at most as many adducts.
-    candidates = @free_features(apex, reading)
-    to_beat = best?.variety else 0
-    if candidates.size <= to_beat { continue }
+  for step in reverse 0..=@groups.tolerances.isotopes {
+    for reading in @groups.features[apex].readings(step) {
+      // The apex is one of the candidates, so they're enough for at most as many pairs.
+      candidates = @free_features(apex, reading)
+      if best is some(rival) and candidates.size <= rival.variety { continue }
 
-    leader = Member { id: apex, reading }
-    draft = drafts.gather(leader, candidates, @groups.features, @groups.tolerances)
-    if draft.variety > to_beat { best = draft }
+      leader = Member { id: apex, reading }
+      draft = drafts.gather(leader, candidates, @groups.features, @groups.tolerances) else continue
+      if draft.variety > (best?.variety else 0) { best = draft }
+    }
   }
 
   best else panic("a feature can always be read as protonated")
@@ -193,8 +196,15 @@ fn Grouper.free_features(self, apex: FeatureId, reading: Reading) -> List<Featur
   require apex < @groups.features.size
   claim every id in result { id < @groups.features.size }
 
-  @all.near(@groups.features[apex].time, reading.mass)
-    .filter(id => not @is_stronger(@groups.placements[id].apex, apex))
+  var found = List<FeatureId>()
+  for step in 0..=@groups.tolerances.isotopes {
+    free = @all.near(@groups.features[apex].time, reading.mass, step)
+      .filter(id => not @is_stronger(@groups.placements[id].apex, apex))
+    if free.is_empty() { break }  // Nothing at a higher step could have a parent.
+    found.append(free)
+  }
+
+  found
 }
 
 // Queues whichever features could choose differently, now that `mover` has moved the feature `id`.
@@ -228,12 +238,22 @@ fn Grouper.enqueue(self, edit unsettled: Queue, id: FeatureId) {
 }
 
 // Returns the apexes that could share a group with a feature, however either was read.
+// Only the difference between their steps matters, since two masses that agree still do with the
+// same weight added to both.
 fn Grouper.apexes_near(self, id: FeatureId) -> List<FeatureId> {
   require id < @groups.features.size
   claim every other in result { other < @groups.features.size }
 
   feature = @groups.features[id]
-  feature.readings().flat_map(reading => @apexes.near(feature.time, reading.mass))
+  most = Int(@groups.tolerances.isotopes)
+  var found = List<FeatureId>()
+  for reading in feature.readings() {
+    for steps in -most..=most {
+      found.append(@apexes.near(feature.time, reading.mass, steps))
+    }
+  }
+
+  found
 }
 
 fn Grouper.is_stronger(self, id: FeatureId, other: FeatureId) -> Bool {

@@ -13,8 +13,8 @@ fn ion(name: features.Name, mz: Mz, seconds: u8, intensity: u16) -> Feature {
   Feature { name, mz, charge: 1, time: Int(seconds) * 1000, intensity }
 }
 
-fn grouper_of(arrivals: [Feature]) -> Grouper {
-  var grouper = Grouper(tolerances)
+fn grouper_of(arrivals: [Feature], limits: Tolerances = tolerances) -> Grouper {
+  var grouper = Grouper(limits)
   for feature in arrivals { _ = grouper.add(feature) }
   grouper
 }
@@ -70,9 +70,9 @@ test "ions of different charges share a group" {
 fn Grouper.assignments(self) -> Map<Text, Assignment> {
   var assigned = Map<Text, Assignment>()
   for id, placement in @groups.placements {
-    Reading { adduct, mass, .. } = placement.reading
+    Reading { adduct, step, mass } = placement.reading
     apex = @groups.features[placement.apex].name
-    assigned[@groups.features[id].name] = Assignment { adduct, mass, apex }
+    assigned[@groups.features[id].name] = Assignment { adduct, step, mass, apex }
   }
 
   assigned
@@ -165,4 +165,31 @@ test "an arrival finds its group among scores of nearby apexes" {
   expect grouper.apexes_near(crowd.size + 1).size > 60
   expect grouper.assignments()["last"].apex == partner.name
   expect grouper.assignments() == model.assign(crowd + [partner, last], tolerances)
+}
+
+// ## Heavy peaks
+
+// Heavy apexes begin at about 500 Da. At 2 Da, a step may leave no mass.
+test "with heavy peaks, the groups are the model's and every move is reported" (seed: u64) {
+  limits = Tolerances { ..tolerances, isotopes: u8(1 + seed % 5) }
+  base = each(2_000_000, 200_000_000, 497_000_000, 2_400_000_000)
+  check_each_arrival(model.crowded_peaks(seed, 24, base), limits)
+}
+
+// At 1,000 ppm, a feature agrees at two steps from about 500 Da, and as two adducts from 2,500.
+test "peaks that fit at several steps are grouped as in the model" (seed: u64) {
+  limits = Tolerances { ppm: 1000, window: 5000, isotopes: u8(1 + seed % 5) }
+  check_each_arrival(model.crowded_peaks(seed, 20, each(990_000_000, 4_000_000_000)), limits)
+}
+
+test "a dense crowd of peaks ends in the model's groups, in any order of arrival" {
+  limits = Tolerances { ..tolerances, isotopes: each(1, 3, 5) }
+  (seed, base) = each((3, 200_000_000), (0, 900_000_000))
+  crowd = model.crowded_peaks(u64(seed), 200, base)
+  rising = crowd.sorted_by(feature => feature.intensity)
+  expected = model.assign(crowd, limits)
+  expect expected.any((_, own) => own.step == limits.isotopes)
+  for arrivals in [crowd, rising, rising.reversed()] {
+    expect grouper_of(arrivals, limits).assignments() == expected
+  }
 }

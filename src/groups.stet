@@ -32,8 +32,11 @@ pub type Groups {
     }
   }
 
-  // **Adducts.** A feature's adduct has its charge, and its mass is the one that the table implies.
-  claim every id, placement in @placements { placement.reading.is_true_of(@features[id]) }
+  // **Adducts.** A feature's adduct has its charge, and its mass is the one that the table and its
+  // step imply.
+  claim every id, placement in @placements {
+    placement.reading.is_true_of(@features[id]) and placement.reading.step <= @tolerances.isotopes
+  }
 
   // **Co-elution and agreement.** Every member fits its group's apex.
   claim every id, placement in @placements {
@@ -45,6 +48,39 @@ pub type Groups {
         @tolerances.ppm,
       )
   }
+
+  // **Parents.** Every heavy peak has a parent in its own group.
+  claim every id in 0..@placements.size { has_parent(id, @placements, @features) }
+
+// True if the feature needs no parent, or has one in its group.
+pub spec fn has_parent(id: Int, placements: [Placement], all: [Feature]) -> Bool {
+  placements.size == all.size
+    and placements.get(id) is some(own)
+    and placements.get(own.apex) is some(leader)
+    and (own.reading.step == 0 or any other in 0..all.size {
+      placements[other].apex == own.apex
+        and is_parent(
+          all[other],
+          placements[other].reading,
+          all[id],
+          own.reading,
+          leader.reading.mass,
+        )
+    })
+}
+
+// The rule for two members of a group whose neutral mass is `mass` micro-daltons.
+pub spec fn is_parent(
+  parent: Feature,
+  lower: Reading,
+  heavy: Feature,
+  upper: Reading,
+  mass: Int,
+) -> Bool {
+  lower.adduct == upper.adduct
+    and Int(lower.step) + 1 == Int(upper.step)
+    and heavy.intensity * 500 * 1_000_000 <= parent.intensity * mass
+}
 
 pub spec fn is_near(member: Feature, apex: Feature, tolerances: Tolerances) -> Bool {
   member.intensity <= apex.intensity
@@ -180,13 +216,18 @@ fn Groups.is_placed(self, member: Member, apex: FeatureId) -> Bool {
   @placements[member.id] == Placement { apex, reading: member.reading }
 }
 
-// Leaves a feature in a group of its own.
+// Leaves a feature in a group of its own, and the rest of its group too if they might depend on it.
 fn Groups.release(edit self, id: FeatureId, edit moves: List<Move>) {
   require id < @placements.size
   claim keeps_track(old moves, old @placements, moves, @placements)
 
   from = @placements[id]
-  if from.apex == id { return @disband(id, edit moves) }
+
+  // Below the highest step it may be a parent, without which others couldn't stay.
+  if from.apex == id or from.reading.step < @tolerances.isotopes {
+    return @disband(from.apex, edit moves)
+  }
+
   moves.push(Move { id, from })
   @followers[from.apex].swap_remove(id)
   @placements[id] = alone(id, @features[id])

@@ -20,6 +20,7 @@ fn Groups.apexes(self) -> List<FeatureId> { @placements.map(placement => placeme
 fn Groups.draft(self, apex: FeatureId, adduct: Adduct, offered: [FeatureId]) -> Draft {
   reading = @features[apex].read_as(adduct, 0) else panic("not a reading")
   drafts.gather(Member { id: apex, reading }, offered, @features, @tolerances)
+    else panic("no parent")
 }
 
 test "a feature joins a stronger one that it fits, and no other" {

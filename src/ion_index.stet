@@ -4,12 +4,16 @@ import ./features { Feature, Millis, Tolerances }
 import ./groups { FeatureId }
 import ./masses { Mass }
 
-// There's an entry for each reading of a feature, which is its time slot, that mass and its id.
+// There's an entry for each reading of a feature at step 0, which is its time slot, that mass and
+// its id. Other steps are found by shifting the search, so they take no memory.
 pub type IonIndex {
   tolerances: Tolerances,
   entries: SortedMap<(Int, Int, FeatureId), ()> = SortedMap.new(),
 }
   claim @entries.is_valid()
+
+// A difference between two steps.
+pub type Steps = Int where -5 <= it <= 5
 
 pub spec fn IonIndex.has_only_ids_below(self, count: Int) -> Bool {
   every entry in @entries.entries() { entry.key.2 < count }
@@ -35,16 +39,17 @@ pub fn IonIndex.remove(edit self, id: FeatureId, feature: Feature) {
   for reading in feature.readings() { _ = @entries.remove((slot, reading.mass, id)) }
 }
 
-// Returns every feature within a window of `time` that has a reading which agrees with `mass`. It
-// may repeat one, or add some that elute a little further away.
-pub fn IonIndex.near(self, time: Millis, mass: Mass) -> List<FeatureId> {
+// Returns every feature within a window of `time` that has a reading which, less `steps` carbon-13
+// atoms, agrees with `mass`. It may repeat one, or add some that elute a little further away.
+pub fn IonIndex.near(self, time: Millis, mass: Mass, steps: Steps = 0) -> List<FeatureId> {
   claim every count: Size {
     if @has_only_ids_below(count) {
       every id in result { id < count }
     }
   }
 
-  (low, high) = masses.agreeing_range(mass, @tolerances.ppm)
+  (lightest, heaviest) = masses.agreeing_range(mass, @tolerances.ppm)
+  (low, high) = (lightest + steps * masses.step_mass, heaviest + steps * masses.step_mass)
   var found = List<FeatureId>()
   for slot in @slot(time - @tolerances.window)..=@slot(time + @tolerances.window) {
     invariant every count: Size {

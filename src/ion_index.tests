@@ -14,6 +14,14 @@ test "a feature is found by each of its masses, until it's removed" {
   expect index.near(60_000, mass).is_empty()
 }
 
+test "a search can be shifted by carbon-13 atoms, either way" {
+  var index = IonIndex(tolerances)
+  index.add(7, sodiated)
+  steps = each(-5, -1, 1, 5)
+  mass = 180_063_388 - steps * 1_003_355
+  expect index.near(60_000, mass, steps) == [7] and index.near(60_000, mass).is_empty()
+}
+
 test "nothing within a window is missed" (window: Small, time: Small, other_time: Small) {
   var index = IonIndex(Tolerances { ppm: 0, window })
   index.add(7, Feature { ..sodiated, time })

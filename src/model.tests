@@ -4,28 +4,43 @@ import random
 import ./adducts { Adduct }
 import ./features { Feature, Tolerances }
 
-pub data Assignment { adduct: Adduct, mass: Int, apex: Text }
+pub data Assignment { adduct: Adduct, step: Int, mass: Int, apex: Text }
 
-fn implied_masses(feature: Feature) -> List<(Adduct, Int)> {
+const carbon_13 = 1_003_355
+
+fn implied_masses(feature: Feature, step: Int) -> List<(Adduct, Int)> {
   Adduct.all
     .filter(adduct => adduct.charge == feature.charge)
-    .map(adduct => (adduct, feature.mz * feature.charge - adduct.shift))
+    .map(adduct => (adduct, feature.mz * feature.charge - adduct.shift - step * carbon_13))
     .filter(((_, mass)) => mass > 0)
 }
 
-fn followers(
-  apex: Feature,
-  mass: Int,
-  free: [Feature],
-  limits: Tolerances,
-) -> Map<Text, Assignment> {
-  var group = Map<Text, Assignment>()
-  for other in free {
-    if (other.time - apex.time).abs() > limits.window { continue }
-    for (adduct, own) in implied_masses(other) {
-      if (own - mass).abs() * 1_000_000 <= limits.ppm * max(own, mass) {
-        group[other.name] = Assignment { adduct, mass: own, apex: apex.name }
-        break
+data Member { feature: Feature, own: Assignment }
+
+fn lacks_parent(member: Member, group: [Member], mass: Int) -> Bool {
+  member.own.step > 0 and not group.any(parent => {
+    parent.own.adduct == member.own.adduct
+      and parent.own.step == member.own.step - 1
+      and i128(member.feature.intensity) * 500 * 1_000_000
+        <= i128(parent.feature.intensity) * i128(mass)
+  })
+}
+
+fn group_of(apex: Member, free: [Feature], limits: Tolerances) -> List<Member> {
+  mass = apex.own.mass
+  var group: List<Member> = [apex]
+  for step in 0..=Int(limits.isotopes) {
+    for feature in free {
+      if (feature.time - apex.feature.time).abs() > limits.window { continue }
+      for (adduct, own) in implied_masses(feature, step) {
+        if (own - mass).abs() * 1_000_000 > limits.ppm * max(own, mass) { continue }
+        if group.any(member => member.feature.name == feature.name) { continue }
+        member = Member {
+          feature,
+          own: Assignment { adduct, step, mass: own, apex: apex.own.apex },
+        }
+
+        if not lacks_parent(member, group, mass) { group.push(member) }
       }
     }
   }
@@ -38,20 +53,22 @@ pub fn assign(all: [Feature], limits: Tolerances) -> Map<Text, Assignment> {
   var assigned = Map<Text, Assignment>()
   var free = all.sorted_by(feature => (-feature.intensity, feature.name[..]))
   while not free.is_empty() {
-    apex = free.remove(0)
-    var best = Map<Text, Assignment>(), best_count = 0
-    for (adduct, mass) in implied_masses(apex) {
-      var group = followers(apex, mass, free, limits)
-      group[apex.name] = Assignment { adduct, mass, apex: apex.name }
-      count = Set.of(group.values().map(each_one => each_one.adduct)).size
-      if count > best_count {
-        best = group
-        best_count = count
+    feature = free.remove(0)
+    var best = List<Member>(), best_score = (0, 0)
+    for step in 0..=Int(limits.isotopes) {
+      for (adduct, mass) in implied_masses(feature, step) {
+        apex = Member { feature, own: Assignment { adduct, step, mass, apex: feature.name } }
+        group = group_of(apex, free, limits)
+        score = (Int(Set.of(group.map(member => (member.own.adduct, member.own.step))).size), step)
+        if score > best_score and not lacks_parent(apex, group, mass) {
+          best = group
+          best_score = score
+        }
       }
     }
 
-    for name, assignment in best { assigned[name] = assignment }
-    free.retain(feature => not best.has(feature.name))
+    for member in best { assigned[member.feature.name] = member.own }
+    free.retain(other => not assigned.has(other.name))
   }
 
   assigned
@@ -78,4 +95,26 @@ pub fn crowded_features(seed: u64, count: Size) -> List<Feature> {
 
   rng.shuffle(edit made)
   made
+}
+
+// Makes peaks that compete for parents. The molecules weigh about `base`, and differ by just what
+// carbon-13 or sodium does. The seed also chooses how steeply the peaks fall with each atom, if at
+// all.
+pub fn crowded_peaks(seed: u64, count: Size, base: Int) -> List<Feature> {
+  var rng = random.new(seed)
+  steepness = max(Int(seed % 4) - 1, 0)
+  adducts: List<Adduct> = [:sodium, :ammonium, :two_protons]
+  List.filled_by(count, number => {
+    atoms = rng.below(7)
+    sodium_gap = if rng.below(6) == 0 { Adduct.sodium.shift - Adduct.proton.shift } else { 0 }
+    mass = base + atoms * carbon_13 + sodium_gap + rng.below(4) * (base / 500_000)
+    adduct = adducts.get(rng.below(8)) else :proton
+    Feature {
+      name: "f{number}",
+      mz: (mass + adduct.shift) / adduct.charge,
+      charge: adduct.charge,
+      time: rng.below(5) * 2500 + rng.below(2),
+      intensity: rng.below(count) << (steepness * (6 - atoms)),
+    }
+  })
 }
