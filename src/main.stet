@@ -14,20 +14,24 @@ import ./talk
 type Window = Duration
   where 0s <= it <= 1h and it.micros() % 1000 == 0, "must be whole milliseconds, up to 1h"
 
+// This isn't a Step, which is a byte, or -1 would be told to be "from 0 to 255".
+type Atoms = Int where 0 <= it <= 5
+
 // Groups the features that acquisition stations send into adduct sets.
 data Options is cli.Cli {
   listen: net.Address,  // where stations and analysts connect
   ppm: Ppm = 5,         // how far apart two masses may be and still agree, in parts per million
   window: Window = 5s,  // how long before or after its group's apex a feature may elute
+  isotopes: Atoms = 0,  // the most carbon-13 atoms to look for in an ion
 }
 
 // The exit code is 2 for a bad option, and 1 for any other failure.
 fn main() {
-  Options { listen: address, ppm, window } = cli.read<Options>("adducts")
+  Options { listen: address, ppm, window, isotopes } = cli.read<Options>("adducts")
   has_listened = serve(
     address.host,
     address.port,
-    Tolerances { ppm, window: window.ms() },
+    Tolerances { ppm, window: window.ms(), isotopes: u8(isotopes) },
     on_ready: port => Console.line("listening on {address.line_with_port(port)}"),
     watch: _ => {},
   )

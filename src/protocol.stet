@@ -1,7 +1,7 @@
 // The line protocol, which README.md describes: how commands are read and replies are written.
 import ./adducts { Adduct, Charge }
 import ./batch { Ion, Summary }
-import ./features { Feature, Intensity, Millis, Name, Reading }
+import ./features { Feature, Intensity, Millis, Name, Reading, Tolerances }
 import ./history { RevisionNumber }
 import ./masses { Mz }
 import ./owner { Answer, Request }
@@ -89,8 +89,10 @@ pub fn first_line(answer: Answer) -> Text {
     }
     :more_ions(_) => ""  // They were counted in the reply that they continue.
     :status(revision, status) => {
-      limits = "ppm={status.tolerances.ppm} window={Seconds.units(status.tolerances.window)}"
-      "OK 0 revision={revision} groups={status.group_count} {limits} batch={status.id}\n"
+      Tolerances { ppm, window, isotopes } = status.tolerances
+      limits = "ppm={ppm} window={Seconds.units(window)}"
+      heavy = if isotopes == 0 { "" } else { " isotopes={isotopes}" }
+      "OK 0 revision={revision} groups={status.group_count} {limits} batch={status.id}{heavy}\n"
     }
     :refused(reason) => error_line(reason)
   }
