@@ -57,10 +57,10 @@ pub type Batch {
 spec fn is_exact(changes: [Change], earlier: [Revision]) -> Bool {
   changes.size > 0
     and changes[0].id == earlier.size
-    and (every change in changes { change.placement.apex <= earlier.size })
+    and (every change in changes { change.placement().apex <= earlier.size })
     and every j in 1..changes.size {
       changes[j].id < earlier.size
-        and history.replayed(earlier, changes[j].id) != changes[j].placement
+        and history.replayed(earlier, changes[j].id) != changes[j].placement()
         and every i in 1..j { changes[i].id < changes[j].id }
     }
 }
@@ -161,7 +161,7 @@ pub fn Batch.accept(edit self, feature: Feature, intake: Intake) -> Size fails R
   placements = @grouper.groups.placements
   changed = [id] + moves.map(move => move.id)
   mass_index.reindex(edit @by_mass, moves, changed, placements)
-  @history.record(changed.map(each_id => Change { id: each_id, placement: placements[each_id] }))
+  @history.record(changed.map(each_id => Change(each_id, placements[each_id])))
   prove @history.revisions[..id] == old @history.revisions
   prove every other: FeatureId {
     history.replayed(@history.revisions, other) == placements.get(other)
@@ -339,7 +339,7 @@ spec fn Batch.shows(self, ion: Ion, id: Int, placement: Placement) -> Bool {
 
 spec fn Batch.shows_all(self, ions: [Ion], changes: [Change]) -> Bool {
   ions.size == changes.size
-    and every at, change in changes { @shows(ions[at], change.id, change.placement) }
+    and every at, change in changes { @shows(ions[at], change.id, change.placement()) }
 }
 
 spec fn Batch.shows_start(self, update: Update, changes: [Change], max_ions: Size) -> Bool {
@@ -399,7 +399,7 @@ fn Batch.update(self, revision: Revision, max_ions: Size) -> Update {
 }
 
 fn Batch.ions(self, changes: [Change]) -> List<Ion> {
-  changes.map(change => @ion(change.id, change.placement))
+  changes.map(change => @ion(change.id, change.placement()))
 }
 
 fn Batch.ion(self, id: FeatureId, placement: Placement) -> Ion {

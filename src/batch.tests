@@ -102,7 +102,7 @@ test "replaying the revisions gives the placements as they were at each" (seed: 
   for feature in model.crowded_features(seed, 30) {
     number = batch.accept(feature, :open)
     for change in batch.history.revisions[number - 1].changes {
-      replica[change.id] = change.placement
+      replica[change.id] = change.placement()
     }
 
     expect replica.values() == batch.grouper.groups.placements

@@ -1,7 +1,10 @@
 // The numbered revisions of a batch. Revision 0 is the empty batch, and isn't stored.
 must only panic explicitly
 
+import ./adducts { Adduct }
+import ./features { Reading }
 import ./groups { FeatureId, Placement }
+import ./masses { Mass }
 
 // No history reaches this revision.
 pub const no_end = 1 << 56
@@ -9,7 +12,24 @@ pub const no_end = 1 << 56
 pub type RevisionNumber = Int where 1 <= it <= no_end
 
 // Where a feature was put. It stays there until a later revision has a change for it.
-pub data Change { id: FeatureId, placement: Placement }
+pub type Change { pub readonly id: FeatureId, apex: FeatureId, mass: Mass, form: Form }
+
+// An adduct and a step in one byte. A second byte would take a change from 25 bytes to 32, and the
+// changes can be most of a batch's memory.
+type Form = u8 where it < Adduct.all.size * step_count
+const step_count = 6
+
+pub fn Change.new(id: FeatureId, placement: Placement) -> Change {
+  claim result.id == id and result.placement() == placement
+
+  Reading { adduct, step, mass } = placement.reading
+  Change { id, apex: placement.apex, mass, form: u8(Int(adduct) * step_count + Int(step)) }
+}
+
+pub fn Change.placement(self) -> Placement {
+  adduct = Adduct.all[@form / step_count]
+  Placement { apex: @apex, reading: Reading { adduct, step: @form % step_count, mass: @mass } }
+}
 
 // The first change is for the feature that arrived, and the rest are for those that it moved.
 pub data Revision { number: Size, changes: List<Change> }
@@ -23,7 +43,7 @@ pub spec fn replayed(revisions: [Revision], id: Int) -> Placement? {
   last = revisions.last() else return none
   at = last.changes.find_last_where(change => change.id == id)
     else return replayed(revisions[..revisions.size - 1], id)
-  last.changes[at].placement
+  last.changes[at].placement()
 }
 
 pub fn History.new() -> History { History {} }

@@ -1,8 +1,10 @@
-import ./features { Reading }
+const reading = Reading { adduct: :proton, step: 0, mass: 1 }
+const change = Change(0, Placement { apex: 0, reading })
 
-const change = Change {
-  id: 0,
-  placement: Placement { apex: 0, reading: Reading { adduct: :proton, step: 0, mass: 1 } },
+test "a change gives back the placement that it was made from" {
+  own = Reading { ..reading, adduct: each(Adduct.all), step: u8(each(0..6)) }
+  expect Change(7, Placement { apex: 3, reading: own }).placement()
+    == Placement { apex: 3, reading: own }
 }
 
 // Pages a history whose revisions have 1, 2, 5 and 1 changes.

@@ -12,7 +12,7 @@ pub type Mz = Int where 1_007_276 < it <= max_mz
 pub type Mass = Int where 0 < it <= max_mass
 pub type Ppm = Int where 0 <= it <= 1000
 
-// How many carbon-13 atoms an ion holds. It's a byte because the history keeps one for every move.
+// How many carbon-13 atoms an ion holds.
 pub type Step = u8 where it <= 5
 pub const step_mass = 1_003_355  // what a carbon-13 atom weighs beyond a carbon-12 one
 
