@@ -66,17 +66,29 @@ spec fn is_exact(changes: [Change], earlier: [Revision]) -> Bool {
 }
 
 // True if the revisions place each feature that had arrived by then, and no other, in a group that
-// it fits.
+// it fits, with any parent that it needs.
 spec fn keeps_the_rules(revisions: [Revision], all: [Feature], tolerances: Tolerances) -> Bool {
   every id: FeatureId {
     if history.replayed(revisions, id) is some(own) {
       id < revisions.size <= all.size
         and own.apex < revisions.size
         and own.reading.is_true_of(all[id])
+        and own.reading.step <= tolerances.isotopes
         and groups.is_near(all[id], all[own.apex], tolerances)
         and history.replayed(revisions, own.apex) is some(leader)
         and leader.apex == own.apex
         and masses.are_within(own.reading.mass, leader.reading.mass, tolerances.ppm)
+        and (own.reading.step == 0 or any other in 0..revisions.size {
+          history.replayed(revisions, other) is some(parent)
+            and parent.apex == own.apex
+            and groups.is_parent(
+              all[other],
+              parent.reading,
+              all[id],
+              own.reading,
+              leader.reading.mass,
+            )
+        })
     } else {
       id >= revisions.size
     }

@@ -5,7 +5,7 @@ must only panic explicitly
 import ./adducts { Adduct }
 import ./features { Feature, Intensity, Reading, Tolerances }
 import ./groups { FeatureId }
-import ./masses { Mass, Step }
+import ./masses { Mass }
 
 pub data Member { id: FeatureId, reading: Reading }
 
@@ -14,23 +14,53 @@ pub data Draft { apex: Member, members: List<Member>, variety: Size }
 
 // The highest intensity among the members with an adduct and a step. If any of them can be a heavy
 // peak's parent, the one with that intensity can.
-data Peak { adduct: Adduct, step: Step, intensity: Intensity }
+data Peak { adduct: Adduct, step: u8, intensity: Intensity }
 
-// True if each member is read rightly and in just one way, fits the apex, and has any parent that
-// it needs.
+// True if each member fits the apex, is read in just one way, and has any parent that it needs.
 pub spec fn is_sound(apex: Member, members: [Member], all: [Feature], limits: Tolerances) -> Bool {
+  is_sound_but_for_apex(apex, members, all, limits)
+    and has_parent(apex, members, all, apex.reading.mass)
+}
+
+// The apex is a member from the start, before any parent that it needs.
+spec fn is_sound_but_for_apex(
+  apex: Member,
+  members: [Member],
+  all: [Feature],
+  limits: Tolerances,
+) -> Bool {
   apex.id < all.size and members.has(apex) and every member in members {
     member.id < all.size
       and member.reading.is_true_of(all[member.id])
       and member.reading.step <= limits.isotopes
       and groups.is_near(all[member.id], all[apex.id], limits)
       and masses.are_within(member.reading.mass, apex.reading.mass, limits.ppm)
-      and has_parent(member, members, all, apex.reading.mass)
+      and (member == apex or has_parent(member, members, all, apex.reading.mass))
       and every other in members { other.id != member.id or other == member }
   }
 }
 
-pub spec fn has_parent(member: Member, members: [Member], all: [Feature], mass: Int) -> Bool {
+spec fn are_of_members(peaks: [Peak], members: [Member], all: [Feature]) -> Bool {
+  peaks.size > 0 and every peak in peaks {
+    any member in members {
+      member.id < all.size and peak == peak_of(all[member.id], member.reading)
+    }
+  }
+}
+
+// True if no candidate is a member until it's marked, unless it's the apex.
+spec fn are_marked(
+  apex: Member,
+  members: [Member],
+  candidates: [FeatureId],
+  has_joined: [Bool],
+) -> Bool {
+  has_joined.size == candidates.size and every at, id in candidates {
+    has_joined[at] or id == apex.id or every member in members { member.id != id }
+  }
+}
+
+spec fn has_parent(member: Member, members: [Member], all: [Feature], mass: Int) -> Bool {
   member.reading.step == 0 or any parent in members {
     parent.id < all.size
       and member.id < all.size
@@ -56,14 +86,27 @@ pub fn gather(
 
   candidates.sort()
   candidates.dedup()
+  prove every j in 0..candidates.size {
+    every i in 0..j { candidates[i] < candidates[j] }
+  }
+
+  prove every id in candidates { id < all.size }
   var has_joined = List.filled(candidates.size, false)
 
   leader = all[apex.id]
   mass = apex.reading.mass
   var members: List<Member> = [apex], peaks: List<Peak> = [peak_of(leader, apex.reading)]
   members.reserve(candidates.size)
-  for step in 0..=limits.isotopes {
+  for step in 0..limits.isotopes + 1 {
+    invariant is_sound_but_for_apex(apex, members, all, limits)
+    invariant are_of_members(peaks, members, all)
+    invariant are_marked(apex, members, candidates, has_joined)
+
     for at, id in candidates {
+      invariant is_sound_but_for_apex(apex, members, all, limits)
+      invariant are_of_members(peaks, members, all)
+      invariant are_marked(apex, members, candidates, has_joined)
+
       feature = all[id]
       if has_joined[at] or not leader.is_stronger_than(feature) { continue }
       if not feature.elutes_with(leader, limits.window) { continue }
@@ -71,6 +114,7 @@ pub fn gather(
         is_supported(Peak { adduct, step, intensity: feature.intensity }, peaks, mass)
       }) else continue
 
+      prove has_parent(Member { id, reading }, members, all, mass)
       has_joined[at] = true
       members.push(Member { id, reading })
       raise(edit peaks, peak_of(feature, reading))
@@ -89,12 +133,14 @@ fn peak_of(feature: Feature, reading: Reading) -> Peak {
 fn is_supported(peak: Peak, peaks: [Peak], mass: Mass) -> Bool {
   peak.step == 0 or peaks.any(parent => {
     parent.adduct == peak.adduct
-      and parent.step + 1 == peak.step
+      and Int(parent.step) + 1 == peak.step
       and features.is_weak_enough(peak.intensity, parent.intensity, mass)
   })
 }
 
 fn raise(edit peaks: List<Peak>, peak: Peak) {
+  claim peaks.size > 0 and every other in peaks { other == peak or (old peaks).has(other) }
+
   at = peaks.find_where(other => other.adduct == peak.adduct and other.step == peak.step)
     else return peaks.push(peak)
   if peak.intensity > peaks[at].intensity { peaks[at] = peak }

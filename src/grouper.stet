@@ -176,8 +176,22 @@ fn Grouper.best_draft(self, apex: FeatureId) -> Draft {
   claim drafts.is_sound(result.apex, result.members, @groups.features, @groups.tolerances)
 
   var best: Draft? = none
-  for step in reverse 0..=@groups.tolerances.isotopes {
-    for reading in @groups.features[apex].readings(step) {
+  for step in reverse 0..@groups.tolerances.isotopes + 1 {
+    invariant if best is some(draft) {
+      draft.apex.id == apex
+        and drafts.is_sound(draft.apex, draft.members, @groups.features, @groups.tolerances)
+    }
+
+    invariant step > 0 or best is not none
+
+    for at, reading in @groups.features[apex].readings(step) {
+      invariant if best is some(draft) {
+        draft.apex.id == apex
+          and drafts.is_sound(draft.apex, draft.members, @groups.features, @groups.tolerances)
+      }
+
+      invariant step > 0 or at == 0 or best is not none
+
       // The apex is one of the candidates, so they're enough for at most as many pairs.
       candidates = @free_features(apex, reading)
       if best is some(rival) and candidates.size <= rival.variety { continue }

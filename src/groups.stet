@@ -113,6 +113,32 @@ pub spec fn keeps_track(
     }
 }
 
+// **No mass is made up.** Whatever is taken for a heavy peak, its group also has that ion without
+// carbon-13, so an analyst isn't shown a molecule that no station saw.
+pub proof fn has_a_light_peak(division: Groups, id: FeatureId) {
+  require id < division.placements.size
+
+  spec own = division.placements[id]
+  claim any light in division.placements {
+    light.apex == own.apex
+      and light.reading.adduct == own.reading.adduct
+      and light.reading.step == 0
+  }
+
+  decreases own.reading.step
+
+  if own.reading.step > 0 {
+    prove has_parent(id, division.placements, division.features)
+    parent = division.placements.find_where(other => {
+      other.apex == own.apex
+        and other.reading.adduct == own.reading.adduct
+        and Int(other.reading.step) + 1 == Int(own.reading.step)
+    })
+
+    if parent is some(at) { has_a_light_peak(division, at) }
+  }
+}
+
 pub fn Groups.new(tolerances: Tolerances) -> Groups { Groups { tolerances } }
 
 pub fn Groups.is_apex(self, id: FeatureId) -> Bool {
@@ -194,36 +220,115 @@ pub fn Groups.adopt(edit self, draft: Draft, edit moves: List<Move>) {
   claim @features == old @features and @tolerances == old @tolerances
   claim keeps_track(old moves, old @placements, moves, @placements)
 
+  apex = draft.apex.id
+  newcomers = @make_way_for(draft, edit moves)
+  spec before = @placements
+  for at, member in newcomers {
+    invariant @features == old @features and @tolerances == old @tolerances
+    invariant @placements.size == before.size and @followers.size == before.size
+    invariant every done in newcomers[..at] { is_placed(done, apex, @placements) }
+    invariant every id in 0..before.size {
+      @placements[id] == before[id] or newcomers[..at].any(done => done.id == id)
+    }
+
+    invariant every leader in 0..before.size {
+      every id: FeatureId {
+        @followers[leader].has(id)
+          == (id != leader and id < before.size and @placements[id].apex == leader)
+      }
+    }
+
+    @placements[member.id] = Placement { apex, reading: member.reading }
+    if member.id != apex { @followers[apex].add(member.id) }
+  }
+
+  prove every member in draft.members { is_placed(member, apex, @placements) }
+  prove every member in draft.members { has_parent(member.id, @placements, @features) }
+  prove every id in 0..before.size {
+    draft.members.any(member => member.id == id)
+      or (@placements[id] == before[id] and @placements[before[id].apex] == before[before[id].apex])
+  }
+
+  prove every id in 0..before.size { has_parent(id, before, @features) }
+  prove every id in 0..before.size {
+    origin(moves, id, @placements[id]) == origin(moves, id, before[id])
+  }
+}
+
+// Leaves each member of a draft alone, unless it's already in its place. Returns those that aren't.
+fn Groups.make_way_for(edit self, draft: Draft, edit moves: List<Move>) -> List<Member> {
+  proved require draft.members.has(draft.apex)
+    and every member in draft.members { member.id < @placements.size }
+  require @placements[draft.apex.id].apex == draft.apex.id
+  claim @features == old @features and @tolerances == old @tolerances
+  claim keeps_track(old moves, old @placements, moves, @placements)
+  claim every member in draft.members {
+    result.has(member) or is_placed(member, draft.apex.id, @placements)
+  }
+
+  claim every member in result {
+    draft.members.has(member)
+      and is_alone(member.id, @placements)
+      and moves.any(move => move.id == member.id)
+  }
+
   // A group that only gains members is kept, since it may be large. Any other is made afresh.
   apex = draft.apex.id
-  var newcomers = draft.members.filter(member => not @is_placed(member, apex))
-  if newcomers.any(member => @placements[member.id].apex == apex)
-      or draft.members.size - newcomers.size != @member_count(apex) {
+  var newcomers = draft.members.filter(
+    member => @placements[member.id] != Placement { apex, reading: member.reading }
+  )
+  is_kept = newcomers.all(member => @placements[member.id].apex != apex)
+    and draft.members.size - newcomers.size == @member_count(apex)
+  if not is_kept {
     @disband(apex, edit moves)
     newcomers = draft.members
   }
 
-  for member in newcomers { @release(member.id, edit moves) }
-  for member in newcomers {
-    @placements[member.id] = Placement { apex, reading: member.reading }
-    if member.id != apex { @followers[apex].add(member.id) }
+  prove every member in newcomers { draft.members.has(member) and member.id < @placements.size }
+  for at, member in newcomers {
+    invariant @features == old @features and @tolerances == old @tolerances
+    invariant keeps_track(old moves, old @placements, moves, @placements)
+    invariant if is_kept {
+      every other in newcomers { @placements[other.id].apex != apex and other.id != apex }
+    }
+
+    invariant every other in draft.members {
+      newcomers.has(other) or is_placed(other, apex, @placements)
+    }
+
+    invariant every done in newcomers[..at] {
+      is_alone(done.id, @placements) and moves.any(move => move.id == done.id)
+    }
+
+    @release(member.id, edit moves)
   }
+
+  newcomers
 }
 
-fn Groups.is_placed(self, member: Member, apex: FeatureId) -> Bool {
-  require member.id < @placements.size
+spec fn is_placed(member: Member, apex: FeatureId, placements: [Placement]) -> Bool {
+  placements.get(member.id) == Placement { apex, reading: member.reading }
+}
 
-  @placements[member.id] == Placement { apex, reading: member.reading }
+spec fn is_alone(id: Int, placements: [Placement]) -> Bool {
+  0 <= id < placements.size
+    and every other, placement in placements { (placement.apex == id) == (other == id) }
 }
 
 // Leaves a feature in a group of its own, and the rest of its group too if they might depend on it.
 fn Groups.release(edit self, id: FeatureId, edit moves: List<Move>) {
   require id < @placements.size
+  claim @features == old @features and @tolerances == old @tolerances
   claim keeps_track(old moves, old @placements, moves, @placements)
-
-  from = @placements[id]
+  claim (old moves).is_prefix_of(moves) and moves.any(move => move.id == id)
+  claim is_alone(id, @placements)
+  claim every other, placement in old @placements {
+    @placements[other] == placement
+      or (placement.apex == (old @placements)[id].apex and @placements[other].apex == other)
+  }
 
   // Below the highest step it may be a parent, without which others couldn't stay.
+  from = @placements[id]
   if from.apex == id or from.reading.step < @tolerances.isotopes {
     return @disband(from.apex, edit moves)
   }
@@ -236,9 +341,36 @@ fn Groups.release(edit self, id: FeatureId, edit moves: List<Move>) {
 // Leaves each member of a group in a group of its own.
 fn Groups.disband(edit self, apex: FeatureId, edit moves: List<Move>) {
   require apex < @placements.size and @placements[apex].apex == apex
+  claim @features == old @features and @tolerances == old @tolerances
   claim keeps_track(old moves, old @placements, moves, @placements)
+  claim (old moves).is_prefix_of(moves)
+  claim every id, placement in old @placements {
+    if placement.apex == apex {
+      @placements[id] == alone(id, @features[id]) and moves.any(move => move.id == id)
+    } else {
+      @placements[id] == placement
+    }
+  }
 
-  for id in @members(apex) {
+  ids = @members(apex)
+  prove every id in ids { id < @placements.size and @placements[id].apex == apex }
+  prove every id, placement in @placements {
+    if placement.apex == apex { ids.has(id) }
+  }
+
+  for at, id in ids {
+    invariant @features == old @features and @tolerances == old @tolerances
+    invariant identical(@followers, old @followers)
+    invariant keeps_track(old moves, old @placements, moves, @placements)
+    invariant (old moves).is_prefix_of(moves)
+    invariant every other, placement in old @placements {
+      if ids[..at].has(other) {
+        @placements[other] == alone(other, @features[other]) and moves.any(move => move.id == other)
+      } else {
+        @placements[other] == placement
+      }
+    }
+
     moves.push(Move { id, from: @placements[id] })
     @placements[id] = alone(id, @features[id])
   }
