@@ -39,8 +39,8 @@ fn WatchedBatch.has_one_group_each(self) -> Bool {
   listed.sorted() == arrived.sorted() and Set.of(listed).size == @latest()
 }
 
-fn run_server() -> Bool {
-  main.serve("127.0.0.1", port, tolerances, _ => {}, batch => Watched.replace(batch))
+fn run_server(limits: Tolerances) -> Bool {
+  main.serve("127.0.0.1", port, limits, _ => {}, batch => Watched.replace(batch))
 }
 
 // ## The clients
@@ -89,7 +89,7 @@ fn slow_subscriber() -> Client {
 
 // Applies each revision that a subscriber received, and compares the result with the model's groups
 // for the features that had arrived by then. Returns their names, in the order of arrival.
-fn check_revisions(lines: [Str], detected: [Feature]) -> List<Text> {
+fn check_revisions(lines: [Str], detected: [Feature], limits: Tolerances) -> List<Text> {
   var arrived = List<Feature>(), replica = Map<Text, Text>(), at = 0
   while at < lines.size {
     ["REVISION", number, count] = lines[at].words().list() else panic("not a revision")
@@ -103,8 +103,9 @@ fn check_revisions(lines: [Str], detected: [Feature]) -> List<Text> {
     name = ions[0].words().list()[1]
     arrived.push(detected.first_where(feature => feature.name == name) else panic("never sent"))
 
-    expected = model.assign(arrived, tolerances).map((each_name, own) => {
-      (copy each_name, "{own.adduct.label} {Daltons.units(own.mass)} {own.apex}")
+    expected = model.assign(arrived, limits).map((each_name, own) => {
+      heavy = if own.step > 0 { "/13C{own.step}" } else { "" }
+      (copy each_name, "{own.adduct.label}{heavy} {Daltons.units(own.mass)} {own.apex}")
     })
 
     expect replica == Map.of_pairs(expected)
@@ -114,8 +115,7 @@ fn check_revisions(lines: [Str], detected: [Feature]) -> List<Text> {
   arrived.map(feature => Text(feature.name))
 }
 
-fn check_acquisition(seed: u64, replay: Str = "") {
-  detected = model.crowded_features(seed, 15)
+fn check_acquisition(seed: u64, detected: [Feature], limits: Tolerances, replay: Str = "") {
   var heard = Map<Text, Text>()
   outcome = always(
     () => Watched.has_one_group_each(),
@@ -132,7 +132,7 @@ fn check_acquisition(seed: u64, replay: Str = "") {
           received.clear()
           []
         },
-        run_server,
+        () => run_server(limits),
       ),
     ),
   )
@@ -141,7 +141,7 @@ fn check_acquisition(seed: u64, replay: Str = "") {
 
   pushed = heard["subscriber"].lines()
   expect pushed[0].starts_with("OK 0 revision=")
-  arrived = check_revisions(pushed[1..], detected)
+  arrived = check_revisions(pushed[1..], detected, limits)
   expect arrived.size == detected.size
 
   // Each station was told the revision in which each of its features arrived.
@@ -156,11 +156,18 @@ fn check_acquisition(seed: u64, replay: Str = "") {
 with fake_net, Watched = WatchedBatch {}
 
 test "each feature is in exactly one group throughout an acquisition" (seed: u64) {
-  check_acquisition(seed)
+  check_acquisition(seed, model.crowded_features(seed, 15), tolerances)
+}
+
+test "stations race to send heavy peaks and their parents" (seed: u64) {
+  peaks = model.crowded_peaks(seed, 18, 2_400_000_000)
+  check_acquisition(seed, peaks, Tolerances { ..tolerances, isotopes: 3 })
 }
 
 // In this order of tasks, the server only listens after 114 ms.
-test "an acquisition whose server is slow to start" { check_acquisition(0, "order(125763139)") }
+test "an acquisition whose server is slow to start" {
+  check_acquisition(0, model.crowded_features(0, 15), tolerances, "order(125763139)")
+}
 
 // ## A subscriber that leaves
 

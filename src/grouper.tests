@@ -193,3 +193,31 @@ test "a dense crowd of peaks ends in the model's groups, in any order of arrival
     expect grouper_of(arrivals, limits).assignments() == expected
   }
 }
+
+// A peak of a molecule of 2,400 Da.
+fn peak(name: features.Name, step: u8, seconds: u8, intensity: u16) -> Feature {
+  ion(name, 2_401_007_276 + Int(step) * 1_003_355, seconds, intensity)
+}
+
+fn Grouper.steps(self) -> List<Text> {
+  @assignments().map((name, own) => "{name} {own.step} {own.apex}").sorted()
+}
+
+const three_steps = Tolerances { ..tolerances, isotopes: 3 }
+
+test "a heavy apex whose parent is taken away is read afresh, and so are its heavier peaks" {
+  var grouper =
+    grouper_of([peak("a", 0, 64, 500), peak("b", 1, 60, 900), peak("c", 2, 58, 700)], three_steps)
+  expect grouper.steps() == ["a 0 b", "b 1 b", "c 2 b"]
+  expect grouper.add(peak("d", 0, 68, 1000)).map(move => move.id) == [0, 1, 2]
+  expect grouper.steps() == ["a 0 d", "b 0 b", "c 1 b", "d 0 d"]
+}
+
+test "a heavy peak stays while any station's parent is strong enough, and no longer" {
+  parents = [peak("a", 0, 60, 900), peak("b", 1, 64, 500), peak("c", 1, 60, 100)]
+  children = [peak("weak", 2, 58, 480), peak("strong", 2, 58, 481)]
+  var grouper = grouper_of(children[..] + parents, three_steps)
+  expect grouper.steps() == ["a 0 a", "b 1 a", "c 1 a", "strong 2 a", "weak 2 a"]
+  _ = grouper.add(peak("d", 1, 68, 1000))
+  expect grouper.steps() == ["a 0 a", "b 0 d", "c 1 a", "d 0 d", "strong 0 strong", "weak 2 a"]
+}

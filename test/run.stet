@@ -18,9 +18,9 @@ fn check(condition: Bool, what: Str) {
   if not condition { panic("expected {what}") }
 }
 
-fn start_server(port: net.Port, memory: Setting) -> exec.Child {
+fn start_server(port: net.Port, memory: Setting, isotopes: u8 = 0) -> exec.Child {
   program = Env.get("PROGRAM") else panic("PROGRAM isn't set")
-  command = exec.any_program(program, ["--listen", "127.0.0.1:{port}"])
+  command = exec.any_program(program, ["--listen", "127.0.0.1:{port}", "--isotopes", "{isotopes}"])
   start = exec.Start {
     output: :pipe,
     error: :inherit,
@@ -85,20 +85,39 @@ fn check_revisions(lines: [Text], count: Size) {
   check(numbers == List.filled_by(count, at => at + 1), "every revision once, in order")
 }
 
-fn large_batch(port: net.Port) {
+// Each station sees one step of every molecule instead. The molecules weigh about 2,400 Da, so any
+// of these intensities can be another's parent, and any step can be the apex.
+fn peak_requests(station: Size) -> Text {
+  var rng = random.new(u64(station))
+  var lines = List.filled_by(molecule_count, molecule => {
+    mz = Daltons.units(2_400_000_000 + molecule % 10 * 50_000 + station * 1_003_355)
+    "FEATURE s{station}:{molecule} {mz} 1 {molecule / 10 * 20 + station} {1000 + rng.below(3000)}\n"
+  })
+
+  rng.shuffle(edit lines)
+  lines.join("")
+}
+
+fn large_batch_of_peaks(port: net.Port) {
+  server = start_server(port, "1G", isotopes: 3)
+  large_batch(port, peak_requests)
+  stop_server(server, :term, 10s)
+}
+
+fn large_batch(port: net.Port, requests: concurrent fn(Size) -> Text) {
   total = shifts.size * molecule_count
   subscriber = net.connect("127.0.0.1", port)
   subscriber.add("SUBSCRIBE 1\n")
   (pushed, replies) = tasks.all(
     () => read_lines(subscriber, line => line.starts_with("REVISION {total} ")),
-    () => tasks.map_index(shifts.size, station => exchange(port, station_requests(station))),
+    () => tasks.map_index(shifts.size, station => exchange(port, requests(station))),
   )
   check_revisions(pushed, total)
   check(Set.of(replies.join([])).size == total, "a different revision for each feature")
 
   var groups = List<Text>(), next: Text? = "0"
   while next is some(low) {
-    page = exchange(port, "RANGE {low} 1000\n")
+    page = exchange(port, "RANGE {low} 3000\n")
     groups.extend(page[1..])
     next = page[0].cut_text(" next=").1.map(mass => copy mass)
   }
@@ -302,7 +321,8 @@ fn interrupt_when_idle(port: net.Port) {
 
 fn main() {
   port = settings.port("PORT") else panic("PORT isn't set")
-  with_server(port, "1G", () => large_batch(port))
+  with_server(port, "1G", () => large_batch(port, station_requests))
+  large_batch_of_peaks(port)
   with_server(port, "40M", () => full_batch(port))
   with_server(port, "40M", () => largest_revision(port))
   with_server(port, "16M", () => largest_group(port))
