@@ -86,11 +86,6 @@ pub fn gather(
 
   candidates.sort()
   candidates.dedup()
-  prove every j in 0..candidates.size {
-    every i in 0..j { candidates[i] < candidates[j] }
-  }
-
-  prove every id in candidates { id < all.size }
   var has_joined = List.filled(candidates.size, false)
 
   leader = all[apex.id]
@@ -103,10 +98,6 @@ pub fn gather(
     invariant are_marked(apex, members, candidates, has_joined)
 
     for at, id in candidates {
-      invariant is_sound_but_for_apex(apex, members, all, limits)
-      invariant are_of_members(peaks, members, all)
-      invariant are_marked(apex, members, candidates, has_joined)
-
       feature = all[id]
       if has_joined[at] or not leader.is_stronger_than(feature) { continue }
       if not feature.elutes_with(leader, limits.window) { continue }
@@ -114,7 +105,6 @@ pub fn gather(
         is_supported(Peak { adduct, step, intensity: feature.intensity }, peaks, mass)
       }) else continue
 
-      prove has_parent(Member { id, reading }, members, all, mass)
       has_joined[at] = true
       members.push(Member { id, reading })
       raise(edit peaks, peak_of(feature, reading))

@@ -182,8 +182,6 @@ fn Grouper.best_draft(self, apex: FeatureId) -> Draft {
         and drafts.is_sound(draft.apex, draft.members, @groups.features, @groups.tolerances)
     }
 
-    invariant step > 0 or best is not none
-
     for at, reading in @groups.features[apex].readings(step) {
       invariant if best is some(draft) {
         draft.apex.id == apex

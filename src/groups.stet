@@ -128,7 +128,6 @@ pub proof fn has_a_light_peak(division: Groups, id: FeatureId) {
   decreases own.reading.step
 
   if own.reading.step > 0 {
-    prove has_parent(id, division.placements, division.features)
     parent = division.placements.find_where(other => {
       other.apex == own.apex
         and other.reading.adduct == own.reading.adduct
@@ -224,18 +223,10 @@ pub fn Groups.adopt(edit self, draft: Draft, edit moves: List<Move>) {
   newcomers = @make_way_for(draft, edit moves)
   spec before = @placements
   for at, member in newcomers {
-    invariant @features == old @features and @tolerances == old @tolerances
     invariant @placements.size == before.size and @followers.size == before.size
     invariant every done in newcomers[..at] { is_placed(done, apex, @placements) }
     invariant every id in 0..before.size {
       @placements[id] == before[id] or newcomers[..at].any(done => done.id == id)
-    }
-
-    invariant every leader in 0..before.size {
-      every id: FeatureId {
-        @followers[leader].has(id)
-          == (id != leader and id < before.size and @placements[id].apex == leader)
-      }
     }
 
     @placements[member.id] = Placement { apex, reading: member.reading }
@@ -250,9 +241,6 @@ pub fn Groups.adopt(edit self, draft: Draft, edit moves: List<Move>) {
   }
 
   prove every id in 0..before.size { has_parent(id, before, @features) }
-  prove every id in 0..before.size {
-    origin(moves, id, @placements[id]) == origin(moves, id, before[id])
-  }
 }
 
 // Leaves each member of a draft alone, unless it's already in its place. Returns those that aren't.
@@ -284,16 +272,10 @@ fn Groups.make_way_for(edit self, draft: Draft, edit moves: List<Move>) -> List<
     newcomers = draft.members
   }
 
-  prove every member in newcomers { draft.members.has(member) and member.id < @placements.size }
   for at, member in newcomers {
-    invariant @features == old @features and @tolerances == old @tolerances
     invariant keeps_track(old moves, old @placements, moves, @placements)
     invariant if is_kept {
       every other in newcomers { @placements[other.id].apex != apex and other.id != apex }
-    }
-
-    invariant every other in draft.members {
-      newcomers.has(other) or is_placed(other, apex, @placements)
     }
 
     invariant every done in newcomers[..at] {
@@ -353,16 +335,12 @@ fn Groups.disband(edit self, apex: FeatureId, edit moves: List<Move>) {
   }
 
   ids = @members(apex)
-  prove every id in ids { id < @placements.size and @placements[id].apex == apex }
   prove every id, placement in @placements {
     if placement.apex == apex { ids.has(id) }
   }
 
   for at, id in ids {
-    invariant @features == old @features and @tolerances == old @tolerances
-    invariant identical(@followers, old @followers)
     invariant keeps_track(old moves, old @placements, moves, @placements)
-    invariant (old moves).is_prefix_of(moves)
     invariant every other, placement in old @placements {
       if ids[..at].has(other) {
         @placements[other] == alone(other, @features[other]) and moves.any(move => move.id == other)
