@@ -213,6 +213,13 @@ fn Grouper.free_features(self, apex: FeatureId, reading: Reading) -> List<Featur
     free = @all.near(@groups.features[apex].time, reading.mass, step)
       .filter(id => not @is_stronger(@groups.placements[id].apex, apex))
     if free.is_empty() { break }  // Nothing at a higher step could have a parent.
+
+    // At a wide tolerance each step finds the same features again, which mustn't fill the memory.
+    if found.size > @groups.features.size {
+      found.sort()
+      found.dedup()
+    }
+
     found.append(free)
   }
 

@@ -221,3 +221,13 @@ test "a heavy peak stays while any station's parent is strong enough, and no lon
   _ = grouper.add(peak("d", 1, 68, 1000))
   expect grouper.steps() == ["a 0 a", "b 0 d", "c 1 a", "d 0 d", "strong 0 strong", "weak 2 a"]
 }
+
+// At 1,000 ppm, each of these agrees with the others as four adducts at six steps.
+test "features that are found at every step aren't listed again for each" {
+  same = List.filled_by(20, at => ion("f{at}", 900_000_000_000, 60, u16(20 - at)))
+  limits = Tolerances { ppm: 1000, window: 5000, isotopes: 5 }
+  check_each_arrival(same, limits)
+
+  grouper = grouper_of(same, limits)
+  expect grouper.free_features(0, same[0].plain_reading()).size <= 5 * same.size
+}
