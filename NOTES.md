@@ -1,5 +1,13 @@
 # Notes
 
+## Open questions
+- **How should a stated heavy peak with no parent be read?** The ticket that added stated adducts has
+  a feature read as stated even on its own, but rule 10 allows no heavy peak without a parent, and the
+  ticket doesn't lift it. So rule 10 is kept: while such a feature has no parent, it's an apex, read as
+  its stated row at step 0. Its mass is then too high by its stated steps. Refusing it instead would
+  break rule 6, since its parent may come later, or be taken away. If a station's word should stand in
+  for a parent, rule 10 needs that exception.
+
 ## Rules that must always hold
 1. Every feature is in exactly one group, at every revision. None is lost or counted twice.
 2. Revision numbers only rise, a past revision never changes, and a subscriber misses none.
@@ -18,6 +26,11 @@
 10. At every revision, every heavy peak, even an apex, has a parent in its own group. That's a member
     with the same adduct, one step lower, whose intensity times the group's neutral mass in daltons is
     at least 500 times the heavy peak's.
+11. A feature with a stated adduct is never read as another row of the table, at any revision. It has
+    its stated step too, unless rule 10 forbids that, and then it's an apex at step 0. So it joins only
+    a group whose mass agrees with its stated reading.
+12. Where no feature states an adduct, the field makes no difference to the groups or the revisions,
+    and next to none to the time and memory.
 
 ## Other rules
 - A member's mass and time are compared with its apex's, and not with the other members'. So two
@@ -26,7 +39,12 @@
 - The adduct table is fixed. It has positive ions of one molecule.
 - Of two equally intense features, the one whose name sorts first is the stronger.
 - Where adducts explain a feature equally well at one step, the earlier row of the table wins. So a
-  feature on its own is taken to be protonated, at step 0.
+  feature on its own that states no adduct is taken to be protonated, at step 0.
+- Stating an adduct makes a feature no stronger, and doesn't excuse it from the intensity rule.
+- A stated heavy peak that's read at step 0 takes members at that mass, as any apex does. Another
+  sighting that states the same step doesn't agree with that mass, so it has a group of its own.
+- A repeat is the same feature only if it states the same adduct and step, or neither states one.
+- `bad-adduct` is checked after the other fields, and before `name-taken`, `full` and `stopping`.
 - A peak of intensity 0 meets the intensity rule with any parent, even one of intensity 0.
 - A group may have the same adduct several times, as when several stations see one ion.
 - `GROUP` lists the members after the apex in their order of arrival. So does a revision after its
