@@ -46,7 +46,7 @@ fn run_server(limits: Tolerances) -> Bool {
 // ## The clients
 
 fn feature_line(feature: Feature) -> Text {
-  Feature { name, mz, charge, time, intensity } = feature
+  Feature { name, mz, charge, time, intensity, .. } = feature
   "FEATURE {name} {Daltons.units(mz)} {charge} {Seconds.units(time)} {intensity}\n"
 }
 

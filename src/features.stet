@@ -12,7 +12,23 @@ pub type Name = Text where 1 <= it.size <= 64 and it.bytes.all(byte => name_char
 pub type Millis = Int where 0 <= it <= 1_000_000_000
 pub type Intensity = Int where it >= 0
 
-pub data Feature { name: Name, mz: Mz, charge: Charge, time: Millis, intensity: Intensity }
+pub data Feature {
+  name: Name,
+  mz: Mz,
+  charge: Charge,
+  time: Millis,
+  intensity: Intensity,
+  stated: Statement? = none,
+} where if stated is some(statement) { statement.fits(mz, charge) } else { true }
+
+// What a station says that a feature is.
+pub data Statement { adduct: Adduct, step: Step }
+
+// True if the adduct has this charge, and leaves a mass for the molecule at the stated step.
+pub fn Statement.fits(self, mz: Mz, charge: Charge) -> Bool {
+  masses.neutral_mass(mz, charge, @adduct) is some(mass)
+    and masses.without_carbon_13(mass, @step) is not none
+}
 
 // `window` is how far a member's retention time may be from its apex's, either way. `isotopes` is
 // the highest step that a member may have.
@@ -26,14 +42,19 @@ pub spec fn Reading.is_true_of(self, feature: Feature) -> Bool {
     and @mass == feature.mz * feature.charge - @adduct.shift - Int(@step) * 1_003_355
 }
 
+// It's none for any row but a stated one. The step is left to the caller, since a stated heavy peak
+// with no parent has to be read at step 0.
 pub fn Feature.read_as(self, adduct: Adduct, step: Step) -> Reading? {
   claim if result is some(reading) {
     reading.adduct == adduct and reading.step == step and reading.is_true_of(self)
   }
 
+  if @stated is some(statement) and statement.adduct != adduct { return none }
   mass = try masses.neutral_mass(@mz, @charge, adduct)
   Reading { adduct, step, mass: try masses.without_carbon_13(mass, step) }
 }
+
+pub fn Feature.allows_step(self, step: Step) -> Bool { (@stated?.step else step) == step }
 
 // All of the feature's readings at a step, in the order of the adduct table.
 pub fn Feature.readings(self, step: Step = 0) -> List<Reading> {
@@ -43,22 +64,23 @@ pub fn Feature.readings(self, step: Step = 0) -> List<Reading> {
   Adduct.all.filter_map(adduct => @read_as(adduct, step))
 }
 
-// With nothing else to go by, a feature is taken to be protonated.
+// With nothing else to go by, a feature is taken to be protonated, unless it states its adduct.
 pub fn Feature.plain_reading(self) -> Reading {
   claim result.step == 0 and result.is_true_of(self)
 
-  adduct: Adduct = match @charge {
+  protonated: Adduct = match @charge {
     1 => :proton
     2 => :two_protons
     3 => :three_protons
     else => :four_protons
   }
 
-  @read_as(adduct, 0) else panic("every m/z is above a proton's")
+  @read_as(@stated?.adduct else protonated, 0)
+    else panic("every m/z is above a proton's, and fits any stated adduct")
 }
 
 // Returns the feature's first reading at a step that agrees with `mass`, of the adducts that it may
-// be.
+// be. One that states its adduct is only explained as just that, at the stated step.
 pub fn Feature.explain(
   self,
   mass: Mass,
@@ -73,7 +95,7 @@ pub fn Feature.explain(
       and may_be(reading.adduct)
   }
 
-  claim if result is none {
+  claim if result is none and @allows_step(step) {
     every adduct: Adduct {
       if @read_as(adduct, step) is some(other) and may_be(adduct) {
         not masses.are_within(other.mass, mass, tolerance)
@@ -81,6 +103,7 @@ pub fn Feature.explain(
     }
   }
 
+  if not @allows_step(step) { return none }
   for adduct in Adduct.all {
     reading = @read_as(adduct, step) else continue
     if masses.agree(reading.mass, mass, tolerance) and may_be(adduct) { return reading }

@@ -7,6 +7,9 @@
 // 3. Every feature that has no group yet, and fits this one, joins it, step by step. A heavy peak
 //    only fits if it has a parent there. Then go back to 1.
 //
+// A feature that states its adduct is only read that way. But if that leaves an apex a heavy peak
+// with no parent, it's read as the same adduct at step 0.
+//
 // An apex's choice depends only on the features near it that no stronger apex has taken. So an
 // arrival only unsettles the apexes near it, and each feature that they move only unsettles weaker
 // ones. Settling them from the strongest down visits each at most once.
@@ -182,6 +185,8 @@ fn Grouper.best_draft(self, apex: FeatureId) -> Draft {
         and drafts.is_sound(draft.apex, draft.members, @groups.features, @groups.tolerances)
     }
 
+    is_last_resort = step == 0 and best is none
+    if not @groups.features[apex].allows_step(step) and not is_last_resort { continue }
     for at, reading in @groups.features[apex].readings(step) {
       invariant if best is some(draft) {
         draft.apex.id == apex
@@ -200,7 +205,7 @@ fn Grouper.best_draft(self, apex: FeatureId) -> Draft {
     }
   }
 
-  best else panic("a feature can always be read as protonated")
+  best else panic("a feature can always be read at step 0")
 }
 
 // Returns the features that might fit a reading of an apex, apart from those of stronger apexes.

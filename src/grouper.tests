@@ -231,3 +231,70 @@ test "features that are found at every step aren't listed again for each" {
   grouper = grouper_of(same, limits)
   expect grouper.free_features(0, same[0].plain_reading()).size <= 5 * same.size
 }
+
+// ## Stated adducts
+
+fn stating(feature: Feature, adduct: Adduct, step: masses.Step = 0) -> Feature {
+  Feature { ..feature, stated: features.Statement { adduct, step } }
+}
+
+test "an apex keeps its stated adduct, though another would bring in more" {
+  apex = stating(ion("a", sodiated, 60, 900), :proton)
+  expect grouper_of([apex, ion("b", protonated, 61, 100)]).describe()
+    == ["a [M+H]+ a", "b [M+H]+ b"]
+}
+
+test "a stated heavy peak is at step 0 of its row until its parent comes, and after it goes" {
+  heavy = stating(ion("b", sodiated + 1_003_355, 60, 50), :sodium, 1)
+  var grouper = grouper_of([heavy], three_steps)
+  alone = Assignment { adduct: :sodium, step: 0, mass: 181_066_743, apex: "b" }
+  expect grouper.assignments()["b"] == alone
+
+  _ = grouper.add(ion("a", sodiated, 64, 900))
+  expect grouper.assignments()["b"]
+    == Assignment { adduct: :sodium, step: 1, mass: 180_063_388, apex: "a" }
+
+  _ = grouper.add(ion("c", protonated, 68, 1000))
+  expect grouper.assignments()["b"] == alone
+}
+
+test "a stated heavy peak with no parent joins nothing, but may be joined" {
+  crowd = [
+    peak("a", 2, 60, 900),
+    stating(peak("b", 2, 64, 800), :proton, 2),
+    stating(peak("c", 2, 64, 700), :proton, 2),
+    peak("d", 2, 68, 600),
+  ]
+  expect grouper_of(crowd, three_steps).steps() == ["a 0 a", "b 0 b", "c 0 c", "d 0 b"]
+}
+
+test "an apex keeps its stated step, though another would bring in more" {
+  crowd = [peak("a", 0, 60, 500), peak("b", 1, 60, 700), stating(peak("c", 2, 60, 900), :proton, 1)]
+  expect grouper_of(crowd, three_steps).steps() == ["a 0 a", "b 0 c", "c 1 c"]
+}
+
+test "with stated adducts, the groups are the model's and every move is reported" (seed: u64) {
+  crowd = model.crowded_features(seed, 30)
+  check_each_arrival(model.with_statements(seed, crowd, tolerances), tolerances)
+}
+
+test "with stated steps, the groups are the model's and every move is reported" (seed: u64) {
+  (ppm, base) = each((5, 2_000_000), (5, 200_000_000), (5, 2_400_000_000), (1000, 4_000_000_000))
+  limits = Tolerances { ppm, window: 5000, isotopes: u8(1 + seed % 5) }
+  crowd = model.crowded_peaks(seed, 20, base)
+  check_each_arrival(model.with_statements(seed, crowd, limits), limits)
+}
+
+test "a dense crowd with stated steps ends in the model's groups, in any order of arrival" {
+  (seed, base) = each((u64(3), 200_000_000), (u64(0), 900_000_000), (u64(1), 2_400_000_000))
+  crowd = model.with_statements(seed, model.crowded_peaks(seed, 200, base), three_steps)
+  rising = crowd.sorted_by(feature => feature.intensity)
+  expected = model.assign(crowd, three_steps)
+
+  // Some stated heavy peaks have a parent, and some don't.
+  heavy = crowd.filter(feature => (feature.stated?.step else 0) > 0)
+  expect 0 < heavy.count(feature => expected[feature.name].step == 0) < heavy.size
+  for arrivals in [crowd, rising, rising.reversed()] {
+    expect grouper_of(arrivals, three_steps).assignments() == expected
+  }
+}

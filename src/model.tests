@@ -2,7 +2,7 @@
 // only the adduct table with the real code.
 import random
 import ./adducts { Adduct }
-import ./features { Feature, Tolerances }
+import ./features { Feature, Statement, Tolerances }
 
 pub data Assignment { adduct: Adduct, step: Int, mass: Int, apex: Text }
 
@@ -13,6 +13,11 @@ fn implied_masses(feature: Feature, step: Int) -> List<(Adduct, Int)> {
     .filter(adduct => adduct.charge == feature.charge)
     .map(adduct => (adduct, feature.mz * feature.charge - adduct.shift - step * carbon_13))
     .filter(((_, mass)) => mass > 0)
+}
+
+fn is_as_stated(feature: Feature, adduct: Adduct, step: Int) -> Bool {
+  statement = feature.stated else return true
+  statement.adduct == adduct and statement.step == step
 }
 
 data Member { feature: Feature, own: Assignment }
@@ -33,6 +38,7 @@ fn group_of(apex: Member, free: [Feature], limits: Tolerances) -> List<Member> {
     for feature in free {
       if (feature.time - apex.feature.time).abs() > limits.window { continue }
       for (adduct, own) in implied_masses(feature, step) {
+        if not is_as_stated(feature, adduct, step) { continue }
         if (own - mass).abs() * 1_000_000 > limits.ppm * max(own, mass) { continue }
         if group.any(member => member.feature.name == feature.name) { continue }
         member = Member {
@@ -57,6 +63,7 @@ pub fn assign(all: [Feature], limits: Tolerances) -> Map<Text, Assignment> {
     var best = List<Member>(), best_score = (0, 0)
     for step in 0..=Int(limits.isotopes) {
       for (adduct, mass) in implied_masses(feature, step) {
+        if not is_as_stated(feature, adduct, step) { continue }
         apex = Member { feature, own: Assignment { adduct, step, mass, apex: feature.name } }
         group = group_of(apex, free, limits)
         score = (Int(Set.of(group.map(member => (member.own.adduct, member.own.step))).size), step)
@@ -65,6 +72,13 @@ pub fn assign(all: [Feature], limits: Tolerances) -> Map<Text, Assignment> {
           best_score = score
         }
       }
+    }
+
+    // A stated heavy peak has no parent, so it keeps its row and gives up its step.
+    if best.is_empty() and feature.stated is some(statement) {
+      mass = feature.mz * feature.charge - statement.adduct.shift
+      own = Assignment { adduct: statement.adduct, step: 0, mass, apex: feature.name }
+      best = group_of(Member { feature, own }, free, limits)
     }
 
     for member in best { assigned[member.feature.name] = member.own }
@@ -116,5 +130,22 @@ pub fn crowded_peaks(seed: u64, count: Size, base: Int) -> List<Feature> {
       time: rng.below(5) * 2500 + rng.below(2),
       intensity: rng.below(count) << (steepness * (6 - atoms)),
     }
+  })
+}
+
+// Has from a quarter to all of the features state an adduct. Most state the one that they'd be
+// given anyway, so that they still fit each other, and the rest have a wrong row or a wrong step.
+pub fn with_statements(seed: u64, detected: [Feature], limits: Tolerances) -> List<Feature> {
+  var rng = random.new(seed)
+  quarters = 1 + rng.below(4)
+  unstated = assign(detected, limits)
+  detected.map(feature => {
+    own = unstated[feature.name]
+    step = if rng.below(4) == 0 { rng.below(Int(limits.isotopes) + 1) } else { own.step }
+    rows = implied_masses(feature, step).map(((adduct, _)) => adduct)
+    if rows.is_empty() or rng.below(4) >= quarters { return feature }
+    is_own_row = rows.has(own.adduct) and rng.below(4) > 0
+    adduct = if is_own_row { own.adduct } else { rows[rng.below(rows.size)] }
+    Feature { ..feature, stated: Statement { adduct, step: u8(step) } }
   })
 }

@@ -128,7 +128,7 @@ fn summary_line(summary: Summary) -> Text {
 }
 
 fn ion_line(ion: Ion) -> Text {
-  Feature { name, mz, charge, time, intensity } = ion.feature
+  Feature { name, mz, charge, time, intensity, .. } = ion.feature
   sent = "{name} {Daltons.units(mz)} {charge} {Seconds.units(time)} {intensity}"
   Reading { adduct, step, mass } = ion.reading
   heavy = if step == 0 { "" } else { "/13C{step}" }

@@ -86,9 +86,10 @@ test "a byte that isn't UTF-8 is blamed on the field that it's in" {
 }
 
 test "a feature is shown as a station could send it" (drawn: Feature) {
-  line = ion_line(Ion { feature: drawn, reading: drawn.plain_reading(), apex: drawn.name })
+  feature = Feature { ..drawn, stated: none }
+  line = ion_line(Ion { feature, reading: feature.plain_reading(), apex: feature.name })
   fields = line.words().list()[1..6].join(" ")
-  expect parse("FEATURE {fields}") == :ask(:add(drawn))
+  expect parse("FEATURE {fields}") == :ask(:add(feature))
 }
 
 test "a heavy peak's adduct is written with its step" {
