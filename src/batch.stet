@@ -21,6 +21,12 @@ pub type Batch {
     id < @grouper.groups.features.size and @grouper.groups.features[id].name == name
   }
 
+  // **Statements.** No feature states a step above `--isotopes`, so a repeat is never refused for
+  // it.
+  claim every feature in @grouper.groups.features {
+    not feature.states_step_above(@grouper.groups.tolerances.isotopes)
+  }
+
   // **Masses.** The index has each group under the mass that it has now, and nothing else.
   claim @by_mass.is_valid() and mass_index.indexes(@by_mass, @grouper.groups.placements)
 
@@ -130,9 +136,20 @@ pub fn Batch.status(self) -> Status {
 pub fn Batch.accept(edit self, feature: Feature, intake: Intake) -> Size fails Refusal {
   claim if fails { identical(self, old self) }
 
-  // **Nothing is lost.** A new name is accepted if intake is open, and makes exactly one revision.
+  // **A step above `--isotopes` is refused,** before anything else is looked at.
+  spec is_too_heavy =
+    feature.stated is some(statement) and statement.step > old @grouper.groups.tolerances.isotopes
+  claim (fails :bad_adduct) == is_too_heavy
+
+  // **Nothing is lost.** Any other new name is accepted if intake is open, and makes exactly one
+  // revision.
   spec is_new = every other in old @grouper.groups.features { other.name != feature.name }
-  claim if is_new { succeeds == (intake is :open) } else { identical(self, old self) }
+  claim if is_new {
+    succeeds == (intake is :open and not is_too_heavy)
+  } else {
+    identical(self, old self)
+  }
+
   claim if is_new and succeeds {
     @grouper.groups.features == old @grouper.groups.features + [feature]
       and @history.latest() == old @history.latest() + 1
@@ -146,7 +163,7 @@ pub fn Batch.accept(edit self, feature: Feature, intake: Intake) -> Size fails R
       and @grouper.groups.features[@history.revisions[result - 1].changes[0].id] == feature
   }
 
-  claim if fails {
+  claim if fails and not is_too_heavy {
     if not is_new {
       fails :name_taken
     } else if intake is :stopping {
@@ -156,6 +173,7 @@ pub fn Batch.accept(edit self, feature: Feature, intake: Intake) -> Size fails R
     }
   }
 
+  if feature.states_step_above(@grouper.groups.tolerances.isotopes) { fail Refusal.bad_adduct }
   if @ids.get(feature.name) is some(known) {
     if @grouper.groups.features[known] != feature { fail Refusal.name_taken }
     return known + 1  // Each feature makes one revision.

@@ -37,8 +37,17 @@ test "a name is taken by a feature that differs in any field" {
     Feature { ..sodiated, charge: 2 },
     Feature { ..sodiated, time: sodiated.time + 1 },
     Feature { ..sodiated, intensity: sodiated.intensity - 1 },
+    Feature { ..sodiated, stated: features.Statement { adduct: :proton, step: 0 } },
   )
   expect batch.accept(other, each(Intake.all)) fails :name_taken
+}
+
+test "a step above --isotopes is refused first, even if the batch is full or stopping" {
+  var batch = batch_of([sodiated])
+  stated = features.Statement { adduct: :sodium, step: 1 }
+  heavy = Feature { ..sodiated, name: each("na", "new"), stated }
+  expect batch.accept(heavy, each(Intake.all)) fails :bad_adduct
+  expect batch.history.latest() == 1
 }
 
 test "a full batch refuses only new features" {

@@ -56,6 +56,10 @@ pub fn Feature.read_as(self, adduct: Adduct, step: Step) -> Reading? {
 
 pub fn Feature.allows_step(self, step: Step) -> Bool { (@stated?.step else step) == step }
 
+pub fn Feature.states_step_above(self, most: Step) -> Bool {
+  @stated is some(statement) and statement.step > most
+}
+
 // All of the feature's readings at a step, in the order of the adduct table.
 pub fn Feature.readings(self, step: Step = 0) -> List<Reading> {
   claim if step == 0 { not result.is_empty() }

@@ -475,6 +475,115 @@ test "--isotopes may be a whole number up to 5, and nothing else" with scenarios
   })
 }
 
+// ## Stated adducts
+
+fn check_stated_groups() {
+  // A lone sodium ion, and a stronger feature that still becomes the apex.
+  expect revisions_for(1, ["a 203.052609 1 60 900 [M+Na]+", "b 181.070664 1 61 10000"]) == [
+    "REVISION 1 1",
+    "ION a 203.052609 1 60.000 900 [M+Na]+ 180.063388 a",
+    "REVISION 2 2",
+    "ION b 181.070664 1 61.000 10000 [M+H]+ 180.063388 b",
+    "ION a 203.052609 1 60.000 900 [M+Na]+ 180.063388 b",
+  ]
+
+  // With nothing stated, c would be d's sodium ion.
+  rows: List<Str> = [
+    "c 322.989221 1 200 500 [M+H]+",
+    "d 301.007276 1 200 1000",
+    "e 338.963158 1 201 100 [M+K]+",
+  ]
+  expect revisions_for(3, rows) == [
+    "REVISION 3 1",
+    "ION c 322.989221 1 200.000 500 [M+H]+ 321.981945 c",
+    "REVISION 4 1",
+    "ION d 301.007276 1 200.000 1000 [M+H]+ 300.000000 d",
+    "REVISION 5 1",
+    "ION e 338.963158 1 201.000 100 [M+K]+ 300.000000 d",
+  ]
+
+  // The last two differ only in what they state.
+  steps: List<Str> = [
+    "f 204.055964 1 60 50000 [M+Na]+",
+    "g 182.074019 1 60 700 [M+H]+/13C1",
+    "h 182.074019 1 60 700",
+  ]
+  expect revisions_for(6, steps) == [
+    "REVISION 6 1",
+    "ION f 204.055964 1 60.000 50000 [M+Na]+ 181.066743 f",
+    "REVISION 7 1",
+    "ION g 182.074019 1 60.000 700 [M+H]+/13C1 180.063388 b",
+    "REVISION 8 1",
+    "ION h 182.074019 1 60.000 700 [M+H]+ 181.066743 f",
+  ]
+
+  // With nothing stated, p1 would be p0's heavy peak.
+  expect revisions_for(9, ["p0 1201.007276 2 120 700", "p1 1201.508954 2 120 900 [M+2H]2+"]) == [
+    "REVISION 9 1",
+    "ION p0 1201.007276 2 120.000 700 [M+2H]2+ 2399.999999 p0",
+    "REVISION 10 1",
+    "ION p1 1201.508954 2 120.000 900 [M+2H]2+ 2401.003355 p1",
+  ]
+}
+
+fn check_stated_refusals() {
+  replies = [
+    ("a 203.052609 1 60 900 [M+Na]+", "OK 0 revision=1"),
+    ("a 203.052609 1 60 900", "ERR name-taken"),
+    ("a 203.052609 1 60 900 [M+K]+", "ERR name-taken"),
+    ("a 203.052609 1 60 900 [M+Na]+/13C1", "ERR name-taken"),
+    ("d 301.007276 1 200 1000 [M+H]+", "ERR name-taken"),
+    ("x 200 5 60 5 sodium", "ERR bad-charge"),
+    ("x 200 1 60 5 [M+H]+ 1", "ERR field-count"),
+    ("x 200 1 60 5 [M+Li]+", "ERR bad-adduct"),
+    ("x 200 1 60 5 [m+h]+", "ERR bad-adduct"),
+    ("x 200 1 60 5 [M+H]+/13C0", "ERR bad-adduct"),
+    ("x 200 1 60 5 [M+H]+/13C01", "ERR bad-adduct"),
+    ("x 200 1 60 5 [M+H]+/13C3", "ERR bad-adduct"),
+    ("x 200 1 60 5 [M+2H]2+", "ERR bad-adduct"),
+    ("x 22.989221 1 60 5 [M+Na]+", "ERR bad-adduct"),
+    ("a 203.052609 1 60 900 [M+Na]+/13C3", "ERR bad-adduct"),
+  ]
+  for (feature, reply) in replies { expect send("station", "FEATURE {feature}\n") == "{reply}\n" }
+}
+
+test "a feature is read as its station states, or else refused" with scenarios {
+  with_isotopes("2", () => {
+    expect send("subscriber", "SUBSCRIBE 1\n") == "OK 0 revision=0\n"
+    check_stated_groups()
+    check_stated_refusals()
+
+    // The lightest sodium ion.
+    _ = revisions_for(11, ["x 22.989222 1 60 5 [M+Na]+"])
+    expect send("analyst", "RANGE 0 350\n").lines() == [
+      "OK 5 revision=11",
+      "GROUP x 0.000001 60.000 1",
+      "GROUP b 180.063388 61.000 3",
+      "GROUP f 181.066743 60.000 2",
+      "GROUP d 300.000000 200.000 2",
+      "GROUP c 321.981945 200.000 1",
+    ]
+  })
+}
+
+test "a stated heavy peak is shown at step 0 until its parent comes" with scenarios {
+  with_isotopes("2", () => {
+    _ = send("subscriber", "SUBSCRIBE 1\n")
+    heavy = "n2 205.059319 1 60 4 [M+Na]+/13C2"
+    expect revisions_for(1, [heavy, "n0 203.052609 1 60 900", "n1 204.055964 1 60 60"]) == [
+      "REVISION 1 1",
+      "ION n2 205.059319 1 60.000 4 [M+Na]+ 182.070098 n2",
+      "REVISION 2 1",
+      "ION n0 203.052609 1 60.000 900 [M+H]+ 202.045333 n0",
+      "REVISION 3 3",
+      "ION n1 204.055964 1 60.000 60 [M+Na]+/13C1 180.063388 n0",
+      "ION n2 205.059319 1 60.000 4 [M+Na]+/13C2 180.063388 n0",
+      "ION n0 203.052609 1 60.000 900 [M+Na]+ 180.063388 n0",
+    ]
+    expect send("station", "FEATURE {heavy}\n") == "OK 0 revision=1\n"
+  })
+}
+
 // ## Lines that are held over a shutdown
 
 const feature_a = "FEATURE a 203.052609 1 60 900\n"
@@ -516,6 +625,7 @@ test "a shutdown changes no answer but that to a new feature" with scenarios {
       feature_a,
       "FEATURE a 203.052609 1 60 901\n",
       "FEATURE c 200 5 60 5\n",
+      "FEATURE c 200 1 60 5 [M+H]+/13C1\n",
       "RANGE 202 203\n",
       "SUBSCRIBE 1\n",
     ])
@@ -523,6 +633,7 @@ test "a shutdown changes no answer but that to a new feature" with scenarios {
       "OK 0 revision=1\n",
       "ERR name-taken\n",
       "ERR bad-charge\n",
+      "ERR bad-adduct\n",
       "OK 1 revision=1\nGROUP a 202.045333 60.000 1\n",
       "OK 0 revision=1\n{first_revision}",
     ]

@@ -110,6 +110,7 @@ fn answer(edit current: Batch, request: Request, intake: Intake, max_items: Size
   claim (result is :refused(:stopping))
     == (intake is :stopping
       and request is :add(feature)
+      and not feature.states_step_above(current.grouper.groups.tolerances.isotopes)
       and every other in current.grouper.groups.features { other.name != feature.name })
 
   // **Each request gets the batch's own answer,** so that the batch's claims are about replies.
@@ -117,8 +118,13 @@ fn answer(edit current: Batch, request: Request, intake: Intake, max_items: Size
   claim match request {
     :add(feature) => {
       is_new = every other in old current.grouper.groups.features { other.name != feature.name }
-      (result is :added(_))
-        == if is_new { intake is :open } else { (old current.grouper.groups.features).has(feature) }
+      if feature.states_step_above(current.grouper.groups.tolerances.isotopes) {
+        result == :refused(:bad_adduct)
+      } else if is_new {
+        (result is :added(_)) == (intake is :open)
+      } else {
+        (result is :added(_)) == (old current.grouper.groups.features).has(feature)
+      }
     }
     :group(name) => if current.group_of(name, max_items) returns ions {
       result == :group(now, ions)

@@ -1,9 +1,9 @@
 // The line protocol, which README.md describes: how commands are read and replies are written.
 import ./adducts { Adduct, Charge }
 import ./batch { Ion, Summary }
-import ./features { Feature, Intensity, Millis, Name, Reading, Tolerances }
+import ./features { Feature, Intensity, Millis, Name, Reading, Statement, Tolerances }
 import ./history { RevisionNumber }
-import ./masses { Mz }
+import ./masses { Mz, Step }
 import ./owner { Answer, Request }
 import ./refusal { Refusal }
 
@@ -21,6 +21,8 @@ pub fn parse(line: [u8]) -> Command fails Refusal {
   match text.words().list() {
     ["FEATURE", name, mz, charge, time, intensity] =>
       :ask(:add(parse_feature(name, mz, charge, time, intensity)))
+    ["FEATURE", name, mz, charge, time, intensity, adduct] =>
+      :ask(:add(with_adduct(parse_feature(name, mz, charge, time, intensity), adduct)))
     ["GROUP", name] => :ask(:group(parse_name(name)))
     ["RANGE", low, high] => :ask(parse_range(low, high))
     ["HISTORY", first] => :ask(:history(parse_revision(first), history.no_end))
@@ -42,6 +44,23 @@ fn parse_feature(name: Str, mz: Str, charge: Str, time: Str, intensity: Str) -> 
     time: parse_time(time) else fail Refusal.bad_time,
     intensity: parse_intensity(intensity) else fail Refusal.bad_intensity,
   }
+}
+
+// The batch checks the step against `--isotopes`.
+fn with_adduct(take feature: Feature, text: Str) -> Feature {
+  statement = parse_statement(text) else fail Refusal.bad_adduct
+  if not statement.fits(feature.mz, feature.charge) { fail Refusal.bad_adduct }
+  Feature { ..feature, stated: statement }
+}
+
+fn parse_statement(text: Str) -> Statement? {
+  (label, atoms) = text.cut_text("/13C")
+  adduct = try Adduct.all.first_where(row => row.label == label)
+  step = try Step.of(try (atoms else "0").to_int())
+
+  // A step has only one spelling, so this refuses the likes of /13C0, /13C01 and /13C+1.
+  if text != "{adduct.label}{step_suffix(step)}" { return none }
+  Statement { adduct, step }
 }
 
 fn parse_range(low_text: Str, high_text: Str) -> Request {
@@ -131,6 +150,9 @@ fn ion_line(ion: Ion) -> Text {
   Feature { name, mz, charge, time, intensity, .. } = ion.feature
   sent = "{name} {Daltons.units(mz)} {charge} {Seconds.units(time)} {intensity}"
   Reading { adduct, step, mass } = ion.reading
-  heavy = if step == 0 { "" } else { "/13C{step}" }
-  "ION {sent} {adduct.label}{heavy} {Daltons.units(mass)} {ion.apex}\n"
+  "ION {sent} {adduct.label}{step_suffix(step)} {Daltons.units(mass)} {ion.apex}\n"
+}
+
+fn step_suffix(step: Step) -> Text {
+  if step == 0 { "" } else { "/13C{step}" }
 }

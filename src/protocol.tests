@@ -46,6 +46,8 @@ test "a refusal names the field that's wrong" {
     ("FEATURE a 200 1 60 -1", Refusal.bad_intensity),
     ("FEATURE a 200 1 60 9223372036854775808", Refusal.bad_intensity),
     ("FEATURE a 200 1 60", Refusal.field_count),
+    ("FEATURE a 200 1 60 -1 sodium", Refusal.bad_intensity),
+    ("FEATURE a/b 200 1 60 5 sodium 1", Refusal.field_count),
     ("RANGE 1 x", Refusal.bad_mass),
     ("RANGE -1 5", Refusal.bad_mass),
     ("RANGE 5 4.999999", Refusal.bad_range),
@@ -74,6 +76,7 @@ test "a byte that isn't UTF-8 is blamed on the field that it's in" {
     ("FEATURE a 200 1", " 60 5", Refusal.bad_charge),
     ("FEATURE a 200 1 60", " 5", Refusal.bad_time),
     ("FEATURE a 200 1 60 5", "", Refusal.bad_intensity),
+    ("FEATURE a 200 1 60 5 [M+H]+", "", Refusal.bad_adduct),
     ("GROUP ", "a", Refusal.bad_name),
     ("RANGE 1 2", "", Refusal.bad_mass),
     ("HISTORY 1", "", Refusal.bad_revision),
@@ -86,10 +89,10 @@ test "a byte that isn't UTF-8 is blamed on the field that it's in" {
 }
 
 test "a feature is shown as a station could send it" (drawn: Feature) {
-  feature = Feature { ..drawn, stated: none }
-  line = ion_line(Ion { feature, reading: feature.plain_reading(), apex: feature.name })
-  fields = line.words().list()[1..6].join(" ")
-  expect parse("FEATURE {fields}") == :ask(:add(feature))
+  reading = drawn.readings(drawn.stated?.step else 0)[0]
+  line = ion_line(Ion { feature: drawn, reading, apex: drawn.name })
+  fields = line.words().list()[1..if drawn.stated is none { 6 } else { 7 }].join(" ")
+  expect parse("FEATURE {fields}") == :ask(:add(drawn))
 }
 
 test "a heavy peak's adduct is written with its step" {
@@ -98,4 +101,32 @@ test "a heavy peak's adduct is written with its step" {
   reading = feature.read_as(:sodium, u8(step)) else panic("not a reading")
   expect ion_line(Ion { feature, reading, apex: "h0" })
     == "ION n2 205.059319 1 61.000 40 {shown} h0\n"
+}
+
+test "each row can be stated at each step, with its own charge and no other" {
+  (adduct, charge) = (each(Adduct.all), each(1..=4))
+  for step, suffix in ["", "/13C1", "/13C2", "/13C3", "/13C4", "/13C5"] {
+    line = "FEATURE a 200 {charge} 60 5 {adduct.label}{suffix}"
+    if charge == adduct.charge {
+      :ask(:add(feature)) = parse(line) else panic("not a feature")
+      expect feature.stated == Statement { adduct, step: u8(step) }
+    } else {
+      expect refusal_of(line) == :bad_adduct
+    }
+  }
+}
+
+test "a stated adduct has only one spelling" {
+  for suffix in ["", "0", "-0", "01", "+1", "-1", "1.0", "1e0", "6", "257", "1/13C1", "1x"] {
+    expect refusal_of("FEATURE a 200 1 60 5 [M+H]+/13C{suffix}") == :bad_adduct
+  }
+
+  for word in ["proton", "M+H", "[M+H]", "[M+H]1+", "[M+H]+/", "[M+H]+/13c1", "/13C1"] {
+    expect refusal_of("FEATURE a 200 1 60 5 {word}") == :bad_adduct
+  }
+}
+
+test "a stated step has to leave a mass above 0" {
+  expect refusal_of("FEATURE a 3.013986 1 60 5 [M+H]+/13C2") == :bad_adduct
+  expect refusal_of("FEATURE a 3.013987 1 60 5 [M+H]+/13C2") is none
 }

@@ -9,6 +9,7 @@ pub table Refusal | word: Str {
   bad_charge      | "bad-charge"
   bad_time        | "bad-time"
   bad_intensity   | "bad-intensity"
+  bad_adduct      | "bad-adduct"
   bad_mass        | "bad-mass"
   bad_revision    | "bad-revision"
   bad_range       | "bad-range"
