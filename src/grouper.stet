@@ -277,7 +277,20 @@ fn Grouper.apexes_near(self, id: FeatureId) -> List<FeatureId> {
     }
   }
 
+  // Sightings of a stated heavy peak with no parent are all apexes, so there may be many here.
+  if feature.stated is not none { found.retain(apex => @may_affect(feature, apex)) }
   found
+}
+
+// An apex that states its adduct is only read another way as it gains or loses a parent. So a
+// stated feature that's at no lower step matters to it only by fitting the mass that it has now.
+fn Grouper.may_affect(self, feature: Feature, apex: FeatureId) -> Bool {
+  require apex < @groups.features.size
+
+  step = feature.stated?.step else return true
+  apex_step = @groups.features[apex].stated?.step else return true
+  mass = @groups.placements[apex].reading.mass
+  step < apex_step or feature.explain(mass, @groups.tolerances.ppm, step, _ => true) is not none
 }
 
 fn Grouper.is_stronger(self, id: FeatureId, other: FeatureId) -> Bool {

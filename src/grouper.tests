@@ -298,3 +298,11 @@ test "a dense crowd with stated steps ends in the model's groups, in any order o
     expect grouper_of(arrivals, three_steps).assignments() == expected
   }
 }
+
+test "sightings of a stated heavy peak don't unsettle each other, and all join its parent" {
+  sightings = List.filled_by(20, at => stating(peak("f{at}", 1, 60, u16(100 + at)), :proton, 1))
+  expect grouper_of(sightings, three_steps).apexes_near(0).is_empty()
+
+  parent = stating(peak("parent", 0, 60, each(1, 23, 90, 900)), :proton)
+  check_each_arrival(sightings + [parent], three_steps)
+}
