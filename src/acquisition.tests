@@ -4,6 +4,7 @@ import fake_net
 import random
 import sim
 import test_peers { Client, Step, with_peers }
+import ./adducts { Adduct }
 import ./batch { Batch }
 import ./features { Feature, Tolerances }
 import ./main
@@ -46,8 +47,14 @@ fn run_server(limits: Tolerances) -> Bool {
 // ## The clients
 
 fn feature_line(feature: Feature) -> Text {
-  Feature { name, mz, charge, time, intensity, .. } = feature
-  "FEATURE {name} {Daltons.units(mz)} {charge} {Seconds.units(time)} {intensity}\n"
+  Feature { name, mz, charge, time, intensity, stated } = feature
+  line = "FEATURE {name} {Daltons.units(mz)} {charge} {Seconds.units(time)} {intensity}"
+  statement = stated else return "{line}\n"
+  "{line} {adduct_word(statement.adduct, statement.step)}\n"
+}
+
+fn adduct_word(adduct: Adduct, step: Int) -> Text {
+  if step > 0 { "{adduct.label}/13C{step}" } else { adduct.label }
 }
 
 // Sends each line in two pieces, and now and then is late.
@@ -104,8 +111,7 @@ fn check_revisions(lines: [Str], detected: [Feature], limits: Tolerances) -> Lis
     arrived.push(detected.first_where(feature => feature.name == name) else panic("never sent"))
 
     expected = model.assign(arrived, limits).map((each_name, own) => {
-      heavy = if own.step > 0 { "/13C{own.step}" } else { "" }
-      (copy each_name, "{own.adduct.label}{heavy} {Daltons.units(own.mass)} {own.apex}")
+      (copy each_name, "{adduct_word(own.adduct, own.step)} {Daltons.units(own.mass)} {own.apex}")
     })
 
     expect replica == Map.of_pairs(expected)
@@ -162,6 +168,12 @@ test "each feature is in exactly one group throughout an acquisition" (seed: u64
 test "stations race to send heavy peaks and their parents" (seed: u64) {
   peaks = model.crowded_peaks(seed, 18, 2_400_000_000)
   check_acquisition(seed, peaks, Tolerances { ..tolerances, isotopes: 3 })
+}
+
+test "stations race to send peaks, some of which state their adducts" (seed: u64) {
+  limits = Tolerances { ..tolerances, isotopes: 3 }
+  peaks = model.crowded_peaks(seed, 15, 2_400_000_000)
+  check_acquisition(seed, model.with_statements(seed, peaks, limits), limits)
 }
 
 // In this order of tasks, the server only listens after 114 ms.

@@ -87,11 +87,12 @@ fn check_revisions(lines: [Text], count: Size) {
 
 // Each station sees one step of every molecule instead. The molecules weigh about 2,400 Da, so any
 // of these intensities can be another's parent, and any step can be the apex.
-fn peak_requests(station: Size) -> Text {
+fn peak_requests(station: Size, adduct: Str = "") -> Text {
   var rng = random.new(u64(station))
   var lines = List.filled_by(molecule_count, molecule => {
     mz = Daltons.units(2_400_000_000 + molecule % 10 * 50_000 + station * 1_003_355)
-    "FEATURE s{station}:{molecule} {mz} 1 {molecule / 10 * 20 + station} {1000 + rng.below(3000)}\n"
+    time = molecule / 10 * 20 + station
+    "FEATURE s{station}:{molecule} {mz} 1 {time} {1000 + rng.below(3000)}{adduct}\n"
   })
 
   rng.shuffle(edit lines)
@@ -100,7 +101,30 @@ fn peak_requests(station: Size) -> Text {
 
 fn large_batch_of_peaks(port: net.Port) {
   server = start_server(port, "1G", isotopes: 3)
-  large_batch(port, peak_requests)
+  large_batch(port, station => peak_requests(station))
+  stop_server(server, :term, 10s)
+}
+
+// Two of the stations say that their peaks are sodium ions, which have to bring in the other two's.
+fn large_batch_of_stated_peaks(port: net.Port) {
+  server = start_server(port, "1G", isotopes: 3)
+  adducts: List<Text> = ["", " [M+Na]+/13C1", "", " [M+Na]+/13C3"]
+  large_batch(port, station => peak_requests(station, adducts[station]))
+  check(exchange(port, "RANGE 2378 3000\n").size == 1, "no molecule to be 22 Da too heavy")
+  stop_server(server, :term, 10s)
+}
+
+// Each sighting is a group of its own until the parent comes, which mustn't make each arrival
+// settle them all again.
+fn many_peaks_without_a_parent(port: net.Port) {
+  count = 10_000
+  server = start_server(port, "1G", isotopes: 1)
+  lines = List.filled_by(count, at => "FEATURE f{at} 182.074019 1 60 {at} [M+H]+/13C1\n")
+  _ = exchange(port, lines.join(""))
+  check(exchange(port, "STATUS\n")[0].contains(" groups={count} "), "a group for each sighting")
+
+  replies = exchange(port, "FEATURE parent 181.070664 1 60 1000000\nGROUP f0\n")
+  check(replies.count(line => line.ends_with("/13C1 180.063388 parent")) == count, "all to join")
   stop_server(server, :term, 10s)
 }
 
@@ -323,6 +347,8 @@ fn main() {
   port = settings.port("PORT") else panic("PORT isn't set")
   with_server(port, "1G", () => large_batch(port, station_requests))
   large_batch_of_peaks(port)
+  large_batch_of_stated_peaks(port)
+  many_peaks_without_a_parent(port)
   with_server(port, "40M", () => full_batch(port))
   with_server(port, "40M", () => largest_revision(port))
   with_server(port, "16M", () => largest_group(port))
