@@ -72,13 +72,14 @@ spec fn is_exact(changes: [Change], earlier: [Revision]) -> Bool {
 }
 
 // True if the revisions place each feature that had arrived by then, and no other, in a group that
-// it fits, with any parent that it needs.
+// it fits, as any adduct that it states, and with any parent that it needs.
 spec fn keeps_the_rules(revisions: [Revision], all: [Feature], tolerances: Tolerances) -> Bool {
   every id: FeatureId {
     if history.replayed(revisions, id) is some(own) {
       id < revisions.size <= all.size
         and own.apex < revisions.size
         and own.reading.is_true_of(all[id])
+        and own.reading.is_as_stated(all[id], is_apex: own.apex == id)
         and own.reading.step <= tolerances.isotopes
         and groups.is_near(all[id], all[own.apex], tolerances)
         and history.replayed(revisions, own.apex) is some(leader)

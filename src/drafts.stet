@@ -32,6 +32,7 @@ spec fn is_sound_but_for_apex(
   apex.id < all.size and members.has(apex) and every member in members {
     member.id < all.size
       and member.reading.is_true_of(all[member.id])
+      and member.reading.is_as_stated(all[member.id], is_apex: member.id == apex.id)
       and member.reading.step <= limits.isotopes
       and groups.is_near(all[member.id], all[apex.id], limits)
       and masses.are_within(member.reading.mass, apex.reading.mass, limits.ppm)
@@ -77,6 +78,7 @@ pub fn gather(
   limits: Tolerances,
 ) -> Draft? {
   proved require apex.id < all.size and apex.reading.is_true_of(all[apex.id])
+  proved require apex.reading.is_as_stated(all[apex.id], is_apex: true)
   proved require apex.reading.step <= limits.isotopes and every id in candidates { id < all.size }
   claim if result is some(draft) {
     draft.apex == apex and draft.variety > 0 and is_sound(apex, draft.members, all, limits)

@@ -42,12 +42,21 @@ pub spec fn Reading.is_true_of(self, feature: Feature) -> Bool {
     and @mass == feature.mz * feature.charge - @adduct.shift - Int(@step) * 1_003_355
 }
 
+// True if the reading has any row and step that the feature states. If `is_apex`, it may have step
+// 0 instead, since a heavy peak can't be without a parent.
+pub spec fn Reading.is_as_stated(self, feature: Feature, is_apex: Bool) -> Bool {
+  statement = feature.stated else return true
+  @adduct == statement.adduct and (@step == statement.step or (is_apex and @step == 0))
+}
+
 // It's none for any row but a stated one. The step is left to the caller, since a stated heavy peak
 // with no parent has to be read at step 0.
 pub fn Feature.read_as(self, adduct: Adduct, step: Step) -> Reading? {
   claim if result is some(reading) {
     reading.adduct == adduct and reading.step == step and reading.is_true_of(self)
   }
+
+  claim if result is not none and @stated is some(statement) { adduct == statement.adduct }
 
   if @stated is some(statement) and statement.adduct != adduct { return none }
   mass = try masses.neutral_mass(@mz, @charge, adduct)
@@ -64,13 +73,16 @@ pub fn Feature.states_step_above(self, most: Step) -> Bool {
 pub fn Feature.readings(self, step: Step = 0) -> List<Reading> {
   claim if step == 0 { not result.is_empty() }
   claim every reading in result { reading.step == step and reading.is_true_of(self) }
+  claim if @stated is some(statement) {
+    every reading in result { reading.adduct == statement.adduct }
+  }
 
   Adduct.all.filter_map(adduct => @read_as(adduct, step))
 }
 
 // With nothing else to go by, a feature is taken to be protonated, unless it states its adduct.
 pub fn Feature.plain_reading(self) -> Reading {
-  claim result.step == 0 and result.is_true_of(self)
+  claim result.step == 0 and result.is_true_of(self) and result.is_as_stated(self, is_apex: true)
 
   protonated: Adduct = match @charge {
     1 => :proton
@@ -95,6 +107,7 @@ pub fn Feature.explain(
   claim if result is some(reading) {
     reading.step == step
       and reading.is_true_of(self)
+      and reading.is_as_stated(self, is_apex: false)
       and masses.are_within(reading.mass, mass, tolerance)
       and may_be(reading.adduct)
   }

@@ -272,7 +272,11 @@ fn Grouper.apexes_near(self, id: FeatureId) -> List<FeatureId> {
   most = Int(@groups.tolerances.isotopes)
   var found = List<FeatureId>()
   for reading in feature.readings() {
+    invariant every apex in found { apex < @groups.features.size }
+
     for steps in -most..=most {
+      invariant every apex in found { apex < @groups.features.size }
+
       found.append(@apexes.near(feature.time, reading.mass, steps))
     }
   }

@@ -3,7 +3,7 @@
 must only panic explicitly
 
 import ./drafts { Draft, Member }
-import ./features { Feature, Reading, Tolerances }
+import ./features { Feature, Reading, Statement, Tolerances }
 import ./masses
 
 // Features are numbered from 0 as they arrive. A group goes by the id of its apex.
@@ -36,6 +36,12 @@ pub type Groups {
   // step imply.
   claim every id, placement in @placements {
     placement.reading.is_true_of(@features[id]) and placement.reading.step <= @tolerances.isotopes
+  }
+
+  // **Stated adducts.** A feature has any row that it states, and the step too, unless it's an apex
+  // at step 0.
+  claim every id, placement in @placements {
+    placement.reading.is_as_stated(@features[id], is_apex: placement.apex == id)
   }
 
   // **Co-elution and agreement.** Every member fits its group's apex.
@@ -136,6 +142,20 @@ pub proof fn has_a_light_peak(division: Groups, id: FeatureId) {
 
     if parent is some(at) { has_a_light_peak(division, at) }
   }
+}
+
+// **A station's word isn't overruled.** An ion of a known molecule is never listed under one of
+// another mass. Only a heavy peak that leads its own group is left out of this.
+pub proof fn has_its_stated_mass(division: Groups, id: FeatureId, statement: Statement) {
+  require id < division.placements.size and division.features[id].stated == statement
+  require statement.step == 0 or division.placements[id].apex != id
+
+  spec feature = division.features[id]
+  claim masses.are_within(
+    feature.mz * feature.charge - statement.adduct.shift - Int(statement.step) * 1_003_355,
+    division.placements[division.placements[id].apex].reading.mass,
+    division.tolerances.ppm,
+  )
 }
 
 pub fn Groups.new(tolerances: Tolerances) -> Groups { Groups { tolerances } }
