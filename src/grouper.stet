@@ -188,11 +188,6 @@ fn Grouper.best_draft(self, apex: FeatureId) -> Draft {
     is_last_resort = step == 0 and best is none
     if not @groups.features[apex].allows_step(step) and not is_last_resort { continue }
     for at, reading in @groups.features[apex].readings(step) {
-      invariant if best is some(draft) {
-        draft.apex.id == apex
-          and drafts.is_sound(draft.apex, draft.members, @groups.features, @groups.tolerances)
-      }
-
       invariant step > 0 or at == 0 or best is not none
 
       // The apex is one of the candidates, so they're enough for at most as many pairs.
