@@ -39,7 +39,7 @@ parent. No feature was lost, nothing panicked, and every group was the one that 
     listed as two molecules, since 40% is over the intensity rule's 36%.
 
   Both bugs above need such peaks, so settle this before they're mended.
-- **Anyone who can connect can fill the batch.** One connection brought it to `ERR full` in seconds, at
+- **Anyone who can connect can fill the batch.** One connection brought it to `ERR full` with 295,000 features, at
   256 MB. No feature can be withdrawn, even one with a wrongly stated adduct, and a restart loses the
   batch. README.md and NOTES.md have no sign-in, no quotas and no saving as deliberate.
 
