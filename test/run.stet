@@ -1,71 +1,20 @@
 // Runs the built server, for what a simulation can't show: real sockets, speed and memory.
-import error
 import exec
 import net
 import random
 import settings
-import streams
 import tasks
 import unix
+import ./harness {
+  Received, check, check_revisions, connect_and_ask, exchange, read_lines, read_to_end,
+  start_server, stop_server, with_server,
+}
 
 type Daltons = Decimal(6)
 
 // Each of four stations sees one of these adducts of every molecule.
 const shifts = [1_007_276, 22_989_221, 18_033_826, 38_963_158]
 const molecule_count = 25_000
-
-fn check(condition: Bool, what: Str) {
-  if not condition { panic("expected {what}") }
-}
-
-fn start_server(port: net.Port, memory: Setting, isotopes: u8 = 0) -> exec.Child {
-  program = Env.get("PROGRAM") else panic("PROGRAM isn't set")
-  command = exec.any_program(program, ["--listen", "127.0.0.1:{port}", "--isotopes", "{isotopes}"])
-  start = exec.Start {
-    output: :pipe,
-    error: :inherit,
-    settings: [exec.EnvVar { name: "STET_MEMORY", value: memory }],
-  }
-
-  :started(server) = exec.start(command, start) else panic("the server didn't start")
-  check(Exec.stream(server, :output)?.next() is not none, "the server to start")
-  server
-}
-
-fn stop_server(server: exec.Child, signal: unix.SignalKind, limit: Duration) {
-  check(exec.stop(server, signal, limit) is :exited(0), "the server to stop cleanly in {limit}")
-}
-
-fn with_server(port: net.Port, memory: Setting, scenario: fn() fails error.Error) {
-  server = start_server(port, memory)
-  scenario()
-  stop_server(server, :term, 10s)
-}
-
-// Sends the requests on a new connection, closes its sending side, and returns every line that
-// comes.
-fn exchange(port: net.Port, requests: Str) -> List<Text> {
-  connection = net.connect("127.0.0.1", port)
-  (lines, _) = tasks.all(
-    () => read_lines(connection, _ => false),
-    () => {
-      connection.add(requests)
-      _ = Net.shutdown(connection)
-    },
-  )
-  lines
-}
-
-fn read_lines(connection: net.Conn, is_last: fn(Str) -> Bool) -> List<Text> {
-  var reader = streams.LineReader.new(1000), lines = List<Text>()
-  while connection.next_line(edit reader) {
-    line = reader.line().utf8_lossy()
-    lines.push(line)
-    if is_last(line) { break }
-  }
-
-  lines
-}
 
 // Molecules that elute together are too close in mass to pass for each other's adducts, and too far
 // apart to agree. So each makes one group of four, in whatever order its ions come.
@@ -78,11 +27,6 @@ fn station_requests(station: Size) -> Text {
 
   rng.shuffle(edit lines)
   lines.join("")
-}
-
-fn check_revisions(lines: [Text], count: Size) {
-  numbers = lines.filter_map(line => (try line.strip_prefix("REVISION ")).cut(' ').0.to_int())
-  check(numbers == List.filled_by(count, at => at + 1), "every revision once, in order")
 }
 
 // Each station sees one step of every molecule instead. The molecules weigh about 2,400 Da, so any
@@ -206,28 +150,6 @@ fn most_groups_of_one_mass(port: net.Port) {
 }
 
 // ## Shutdowns
-
-data Received { lines: List<Text>, was_reset: Bool }
-
-// A line that a reset cuts off is left out.
-fn read_to_end(connection: net.Conn) -> Received {
-  var bytes = List<u8>()
-  loop {
-    outcome = Net.read(connection, edit bytes, 64 << 10)
-    if outcome is :ok(_) { continue }
-    was_reset = outcome is not :closed
-    if was_reset { bytes.truncate((bytes.find_last('\n') else -1) + 1) }
-    return Received { lines: bytes.utf8_lossy().lines().map(line => copy line), was_reset }
-  }
-}
-
-// Sends a request whose reply is one line, and leaves the connection open.
-fn connect_and_ask(port: net.Port, request: Str) -> net.Conn {
-  connection = net.connect("127.0.0.1", port)
-  connection.add(request)
-  check(connection.next() is some(reply) and reply.starts_with("OK 0 "), "an answer")
-  connection
-}
 
 // Features that each stay in a group of their own.
 fn separate_features(station: Size, count: Size) -> Text {
