@@ -584,6 +584,58 @@ test "a stated heavy peak is shown at step 0 until its parent comes" with scenar
   })
 }
 
+fn check_peaks_without_a_parent() {
+  // The last states nothing, so it still needs a parent.
+  alone: List<Str> = [
+    "g 182.074019 1 60 700 [M+H]+/13C1",
+    "u 204.055964 1 60 100 [M+Na]+",
+    "g2 182.074019 1 60 650 [M+H]+/13C1",
+    "v 182.074019 1 60 600",
+  ]
+  expect revisions_for(1, alone) == [
+    "REVISION 1 1",
+    "ION g 182.074019 1 60.000 700 [M+H]+/13C1 180.063388 g",
+    "REVISION 2 1",
+    "ION u 204.055964 1 60.000 100 [M+Na]+ 181.066743 u",
+    "REVISION 3 1",
+    "ION g2 182.074019 1 60.000 650 [M+H]+/13C1 180.063388 g",
+    "REVISION 4 2",
+    "ION v 182.074019 1 60.000 600 [M+H]+ 181.066743 v",
+    "ION u 204.055964 1 60.000 100 [M+Na]+ 181.066743 v",
+  ]
+
+  // It can be a parent.
+  expect revisions_for(5, ["p1 1201.508954 2 120 900 [M+2H]2+/13C1", "p2 1202.010631 2 120 700"])
+    == [
+      "REVISION 5 1",
+      "ION p1 1201.508954 2 120.000 900 [M+2H]2+/13C1 2400.000000 p1",
+      "REVISION 6 1",
+      "ION p2 1202.010631 2 120.000 700 [M+2H]2+/13C2 2399.999999 p1",
+    ]
+
+  // It joins over a missing step, and above the intensity rule.
+  joining: List<Str> = [
+    "q0 181.070664 1 300 1000",
+    "q2 183.077374 1 300 900 [M+H]+/13C2",
+    "q1 182.074019 1 300 400 [M+H]+/13C1",
+  ]
+  expect revisions_for(7, joining) == [
+    "REVISION 7 1",
+    "ION q0 181.070664 1 300.000 1000 [M+H]+ 180.063388 q0",
+    "REVISION 8 1",
+    "ION q2 183.077374 1 300.000 900 [M+H]+/13C2 180.063388 q0",
+    "REVISION 9 1",
+    "ION q1 182.074019 1 300.000 400 [M+H]+/13C1 180.063388 q0",
+  ]
+}
+
+test "a station's word stands in for a parent" with scenarios {
+  with_isotopes("2", () => {
+    _ = send("subscriber", "SUBSCRIBE 1\n")
+    check_peaks_without_a_parent()
+  })
+}
+
 // ## Lines that are held over a shutdown
 
 const feature_a = "FEATURE a 203.052609 1 60 900\n"
