@@ -1,0 +1,27 @@
+// Times the built server on thousands of sightings of the same few ions.
+import net
+import settings
+import tasks
+import ./harness { check, exchange, start_server, stop_server }
+
+// Glucose and its second heavy peak, with the first one missed. Every `stride`th pair states what
+// it is.
+fn missed_parent(port: net.Port, stride: Size, groups: [Text]) {
+  lines = List.filled_by(3000, at => {
+    (light, heavy) = if at % stride == 0 { (" [M+H]+", " [M+H]+/13C2") } else { ("", "") }
+    "FEATURE a{at} 181.070664 1 60 {1_000_000 - at}{light}\n"
+      + "FEATURE b{at} 183.077374 1 60 {5000 - at}{heavy}\n"
+  })
+
+  server = start_server(port, "1G", isotopes: 2)
+  replies = tasks.limit_waits(10s, () => exchange(port, lines.join("")))
+  check(replies.last() == "OK 0 revision=6000", "every feature to be answered within 10 s")
+  check(exchange(port, "RANGE 0 200\n")[1..] == groups, "the sightings to share their groups")
+  stop_server(server, :term, 10s)
+}
+
+fn main() {
+  port = settings.port("PORT") else panic("PORT isn't set")
+  missed_parent(port, 1, ["GROUP a0 180.063388 60.000 6000"])
+  missed_parent(port, 2, ["GROUP a0 180.063388 60.000 4500", "GROUP b1 182.070098 60.000 1500"])
+}
