@@ -79,13 +79,13 @@ spec fn keeps_the_rules(revisions: [Revision], all: [Feature], tolerances: Toler
       id < revisions.size <= all.size
         and own.apex < revisions.size
         and own.reading.is_true_of(all[id])
-        and own.reading.is_as_stated(all[id], is_apex: own.apex == id)
+        and own.reading.is_as_stated(all[id])
         and own.reading.step <= tolerances.isotopes
         and groups.is_near(all[id], all[own.apex], tolerances)
         and history.replayed(revisions, own.apex) is some(leader)
         and leader.apex == own.apex
         and masses.are_within(own.reading.mass, leader.reading.mass, tolerances.ppm)
-        and (own.reading.step == 0 or any other in 0..revisions.size {
+        and (not own.reading.needs_parent(all[id]) or any other in 0..revisions.size {
           history.replayed(revisions, other) is some(parent)
             and parent.apex == own.apex
             and groups.is_parent(

@@ -32,7 +32,7 @@ spec fn is_sound_but_for_apex(
   apex.id < all.size and members.has(apex) and every member in members {
     member.id < all.size
       and member.reading.is_true_of(all[member.id])
-      and member.reading.is_as_stated(all[member.id], is_apex: member.id == apex.id)
+      and member.reading.is_as_stated(all[member.id])
       and member.reading.step <= limits.isotopes
       and groups.is_near(all[member.id], all[apex.id], limits)
       and masses.are_within(member.reading.mass, apex.reading.mass, limits.ppm)
@@ -62,11 +62,11 @@ spec fn are_marked(
 }
 
 spec fn has_parent(member: Member, members: [Member], all: [Feature], mass: Int) -> Bool {
-  member.reading.step == 0 or any parent in members {
-    parent.id < all.size
-      and member.id < all.size
-      and groups.is_parent(all[parent.id], parent.reading, all[member.id], member.reading, mass)
-  }
+  member.id < all.size
+    and (not member.reading.needs_parent(all[member.id]) or any parent in members {
+      parent.id < all.size
+        and groups.is_parent(all[parent.id], parent.reading, all[member.id], member.reading, mass)
+    })
 }
 
 // Gives an apex each of the candidates that fits it, at the lowest step that it can. They may
@@ -78,12 +78,12 @@ pub fn gather(
   limits: Tolerances,
 ) -> Draft? {
   proved require apex.id < all.size and apex.reading.is_true_of(all[apex.id])
-  proved require apex.reading.is_as_stated(all[apex.id], is_apex: true)
+  proved require apex.reading.is_as_stated(all[apex.id])
   proved require apex.reading.step <= limits.isotopes and every id in candidates { id < all.size }
   claim if result is some(draft) {
     draft.apex == apex and draft.variety > 0 and is_sound(apex, draft.members, all, limits)
   } else {
-    apex.reading.step > 0
+    apex.reading.needs_parent(all[apex.id])
   }
 
   candidates.sort()

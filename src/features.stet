@@ -42,11 +42,15 @@ pub spec fn Reading.is_true_of(self, feature: Feature) -> Bool {
     and @mass == feature.mz * feature.charge - @adduct.shift - Int(@step) * 1_003_355
 }
 
-// True if the reading has any row and step that the feature states. If `is_apex`, it may have step
-// 0 instead, since a heavy peak can't be without a parent.
-pub spec fn Reading.is_as_stated(self, feature: Feature, is_apex: Bool) -> Bool {
+// True if the reading has any row and step that the feature states.
+pub spec fn Reading.is_as_stated(self, feature: Feature) -> Bool {
   statement = feature.stated else return true
-  @adduct == statement.adduct and (@step == statement.step or (is_apex and @step == 0))
+  @adduct == statement.adduct and @step == statement.step
+}
+
+// A heavy peak needs a parent, unless its station has stated what it is.
+pub spec fn Reading.needs_parent(self, feature: Feature) -> Bool {
+  @step > 0 and feature.stated is none
 }
 
 // It's none for any row but a stated one. The step is left to the caller, since a stated heavy peak
@@ -82,7 +86,7 @@ pub fn Feature.readings(self, step: Step = 0) -> List<Reading> {
 
 // With nothing else to go by, a feature is taken to be protonated, unless it states its adduct.
 pub fn Feature.plain_reading(self) -> Reading {
-  claim result.step == 0 and result.is_true_of(self) and result.is_as_stated(self, is_apex: true)
+  claim result.is_true_of(self) and result.is_as_stated(self) and not result.needs_parent(self)
 
   protonated: Adduct = match @charge {
     1 => :proton
@@ -107,7 +111,7 @@ pub fn Feature.explain(
   claim if result is some(reading) {
     reading.step == step
       and reading.is_true_of(self)
-      and reading.is_as_stated(self, is_apex: false)
+      and reading.is_as_stated(self)
       and masses.are_within(reading.mass, mass, tolerance)
       and may_be(reading.adduct)
   }

@@ -38,11 +38,8 @@ pub type Groups {
     placement.reading.is_true_of(@features[id]) and placement.reading.step <= @tolerances.isotopes
   }
 
-  // **Stated adducts.** A feature has any row that it states, and the step too, unless it's an apex
-  // at step 0.
-  claim every id, placement in @placements {
-    placement.reading.is_as_stated(@features[id], is_apex: placement.apex == id)
-  }
+  // **Stated adducts.** A feature has any row and step that it states.
+  claim every id, placement in @placements { placement.reading.is_as_stated(@features[id]) }
 
   // **Co-elution and agreement.** Every member fits its group's apex.
   claim every id, placement in @placements {
@@ -55,7 +52,7 @@ pub type Groups {
       )
   }
 
-  // **Parents.** Every heavy peak has a parent in its own group.
+  // **Parents.** Every heavy peak that states nothing has a parent in its own group.
   claim every id in 0..@placements.size { has_parent(id, @placements, @features) }
 
 // True if the feature needs no parent, or has one in its group.
@@ -63,7 +60,7 @@ pub spec fn has_parent(id: Int, placements: [Placement], all: [Feature]) -> Bool
   placements.size == all.size
     and placements.get(id) is some(own)
     and placements.get(own.apex) is some(leader)
-    and (own.reading.step == 0 or any other in 0..all.size {
+    and (not own.reading.needs_parent(all[id]) or any other in 0..all.size {
       placements[other].apex == own.apex
         and is_parent(
           all[other],
@@ -120,35 +117,36 @@ pub spec fn keeps_track(
 }
 
 // **No mass is made up.** Whatever is taken for a heavy peak, its group also has that ion without
-// carbon-13, so an analyst isn't shown a molecule that no station saw.
-pub proof fn has_a_light_peak(division: Groups, id: FeatureId) {
+// carbon-13, or else at a step no higher that a station has stated. So an analyst isn't shown a
+// molecule that no station saw or vouched for.
+pub proof fn rests_on_a_known_peak(division: Groups, id: FeatureId) {
   require id < division.placements.size
 
   spec own = division.placements[id]
-  claim any light in division.placements {
+  claim any known, light in division.placements {
     light.apex == own.apex
       and light.reading.adduct == own.reading.adduct
-      and light.reading.step == 0
+      and light.reading.step <= own.reading.step
+      and (light.reading.step == 0 or division.features[known].stated?.step == light.reading.step)
   }
 
   decreases own.reading.step
 
-  if own.reading.step > 0 {
+  if own.reading.needs_parent(division.features[id]) {
     parent = division.placements.find_where(other => {
       other.apex == own.apex
         and other.reading.adduct == own.reading.adduct
         and Int(other.reading.step) + 1 == Int(own.reading.step)
     })
 
-    if parent is some(at) { has_a_light_peak(division, at) }
+    if parent is some(at) { rests_on_a_known_peak(division, at) }
   }
 }
 
 // **A station's word isn't overruled.** An ion of a known molecule is never listed under one of
-// another mass. Only a heavy peak that leads its own group is left out of this.
+// another mass.
 pub proof fn has_its_stated_mass(division: Groups, id: FeatureId, statement: Statement) {
   require id < division.placements.size and division.features[id].stated == statement
-  require statement.step == 0 or division.placements[id].apex != id
 
   spec feature = division.features[id]
   claim masses.are_within(

@@ -23,7 +23,7 @@ fn is_as_stated(feature: Feature, adduct: Adduct, step: Int) -> Bool {
 data Member { feature: Feature, own: Assignment }
 
 fn lacks_parent(member: Member, group: [Member], mass: Int) -> Bool {
-  member.own.step > 0 and not group.any(parent => {
+  member.own.step > 0 and member.feature.stated is none and not group.any(parent => {
     parent.own.adduct == member.own.adduct
       and parent.own.step == member.own.step - 1
       and i128(member.feature.intensity) * 500 * 1_000_000
@@ -72,13 +72,6 @@ pub fn assign(all: [Feature], limits: Tolerances) -> Map<Text, Assignment> {
           best_score = score
         }
       }
-    }
-
-    // A stated heavy peak has no parent, so it keeps its row and gives up its step.
-    if best.is_empty() and feature.stated is some(statement) {
-      mass = feature.mz * feature.charge - statement.adduct.shift
-      own = Assignment { adduct: statement.adduct, step: 0, mass, apex: feature.name }
-      best = group_of(Member { feature, own }, free, limits)
     }
 
     for member in best { assigned[member.feature.name] = member.own }
