@@ -1,3 +1,4 @@
+import runtime
 import ./masses { Mz }
 import ./model { Assignment }
 import ./adducts { Adduct }
@@ -305,4 +306,18 @@ test "sightings of a stated heavy peak don't unsettle each other, and all join i
 
   parent = stating(peak("parent", 0, 60, each(1, 23, 90, 900)), :proton)
   check_each_arrival(sightings + [parent], three_steps)
+}
+
+// Counts the steps that a test takes to group some features, which unlike the time is repeatable.
+fn work_for(arrivals: [Feature]) -> Int {
+  before = runtime.read(:test_steps) else panic("a test counts its steps")
+  _ = grouper_of(arrivals, three_steps)
+  (runtime.read(:test_steps) else panic("a test counts its steps")) - before
+}
+
+// There may be a few more groups to settle, but not more for each sighting.
+test "stating the adducts of many sightings makes at most a few times the work" (seed: u64) {
+  sightings = model.repeated_sightings(seed, 120)
+  unstated = sightings.map(feature => Feature { ..feature, stated: none })
+  expect work_for(sightings) <= 3 * work_for(unstated)
 }

@@ -142,3 +142,25 @@ pub fn with_statements(seed: u64, detected: [Feature], limits: Tolerances) -> Li
     Feature { ..feature, stated: Statement { adduct, step: u8(step) } }
   })
 }
+
+// Makes many sightings of two or three of a molecule's peaks, which may have no parents. For each
+// peak, none, half or all of the sightings state what it is.
+pub fn repeated_sightings(seed: u64, count: Size) -> List<Feature> {
+  var rng = random.new(seed)
+  mass = if rng.below(2) == 0 { 180_063_388 } else { 2_400_000_000 }
+  peaks = List.filled_by(2 + rng.below(2), _ => {
+    (Statement { adduct: Adduct.all[rng.below(2)], step: u8(rng.below(4)) }, rng.below(3))
+  })
+
+  List.filled_by(count, number => {
+    (statement, halves) = peaks[number % peaks.size]
+    Feature {
+      name: "f{number}",
+      mz: mass + statement.adduct.shift + Int(statement.step) * carbon_13,
+      charge: 1,
+      time: 60_000,
+      intensity: rng.below(1_000_000) >> (2 * Int(statement.step)),
+      stated: if rng.below(2) < halves { statement } else { none },
+    }
+  })
+}
