@@ -1,12 +1,7 @@
 # Notes
 
 ## Open questions
-- **How should a stated heavy peak with no parent be read?** The ticket that added stated adducts has
-  a feature read as stated even on its own, but rule 10 allows no heavy peak without a parent, and the
-  ticket doesn't lift it. So rule 10 is kept: while such a feature has no parent, it's an apex, read as
-  its stated row at step 0. Its mass is then too high by its stated steps. Refusing it instead would
-  break rule 6, since its parent may come later, or be taken away. If a station's word should stand in
-  for a parent, rule 10 needs that exception.
+None.
 
 ## Rules that must always hold
 1. Every feature is in exactly one group, at every revision. None is lost or counted twice.
@@ -23,12 +18,11 @@
 8. At a shutdown, a subscriber that's closed normally has every revision, from its first on, that any
    client was ever told of, however the signal falls among the stations' requests.
 9. A feature that's refused as `stopping` is in no group and no revision.
-10. At every revision, every heavy peak, even an apex, has a parent in its own group. That's a member
-    with the same adduct, one step lower, whose intensity times the group's neutral mass in daltons is
-    at least 500 times the heavy peak's.
-11. A feature with a stated adduct is never read as another row of the table, at any revision. It has
-    its stated step too, unless rule 10 forbids that, and then it's an apex at step 0. So it joins only
-    a group whose mass agrees with its stated reading.
+10. At every revision, every heavy peak that states nothing, even an apex, has a parent in its own
+    group. That's a member with the same adduct, one step lower, whose intensity times the group's
+    neutral mass in daltons is at least 500 times the heavy peak's.
+11. At every revision, a feature with a stated adduct is read as exactly that adduct and step. So it
+    joins only a group whose mass agrees with its stated reading.
 12. Where no feature states an adduct, the field makes no difference to the groups or the revisions,
     and next to none to the time and memory.
 
@@ -40,9 +34,8 @@
 - Of two equally intense features, the one whose name sorts first is the stronger.
 - Where adducts explain a feature equally well at one step, the earlier row of the table wins. So a
   feature on its own that states no adduct is taken to be protonated, at step 0.
-- Stating an adduct makes a feature no stronger, and doesn't excuse it from the intensity rule.
-- A stated heavy peak that's read at step 0 takes members at that mass, as any apex does. Another
-  sighting that states the same step doesn't agree with that mass, so it has a group of its own.
+- A stated heavy peak is no parent for another sighting of itself. So one that states nothing, and has
+  no parent, is listed as another molecule.
 - A repeat is the same feature only if it states the same adduct and step, or neither states one.
 - `bad-adduct` is checked after the other fields, and before `name-taken`, `full` and `stopping`.
 - A peak of intensity 0 meets the intensity rule with any parent, even one of intensity 0.

@@ -5,7 +5,7 @@ must only panic explicitly
 import ./adducts { Adduct }
 import ./features { Feature, Intensity, Reading, Tolerances }
 import ./groups { FeatureId }
-import ./masses { Mass }
+import ./masses { Mass, Step }
 
 pub data Member { id: FeatureId, reading: Reading }
 
@@ -70,7 +70,7 @@ spec fn has_parent(member: Member, members: [Member], all: [Feature], mass: Int)
 }
 
 // Gives an apex each of the candidates that fits it, at the lowest step that it can. They may
-// repeat, and come in any order. It's none if that leaves the apex a heavy peak with no parent.
+// repeat, and come in any order. It's none if that leaves the apex without a parent that it needs.
 pub fn gather(
   apex: Member,
   take candidates: List<FeatureId>,
@@ -104,7 +104,7 @@ pub fn gather(
       if has_joined[at] or not leader.is_stronger_than(feature) { continue }
       if not feature.elutes_with(leader, limits.window) { continue }
       reading = feature.explain(mass, limits.ppm, step, adduct => {
-        is_supported(Peak { adduct, step, intensity: feature.intensity }, peaks, mass)
+        is_supported(feature, adduct, step, peaks, mass)
       }) else continue
 
       has_joined[at] = true
@@ -113,7 +113,7 @@ pub fn gather(
     }
   }
 
-  if not is_supported(peak_of(leader, apex.reading), peaks, mass) { return none }
+  if not is_supported(leader, apex.reading.adduct, apex.reading.step, peaks, mass) { return none }
   Draft { apex, members, variety: peaks.size }
 }
 
@@ -121,12 +121,12 @@ fn peak_of(feature: Feature, reading: Reading) -> Peak {
   Peak { adduct: reading.adduct, step: reading.step, intensity: feature.intensity }
 }
 
-// True if a peak needs no parent, or has one among `peaks`.
-fn is_supported(peak: Peak, peaks: [Peak], mass: Mass) -> Bool {
-  peak.step == 0 or peaks.any(parent => {
-    parent.adduct == peak.adduct
-      and Int(parent.step) + 1 == peak.step
-      and features.is_weak_enough(peak.intensity, parent.intensity, mass)
+// True if a feature that's read as this adduct and step needs no parent, or has one among `peaks`.
+fn is_supported(feature: Feature, adduct: Adduct, step: Step, peaks: [Peak], mass: Mass) -> Bool {
+  step == 0 or feature.stated is not none or peaks.any(parent => {
+    parent.adduct == adduct
+      and Int(parent.step) + 1 == step
+      and features.is_weak_enough(feature.intensity, parent.intensity, mass)
   })
 }
 

@@ -53,8 +53,8 @@ pub spec fn Reading.needs_parent(self, feature: Feature) -> Bool {
   @step > 0 and feature.stated is none
 }
 
-// It's none for any row but a stated one. The step is left to the caller, since a stated heavy peak
-// with no parent has to be read at step 0.
+// It's none for any row but a stated one. The step is left to the caller, since an index keeps
+// every feature under its masses at step 0.
 pub fn Feature.read_as(self, adduct: Adduct, step: Step) -> Reading? {
   claim if result is some(reading) {
     reading.adduct == adduct and reading.step == step and reading.is_true_of(self)
@@ -75,7 +75,7 @@ pub fn Feature.states_step_above(self, most: Step) -> Bool {
 
 // All of the feature's readings at a step, in the order of the adduct table.
 pub fn Feature.readings(self, step: Step = 0) -> List<Reading> {
-  claim if step == 0 { not result.is_empty() }
+  claim if step == (@stated?.step else 0) { not result.is_empty() }
   claim every reading in result { reading.step == step and reading.is_true_of(self) }
   claim if @stated is some(statement) {
     every reading in result { reading.adduct == statement.adduct }
@@ -95,7 +95,7 @@ pub fn Feature.plain_reading(self) -> Reading {
     else => :four_protons
   }
 
-  @read_as(@stated?.adduct else protonated, 0)
+  @read_as(@stated?.adduct else protonated, @stated?.step else 0)
     else panic("every m/z is above a proton's, and fits any stated adduct")
 }
 

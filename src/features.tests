@@ -61,7 +61,7 @@ test is_weak_enough {
 test "a feature that states an adduct has no other row, and is explained at no other step" {
   heavy = Feature { ..feature(204_055_964, 1), stated: Statement { adduct: :sodium, step: 1 } }
   expect heavy.readings() == [Reading { adduct: :sodium, step: 0, mass: 181_066_743 }]
-  expect heavy.plain_reading() == heavy.readings()[0]
+  expect heavy.plain_reading() == Reading { adduct: :sodium, step: 1, mass: 180_063_388 }
   expect heavy.explain(180_063_388, 5, 1, _ => true)?.adduct == :sodium
   expect heavy.explain(181_066_743, 5, 0, _ => true) is none
   expect heavy.explain(202_045_333, 5, 1, _ => true) is none

@@ -7,8 +7,7 @@
 // 3. Every feature that has no group yet, and fits this one, joins it, step by step. A heavy peak
 //    only fits if it has a parent there. Then go back to 1.
 //
-// A feature that states its adduct is only read that way. But if that leaves an apex a heavy peak
-// with no parent, it's read as the same adduct at step 0.
+// A feature that states its adduct and step is only read that way, and needs no parent.
 //
 // An apex's choice depends only on the features near it that no stronger apex has taken. So an
 // arrival only unsettles the apexes near it, and each feature that they move only unsettles weaker
@@ -18,12 +17,14 @@ import ./drafts { Draft, Member }
 import ./features { Feature, Reading, Tolerances }
 import ./groups { FeatureId, Groups, Move, Placement }
 import ./ion_index { IonIndex }
+import ./masses { Step }
 
 pub type Grouper {
   pub readonly groups: Groups,
   all: IonIndex,
   // The apexes as of the last arrival. Any that this one makes are queued as they're moved.
   apexes: IonIndex,
+  highest_stated_step: Step = 0,
 }
   // The indexes only have the ids of features that have arrived.
   claim @all.has_only_ids_below(@groups.features.size)
@@ -60,6 +61,7 @@ pub fn Grouper.new(tolerances: Tolerances) -> Grouper {
 // Adds a feature, whose name has to be new. Returns a move for each earlier feature that now has
 // another group or reading, in the order of their ids.
 pub fn Grouper.add(edit self, feature: Feature) -> List<Move> {
+  require not feature.states_step_above(@groups.tolerances.isotopes)
   claim @groups.features == old @groups.features + [feature]
   claim @groups.tolerances == old @groups.tolerances
 
@@ -80,6 +82,7 @@ pub fn Grouper.add(edit self, feature: Feature) -> List<Move> {
 
   new_id = @groups.add(feature)
   @all.add(new_id, feature)
+  @highest_stated_step = max(@highest_stated_step, feature.stated?.step else 0)
   moves = net_moves(@regroup(new_id), @groups.placements)
   @update_apexes(new_id, moves)
   moves
@@ -178,17 +181,18 @@ fn Grouper.best_draft(self, apex: FeatureId) -> Draft {
   claim result.apex.id == apex
   claim drafts.is_sound(result.apex, result.members, @groups.features, @groups.tolerances)
 
+  spec plain_step = @groups.features[apex].stated?.step else 0
   var best: Draft? = none
   for step in reverse 0..@groups.tolerances.isotopes + 1 {
+    invariant step > plain_step or best is not none
     invariant if best is some(draft) {
       draft.apex.id == apex
         and drafts.is_sound(draft.apex, draft.members, @groups.features, @groups.tolerances)
     }
 
-    is_last_resort = step == 0 and best is none
-    if not @groups.features[apex].allows_step(step) and not is_last_resort { continue }
+    if not @groups.features[apex].allows_step(step) { continue }
     for at, reading in @groups.features[apex].readings(step) {
-      invariant step > 0 or at == 0 or best is not none
+      invariant step > plain_step or (step == plain_step and at == 0) or best is not none
 
       // The apex is one of the candidates, so they're enough for at most as many pairs.
       candidates = @free_features(apex, reading)
@@ -200,7 +204,7 @@ fn Grouper.best_draft(self, apex: FeatureId) -> Draft {
     }
   }
 
-  best else panic("a feature can always be read at step 0")
+  best else panic("a feature needs no parent at its stated step, or else at step 0")
 }
 
 // Returns the features that might fit a reading of an apex, apart from those of stronger apexes.
@@ -208,11 +212,22 @@ fn Grouper.free_features(self, apex: FeatureId, reading: Reading) -> List<Featur
   require apex < @groups.features.size
   claim every id in result { id < @groups.features.size }
 
-  var found = List<FeatureId>()
+  var found = List<FeatureId>(), has_no_parents = false
   for step in 0..=@groups.tolerances.isotopes {
-    free = @all.near(@groups.features[apex].time, reading.mass, step)
-      .filter(id => not @is_stronger(@groups.placements[id].apex, apex))
-    if free.is_empty() { break }  // Nothing at a higher step could have a parent.
+    if has_no_parents and step > @highest_stated_step { break }
+
+    // After an empty step, only a feature that states this one can do without a parent.
+    free = @all.near(@groups.features[apex].time, reading.mass, step).filter(id => {
+      fits_step = if @groups.features[id].stated is some(statement) {
+        statement.step == step
+      } else {
+        not has_no_parents
+      }
+
+      fits_step and not @is_stronger(@groups.placements[id].apex, apex)
+    })
+
+    has_no_parents = free.is_empty()
 
     // At a wide tolerance each step finds the same features again, which mustn't fill the memory.
     if found.size > @groups.features.size {
@@ -276,20 +291,19 @@ fn Grouper.apexes_near(self, id: FeatureId) -> List<FeatureId> {
     }
   }
 
-  // Sightings of a stated heavy peak with no parent are all apexes, so there may be many here.
   if feature.stated is not none { found.retain(apex => @may_affect(feature, apex)) }
   found
 }
 
-// An apex that states its adduct is only read another way as it gains or loses a parent. So a
-// stated feature that's at no lower step matters to it only by fitting the mass that it has now.
+// An apex that states its adduct has just one mass, so a stated feature only matters if it fits
+// that.
 fn Grouper.may_affect(self, feature: Feature, apex: FeatureId) -> Bool {
   require apex < @groups.features.size
 
   step = feature.stated?.step else return true
-  apex_step = @groups.features[apex].stated?.step else return true
   mass = @groups.placements[apex].reading.mass
-  step < apex_step or feature.explain(mass, @groups.tolerances.ppm, step, _ => true) is not none
+  @groups.features[apex].stated is none
+    or feature.explain(mass, @groups.tolerances.ppm, step, _ => true) is not none
 }
 
 fn Grouper.is_stronger(self, id: FeatureId, other: FeatureId) -> Bool {

@@ -111,9 +111,13 @@ test "a dense crowd ends in the model's groups, in any order of arrival" {
   }
 }
 
+// The batch refuses a step above `--isotopes`, so the grouper never gets one.
 test "the groups are the model's for any features" (drawn: List<Feature>, limits: Tolerances) {
   named = List.filled_by(drawn.size, at => Feature { ..drawn[at], name: "f{at}" })
-  check_each_arrival(named, limits)
+  check_each_arrival(
+    named.filter(feature => not feature.states_step_above(limits.isotopes)),
+    limits,
+  )
 }
 
 // Sodium and ammonium differ by 5 Da, which is within 1,000 ppm of such a mass.
@@ -245,10 +249,10 @@ test "an apex keeps its stated adduct, though another would bring in more" {
     == ["a [M+H]+ a", "b [M+H]+ b"]
 }
 
-test "a stated heavy peak is at step 0 of its row until its parent comes, and after it goes" {
+test "a stated heavy peak keeps its step before its parent comes, and after it goes" {
   heavy = stating(ion("b", sodiated + 1_003_355, 60, 50), :sodium, 1)
   var grouper = grouper_of([heavy], three_steps)
-  alone = Assignment { adduct: :sodium, step: 0, mass: 181_066_743, apex: "b" }
+  alone = Assignment { adduct: :sodium, step: 1, mass: 180_063_388, apex: "b" }
   expect grouper.assignments()["b"] == alone
 
   _ = grouper.add(ion("a", sodiated, 64, 900))
@@ -259,14 +263,20 @@ test "a stated heavy peak is at step 0 of its row until its parent comes, and af
   expect grouper.assignments()["b"] == alone
 }
 
-test "a stated heavy peak with no parent joins nothing, but may be joined" {
+test "sightings of a heavy peak with no parent share a group only if both state it, or neither" {
   crowd = [
     peak("a", 2, 60, 900),
     stating(peak("b", 2, 64, 800), :proton, 2),
     stating(peak("c", 2, 64, 700), :proton, 2),
     peak("d", 2, 68, 600),
   ]
-  expect grouper_of(crowd, three_steps).steps() == ["a 0 a", "b 0 b", "c 0 c", "d 0 b"]
+  expect grouper_of(crowd, three_steps).steps() == ["a 0 a", "b 2 b", "c 2 b", "d 0 d"]
+}
+
+test "a stated heavy peak with no parent is the parent of a stronger apex, within the rule" {
+  (intensity, steps) = each((188, "a 3 a, b 2 a"), (187, "a 0 a, b 2 b"))
+  crowd = [peak("a", 3, 60, 900), stating(peak("b", 2, 60, u16(intensity)), :proton, 2)]
+  expect grouper_of(crowd, three_steps).steps().join(", ") == steps
 }
 
 test "an apex keeps its stated step, though another would bring in more" {
@@ -294,15 +304,24 @@ test "a dense crowd with stated steps ends in the model's groups, in any order o
 
   // Some stated heavy peaks have a parent, and some don't.
   heavy = crowd.filter(feature => (feature.stated?.step else 0) > 0)
-  expect 0 < heavy.count(feature => expected[feature.name].step == 0) < heavy.size
+  with_parent = heavy.count(feature => {
+    own = expected[feature.name]
+    expected.any(
+      (_, other) => other.apex == own.apex
+        and other.adduct == own.adduct
+        and other.step == own.step - 1
+    )
+  })
+
+  expect 0 < with_parent < heavy.size
   for arrivals in [crowd, rising, rising.reversed()] {
     expect grouper_of(arrivals, three_steps).assignments() == expected
   }
 }
 
-test "sightings of a stated heavy peak don't unsettle each other, and all join its parent" {
+test "sightings of a stated heavy peak share a group, before and after its parent comes" {
   sightings = List.filled_by(20, at => stating(peak("f{at}", 1, 60, u16(100 + at)), :proton, 1))
-  expect grouper_of(sightings, three_steps).apexes_near(0).is_empty()
+  expect grouper_of(sightings, three_steps).groups.member_count(19) == 20
 
   parent = stating(peak("parent", 0, 60, each(1, 23, 90, 900)), :proton)
   check_each_arrival(sightings + [parent], three_steps)

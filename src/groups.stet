@@ -220,6 +220,7 @@ pub fn Groups.member_count(self, apex: FeatureId) -> Size {
 
 // Adds a feature in a group of its own.
 pub fn Groups.add(edit self, take feature: Feature) -> FeatureId {
+  require not feature.states_step_above(@tolerances.isotopes)
   claim @features == old @features + [old feature] and result == (old @features).size
   claim @placements[..result] == old @placements
 

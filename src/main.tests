@@ -566,19 +566,18 @@ test "a feature is read as its station states, or else refused" with scenarios {
   })
 }
 
-test "a stated heavy peak is shown at step 0 until its parent comes" with scenarios {
+test "a stated heavy peak has its step before its lighter peaks come" with scenarios {
   with_isotopes("2", () => {
     _ = send("subscriber", "SUBSCRIBE 1\n")
     heavy = "n2 205.059319 1 60 4 [M+Na]+/13C2"
     expect revisions_for(1, [heavy, "n0 203.052609 1 60 900", "n1 204.055964 1 60 60"]) == [
       "REVISION 1 1",
-      "ION n2 205.059319 1 60.000 4 [M+Na]+ 182.070098 n2",
-      "REVISION 2 1",
-      "ION n0 203.052609 1 60.000 900 [M+H]+ 202.045333 n0",
-      "REVISION 3 3",
-      "ION n1 204.055964 1 60.000 60 [M+Na]+/13C1 180.063388 n0",
-      "ION n2 205.059319 1 60.000 4 [M+Na]+/13C2 180.063388 n0",
+      "ION n2 205.059319 1 60.000 4 [M+Na]+/13C2 180.063388 n2",
+      "REVISION 2 2",
       "ION n0 203.052609 1 60.000 900 [M+Na]+ 180.063388 n0",
+      "ION n2 205.059319 1 60.000 4 [M+Na]+/13C2 180.063388 n0",
+      "REVISION 3 1",
+      "ION n1 204.055964 1 60.000 60 [M+Na]+/13C1 180.063388 n0",
     ]
     expect send("station", "FEATURE {heavy}\n") == "OK 0 revision=1\n"
   })

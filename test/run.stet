@@ -58,20 +58,6 @@ fn large_batch_of_stated_peaks(port: net.Port) {
   stop_server(server, :term, 10s)
 }
 
-// Each sighting is a group of its own until the parent comes, which mustn't make each arrival
-// settle them all again.
-fn many_peaks_without_a_parent(port: net.Port) {
-  count = 10_000
-  server = start_server(port, "1G", isotopes: 1)
-  lines = List.filled_by(count, at => "FEATURE f{at} 182.074019 1 60 {at} [M+H]+/13C1\n")
-  _ = exchange(port, lines.join(""))
-  check(exchange(port, "STATUS\n")[0].contains(" groups={count} "), "a group for each sighting")
-
-  replies = exchange(port, "FEATURE parent 181.070664 1 60 1000000\nGROUP f0\n")
-  check(replies.count(line => line.ends_with("/13C1 180.063388 parent")) == count, "all to join")
-  stop_server(server, :term, 10s)
-}
-
 fn large_batch(port: net.Port, requests: concurrent fn(Size) -> Text) {
   total = shifts.size * molecule_count
   subscriber = net.connect("127.0.0.1", port)
@@ -270,7 +256,6 @@ fn main() {
   with_server(port, "1G", () => large_batch(port, station_requests))
   large_batch_of_peaks(port)
   large_batch_of_stated_peaks(port)
-  many_peaks_without_a_parent(port)
   with_server(port, "40M", () => full_batch(port))
   with_server(port, "40M", () => largest_revision(port))
   with_server(port, "16M", () => largest_group(port))

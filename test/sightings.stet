@@ -20,8 +20,21 @@ fn missed_parent(port: net.Port, stride: Size, groups: [Text]) {
   stop_server(server, :term, 10s)
 }
 
+fn late_parent(port: net.Port) {
+  count = 10_000
+  server = start_server(port, "1G", isotopes: 1)
+  lines = List.filled_by(count, at => "FEATURE f{at} 182.074019 1 60 {count - at} [M+H]+/13C1\n")
+  _ = exchange(port, lines.join(""))
+  check(exchange(port, "STATUS\n")[0].contains(" groups=1 "), "one group for all the sightings")
+
+  replies = exchange(port, "FEATURE parent 181.070664 1 60 1000000\nGROUP f0\n")
+  check(replies.count(line => line.ends_with("/13C1 180.063388 parent")) == count, "all to join")
+  stop_server(server, :term, 10s)
+}
+
 fn main() {
   port = settings.port("PORT") else panic("PORT isn't set")
   missed_parent(port, 1, ["GROUP a0 180.063388 60.000 6000"])
   missed_parent(port, 2, ["GROUP a0 180.063388 60.000 4500", "GROUP b1 182.070098 60.000 1500"])
+  late_parent(port)
 }
