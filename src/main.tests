@@ -628,10 +628,31 @@ fn check_peaks_without_a_parent() {
   ]
 }
 
-test "a station's word stands in for a parent" with scenarios {
+fn check_stated_tie() {
+  sent: List<Str> = [
+    "b 203.052609 1 400 1000",
+    "a 203.052609 1 400 900 [M+Na]+",
+    "k 241.008491 1 400 100",
+  ]
+  expect revisions_for(10, sent) == [
+    "REVISION 10 1",
+    "ION b 203.052609 1 400.000 1000 [M+H]+ 202.045333 b",
+    "REVISION 11 2",
+    "ION a 203.052609 1 400.000 900 [M+Na]+ 180.063388 b",
+    "ION b 203.052609 1 400.000 1000 [M+Na]+ 180.063388 b",
+    "REVISION 12 3",
+    "ION k 241.008491 1 400.000 100 [M+K]+ 202.045333 b",
+    "ION b 203.052609 1 400.000 1000 [M+H]+ 202.045333 b",
+    "ION a 203.052609 1 400.000 900 [M+Na]+ 180.063388 a",
+  ]
+}
+
+test "a station's word stands in for a parent, and breaks a tie, but more pairs still win"
+    with scenarios {
   with_isotopes("2", () => {
     _ = send("subscriber", "SUBSCRIBE 1\n")
     check_peaks_without_a_parent()
+    check_stated_tie()
   })
 }
 
