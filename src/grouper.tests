@@ -1,3 +1,4 @@
+import random
 import runtime
 import ./masses { Mz }
 import ./model { Assignment }
@@ -325,6 +326,25 @@ test "sightings of a stated heavy peak share a group, before and after its paren
 
   parent = stating(peak("parent", 0, 60, each(1, 23, 90, 900)), :proton)
   check_each_arrival(sightings + [parent], three_steps)
+}
+
+// This doesn't go by the model, but by the molecule that the ions came from. One station states
+// everything, and the others see the same ions more or less strongly.
+test "a molecule whose ions one station states is listed once, at its mass" (seed: u64) {
+  var rng = random.new(seed), sightings = List<Feature>()
+  mass = 100_000_000 + rng.below(3_000_000_000)
+  for adduct in List.filled_by(1 + rng.below(3), _ => Adduct.all[rng.below(Adduct.all.size)]) {
+    for station in 0..3 {
+      seen = ion_of(sightings.size, mass, adduct, 60, u16(rng.below(1000)))
+      sightings.push(if station == 0 { stating(seen, adduct) } else { seen })
+    }
+  }
+
+  rng.shuffle(edit sightings)
+  division = grouper_of(sightings, each(tolerances, three_steps)).groups
+  apex = division.placements[0].apex
+  expect division.member_count(apex) == sightings.size
+  expect masses.agree(division.placements[apex].reading.mass, masses.Mass(mass), 5)
 }
 
 // Counts the steps that a test takes to group some features, which unlike the time is repeatable.

@@ -60,13 +60,14 @@ pub fn assign(all: [Feature], limits: Tolerances) -> Map<Text, Assignment> {
   var free = all.sorted_by(feature => (-feature.intensity, feature.name[..]))
   while not free.is_empty() {
     feature = free.remove(0)
-    var best = List<Member>(), best_score = (0, 0)
+    var best = List<Member>(), best_score = (0, false, 0)
     for step in 0..=Int(limits.isotopes) {
       for (adduct, mass) in implied_masses(feature, step) {
         if not is_as_stated(feature, adduct, step) { continue }
         apex = Member { feature, own: Assignment { adduct, step, mass, apex: feature.name } }
         group = group_of(apex, free, limits)
-        score = (Int(Set.of(group.map(member => (member.own.adduct, member.own.step))).size), step)
+        pairs = Set.of(group.map(member => (member.own.adduct, member.own.step)))
+        score = (Int(pairs.size), group.any(member => member.feature.stated is not none), step)
         if score > best_score and not lacks_parent(apex, group, mass) {
           best = group
           best_score = score
