@@ -32,8 +32,8 @@ None.
   window.
 - The adduct table is fixed. It has positive ions of one molecule.
 - Of two equally intense features, the one whose name sorts first is the stronger.
-- Where adducts explain a feature equally well at one step, the earlier row of the table wins. So a
-  feature on its own that states no adduct is taken to be protonated, at step 0.
+- Where adducts explain a feature equally well at one step, and no statement breaks the tie, the earlier
+  row of the table wins. So a feature on its own that states no adduct is taken to be protonated.
 - A stated heavy peak is no parent for another sighting of itself. So one that states nothing, and has
   no parent, is listed as another molecule.
 - A repeat is the same feature only if it states the same adduct and step, or neither states one.

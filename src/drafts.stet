@@ -9,8 +9,12 @@ import ./masses { Mass, Step }
 
 pub data Member { id: FeatureId, reading: Reading }
 
-// `members` includes the apex. `variety` is how many different pairs of adduct and step there are.
-pub data Draft { apex: Member, members: List<Member>, variety: Size }
+// `members` includes the apex.
+pub data Draft { apex: Member, members: List<Member>, merit: Merit }
+
+// How many different pairs of adduct and step there are, and whether any member states its own.
+// Of two drafts, the one with the greater merit is the better.
+pub type Merit = (Size, Bool)
 
 // The highest intensity among the members with an adduct and a step. If any of them can be a heavy
 // peak's parent, the one with that intensity can.
@@ -81,7 +85,7 @@ pub fn gather(
   proved require apex.reading.is_as_stated(all[apex.id])
   proved require apex.reading.step <= limits.isotopes and every id in candidates { id < all.size }
   claim if result is some(draft) {
-    draft.apex == apex and draft.variety > 0 and is_sound(apex, draft.members, all, limits)
+    draft.apex == apex and is_sound(apex, draft.members, all, limits)
   } else {
     apex.reading.needs_parent(all[apex.id])
   }
@@ -114,7 +118,8 @@ pub fn gather(
   }
 
   if not is_supported(leader, apex.reading.adduct, apex.reading.step, peaks, mass) { return none }
-  Draft { apex, members, variety: peaks.size }
+  has_statement = members.any(member => all[member.id].stated is not none)
+  Draft { apex, members, merit: (peaks.size, has_statement) }
 }
 
 fn peak_of(feature: Feature, reading: Reading) -> Peak {

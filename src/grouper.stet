@@ -3,7 +3,7 @@
 // The groups are always those that this would give for all the features so far:
 // 1. The strongest feature that has no group yet becomes an apex.
 // 2. It's read as whichever adduct and step bring the most different pairs of them into its group,
-//    and give it any parent that it needs.
+//    and give it any parent that it needs. A tie goes first to a group with a stated adduct.
 // 3. Every feature that has no group yet, and fits this one, joins it, step by step. A heavy peak
 //    only fits if it has a parent there. Then go back to 1.
 //
@@ -175,7 +175,8 @@ fn Grouper.settle(edit self, apex: FeatureId) -> List<Move> {
   moves
 }
 
-// A tie goes to the higher step, and then to the reading that comes first in the adduct table.
+// Of drafts with equal merit, the one at the higher step wins, and then the earlier row of the
+// table.
 fn Grouper.best_draft(self, apex: FeatureId) -> Draft {
   require apex < @groups.features.size
   claim result.apex.id == apex
@@ -196,11 +197,13 @@ fn Grouper.best_draft(self, apex: FeatureId) -> Draft {
 
       // The apex is one of the candidates, so they're enough for at most as many pairs.
       candidates = @free_features(apex, reading)
-      if best is some(rival) and candidates.size <= rival.variety { continue }
+      has_statement = candidates.any(id => @groups.features[id].stated is not none)
+      if best is some(rival) and (candidates.size, has_statement) <= rival.merit { continue }
 
       leader = Member { id: apex, reading }
       draft = drafts.gather(leader, candidates, @groups.features, @groups.tolerances) else continue
-      if draft.variety > (best?.variety else 0) { best = draft }
+      if best is some(rival) and draft.merit <= rival.merit { continue }
+      best = draft
     }
   }
 
