@@ -1,0 +1,86 @@
+// Has analysts and subscribers share the built server's memory with a large batch and its stations.
+import net
+import settings
+import tasks
+import ./clients { Client, until_full, while_reading_slowly }
+import ./harness { check, with_server }
+
+fn late_feature(number: Size) -> Text {
+  "s:{number} {300 + number % 1000} 1 {number / 1000 * 20} 5"
+}
+
+fn lone_feature(name: Str, number: Size) -> Text {
+  "{name} {200 + number % 1000 * 7} 1 {number / 1000 * 20} 5"
+}
+
+// Fills a batch of `count` features, while a subscriber reads each thousand revisions as they come.
+fn fill_with_subscriber(port: net.Port, edit station: Client, count: Size) {
+  var subscriber = Client(port), latest = count
+  check(subscriber.ask("SUBSCRIBE {count + 1}").starts_with("OK 0 "), "a subscription")
+  for first in 0..until_full by 1000 {
+    added = station.acquire(first, first + 1000, late_feature)
+    subscriber.read_revisions(latest + 1, latest + added)
+    latest += added
+    if added < 1000 { break }
+  }
+
+  check(subscriber.ask("STATUS").starts_with("OK 0 "), "the subscriber to stay connected")
+}
+
+// The groups all have one mass, so they make one page.
+fn slow_analysts(port: net.Port) {
+  count = 110_000
+  var station = Client(port), analysts = List<Client>()
+  kept = station.acquire(0, count, number => "{number.zero_pad(64)} 200 1 {6 * number} 5")
+  check(kept == count, "the groups to fit")
+  for at in 0..8 {
+    var analyst = Client(port)
+    reply = analyst.ask("RANGE 0 250")
+    if at > 0 and reply == "ERR too-large" { continue }
+    check(reply == "OK {count} revision={count}", "an answer to RANGE, and not {reply}")
+    analysts.push(analyst)
+    _ = tasks.sleep(300ms)
+  }
+
+  while_reading_slowly(edit analysts, () => {
+    fill_with_subscriber(port, edit station, count)
+    check(station.ask("STATUS").starts_with("OK 0 "), "the station to stay connected")
+
+    var newcomer = Client(port)
+    check(newcomer.ask("STATUS").starts_with("OK 0 "), "a new client's STATUS to be answered")
+    check(newcomer.ask("HISTORY 1 1").starts_with("OK 2 "), "its HISTORY to be answered")
+  })
+
+  for edit analyst in analysts {
+    for number in 0..count {
+      group = "GROUP {number.zero_pad(64)} 198.992724 {6 * number}.000 1"
+      check(analyst.line() == group, "each group as it was when the analyst asked")
+    }
+  }
+}
+
+fn slow_subscribers(port: net.Port) {
+  count = 40_000
+  var station = Client(port), subscribers = List<Client>(), added = 0
+  check(station.acquire(0, count, at => lone_feature("f{at}", at)) == count, "the features to fit")
+  for _ in 0..100 {
+    var subscriber = Client(port)
+    reply = subscriber.ask("SUBSCRIBE 1")
+    if reply == "ERR busy" { continue }
+    check(reply == "OK 0 revision={count}", "a subscription, and not {reply}")
+    subscribers.push(subscriber)
+  }
+
+  while_reading_slowly(edit subscribers, () => {
+    added = station.acquire(0, until_full, late_feature)
+    check(station.ask("STATUS").starts_with("OK 0 "), "the station to stay connected")
+  })
+
+  for edit subscriber in subscribers { subscriber.read_revisions(1, count + added) }
+}
+
+fn main() {
+  port = settings.port("PORT") else panic("PORT isn't set")
+  with_server(port, "256M", () => slow_analysts(port))
+  with_server(port, "64M", () => slow_subscribers(port))
+}
