@@ -79,8 +79,22 @@ fn slow_subscribers(port: net.Port) {
   for edit subscriber in subscribers { subscriber.read_revisions(1, count + added) }
 }
 
+fn catching_up(port: net.Port) {
+  var station = Client(port)
+  count = station.acquire(0, until_full, number => lone_feature(number.zero_pad(64), number))
+  check(count > 15_000, "a batch with no readers to hold over 15,000 features, and not {count}")
+  for _ in 0..4 {
+    _ = tasks.map_index(12, _ => {
+      var subscriber = Client(port)
+      check(subscriber.ask("SUBSCRIBE 1") == "OK 0 revision={count}", "a subscription")
+      subscriber.read_revisions(1, count)
+    })
+  }
+}
+
 fn main() {
   port = settings.port("PORT") else panic("PORT isn't set")
+  with_server(port, "16M", () => catching_up(port))
   with_server(port, "256M", () => slow_analysts(port))
   with_server(port, "64M", () => slow_subscribers(port))
 }
