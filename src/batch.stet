@@ -108,11 +108,14 @@ pub data Ion { feature: Feature, reading: Reading, apex: Name }
 pub data Summary { apex: Name, mass: Mass, time: Millis, member_count: Size }
 
 // A revision as clients see it. The first ion is the feature that arrived. If the revision is too
-// large for a page, `ions` has only the first of them, and `Batch.ions_of` gives the rest.
+// large for a piece, `ions` has only the first of them, and `Batch.ions_of` gives the rest.
 pub data Update { number: Size, ion_count: Size, ions: List<Ion> }
 
 // Part of a long answer. If there's more, `next` is where to begin the next query.
 pub data Page<T> { items: List<T>, next: Int? }
+
+// A page of the history: `count` revisions from `first`, which have `ion_count` ions between them.
+pub data Span { first: RevisionNumber, count: Size, ion_count: Size, next: Int? }
 
 pub data Status { id: Text, group_count: Size, tolerances: Tolerances }
 
@@ -310,39 +313,57 @@ pub fn Batch.groups_between(
   Page { items, next: none }
 }
 
-// Returns the revisions from `first` through `last`, or those that fit in `max_ions`. The one after
-// the latest may be asked for, since that's where a reader that's up to date would begin.
-pub fn Batch.updates(self, first: RevisionNumber, last: Size, max_ions: Size) -> Page<Update> {
+// Measures the revisions from `first` through `last`, or those that fit in `max_ions`. The one
+// after the latest may be asked for, since that's where a reader that's up to date would begin.
+pub fn Batch.span(self, first: RevisionNumber, last: Size, max_ions: Size) -> Span {
   claim fails == (first > @history.latest() + 1)
-
-  // **Revisions are read as they were made,** in order and with none left out.
   claim if succeeds {
-    every at, update in result.items {
-      update.number == first + at
-        and update.number <= min(last, @history.latest())
-        and @shows_start(update, @history.revisions[update.number - 1].changes, max_ions)
-    }
+    result.first == first
+      and first - 1 + result.count <= @history.latest()
+      and (result.count == 0 or first - 1 + result.count <= last)
+      and result.ion_count == @history.revisions[first - 1..first - 1 + result.count].sum(
+        revision => revision.changes.size
+      )
   }
 
   // A revision that doesn't fit in a page has one to itself.
-  claim if succeeds {
-    result.items.sum(update => update.ions.size) <= max_ions
-      and (result.items.size == 1
-        or every update in result.items { update.ions.size == update.ion_count })
-  }
+  claim if succeeds { result.count <= 1 or result.ion_count <= max_ions }
 
+  // **None is left out** by a reader that follows `next`.
   claim if succeeds {
     if result.next is some(next) {
-      first < next <= min(last, @history.latest()) and next == first + result.items.size
+      first < next <= min(last, @history.latest()) and next == first + result.count
     } else {
-      first + result.items.size > min(last, @history.latest())
+      first + result.count > min(last, @history.latest())
     }
   }
 
   if first > @history.latest() + 1 { fail Refusal.future_revision }
-  items = @history.page(first, last, max_ions).map(revision => @update(revision, max_ions))
-  next = first + items.size
-  Page { items, next: if next <= min(last, @history.latest()) { next } else { none } }
+  page = @history.page(first, last, max_ions)
+  next = first + page.size
+  Span {
+    first,
+    count: page.size,
+    ion_count: page.sum(revision => revision.changes.size),
+    next: if next <= min(last, @history.latest()) { next } else { none },
+  }
+}
+
+// Returns the revisions from `first` through `last`, or those that fit in `max_ions`.
+pub fn Batch.updates(self, first: RevisionNumber, last: Size, max_ions: Size) -> List<Update> {
+  // **Revisions are read as they were made,** in order and with none left out.
+  claim result.is_empty() == (first > min(last, @history.latest()))
+  claim every at, update in result {
+    update.number == first + at
+      and update.number <= min(last, @history.latest())
+      and @shows_start(update, @history.revisions[update.number - 1].changes, max_ions)
+  }
+
+  // A revision that doesn't fit comes by itself.
+  claim result.sum(update => update.ions.size) <= max_ions
+    and (result.size == 1 or every update in result { update.ions.size == update.ion_count })
+
+  @history.page(first, last, max_ions).map(revision => @update(revision, max_ions))
 }
 
 // Returns up to `max_ions` of a revision's ions, from the one at `start`.

@@ -95,7 +95,7 @@ test "each group is the model's, with its apex and then the rest as they arrived
 test "a revision has the new feature, and then those that it moved as they arrived" (seed: u64) {
   arrivals = model.crowded_features(seed, 25)
   var before = Map<Text, Assignment>()
-  updates = batch_of(arrivals).updates(1, 25, 1000).items
+  updates = batch_of(arrivals).updates(1, 25, 1000)
   expect updates.size == 25
   for at, update in updates {
     after = model.assign(arrivals[..at + 1], tolerances)
@@ -120,9 +120,17 @@ test "replaying the revisions gives the placements as they were at each" (seed: 
 
 test "a page of history says where the next one begins, until the last" {
   batch = batch_of([sodiated, protonated])
-  expect batch.updates(1, 9, 2).next == 2
-  expect batch.updates(2, 9, 2).next is none
-  expect batch.updates(1, 1, 2).next is none
+  expect batch.span(1, 9, 2).next == 2
+  expect batch.span(2, 9, 2).next is none
+  expect batch.span(1, 1, 2).next is none
+}
+
+test "a page of history counts its revisions and their ions" {
+  batch = batch_of([sodiated, protonated])
+  expect batch.span(1, 9, 3) == Span { first: 1, count: 2, ion_count: 3, next: none }
+  expect batch.span(2, 9, 1) == Span { first: 2, count: 1, ion_count: 2, next: none }
+  expect batch.span(3, 9, 3) == Span { first: 3, count: 0, ion_count: 0, next: none }
+  expect batch.span(4, 9, 3) fails :future_revision
 }
 
 test "the pages of a mass range have each of the model's groups once" (seed: u64) {

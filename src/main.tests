@@ -174,7 +174,7 @@ test "a subscriber that stops reading holds up nobody, and misses nothing" with 
 // The features pair off from the strong end, so one more there gives each of them another partner.
 test "a revision that's longer than a page is sent whole, in its place" with scenarios {
   with_server(() => {
-    size = each(1000, 1001, 2001)
+    size = each(1000, 1001, 16 * owner.piece_size, 16 * owner.piece_size + 1, 2001)
     chain = List.filled_by(size - 1, at => "FEATURE f{at + 1} 200 1 {4 + 4 * at} {size - 1 - at}\n")
     _ = send("station", "{chain.join("")}FEATURE f0 200 1 0 {size}\nFEATURE x 300 1 0 0\n")
 

@@ -8,13 +8,17 @@ import tasks
 import server/config
 import server/listener
 import server/mailbox
-import ./batch { Batch, Intake, Ion, Page, Status, Summary, Update }
+import ./batch { Batch, Intake, Ion, Page, Span, Status, Summary, Update }
 import ./features { Feature, Name, Tolerances }
 import ./history { RevisionNumber }
 import ./refusal { Refusal }
 
 // A long answer comes in pages of about this many lines, so that it doesn't hold up the stations.
 const page_size = 1000
+
+// A connection fetches a page's ions this many at a time, so that it holds little while it waits
+// for its client to read.
+pub const piece_size = 64
 
 // An ion with the longest names takes about 224 bytes, and is copied on its way to a connection.
 const bytes_per_item = 512
@@ -24,26 +28,28 @@ pub type Request =
   | group(Name)
   | range(low: Size, high: Size)
   | history(first: RevisionNumber, last: Size)
-  | more_ions(RevisionNumber, start: Size)
   | status
+  | updates(first: RevisionNumber, last: Size)
+  | more_ions(RevisionNumber, start: Size)
 
 // Each answer that begins a reply says which revision it's about.
 pub type Answer =
   | added(revision: Size)
   | group(revision: Size, ions: List<Ion>)
   | range(revision: Size, page: Page<Summary>)
-  | history(revision: Size, page: Page<Update>)
-  | more_ions(List<Ion>)
+  | history(revision: Size, Span)
   | status(revision: Size, Status)
   | refused(Refusal)
+  | updates(List<Update>)
+  | ions(List<Ion>)
 
 // How many ions or groups an answer holds.
 spec fn Answer.item_count(self) -> Int {
   match self {
-    :added(_) | :status(_, _) | :refused(_) => 0
-    :group(_, ions) | :more_ions(ions) => ions.size
+    :added(_) | :history(_, _) | :status(_, _) | :refused(_) => 0
+    :group(_, ions) | :ions(ions) => ions.size
     :range(_, page) => page.items.size
-    :history(_, page) => page.items.sum(update => update.ions.size)
+    :updates(updates) => updates.sum(update => update.ions.size)
   }
 }
 
@@ -138,17 +144,18 @@ fn answer(edit current: Batch, request: Request, intake: Intake, max_items: Size
     } else {
       result == :refused(:too_large)
     }
-    :history(first, last) => if current.updates(first, last, page_size) returns page {
-      result == :history(now, page)
+    :history(first, last) => if current.span(first, last, page_size) returns span {
+      result == :history(now, span)
     } else {
       result == :refused(:future_revision)
     }
-    :more_ions(number, start) => if current.ions_of(number, start, page_size) returns ions {
-      result == :more_ions(ions)
+    :status => result == :status(now, current.status())
+    :updates(first, last) => result == :updates(current.updates(first, last, piece_size))
+    :more_ions(number, start) => if current.ions_of(number, start, piece_size) returns ions {
+      result == :ions(ions)
     } else {
       result is :refused(_)
     }
-    :status => result == :status(now, current.status())
   }
 
   latest = current.history.latest()
@@ -157,9 +164,10 @@ fn answer(edit current: Batch, request: Request, intake: Intake, max_items: Size
     :group(name) => Answer.group(latest, current.group_of(name, max_items))
     :range(low, high) =>
       Answer.range(latest, current.groups_between(low, high, page_size, max_items))
-    :history(first, last) => Answer.history(latest, current.updates(first, last, page_size))
-    :more_ions(number, start) => Answer.more_ions(current.ions_of(number, start, page_size))
+    :history(first, last) => Answer.history(latest, current.span(first, last, page_size))
     :status => Answer.status(latest, current.status())
+    :updates(first, last) => Answer.updates(current.updates(first, last, piece_size))
+    :more_ions(number, start) => Answer.ions(current.ions_of(number, start, piece_size))
   } catch reason {
     :refused(reason)
   }

@@ -102,11 +102,10 @@ pub fn first_line(answer: Answer) -> Text {
       next = if page.next is some(mass) { " next={Daltons.units(mass)}" } else { "" }
       "OK {page.items.size} revision={revision}{next}\n"
     }
-    :history(revision, page) => {
-      next = if page.next is some(number) { " next={number}" } else { "" }
-      "OK {page.items.sum(update => 1 + update.ion_count)} revision={revision}{next}\n"
+    :history(revision, span) => {
+      next = if span.next is some(number) { " next={number}" } else { "" }
+      "OK {span.count + span.ion_count} revision={revision}{next}\n"
     }
-    :more_ions(_) => ""  // They were counted in the reply that they continue.
     :status(revision, status) => {
       Tolerances { ppm, window, isotopes } = status.tolerances
       limits = "ppm={ppm} window={Seconds.units(window)}"
@@ -114,16 +113,17 @@ pub fn first_line(answer: Answer) -> Text {
       "OK 0 revision={revision} groups={status.group_count} {limits} batch={status.id}{heavy}\n"
     }
     :refused(reason) => error_line(reason)
+    :updates(_) | :ions(_) => ""  // They were counted in the reply that they continue.
   }
 }
 
 // Passes `write` each line that follows the first.
 pub fn each_line<E>(answer: Answer, write: fn(Str) fails E) {
   match answer {
-    :added(_) | :status(_, _) | :refused(_) => {}
-    :group(_, ions) | :more_ions(ions) => for ion in ions { write(ion_line(ion)) }
+    :added(_) | :history(_, _) | :status(_, _) | :refused(_) => {}
+    :group(_, ions) | :ions(ions) => for ion in ions { write(ion_line(ion)) }
     :range(_, page) => for summary in page.items { write(summary_line(summary)) }
-    :history(_, page) => for update in page.items {
+    :updates(updates) => for update in updates {
       write("REVISION {update.number} {update.ion_count}\n")
       for ion in update.ions { write(ion_line(ion)) }
     }

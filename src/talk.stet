@@ -108,32 +108,43 @@ fn send_revisions(edit connection: listener.Connection, first: RevisionNumber) -
   last = Latest.number()
   var next = first
   while next <= last {
-    answer = ask(:history(next, last))
-    :history(_, page) = answer else panic("an announced revision can be read")
-    send_whole(edit connection, "", answer)
+    next = send_some_revisions(edit connection, next, last)
     connection.mark_idle()
-    next += page.items.size
   }
 
   next
 }
 
 fn send_reply(edit connection: listener.Connection, answer: Answer) {
-  send_whole(edit connection, protocol.first_line(answer), answer)
+  send_lines(edit connection, protocol.first_line(answer), answer)
+  :history(_, span) = answer else return
+  last = span.first + span.count - 1
+  var next = span.first
+  while next <= last { next = send_some_revisions(edit connection, next, last) }
 }
 
-// One revision can be as large as the batch, so the rest of a long one is fetched as it's sent.
-fn send_whole(edit connection: listener.Connection, heading: Str, answer: Answer) {
-  send_lines(edit connection, heading, answer)
-  :history(_, page) = answer else return
-  [update] = page.items else return
-  var sent = update.ions.size
-  while sent < update.ion_count {
-    more = ask(:more_ions(update.number, sent))
-    :more_ions(ions) = more else panic("a revision never changes")
-    send_lines(edit connection, "", more)
-    sent += ions.size
+// Sends whole revisions from `first`, about a piece's worth, and returns the next number.
+fn send_some_revisions(
+  edit connection: listener.Connection,
+  first: RevisionNumber,
+  last: Size,
+) -> RevisionNumber {
+  answer = ask(:updates(first, last))
+  :updates(updates) = answer else panic("an announced revision can be read")
+  send_lines(edit connection, "", answer)
+
+  // One revision can be as large as the batch, so the rest of a long one is fetched as it's sent.
+  if updates is [update] {
+    var sent = update.ions.size
+    while sent < update.ion_count {
+      more = ask(:more_ions(update.number, sent))
+      :ions(ions) = more else panic("a revision never changes")
+      send_lines(edit connection, "", more)
+      sent += ions.size
+    }
   }
+
+  first + updates.size
 }
 
 // Sends a piece at a time, because a full batch leaves too little memory to format a whole answer.
