@@ -30,10 +30,14 @@ fn WatchedBatch.latest(self) -> Size { @batch.history.latest() }
 // Goes by what an analyst would be told: the groups in the whole mass range, and their members.
 fn WatchedBatch.has_one_group_each(self) -> Bool {
   var listed = List<Text>()
-  page = @batch.groups_between(0, 1 << 50, 1000, 1000) catch _ { return false }
-  for group in page.items {
-    members = @batch.group_of(group.apex, 1000) catch _ { return false }
-    for member in members { listed.push(member.feature.name) }
+  {
+    page = @batch.groups_between(0, 1 << 50, 1000, 1000)
+    for group in @batch.describe_groups(page.items) {
+      members = @batch.describe_members(@batch.group_of(group.apex, 1000))
+      for member in members { listed.push(member.feature.name) }
+    }
+  } catch _ {
+    return false
   }
 
   arrived = @batch.grouper.groups.features.map(feature => Text(feature.name))

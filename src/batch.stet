@@ -105,6 +105,11 @@ spec fn keeps_the_rules(revisions: [Revision], all: [Feature], tolerances: Toler
 // A feature and its place in a group, as clients see it.
 pub data Ion { feature: Feature, reading: Reading, apex: Name }
 
+// A group as it was when a range was asked for. It has no name, so that a long list of them is
+// small.
+pub data Entry { apex: FeatureId, mass: Mass, member_count: Size }
+
+// An entry as clients see it.
 pub data Summary { apex: Name, mass: Mass, time: Millis, member_count: Size }
 
 // A revision as clients see it. The first ion is the feature that arrived. If the revision is too
@@ -206,8 +211,8 @@ pub fn Batch.accept(edit self, feature: Feature, intake: Intake) -> Size fails R
 }
 
 // Returns the members of the group that the named feature is in. Its apex comes first, and then the
-// others in the order that they arrived.
-pub fn Batch.group_of(self, name: Str, max_ions: Size) -> List<Ion> fails Refusal {
+// others in the order that they arrived. `Batch.describe_members` makes ions of them.
+pub fn Batch.group_of(self, name: Str, max_ions: Size) -> List<Change> fails Refusal {
   claim (fails :unknown_feature) == @grouper.groups.features.all(feature => feature.name != name)
   claim if succeeds { result.size <= max_ions }
 
@@ -216,7 +221,7 @@ pub fn Batch.group_of(self, name: Str, max_ions: Size) -> List<Ion> fails Refusa
     apex = @grouper.groups.placements[id].apex
     if feature.name == name {
       if 1 + groups.followers_of(@grouper.groups.placements, apex).size <= max_ions {
-        succeeds and @shows_group(result, apex)
+        succeeds and @lists_group(result, apex)
       } else {
         fails :too_large
       }
@@ -226,7 +231,23 @@ pub fn Batch.group_of(self, name: Str, max_ions: Size) -> List<Ion> fails Refusa
   id = @ids.get(name) else fail Refusal.unknown_feature
   apex = @placement(id).apex
   if @grouper.groups.member_count(apex) > max_ions { fail Refusal.too_large }
-  @grouper.groups.members(apex).map(member => @ion(member, @placement(member)))
+  @grouper.groups.members(apex).map(member => Change(member, @placement(member)))
+}
+
+// Features never change, so this shows the members as they were when they were listed.
+pub fn Batch.describe_members(self, members: [Change]) -> List<Ion> fails Refusal {
+  spec count = @grouper.groups.features.size
+  claim succeeds
+    == every member in members { member.id < count and member.placement().apex < count }
+  claim if succeeds { @shows_all(result, members) }
+
+  if members.any(
+    member => max(member.id, member.placement().apex) >= @grouper.groups.features.size
+  ) {
+    fail Refusal.unknown_feature
+  }
+
+  @ions(members)
 }
 
 // Returns the groups whose masses are from `low` through `high`, lightest first. After
@@ -238,7 +259,7 @@ pub fn Batch.groups_between(
   high: Size,
   page_size: Size,
   max_groups: Size,
-) -> Page<Summary> fails Refusal {
+) -> Page<Entry> fails Refusal {
   proved require 1 <= page_size <= max_groups
 
   // **Just the groups in the range,** as far as the page goes.
@@ -251,14 +272,14 @@ pub fn Batch.groups_between(
   claim if succeeds {
     every id, placement in @grouper.groups.placements {
       if placement.apex == id and low <= placement.reading.mass < (result.next else high + 1) {
-        result.items.any(group => group.apex == @grouper.groups.features[id].name)
+        result.items.any(group => group.apex == id)
       }
     }
   }
 
   // **Each once,** by mass and then by when its apex arrived.
   claim if succeeds {
-    every j in 1..result.items.size { @comes_before(result.items[j - 1], result.items[j]) }
+    every j in 1..result.items.size { comes_before(result.items[j - 1], result.items[j]) }
   }
 
   // Only a full page ends early, so a reader that follows `next` gets to the end.
@@ -276,7 +297,7 @@ pub fn Batch.groups_between(
       and entries[max_groups].key.0 == entries[page_size - 1].key.0
   }
 
-  var items = List<Summary>()
+  var items = List<Entry>()
   in_range = @by_mass.iter().at_least((low, 0)).less_than((high + 1, 0))
   proof in_range.is_ascending_when_valid()
   prove every j in 0..entries.size {
@@ -299,18 +320,33 @@ pub fn Batch.groups_between(
     }
 
     invariant every at, group in items {
-      @is_current(group)
-        and @ids.get(group.apex) == entries[at].key.1
-        and group.mass == entries[at].key.0
+      @is_current(group) and group.apex == entries[at].key.1 and group.mass == entries[at].key.0
     }
 
     (mass, apex) = entry.key
     if items.size >= page_size and items.last()?.mass != mass { return Page { items, next: mass } }
     if items.size == max_groups { fail Refusal.too_large }
-    items.push(@summary(apex))
+    items.push(@entry(apex))
   }
 
   Page { items, next: none }
+}
+
+// Gives each group its apex's name and time, which never change.
+pub fn Batch.describe_groups(self, entries: [Entry]) -> List<Summary> fails Refusal {
+  claim succeeds == every entry in entries { entry.apex < @grouper.groups.features.size }
+  claim if succeeds {
+    result.size == entries.size and every at, entry in entries { @summarizes(result[at], entry) }
+  }
+
+  all = @grouper.groups.features
+  if entries.any(entry => entry.apex >= all.size) { fail Refusal.unknown_feature }
+  entries.map(entry => Summary {
+    apex: all[entry.apex].name,
+    mass: entry.mass,
+    time: all[entry.apex].time,
+    member_count: entry.member_count,
+  })
 }
 
 // Measures the revisions from `first` through `last`, or those that fit in `max_ions`. The one
@@ -398,42 +434,42 @@ spec fn Batch.shows_start(self, update: Update, changes: [Change], max_ions: Siz
   update.ion_count == changes.size and @shows_all(update.ions, changes.first_items(max_ions))
 }
 
-spec fn Batch.shows_group(self, ions: [Ion], apex: Int) -> Bool {
+spec fn Batch.lists_group(self, listed: [Change], apex: Int) -> Bool {
   placements = @grouper.groups.placements
   members = [apex] + groups.followers_of(placements, apex)
-  ions.size == members.size and every at, id in members {
-    0 <= id < placements.size and @shows(ions[at], id, placements[id])
+  listed.size == members.size and every at, id in members {
+    listed[at].id == id and placements.get(id) == listed[at].placement()
   }
 }
 
-// True if the summary is that of a group which the batch has now.
-spec fn Batch.is_current(self, group: Summary) -> Bool {
+// True if the entry is that of a group which the batch has now.
+spec fn Batch.is_current(self, group: Entry) -> Bool {
   placements = @grouper.groups.placements
-  @ids.get(group.apex) is some(apex)
-    and apex < placements.size
-    and placements[apex].apex == apex
-    and group.mass == placements[apex].reading.mass
-    and group.time == @grouper.groups.features[apex].time
-    and group.member_count == 1 + groups.followers_of(placements, apex).size
+  group.apex < placements.size
+    and placements[group.apex].apex == group.apex
+    and group.mass == placements[group.apex].reading.mass
+    and group.member_count == 1 + groups.followers_of(placements, group.apex).size
 }
 
-spec fn Batch.comes_before(self, a: Summary, b: Summary) -> Bool {
-  @ids.get(a.apex) is some(first)
-    and @ids.get(b.apex) is some(second)
-    and (a.mass, first) < (b.mass, second)
+spec fn Batch.summarizes(self, summary: Summary, group: Entry) -> Bool {
+  @grouper.groups.features.get(group.apex) is some(apex)
+    and summary.apex == apex.name
+    and summary.time == apex.time
+    and summary.mass == group.mass
+    and summary.member_count == group.member_count
 }
+
+spec fn comes_before(a: Entry, b: Entry) -> Bool { (a.mass, a.apex) < (b.mass, b.apex) }
 
 fn Batch.placement(self, id: FeatureId) -> Placement { @grouper.groups.placements[id] }
 
-fn Batch.summary(self, apex: FeatureId) -> Summary {
+fn Batch.entry(self, apex: FeatureId) -> Entry {
   proved require @grouper.groups.placements.get(apex)?.apex == apex
-  claim @is_current(result) and @ids.get(result.apex) == apex
+  claim @is_current(result) and result.apex == apex
 
-  feature = @grouper.groups.features[apex]
-  Summary {
-    apex: feature.name,
+  Entry {
+    apex,
     mass: @placement(apex).reading.mass,
-    time: feature.time,
     member_count: @grouper.groups.member_count(apex),
   }
 }

@@ -10,6 +10,8 @@ fn batch_of(arrivals: [Feature]) -> Batch {
   batch
 }
 
+fn Batch.ions_with(self, name: Str) -> List<Ion> { @describe_members(@group_of(name, 1000)) }
+
 fn Ion.assignment(self) -> Assignment {
   Assignment { adduct: @reading.adduct, step: @reading.step, mass: @reading.mass, apex: @apex }
 }
@@ -67,7 +69,7 @@ test "a batch that's stopping refuses only new features" {
 
 test "a group is found by any of its members, and lists its apex first" {
   batch = batch_of([protonated, sodiated])
-  group = batch.group_of(each("h", "na"), 1000)
+  group = batch.ions_with(each("h", "na"))
   expect group.map(ion => "{ion.feature.name} {ion.reading.adduct.label} {ion.apex}")
     == ["na [M+Na]+ na", "h [M+H]+ na"]
 }
@@ -86,7 +88,7 @@ test "each group is the model's, with its apex and then the rest as they arrived
     followers = arrivals
       .map(feature => Text(feature.name))
       .filter(other => other != own.apex and assigned[other].apex == own.apex)
-    group = batch.group_of(name, 1000)
+    group = batch.ions_with(name)
     expect group.map(ion => Text(ion.feature.name)) == [own.apex] + followers
     expect group.all(ion => ion.assignment() == assigned[ion.feature.name])
   }
@@ -139,7 +141,7 @@ test "the pages of a mass range have each of the model's groups once" (seed: u64
   var listed = List<Summary>(), next: Int? = 0
   while next is some(low) {
     page = batch.groups_between(low, masses.max_mass, 2, 1000)
-    listed.extend(page.items)
+    listed.extend(batch.describe_groups(page.items))
     next = page.next
   }
 
@@ -160,8 +162,18 @@ test "groups of equal mass stay on one page, in the order that their apexes arri
     Feature { ..protonated, name: "b", time: 600_000, intensity: 1 },
   ])
   page = batch.groups_between(0, masses.max_mass, 1, 3)
-  expect page.items.map(group => "{group.apex} {group.time}")
+  expect batch.describe_groups(page.items).map(group => "{group.apex} {group.time}")
     == ["c 900000", "a 300000", "b 600000"]
   expect page.next == 180_063_389
   expect batch.groups_between(0, masses.max_mass, 1, 2) fails :too_large
+}
+
+test "what was listed is described as it was, however it has been regrouped since" (seed: u64) {
+  arrivals = model.crowded_features(seed, 40)
+  var batch = batch_of(arrivals[..20])
+  members = batch.group_of(arrivals[0].name, 1000)
+  entries = batch.groups_between(0, masses.max_mass, 1000, 1000).items
+  before = (batch.describe_members(members), batch.describe_groups(entries))
+  for feature in arrivals[20..] { _ = batch.accept(feature, :open) }
+  expect (batch.describe_members(members), batch.describe_groups(entries)) == before
 }

@@ -190,6 +190,23 @@ test "a revision that's longer than a page is sent whole, in its place" with sce
   })
 }
 
+// The replies are more than the simulated socket holds, so most of their pieces are fetched after
+// the last feature has regrouped everything.
+test "a long reply is of the revision that it names, however slowly it's read" with scenarios {
+  with_server(() => {
+    (query, gap) = each(("GROUP {0.zero_pad(64)}\n", 0), ("RANGE 0 300\n", 6))
+    lines = List.filled_by(1500, at => "FEATURE {at.zero_pad(64)} 203.052609 1 {at * gap} 5\n")
+    _ = send("station", lines.join(""))
+    expected = send("prompt", query)
+    expect expected.starts_with("OK 1500 revision=1500\n") and expected.lines().size == 1501
+
+    start = write_bytes("slow", query, 0s).bytes().utf8_lossy()
+    _ = send("station", "FEATURE last 181.070664 1 {1499 * gap} 900\n")
+    expect start.size < expected.size / 2 and start + receive("slow") == expected
+    expect send("prompt", query).lines()[1..] != expected.lines()[1..]
+  })
+}
+
 test "the tolerance and the window are options" with scenarios {
   settings = ["--listen", "127.0.0.1:8090", "--ppm", "10", "--window", "1.5s"]
   scenarios.run(main, settings: settings, () => {

@@ -8,9 +8,9 @@ import tasks
 import server/config
 import server/listener
 import server/mailbox
-import ./batch { Batch, Intake, Ion, Page, Span, Status, Summary, Update }
+import ./batch { Batch, Entry, Intake, Ion, Page, Span, Status, Summary, Update }
 import ./features { Feature, Name, Tolerances }
-import ./history { RevisionNumber }
+import ./history { Change, RevisionNumber }
 import ./refusal { Refusal }
 
 // A long answer comes in pages of about this many lines, so that it doesn't hold up the stations.
@@ -20,9 +20,10 @@ const page_size = 1000
 // for its client to read.
 pub const piece_size = 64
 
-// An ion with the longest names takes about 224 bytes, and is copied on its way to a connection.
-const bytes_per_item = 512
+// A listed member or group takes about 25 bytes, and a few times that while the list is being made.
+const bytes_per_item = 64
 
+// The requests after `status` fetch the pieces of a reply.
 pub type Request =
   | add(Feature)
   | group(Name)
@@ -31,25 +32,31 @@ pub type Request =
   | status
   | updates(first: RevisionNumber, last: Size)
   | more_ions(RevisionNumber, start: Size)
+  | members(List<Change>)
+  | groups(List<Entry>)
 
-// Each answer that begins a reply says which revision it's about.
+// Each answer that begins a reply says which revision it's about. A list that may be long is
+// frozen, so it's not copied, and counts with the batch's memory and not against its connection's.
 pub type Answer =
   | added(revision: Size)
-  | group(revision: Size, ions: List<Ion>)
-  | range(revision: Size, page: Page<Summary>)
+  | group(revision: Size, Frozen<List<Change>>)
+  | range(revision: Size, Frozen<Page<Entry>>)
   | history(revision: Size, Span)
   | status(revision: Size, Status)
   | refused(Refusal)
   | updates(List<Update>)
   | ions(List<Ion>)
+  | groups(List<Summary>)
 
-// How many ions or groups an answer holds.
-spec fn Answer.item_count(self) -> Int {
+// True if an answer has at most a piece of ions or groups in full, and lists at most `max_items`.
+spec fn Answer.fits(self, max_items: Int) -> Bool {
   match self {
-    :added(_) | :history(_, _) | :status(_, _) | :refused(_) => 0
-    :group(_, ions) | :ions(ions) => ions.size
-    :range(_, page) => page.items.size
-    :updates(updates) => updates.sum(update => update.ions.size)
+    :added(_) | :history(_, _) | :status(_, _) | :refused(_) => true
+    :group(_, members) => members.size <= max_items
+    :range(_, page) => page.items.size <= max_items
+    :updates(updates) => updates.sum(update => update.ions.size) <= piece_size
+    :ions(ions) => ions.size <= piece_size
+    :groups(summaries) => summaries.size <= piece_size
   }
 }
 
@@ -103,7 +110,7 @@ fn answer(edit current: Batch, request: Request, intake: Intake, max_items: Size
   claim terminates
 
   // **An answer fits in the memory that's left,** however large the batch's groups and revisions.
-  claim result.item_count() <= max_items
+  claim result.fits(max_items)
 
   // **A query or a refusal changes nothing,** and a feature that's acknowledged is in the batch.
   claim if result is not :added(_) { identical(current, old current) }
@@ -132,15 +139,15 @@ fn answer(edit current: Batch, request: Request, intake: Intake, max_items: Size
         (result is :added(_)) == (old current.grouper.groups.features).has(feature)
       }
     }
-    :group(name) => if current.group_of(name, max_items) returns ions {
-      result == :group(now, ions)
+    :group(name) => if current.group_of(name, max_items) returns members {
+      result is :group(revision, listed) and revision == now and listed.value == members
     } else if current.grouper.groups.features.any(feature => feature.name == name) {
       result == :refused(:too_large)
     } else {
       result == :refused(:unknown_feature)
     }
     :range(low, high) => if current.groups_between(low, high, page_size, max_items) returns page {
-      result == :range(now, page)
+      result is :range(revision, listed) and revision == now and listed.value == page
     } else {
       result == :refused(:too_large)
     }
@@ -156,18 +163,32 @@ fn answer(edit current: Batch, request: Request, intake: Intake, max_items: Size
     } else {
       result is :refused(_)
     }
+    :members(listed) => if current.describe_members(listed.first_items(piece_size)) returns ions {
+      result == :ions(ions)
+    } else {
+      result is :refused(_)
+    }
+    :groups(listed) => if current.describe_groups(
+      listed.first_items(piece_size)
+    ) returns summaries {
+      result == :groups(summaries)
+    } else {
+      result is :refused(_)
+    }
   }
 
   latest = current.history.latest()
   match request {
     :add(feature) => Answer.added(current.accept(feature, intake))
-    :group(name) => Answer.group(latest, current.group_of(name, max_items))
+    :group(name) => Answer.group(latest, Frozen.of(current.group_of(name, max_items)))
     :range(low, high) =>
-      Answer.range(latest, current.groups_between(low, high, page_size, max_items))
+      Answer.range(latest, Frozen.of(current.groups_between(low, high, page_size, max_items)))
     :history(first, last) => Answer.history(latest, current.span(first, last, page_size))
     :status => Answer.status(latest, current.status())
     :updates(first, last) => Answer.updates(current.updates(first, last, piece_size))
     :more_ions(number, start) => Answer.ions(current.ions_of(number, start, piece_size))
+    :members(listed) => Answer.ions(current.describe_members(listed.first_items(piece_size)))
+    :groups(listed) => Answer.groups(current.describe_groups(listed.first_items(piece_size)))
   } catch reason {
     :refused(reason)
   }

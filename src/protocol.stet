@@ -97,7 +97,7 @@ fn parse_intensity(text: Str) -> Intensity? { Intensity.of(try text.to_int()) }
 pub fn first_line(answer: Answer) -> Text {
   match answer {
     :added(revision) => "OK 0 revision={revision}\n"
-    :group(revision, ions) => "OK {ions.size} revision={revision}\n"
+    :group(revision, members) => "OK {members.size} revision={revision}\n"
     :range(revision, page) => {
       next = if page.next is some(mass) { " next={Daltons.units(mass)}" } else { "" }
       "OK {page.items.size} revision={revision}{next}\n"
@@ -113,16 +113,16 @@ pub fn first_line(answer: Answer) -> Text {
       "OK 0 revision={revision} groups={status.group_count} {limits} batch={status.id}{heavy}\n"
     }
     :refused(reason) => error_line(reason)
-    :updates(_) | :ions(_) => ""  // They were counted in the reply that they continue.
+    :updates(_) | :ions(_) | :groups(_) => ""  // They were counted in the reply that they continue.
   }
 }
 
-// Passes `write` each line that follows the first.
+// Passes `write` each line of a piece.
 pub fn each_line<E>(answer: Answer, write: fn(Str) fails E) {
   match answer {
-    :added(_) | :history(_, _) | :status(_, _) | :refused(_) => {}
-    :group(_, ions) | :ions(ions) => for ion in ions { write(ion_line(ion)) }
-    :range(_, page) => for summary in page.items { write(summary_line(summary)) }
+    :added(_) | :group(_, _) | :range(_, _) | :history(_, _) | :status(_, _) | :refused(_) => {}
+    :ions(ions) => for ion in ions { write(ion_line(ion)) }
+    :groups(summaries) => for summary in summaries { write(summary_line(summary)) }
     :updates(updates) => for update in updates {
       write("REVISION {update.number} {update.ion_count}\n")
       for ion in update.ions { write(ion_line(ion)) }

@@ -7,7 +7,7 @@ import ./owner { Answer, Latest, Owner, Request, revision_added }
 import ./protocol
 
 const max_line_size = 256
-const piece_size = 16 << 10
+const write_size = 16 << 10
 
 pub const options: listener.Options = listener.Options {
   memory_per_connection: 256 << 10,  // a page of a reply, for a client that reads slowly
@@ -116,11 +116,21 @@ fn send_revisions(edit connection: listener.Connection, first: RevisionNumber) -
 }
 
 fn send_reply(edit connection: listener.Connection, answer: Answer) {
-  send_lines(edit connection, protocol.first_line(answer), answer)
-  :history(_, span) = answer else return
-  last = span.first + span.count - 1
-  var next = span.first
-  while next <= last { next = send_some_revisions(edit connection, next, last) }
+  connection.send(protocol.first_line(answer))
+  match answer {
+    :group(_, members) => for piece in members.chunks(owner.piece_size) {
+      send_lines(edit connection, ask(:members(piece)))
+    }
+    :range(_, page) => for piece in page.items.chunks(owner.piece_size) {
+      send_lines(edit connection, ask(:groups(piece)))
+    }
+    :history(_, span) => {
+      last = span.first + span.count - 1
+      var next = span.first
+      while next <= last { next = send_some_revisions(edit connection, next, last) }
+    }
+    else => {}
+  }
 }
 
 // Sends whole revisions from `first`, about a piece's worth, and returns the next number.
@@ -131,7 +141,7 @@ fn send_some_revisions(
 ) -> RevisionNumber {
   answer = ask(:updates(first, last))
   :updates(updates) = answer else panic("an announced revision can be read")
-  send_lines(edit connection, "", answer)
+  send_lines(edit connection, answer)
 
   // One revision can be as large as the batch, so the rest of a long one is fetched as it's sent.
   if updates is [update] {
@@ -139,7 +149,7 @@ fn send_some_revisions(
     while sent < update.ion_count {
       more = ask(:more_ions(update.number, sent))
       :ions(ions) = more else panic("a revision never changes")
-      send_lines(edit connection, "", more)
+      send_lines(edit connection, more)
       sent += ions.size
     }
   }
@@ -147,18 +157,18 @@ fn send_some_revisions(
   first + updates.size
 }
 
-// Sends a piece at a time, because a full batch leaves too little memory to format a whole answer.
-fn send_lines(edit connection: listener.Connection, heading: Str, answer: Answer) {
-  var piece = copy heading
-  protocol.each_line(answer, line => {
-    piece.add(line)
-    if piece.size >= piece_size {
-      connection.send(piece)
-      piece.clear()
+fn send_lines(edit connection: listener.Connection, piece: Answer) {
+  if piece is :refused(_) { panic("the owner has whatever it has listed") }
+  var lines = ""
+  protocol.each_line(piece, line => {
+    lines.add(line)
+    if lines.size >= write_size {
+      connection.send(lines)
+      lines.clear()
     }
   })
 
-  connection.send(piece)
+  connection.send(lines)
 }
 
 // The call only fails as this connection or the server is stopped. A feature may have been added by

@@ -5,6 +5,7 @@ import random
 import settings
 import tasks
 import unix
+import ./clients { Client }
 import ./harness {
   Received, check, check_revisions, connect_and_ask, exchange, read_lines, read_to_end,
   start_server, stop_server, with_server,
@@ -118,10 +119,25 @@ fn fill_with_one_ion(port: net.Port, together: Size) {
   check(exchange(port, lines.join("")).last() == "ERR full", "the memory to fill")
 }
 
-// Several analysts ask at once for a reply that would list much of a full batch.
+// Analysts ask for a reply that would list much of a full batch, and don't read it until one of
+// them has been refused.
 fn check_too_large(port: net.Port, query: Str) {
-  for replies in tasks.map_index(8, _ => exchange(port, "{query}\nHISTORY 1 1\n")) {
-    check(replies.size == 4 and replies[0] == "ERR too-large", "a refusal, and then an answer")
+  var analysts = List<(Client, Int)>()
+  loop {
+    var analyst = Client(port)
+    reply = analyst.ask(query)
+    if reply == "ERR too-large" {
+      check(analyst.ask("HISTORY 1 1").starts_with("OK 2 "), "a refusal, and then an answer")
+      break
+    }
+
+    count = reply.trim_prefix("OK ").cut(' ').0.to_int() else panic("expected no {reply}")
+    analysts.push((analyst, count))
+  }
+
+  for edit (analyst, count) in analysts {
+    for _ in 0..count { _ = analyst.line() }
+    check(analyst.ask("HISTORY 1 1").starts_with("OK 2 "), "a whole reply, and then an answer")
   }
 }
 
