@@ -7,7 +7,11 @@ import ./owner { Answer, Latest, Owner, Request, revision_added }
 import ./protocol
 
 const max_line_size = 256
-const write_size = 16 << 10
+
+// While more requests are waiting, the listener would hold back up to 64 KB of replies. So they're
+// flushed after this many bytes of a long one, and this many requests.
+const write_size = 4 << 10
+const requests_per_flush = 16
 
 pub const options: listener.Options = listener.Options {
   memory_per_connection: 256 << 10,  // a page of a reply, for a client that reads slowly
@@ -41,7 +45,10 @@ fn prepare_to_close(edit connection: listener.Connection, unsent: RevisionNumber
 }
 
 fn answer_requests(edit connection: listener.Connection, edit unsent: RevisionNumber?) {
+  var request_count = 0
   loop {
+    request_count += 1
+    if request_count % requests_per_flush == 0 { connection.flush() }
     line = next_line(edit connection, edit unsent) catch :too_long {
       return connection.send(protocol.error_line(:too_long))
     }
@@ -164,11 +171,13 @@ fn send_lines(edit connection: listener.Connection, piece: Answer) {
     lines.add(line)
     if lines.size >= write_size {
       connection.send(lines)
+      connection.flush()
       lines.clear()
     }
   })
 
   connection.send(lines)
+  connection.flush()
 }
 
 // The call only fails as this connection or the server is stopped. A feature may have been added by
