@@ -9,6 +9,7 @@ import ./batch { Batch }
 import ./features { Tolerances }
 import ./masses { Ppm }
 import ./owner { Announcement, Latest, Owner }
+import ./room { SeatCount, Seats }
 import ./talk
 
 type Window = Duration
@@ -46,7 +47,7 @@ pub fn serve(
   on_ready: concurrent fn(Int),
   watch: concurrent nonblocking fn(Batch),
 ) -> Bool {
-  with Owner = mailbox.new(), Latest = Announcement {} {
+  with Owner = mailbox.new(), Latest = Announcement {}, Seats = SeatCount {} {
     listener.serve(
       host,
       port,

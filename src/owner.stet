@@ -1,17 +1,15 @@
 // The one task that holds the batch. Connections send it requests, which it answers in turn, so
 // nobody sees a regrouping that's half done.
 import codec
-import runtime
-import serving
 import sorted
 import tasks
-import server/config
 import server/listener
 import server/mailbox
 import ./batch { Batch, Entry, Intake, Ion, Page, Span, Status, Summary, Update }
 import ./features { Feature, Name, Tolerances }
 import ./history { Change, RevisionNumber }
 import ./refusal { Refusal }
+import ./room
 
 // A long answer comes in pages of about this many lines, so that it doesn't hold up the stations.
 const page_size = 1000
@@ -19,9 +17,6 @@ const page_size = 1000
 // A connection fetches a page's ions this many at a time, so that it holds little while it waits
 // for its client to read.
 pub const piece_size = 64
-
-// A listed member or group takes about 25 bytes, and a few times that while the list is being made.
-const bytes_per_item = 64
 
 // The requests after `status` fetch the pieces of a reply.
 pub type Request =
@@ -81,7 +76,7 @@ pub fn run(tolerances: Tolerances, watch: nonblocking fn(Batch)) {
   mailbox.serve(Owner, request => {
     // Nothing may wait between here and the announcement. A subscriber that sees the server
     // stopping takes the announced revision for the batch's last.
-    reply = answer(edit current, request, intake_now(), items_that_fit())
+    reply = answer(edit current, request, intake_now(), max(page_size, room.items_that_fit()))
     watch(current)
     Latest.announce(current.history.latest())
     reply
@@ -90,15 +85,7 @@ pub fn run(tolerances: Tolerances, watch: nonblocking fn(Batch)) {
 
 fn intake_now() -> Intake {
   if listener.is_stopping() { return :stopping }
-  if config.has_memory_for_growth() { :open } else { :full }
-}
-
-// How many items there's memory for in one answer. Nothing stops the owner at the memory limit, and
-// a server that it has taken past the limit can't answer anyone again.
-fn items_that_fit() -> Size {
-  limit = runtime.read(:memory_limit) else return Size.max_items()
-  used = runtime.read(:memory) else panic("memory that has a limit is measured")
-  max(page_size, (serving.Split.shut.of(limit) - used) / bytes_per_item)
+  if room.can_take_feature() { :open } else { :full }
 }
 
 fn answer(edit current: Batch, request: Request, intake: Intake, max_items: Size) -> Answer {

@@ -5,6 +5,7 @@ import server/mailbox
 import ./history { RevisionNumber }
 import ./owner { Answer, Latest, Owner, Request, revision_added }
 import ./protocol
+import ./room
 
 const max_line_size = 256
 
@@ -14,7 +15,8 @@ const write_size = 4 << 10
 const requests_per_flush = 16
 
 pub const options: listener.Options = listener.Options {
-  memory_per_connection: 256 << 10,  // a page of a reply, for a client that reads slowly
+  // This is about three seats, so that connections can't take more than a sixth of the memory.
+  memory_per_connection: 256 << 10,
   // A station may be silent for a whole injection, but not in the middle of a line.
   idle_timeout: 1h,
   read_timeout: 60s,
@@ -22,6 +24,8 @@ pub const options: listener.Options = listener.Options {
 }
 
 pub fn handle_connection(edit connection: listener.Connection) {
+  _seat = room.take_seat() else fail listener.EndReason.full
+
   // A subscriber's next revision. It reads the history at its own pace, so a slow one misses
   // nothing, and holds up nobody.
   var unsent: RevisionNumber? = none

@@ -14,7 +14,7 @@ type Shape = lone | one_mass | large_groups | chain
 fn Shape.feature(self, width: Size, number: Size) -> Text {
   name = number.zero_pad(width)
   match self {
-    :lone => "{name} {200 + number % 1000 * 7} 1 {number / 1000 * 20} 5"
+    :lone => "{name} 200.{number.zero_pad(6)} 1 {6 * number} 5"
     :one_mass => "{name} 200 1 {6 * number} 5"
     // The first group is just too large to be sure of an answer, and the second is just not.
     :large_groups => "{name} 200 1 {if number < 1001 { 0 } else { (number + 999) / 1000 * 20 }} 5"

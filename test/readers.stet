@@ -76,7 +76,13 @@ fn slow_subscribers(port: net.Port) {
     check(station.ask("STATUS").starts_with("OK 0 "), "the station to stay connected")
   })
 
-  for edit subscriber in subscribers { subscriber.read_revisions(1, count + added) }
+  for edit subscriber in subscribers {
+    subscriber.finish()
+    subscriber.read_revisions(1, count + added)
+    check(subscriber.next_line() is none, "a normal close")
+  }
+
+  check(station.acquire(100_000, until_full, late_feature) > 1000, "their room to go to the batch")
 }
 
 fn catching_up(port: net.Port) {
