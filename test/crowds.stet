@@ -93,6 +93,28 @@ fn check_crowd(port: net.Port, seed: Size, shape: Shape, size: Size) {
   })
 }
 
+// The batch's lists are all full at 16,384 features, and the next one regroups nearly all of them.
+// `rising` of the features are there to take up memory, since each adds all the others to the
+// history.
+fn check_costliest_arrival(port: net.Port, rising: Size) {
+  var station = Client(port), subscriber = Client(port)
+  latest = station.acquire(0, 16_384, number => {
+    if number < rising {
+      "r{number} 900 1 0 {number}"
+    } else {
+      Shape.chain.feature(64, number - rising)
+    }
+  })
+
+  check(subscriber.ask("SUBSCRIBE {latest + 1}").starts_with("OK 0 "), "a subscription")
+  if station.acquire(0, 1, _ => "last 200 1 0 {until_full + 1}") == 1 {
+    subscriber.read_revisions(latest + 1, latest + 1)
+  }
+
+  var newcomer = Client(port)
+  check(newcomer.ask("HISTORY 1 1").starts_with("OK 2 "), "the batch to be there for a newcomer")
+}
+
 fn main() {
   port = settings.port("PORT") else panic("PORT isn't set")
   for seed in 0..16 {
@@ -105,5 +127,10 @@ fn main() {
       2 => with_server(port, "17M", () => check_crowd(port, seed, shape, 33))
       else => with_server(port, "20M", () => check_crowd(port, seed, shape, 39))
     }
+  }
+
+  for rising in 0..=400 by 100 {
+    with_server(port, "16M", () => check_costliest_arrival(port, rising))
+    with_server(port, "18M", () => check_costliest_arrival(port, rising))
   }
 }
