@@ -14,6 +14,7 @@ pub type Batch {
   pub readonly history: History = History(),
   ids: Map<Text, FeatureId> = Map(),
   by_mass: mass_index.MassIndex = SortedMap.new(),
+  capacity: Size = 0,  // how many features the lists have room for
 }
   // **Names.** Each feature is found by its name, and no other name finds anything.
   claim every id, feature in @grouper.groups.features { @ids.get(feature.name) == id }
@@ -138,6 +139,21 @@ pub fn Batch.status(self) -> Status {
 
   proof mass_index.has_an_entry_for_each_group(@by_mass, @grouper.groups.placements)
   Status { id: @id, group_count: @by_mass.size, tolerances: @grouper.groups.tolerances }
+}
+
+// Grows the lists if the next feature wouldn't fit. They'd double if they were left to themselves,
+// which can take a sixth of a small memory limit at once.
+pub fn Batch.make_room(edit self) {
+  claim @grouper.groups.features == old @grouper.groups.features
+  claim @history.revisions == old @history.revisions
+
+  count = @grouper.groups.features.size
+  if count < @capacity { return }
+  more = count / 16 + 1
+  @capacity = count + more
+  @ids.reserve(more)
+  @grouper.reserve(more)
+  @history.reserve(more)
 }
 
 // Adds a feature, and returns the number of the revision that did so. If a station sends the same

@@ -58,6 +58,8 @@ pub fn Grouper.new(tolerances: Tolerances) -> Grouper {
   Grouper { groups: Groups(tolerances), all: IonIndex(tolerances), apexes: IonIndex(tolerances) }
 }
 
+pub fn Grouper.reserve(edit self, more: Size) { @groups.reserve(more) }
+
 // Adds a feature, whose name has to be new. Returns a move for each earlier feature that now has
 // another group or reading, in the order of their ids.
 pub fn Grouper.add(edit self, feature: Feature) -> List<Move> {

@@ -218,6 +218,12 @@ pub fn Groups.member_count(self, apex: FeatureId) -> Size {
   1 + @followers[apex].size
 }
 
+pub fn Groups.reserve(edit self, more: Size) {
+  @features.reserve_exact(more)
+  @placements.reserve_exact(more)
+  @followers.reserve_exact(more)
+}
+
 // Adds a feature in a group of its own.
 pub fn Groups.add(edit self, take feature: Feature) -> FeatureId {
   require not feature.states_step_above(@tolerances.isotopes)

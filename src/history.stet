@@ -54,6 +54,8 @@ pub fn History.latest(self) -> Size {
   @revisions.size
 }
 
+pub fn History.reserve(edit self, more: Size) { @revisions.reserve_exact(more) }
+
 pub fn History.record(edit self, take changes: List<Change>) {
   claim @latest() == old @latest() + 1
   claim @revisions[..old @latest()] == old @revisions

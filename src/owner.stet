@@ -76,15 +76,20 @@ pub fn run(tolerances: Tolerances, watch: nonblocking fn(Batch)) {
   mailbox.serve(Owner, request => {
     // Nothing may wait between here and the announcement. A subscriber that sees the server
     // stopping takes the announced revision for the batch's last.
-    reply = answer(edit current, request, intake_now(), max(page_size, room.items_that_fit()))
+    intake = intake_now(edit current)
+    reply = answer(edit current, request, intake, max(page_size, room.items_that_fit()))
     watch(current)
     Latest.announce(current.history.latest())
     reply
   })
 }
 
-fn intake_now() -> Intake {
+fn intake_now(edit current: Batch) -> Intake {
   if listener.is_stopping() { return :stopping }
+
+  // There may not be room both to grow the lists and to regroup the whole batch. So the lists grow
+  // first, and that counts against the next feature.
+  if room.can_take_feature() { current.make_room() }
   if room.can_take_feature() { :open } else { :full }
 }
 

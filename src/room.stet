@@ -3,16 +3,17 @@
 //
 // What's *committed* is those shares and all that outlasts a connection, which is the batch and the
 // lists for replies. As a part of the limit, it may reach:
-// - 70% for a new feature, whose arrival can take it nearly 20% further
-// - 84% for a list that's longer than a page
-// - 91% for a new connection
-// The runtime only stops a connection that keeps within its share at 94%.
+// - 70% for a new feature, whose arrival can take it about 14% further
+// - 80% for a list that's longer than a page
+// - 84% for a new connection, which is where the runtime may begin to stop them
 import runtime
-import serving
 import server/config
 
 // This has to hold a page's list, a piece and the connection's buffers.
 const bytes_per_seat = 80 << 10
+
+// However far the last arrival took the memory, a few clients can still read the batch.
+const sure_seats = 4
 
 // A listed member or group takes about 25 bytes, and a few times that while the list is being made.
 const bytes_per_item = 64
@@ -28,7 +29,10 @@ pub fn SeatCount.remove(edit self) { @count -= 1 }
 pub unique type Seat {} cleanup Seats.remove()
 
 pub fn take_seat() -> Seat? {
-  if spare_below(:cut) is some(spare) and spare < bytes_per_seat { return none }
+  if Seats.taken() >= sure_seats and spare_below(84) is some(spare) and spare < bytes_per_seat {
+    return none
+  }
+
   Seats.add()
   Seat {}
 }
@@ -38,13 +42,13 @@ pub fn can_take_feature() -> Bool { config.has_memory_for_growth(Seats.taken() *
 // How many members or groups there's memory to list. A seat has room for a page, whatever this
 // says.
 pub fn items_that_fit() -> Size {
-  spare = spare_below(:shut) else return Size.max_items()
+  spare = spare_below(80) else return Size.max_items()
   max(0, spare / bytes_per_item)
 }
 
-// How many more bytes can be committed below a mark. It's none if the memory has no limit.
-fn spare_below(mark: serving.Split) -> Int? {
+// How many more bytes can be committed below a part of the limit. It's none if there's no limit.
+fn spare_below(percent: Int) -> Int? {
   limit = try runtime.read(:memory_limit)
   lasting = runtime.read(:memory_long_lived) else panic("memory that has a limit is measured")
-  mark.of(limit) - lasting - Seats.taken() * bytes_per_seat
+  limit / 100 * percent - lasting - Seats.taken() * bytes_per_seat
 }

@@ -93,8 +93,8 @@ fn check_crowd(port: net.Port, seed: Size, shape: Shape, size: Size) {
   })
 }
 
-// The batch's lists are all full at 16,384 features, and the next one regroups nearly all of them.
-// `rising` of the features are there to take up memory, since each adds all the others to the
+// Lists that double would all be full at 16,384 features, and the next one regroups nearly all of
+// them. `rising` of the features are there to take up memory, since each adds all the others to the
 // history.
 fn check_costliest_arrival(port: net.Port, rising: Size) {
   var station = Client(port), subscriber = Client(port)
