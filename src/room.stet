@@ -12,8 +12,9 @@ import server/config
 // This has to hold a page's list, a piece and the connection's buffers.
 const bytes_per_seat = 80 << 10
 
-// However far the last arrival took the memory, a few clients can still read the batch.
-const sure_seats = 4
+// However far the last arrival took the memory, this many clients can still read the batch. They
+// fit below the 94% at which the runtime stops every connection, even on the smallest limit.
+const sure_seats = 16
 
 // A listed member or group takes about 25 bytes, and a few times that while the list is being made.
 const bytes_per_item = 64
