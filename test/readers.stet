@@ -98,9 +98,29 @@ fn catching_up(port: net.Port) {
   }
 }
 
+// A station that writes through a buffer is in the middle of a line whenever it has nothing to
+// send.
+fn pausing_in_a_line(port: net.Port) {
+  var station = Client(port)
+  count = station.acquire(0, until_full, number => lone_feature(number.zero_pad(64), number))
+  _ = tasks.map_index(15, at => {
+    var client = Client(port)
+    first = if at % 2 == 0 { "STATUS" } else { "SUBSCRIBE {count + 1}" }
+    client.send("{first}\n{"STATUS\n".repeat(500)}STA")
+    for _ in 0..501 {
+      reply = client.line()
+      check(reply.starts_with("OK 0 "), "an answer to each whole line, and not {reply}")
+    }
+
+    _ = tasks.sleep(4s)
+    check(client.ask("TUS").starts_with("OK 0 "), "an answer after a pause in a line")
+  })
+}
+
 fn main() {
   port = settings.port("PORT") else panic("PORT isn't set")
   with_server(port, "16M", () => catching_up(port))
+  with_server(port, "16M", () => pausing_in_a_line(port))
   with_server(port, "256M", () => slow_analysts(port))
   with_server(port, "64M", () => slow_subscribers(port))
 }
