@@ -292,6 +292,48 @@ test "a line may have 256 bytes and no more, from a station or a subscriber" wit
   })
 }
 
+test "the limit on a line is the same wherever the line is split" with scenarios {
+  with_server(() => {
+    if each(false, true) { _ = send("client", "SUBSCRIBE 1\n") }
+    cut = each(1, 255, 256, 257)
+    longest = "{"STATUS".pad_end(256)}\r\n"
+    expect send("client", longest[..cut]) == ""
+    expect send("client", longest[cut..]).starts_with("OK 0 revision=0 ")
+
+    too_long = "STATUS".pad_end(257)
+    if cut < 257 { expect send("client", too_long[..cut]) == "" }
+    refused = write_bytes("client", too_long[cut % 257..], 1s)
+    expect refused.bytes() == "ERR too-long\n" and refused.is_closed()
+  })
+}
+
+// It's still being sent revisions when its minute runs out, but the rest of its line is there.
+test "a subscriber's line isn't late for having waited behind its revisions" with scenarios {
+  with_server(() => {
+    _ = send("subscriber", "SUBSCRIBE 1\nSTA")
+    wait(50s)
+    _ = send("station", separate_features(1500))
+    start = write_bytes("subscriber", "TUS\n", 0s).bytes().utf8_lossy()
+    wait(20s)
+    expect (start + receive("subscriber")).contains(" groups=")
+  })
+}
+
+test "a shutdown waits for the line that a subscriber has begun" with scenarios {
+  with_server(() => {
+    _ = send("subscriber", "SUBSCRIBE 1\nSTA")
+    _ = send("station", sodiated)
+    (_, heard) = tasks.all(
+      () => send_sigterm(),
+      () => {
+        _ = tasks.sleep(500ms)
+        send("subscriber", "TUS\n")
+      },
+    )
+    expect revision_numbers(heard) == [1] and heard.contains(" groups=1 ")
+  })
+}
+
 test "a station may be silent for an hour between lines" with scenarios {
   with_server(() => {
     _ = send("station", sodiated)

@@ -3,11 +3,10 @@ import net
 import server/listener
 import server/mailbox
 import ./history { RevisionNumber }
+import ./lines { Line }
 import ./owner { Answer, Latest, Owner, Request, revision_added }
 import ./protocol
 import ./room
-
-const max_line_size = 256
 
 // While more requests are waiting, the listener would hold back up to 64 KB of replies. So they're
 // flushed after this many bytes of a long one, and this many requests.
@@ -17,9 +16,7 @@ const requests_per_flush = 16
 pub const options: listener.Options = listener.Options {
   // This is about three seats, so that connections can't take more than a sixth of the memory.
   memory_per_connection: 256 << 10,
-  // A station may be silent for a whole injection, but not in the middle of a line.
-  idle_timeout: 1h,
-  read_timeout: 60s,
+  idle_timeout: 1h,  // A station may be silent for a whole injection.
   shutdown_timeout: 4s,
 }
 
@@ -44,6 +41,7 @@ fn prepare_to_close(edit connection: listener.Connection, unsent: RevisionNumber
   connection.flush()  // This comes first, since a shutdown may begin while it waits.
   if listener.is_stopping() {
     _ = send_revisions(edit connection, first)
+    connection.mark_idle()
     connection.flush()
   }
 }
@@ -76,23 +74,26 @@ fn answer_requests(edit connection: listener.Connection, edit unsent: RevisionNu
 // Waits for the client's next line, and sends a subscriber its revisions meanwhile.
 fn next_line(edit connection: listener.Connection, edit unsent: RevisionNumber?) -> List<u8> {
   connection.mark_idle()
+  var line = Line()
   while unsent is some(first) {
     next = send_revisions(edit connection, first)
     unsent = next
-    line = connection.read_line_or(
-      max_line_size,
+    if not line.has_begun() { connection.mark_idle() }
+    whole = line.read_or(
+      edit connection,
       revision_added,
       () => Latest.number() >= next,
     ) catch reason {
       // A normal close tells a subscriber that it has every revision so far.
       if reason is :closed | :draining { unsent = send_revisions(edit connection, next) }
+      connection.mark_idle()
       fail reason
     }
 
-    return line else continue
+    return whole else continue
   }
 
-  connection.read_line(max_line_size)
+  line.read(edit connection)
 }
 
 fn subscribe(
@@ -118,11 +119,7 @@ fn subscribe(
 fn send_revisions(edit connection: listener.Connection, first: RevisionNumber) -> RevisionNumber {
   last = Latest.number()
   var next = first
-  while next <= last {
-    next = send_some_revisions(edit connection, next, last)
-    connection.mark_idle()
-  }
-
+  while next <= last { next = send_some_revisions(edit connection, next, last) }
   next
 }
 
@@ -170,17 +167,17 @@ fn send_some_revisions(
 
 fn send_lines(edit connection: listener.Connection, piece: Answer) {
   if piece is :refused(_) { panic("the owner has whatever it has listed") }
-  var lines = ""
+  var text = ""
   protocol.each_line(piece, line => {
-    lines.add(line)
-    if lines.size >= write_size {
-      connection.send(lines)
+    text.add(line)
+    if text.size >= write_size {
+      connection.send(text)
       connection.flush()
-      lines.clear()
+      text.clear()
     }
   })
 
-  connection.send(lines)
+  connection.send(text)
   connection.flush()
 }
 
