@@ -8,9 +8,12 @@ import ./owner { Answer, Latest, Owner, Request, revision_added }
 import ./protocol
 import ./room
 
-// While more requests are waiting, the listener would hold back up to 64 KB of replies. So they're
-// flushed after this many bytes of a long one, and this many requests.
+// A long reply is formatted this many bytes at a time.
 const write_size = 4 << 10
+
+// While more requests are waiting, the listener would hold back up to 64 KB of replies. So it's
+// only left to gather a few short ones.
+const short_size = 512
 const requests_per_flush = 16
 
 pub const options: listener.Options = listener.Options {
@@ -171,14 +174,17 @@ fn send_lines(edit connection: listener.Connection, piece: Answer) {
   protocol.each_line(piece, line => {
     text.add(line)
     if text.size >= write_size {
-      connection.send(text)
-      connection.flush()
+      write(edit connection, text)
       text.clear()
     }
   })
 
+  write(edit connection, text)
+}
+
+fn write(edit connection: listener.Connection, text: Str) {
   connection.send(text)
-  connection.flush()
+  if text.size > short_size { connection.flush() }
 }
 
 // The call only fails as this connection or the server is stopped. A feature may have been added by
