@@ -20,7 +20,7 @@ pub fn Line.has_begun(self) -> Bool { not @start.is_empty() }
 // Returns the whole line, without its ending.
 pub fn Line.read(edit self, edit connection: listener.Connection) -> List<u8> {
   // Only in this wait can a full listener evict a client that has never sent anything.
-  if connection.buffered_size() == 0 { connection.fill_buffer() }
+  fill(edit connection)
   @read_or(edit connection, no_wake, () => false) else panic("the test is never true")
 }
 
@@ -56,9 +56,14 @@ pub fn Line.read_or(
     }
 
     match connection.wait_for_input_or(key, limit, test) {
-      :input => if connection.buffered_size() == 0 { connection.fill_buffer() }
+      :input => fill(edit connection)
       :condition_met => return none
       :timed_out => fail listener.EndReason.idle
     }
   }
+}
+
+// Waits until there's input in the buffer. `fill_buffer` would let that grow to 64 KB.
+fn fill(edit connection: listener.Connection) {
+  if connection.buffered_size() == 0 { _ = connection.peek(1) }
 }
