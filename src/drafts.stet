@@ -97,6 +97,7 @@ pub fn gather(
   leader = all[apex.id]
   mass = apex.reading.mass
   var members: List<Member> = [apex], peaks: List<Peak> = [peak_of(leader, apex.reading)]
+  var has_statement = leader.stated is not none
   members.reserve(candidates.size)
   for step in 0..limits.isotopes + 1 {
     invariant is_sound_but_for_apex(apex, members, all, limits)
@@ -112,13 +113,13 @@ pub fn gather(
       }) else continue
 
       has_joined[at] = true
+      if feature.stated is not none { has_statement = true }
       members.push(Member { id, reading })
       raise(edit peaks, peak_of(feature, reading))
     }
   }
 
   if not is_supported(leader, apex.reading.adduct, apex.reading.step, peaks, mass) { return none }
-  has_statement = members.any(member => all[member.id].stated is not none)
   Draft { apex, members, merit: (peaks.size, has_statement) }
 }
 

@@ -197,10 +197,8 @@ fn Grouper.best_draft(self, apex: FeatureId) -> Draft {
     for at, reading in @groups.features[apex].readings(step) {
       invariant step > plain_step or (step == plain_step and at == 0) or best is not none
 
-      // The apex is one of the candidates, so they're enough for at most as many pairs.
       candidates = @free_features(apex, reading)
-      has_statement = candidates.any(id => @groups.features[id].stated is not none)
-      if best is some(rival) and (candidates.size, has_statement) <= rival.merit { continue }
+      if best is some(rival) and not @could_beat(candidates, rival.merit) { continue }
 
       leader = Member { id: apex, reading }
       draft = drafts.gather(leader, candidates, @groups.features, @groups.tolerances) else continue
@@ -210,6 +208,15 @@ fn Grouper.best_draft(self, apex: FeatureId) -> Draft {
   }
 
   best else panic("a feature needs no parent at its stated step, or else at step 0")
+}
+
+// The apex is one of the candidates, so they're enough for at most as many pairs.
+fn Grouper.could_beat(self, candidates: [FeatureId], rival: drafts.Merit) -> Bool {
+  proved require every id in candidates { id < @groups.features.size }
+
+  (pairs, has_statement) = rival
+  if candidates.size != pairs { return candidates.size > pairs }
+  not has_statement and candidates.any(id => @groups.features[id].stated is not none)
 }
 
 // Returns the features that might fit a reading of an apex, apart from those of stronger apexes.
@@ -223,13 +230,8 @@ fn Grouper.free_features(self, apex: FeatureId, reading: Reading) -> List<Featur
 
     // After an empty step, only a feature that states this one can do without a parent.
     free = @all.near(@groups.features[apex].time, reading.mass, step).filter(id => {
-      fits_step = if @groups.features[id].stated is some(statement) {
-        statement.step == step
-      } else {
-        not has_no_parents
-      }
-
-      fits_step and not @is_stronger(@groups.placements[id].apex, apex)
+      (not has_no_parents or @groups.features[id].stated?.step == step)
+        and not @is_stronger(@groups.placements[id].apex, apex)
     })
 
     has_no_parents = free.is_empty()
