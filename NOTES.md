@@ -14,7 +14,8 @@ None.
 5. No feature is given an adduct whose charge differs from its own.
 6. The groups depend on which features have arrived, and not on the order that they arrived in, with
    any `--isotopes`.
-7. No query takes the server past its memory limit, since that would lose the batch.
+7. No query takes the server past its memory limit, since that would lose the batch. A client that keeps
+   reading is never cut off for lack of memory, whatever the others ask for and however slowly they read.
 8. At a shutdown, a subscriber that's closed normally has every revision, from its first on, that any
    client was ever told of, however the signal falls among the stations' requests.
 9. A feature that's refused as `stopping` is in no group and no revision.
@@ -25,6 +26,7 @@ None.
     joins only a group whose mass agrees with its stated reading.
 12. Where no feature states an adduct, the field makes no difference to the groups or the revisions,
     and next to none to the time and memory.
+13. A batch with no readers can take about 70% of the memory limit.
 
 ## Other rules
 - A member's mass and time are compared with its apex's, and not with the other members'. So two
@@ -45,6 +47,10 @@ None.
 - A page never splits a revision, or groups of equal mass. Each page of a `RANGE` is of the revision
   that it names, so a group that changes between pages may be in both or in neither.
 - `ERR full` goes by the memory in use, so a later feature, or the same one again, may be accepted.
+- Every connection has the same share of memory, since a station or an idle client may begin to read.
+  So each takes a little from the batch, about 120 features' worth.
+- A page of `RANGE` that runs past 1,000 groups to finish a mass counts as a long reply, and may get
+  `ERR too-large`.
 - Stations have no quotas, so one may fill the batch for all. A group goes by its apex's name, so a
   new apex puts every member in the history again.
 - `GROUP` is always one reply, and never comes in pages.

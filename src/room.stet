@@ -3,7 +3,7 @@
 //
 // What's *committed* is those shares and all that outlasts a connection, which is the batch and the
 // lists for replies. As a part of the limit, it may reach:
-// - 70% for a new feature, whose arrival can take it about 14% further
+// - 70% for a new feature, whose arrival can take it up to about 14% further
 // - 80% for a list that's longer than a page
 // - 84% for a new connection, which is where the runtime may begin to stop them
 import runtime
