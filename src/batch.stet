@@ -144,6 +144,8 @@ pub fn Batch.status(self) -> Status {
 // Grows the lists if the next feature wouldn't fit. They'd double if they were left to themselves,
 // which can take a sixth of a small memory limit at once.
 pub fn Batch.make_room(edit self) {
+  claim never panics
+  claim @grouper.groups.placements == old @grouper.groups.placements
   claim @grouper.groups.features == old @grouper.groups.features
   claim @history.revisions == old @history.revisions
 
@@ -340,7 +342,14 @@ pub fn Batch.groups_between(
     }
 
     (mass, apex) = entry.key
-    if items.size >= page_size and items.last()?.mass != mass { return Page { items, next: mass } }
+    if items.size >= page_size and items.last()?.mass != mass {
+      prove every at, passed in entries {
+        if passed.key.0 < mass { at < items.size and items[at].apex == passed.key.1 }
+      }
+
+      return Page { items, next: mass }
+    }
+
     if items.size == max_groups { fail Refusal.too_large }
     items.push(@entry(apex))
   }
