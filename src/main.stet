@@ -27,7 +27,7 @@ data Options is cli.Cli {
 }
 
 // The exit code is 2 for a bad option, and 1 for any other failure.
-fn main() {
+pub fn main() {
   Options { listen: address, ppm, window, isotopes } = cli.read<Options>("adducts")
   has_listened = serve(
     address.host,

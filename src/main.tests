@@ -1,34 +1,10 @@
 // These tests run the real main on a simulated network and clock.
 import tasks
-import server/scenarios { checkpoint, send_sigterm, wait, write_bytes }
-
-fn with_server(scenario: fn()) {
-  scenarios.run(main, settings: ["--listen", "127.0.0.1:8090"], scenario)
+import server/scenarios { wait, write_bytes }
+import ./scenes {
+  ammoniated, is_closed, protonated, receive, revision_numbers, send, separate_features, sodiated,
+  with_server,
 }
-
-// Sends text on the named connection, which stays open, and returns what arrives within a second.
-fn send(connection: Str, text: Str) -> Text {
-  write_bytes(connection, text, 1s).bytes().utf8_lossy()
-}
-
-fn receive(connection: Str) -> Text { send(connection, "") }
-
-fn is_closed(connection: Str) -> Bool { write_bytes(connection, "", 1s).is_closed() }
-
-// The numbers of the revisions in some text.
-fn revision_numbers(text: Str) -> List<Int> {
-  text.lines().filter_map(line => (try line.strip_prefix("REVISION ")).cut(' ').0.to_int())
-}
-
-// Features that each stay in a group of their own.
-fn separate_features(count: Size) -> Text {
-  List.filled_by(count, at => "FEATURE f{at} {200 + at} 1 60 5\n").join("")
-}
-
-// Glucose, as three adducts.
-const sodiated = "FEATURE na 203.052609 1 60 900\n"
-const protonated = "FEATURE h 181.070664 1 61.5 100\n"
-const ammoniated = "FEATURE nh4 198.097214 1 58 300\n"
 
 test "features from two stations are grouped, and an analyst can query the group" with scenarios {
   with_server(() => {
@@ -208,8 +184,7 @@ test "a long reply is of the revision that it names, however slowly it's read" w
 }
 
 test "the tolerance and the window are options" with scenarios {
-  settings = ["--listen", "127.0.0.1:8090", "--ppm", "10", "--window", "1.5s"]
-  scenarios.run(main, settings: settings, () => {
+  with_server("--ppm 10 --window 1.5s", () => {
     _ = send("station", "{sodiated}FEATURE h 181.072464 1 61.5 100\n{ammoniated}")
     members = send("analyst", "GROUP na\n").lines()[1..].map(line => copy line.words().list()[1])
     expect members == ["na", "h"]
@@ -224,8 +199,7 @@ test "a tolerance or a window beyond its limits is refused" with scenarios {
 }
 
 test "the widest tolerance and window are accepted" with scenarios {
-  settings = ["--listen", "127.0.0.1:8090", "--ppm", "1000", "--window", "1h"]
-  scenarios.run(main, settings: settings, () => {
+  with_server("--ppm 1000 --window 1h", () => {
     expect send("analyst", "STATUS\n").contains(" ppm=1000 window=3600.000 ")
   })
 }
@@ -319,21 +293,6 @@ test "a subscriber's line isn't late for having waited behind its revisions" wit
   })
 }
 
-test "a shutdown waits for the line that a subscriber has begun" with scenarios {
-  with_server(() => {
-    _ = send("subscriber", "SUBSCRIBE 1\nSTA")
-    _ = send("station", sodiated)
-    (_, heard) = tasks.all(
-      () => send_sigterm(),
-      () => {
-        _ = tasks.sleep(500ms)
-        send("subscriber", "TUS\n")
-      },
-    )
-    expect revision_numbers(heard) == [1] and heard.contains(" groups=1 ")
-  })
-}
-
 test "a station may be silent for an hour between lines" with scenarios {
   with_server(() => {
     _ = send("station", sodiated)
@@ -381,38 +340,7 @@ test "a client may go a minute without reading what it's sent" with scenarios {
   })
 }
 
-test "a shutdown doesn't wait for an idle client" with scenarios {
-  with_server(() => {
-    expect send("analyst", "ADDUCTS\n").starts_with("OK")
-    expect send("subscriber", "SUBSCRIBE 1\n").starts_with("OK")
-    since = checkpoint()
-    send_sigterm()
-    expect since.exit_codes() == [0]
-    expect checkpoint().at - since.at < 1000
-  })
-}
-
-test "a subscriber that's behind at a shutdown gets the revisions so far" with scenarios {
-  with_server(() => {
-    _ = send("slow", "SUBSCRIBE 1\n")
-    _ = send("station", separate_features(1500))
-    _ = send("station", sodiated)
-    (_, heard) = tasks.all(
-      () => send_sigterm(),
-      () => {
-        _ = tasks.sleep(500ms)
-        receive("slow")
-      },
-    )
-    expect revision_numbers(heard).size == 1501
-  })
-}
-
 // ## Carbon-13 peaks
-
-fn with_isotopes(most: Str, scenario: fn()) {
-  scenarios.run(main, settings: ["--listen", "127.0.0.1:8090", "--isotopes", most], scenario)
-}
 
 // Sends features, which have to make the revisions from `first` on, and returns the lines that the
 // connection "subscriber" is sent. They have to be the history's too.
@@ -429,7 +357,7 @@ fn revisions_for(first: Size, sent: [Str]) -> List<Text> {
 const glucose: List<Str> = ["h0 181.070664 1 60 10000", "h1 182.074019 1 60.2 700"]
 
 test "heavy peaks are grouped as their parents come and go" with scenarios {
-  with_isotopes("2", () => {
+  with_server("--isotopes 2", () => {
     expect send("subscriber", "SUBSCRIBE 1\n") == "OK 0 revision=0\n"
     expect revisions_for(1, glucose) == [
       "REVISION 1 1",
@@ -518,8 +446,7 @@ test "heavy peaks are grouped as their parents come and go" with scenarios {
 }
 
 test "heavy peaks aren't looked for unless --isotopes is above 0" with scenarios {
-  option: List<Str> = each([], ["--isotopes", "0"])
-  scenarios.run(main, settings: ["--listen", "127.0.0.1:8090"] + option, () => {
+  with_server(each("", "--isotopes 0"), () => {
     _ = send("subscriber", "SUBSCRIBE 1\n")
     expect revisions_for(1, glucose).last() == "ION h1 182.074019 1 60.200 700 [M+H]+ 181.066743 h1"
     expect not send("analyst", "STATUS\n").contains("isotopes")
@@ -527,7 +454,7 @@ test "heavy peaks aren't looked for unless --isotopes is above 0" with scenarios
 }
 
 test "--isotopes may be a whole number up to 5, and nothing else" with scenarios {
-  with_isotopes("5", () => {
+  with_server("--isotopes 5", () => {
     expect send("analyst", "STATUS\n").ends_with(" isotopes=5\n")
     value = each("6", "-1", "x", "1.5", "256")
     expect scenarios.run_command("--listen 127.0.0.1:8091 --isotopes {value}").exit_code == 2
@@ -607,7 +534,7 @@ fn check_stated_refusals() {
 }
 
 test "a feature is read as its station states, or else refused" with scenarios {
-  with_isotopes("2", () => {
+  with_server("--isotopes 2", () => {
     expect send("subscriber", "SUBSCRIBE 1\n") == "OK 0 revision=0\n"
     check_stated_groups()
     check_stated_refusals()
@@ -626,7 +553,7 @@ test "a feature is read as its station states, or else refused" with scenarios {
 }
 
 test "a stated heavy peak has its step before its lighter peaks come" with scenarios {
-  with_isotopes("2", () => {
+  with_server("--isotopes 2", () => {
     _ = send("subscriber", "SUBSCRIBE 1\n")
     heavy = "n2 205.059319 1 60 4 [M+Na]+/13C2"
     expect revisions_for(1, [heavy, "n0 203.052609 1 60 900", "n1 204.055964 1 60 60"]) == [
@@ -708,65 +635,9 @@ fn check_stated_tie() {
 
 test "a station's word stands in for a parent, and breaks a tie, but more pairs still win"
     with scenarios {
-  with_isotopes("2", () => {
+  with_server("--isotopes 2", () => {
     _ = send("subscriber", "SUBSCRIBE 1\n")
     check_peaks_without_a_parent()
     check_stated_tie()
-  })
-}
-
-// ## Lines that are held over a shutdown
-
-const feature_a = "FEATURE a 203.052609 1 60 900\n"
-const first_revision = "REVISION 1 1\nION a 203.052609 1 60.000 900 [M+H]+ 202.045333 a\n"
-
-// Sends the first five bytes of each line on a connection of its own, then SIGTERM, and the rest
-// half a second later. Returns what each connection gets before it's closed.
-fn hold_over_shutdown(lines: [Str]) -> List<Text> {
-  for at, line in lines { expect send("held-{at}", line[..5]) == "" }
-  since = checkpoint()
-  (_, replies) = tasks.all(
-    () => send_sigterm(),
-    () => tasks.map_index(lines.size, at => {
-      _ = tasks.sleep(500ms)
-      reply = write_bytes("held-{at}", lines[at][5..], 1s)
-      expect reply.is_closed()
-      reply.bytes().utf8_lossy()
-    }),
-  )
-  expect since.exit_codes() == [0]
-  replies
-}
-
-test "a new feature is refused in a shutdown, so a subscriber has them all" with scenarios {
-  with_server(() => {
-    expect send("subscriber", "SUBSCRIBE 1\n") == "OK 0 revision=0\n"
-    expect send("station", feature_a) == "OK 0 revision=1\n"
-    expect hold_over_shutdown(["FEATURE b 181.070664 1 61.5 100\n"]) == ["ERR stopping\n"]
-
-    pushed = write_bytes("subscriber", "", 1s)
-    expect pushed.bytes() == first_revision and pushed.is_closed()
-  })
-}
-
-test "a shutdown changes no answer but that to a new feature" with scenarios {
-  with_server(() => {
-    expect send("station", feature_a) == "OK 0 revision=1\n"
-    replies = hold_over_shutdown([
-      feature_a,
-      "FEATURE a 203.052609 1 60 901\n",
-      "FEATURE c 200 5 60 5\n",
-      "FEATURE c 200 1 60 5 [M+H]+/13C1\n",
-      "RANGE 202 203\n",
-      "SUBSCRIBE 1\n",
-    ])
-    expect replies == [
-      "OK 0 revision=1\n",
-      "ERR name-taken\n",
-      "ERR bad-charge\n",
-      "ERR bad-adduct\n",
-      "OK 1 revision=1\nGROUP a 202.045333 60.000 1\n",
-      "OK 0 revision=1\n{first_revision}",
-    ]
   })
 }

@@ -1,10 +1,114 @@
-// A shutdown on a simulated network, with the signal anywhere among three stations' requests.
+// Shutdowns, on a simulated network and clock.
 import fake_net
 import sim
+import tasks
 import test_peers { Client, EventKind, Step, with_peers }
 import server/fakes { FakeSignal }
+import server/scenarios { checkpoint, send_sigterm, write_bytes }
 import ./features { Tolerances }
 import ./main
+import ./scenes {
+  protonated, receive, revision_numbers, send, separate_features, sodiated, with_server,
+}
+
+// ## What a shutdown waits for, and how it answers
+
+test "a shutdown doesn't wait for an idle client" with scenarios {
+  with_server(() => {
+    expect send("analyst", "ADDUCTS\n").starts_with("OK")
+    expect send("subscriber", "SUBSCRIBE 1\n").starts_with("OK")
+    since = checkpoint()
+    send_sigterm()
+    expect since.exit_codes() == [0]
+    expect checkpoint().at - since.at < 1000
+  })
+}
+
+test "a shutdown waits for the line that a subscriber has begun" with scenarios {
+  with_server(() => {
+    _ = send("subscriber", "SUBSCRIBE 1\nSTA")
+    _ = send("station", sodiated)
+    (_, heard) = tasks.all(
+      () => send_sigterm(),
+      () => {
+        _ = tasks.sleep(500ms)
+        send("subscriber", "TUS\n")
+      },
+    )
+    expect revision_numbers(heard) == [1] and heard.contains(" groups=1 ")
+  })
+}
+
+test "a subscriber that's behind at a shutdown gets the revisions so far" with scenarios {
+  with_server(() => {
+    _ = send("slow", "SUBSCRIBE 1\n")
+    _ = send("station", separate_features(1500))
+    _ = send("station", sodiated)
+    (_, heard) = tasks.all(
+      () => send_sigterm(),
+      () => {
+        _ = tasks.sleep(500ms)
+        receive("slow")
+      },
+    )
+    expect revision_numbers(heard).size == 1501
+  })
+}
+
+const first_revision = "REVISION 1 1\nION na 203.052609 1 60.000 900 [M+H]+ 202.045333 na\n"
+
+// Sends the first five bytes of each line on a connection of its own, then SIGTERM, and the rest
+// half a second later. Returns what each connection gets before it's closed.
+fn hold_over_shutdown(lines: [Str]) -> List<Text> {
+  for at, line in lines { expect send("held-{at}", line[..5]) == "" }
+  since = checkpoint()
+  (_, replies) = tasks.all(
+    () => send_sigterm(),
+    () => tasks.map_index(lines.size, at => {
+      _ = tasks.sleep(500ms)
+      reply = write_bytes("held-{at}", lines[at][5..], 1s)
+      expect reply.is_closed()
+      reply.bytes().utf8_lossy()
+    }),
+  )
+  expect since.exit_codes() == [0]
+  replies
+}
+
+test "a new feature is refused in a shutdown, so a subscriber has them all" with scenarios {
+  with_server(() => {
+    expect send("subscriber", "SUBSCRIBE 1\n") == "OK 0 revision=0\n"
+    expect send("station", sodiated) == "OK 0 revision=1\n"
+    expect hold_over_shutdown([protonated]) == ["ERR stopping\n"]
+
+    pushed = write_bytes("subscriber", "", 1s)
+    expect pushed.bytes() == first_revision and pushed.is_closed()
+  })
+}
+
+test "a shutdown changes no answer but that to a new feature" with scenarios {
+  with_server(() => {
+    expect send("station", sodiated) == "OK 0 revision=1\n"
+    replies = hold_over_shutdown([
+      sodiated,
+      "FEATURE na 203.052609 1 60 901\n",
+      "FEATURE c 200 5 60 5\n",
+      "FEATURE c 200 1 60 5 [M+H]+/13C1\n",
+      "RANGE 202 203\n",
+      "SUBSCRIBE 1\n",
+    ])
+    expect replies == [
+      "OK 0 revision=1\n",
+      "ERR name-taken\n",
+      "ERR bad-charge\n",
+      "ERR bad-adduct\n",
+      "OK 1 revision=1\nGROUP na 202.045333 60.000 1\n",
+      "OK 0 revision=1\n{first_revision}",
+    ]
+  })
+}
+
+// ## A signal anywhere among three stations' requests
 
 const port = 7000
 const start_ms = 62_000  // so that a client can have been in the middle of a line for a minute
@@ -119,15 +223,13 @@ fn check_complete(heard: Map<Text, Heard>, peer: Str, refusal: Str = "") {
     == "OK 0 revision=0\n{revisions[..before].join("")}{refusal}{revisions[before..].join("")}"
 }
 
-with fake_net
-
 // How long after the signal a subscriber begins to read, well within the time allowed.
 type Delay = Int where 0 <= it <= 2500
 
 test "wherever the signal falls, subscribers get just what was acknowledged" (
   signal: SignalTime,
   delay: Delay,
-) {
+) with fake_net {
   // Each request is several waits, and longer delays would use up the time allowed for a shutdown.
   sim.set_max_delay(2ms)
   subscribers = [subscriber("prompt", 0), subscriber("late", signal + delay)]
@@ -136,7 +238,7 @@ test "wherever the signal falls, subscribers get just what was acknowledged" (
   check_complete(heard, "late")
 }
 
-test "the bursts before the signal are kept, and those after it are refused" {
+test "the bursts before the signal are kept, and those after it are refused" with fake_net {
   fake_net.Network.set_faults(fake_net.no_faults)  // so that no burst pauses at the end of a line
   bursts_before = each(1..burst_count)
   signal = bursts_before * burst_gap_ms + 125
@@ -173,18 +275,21 @@ fn run_parting(
   run_shutdown(signal, [subscriber("parting", signal + 500), Client { name: "parting", steps }])
 }
 
-test "a subscriber that's behind at a shutdown gets every revision, despite a bad line" {
+test "a subscriber that's behind at a shutdown gets every revision, despite a bad line"
+    with fake_net {
   parting = partings[each(2, 3)]
   check_complete(run_parting(2100, 1500, 0, parting), "parting", parting.refusal)
 }
 
-test "a subscriber that has closed its side and is still catching up gets every revision" {
+test "a subscriber that has closed its side and is still catching up gets every revision"
+    with fake_net {
   heard = run_parting(1875, 1300, 200, partings[0])
   expect heard["parting"].last_sent_ms > 1875
   check_complete(heard, "parting")
 }
 
-test "a subscriber whose minute for a line runs out in a shutdown gets every revision" {
+test "a subscriber whose minute for a line runs out in a shutdown gets every revision"
+    with fake_net {
   steps = [
     Step { after_ms: start_ms + 1500 - 60_000, action: :dial(port) },
     Step { action: :limit_reads(100, 1000) },
@@ -201,7 +306,7 @@ test "however a subscriber parts, it has every revision if it's still served in 
   signal: SignalTime,
   parts_at: SignalTime,
   pace: Pace,
-) {
+) with fake_net {
   parting = partings[each(0..partings.size)]
 
   // Its last words arrive before the signal, so that the server is sure to read them.
