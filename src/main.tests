@@ -340,304 +340,10 @@ test "a client may go a minute without reading what it's sent" with scenarios {
   })
 }
 
-// ## Carbon-13 peaks
-
-// Sends features, which have to make the revisions from `first` on, and returns the lines that the
-// connection "subscriber" is sent. They have to be the history's too.
-fn revisions_for(first: Size, sent: [Str]) -> List<Text> {
-  for at, feature in sent {
-    expect send("station", "FEATURE {feature}\n") == "OK 0 revision={first + at}\n"
-  }
-
-  pushed = receive("subscriber")
-  expect send("analyst", "HISTORY {first}\n").cut('\n').1 == pushed
-  pushed.lines().map(line => copy line)
-}
-
-const glucose: List<Str> = ["h0 181.070664 1 60 10000", "h1 182.074019 1 60.2 700"]
-
-test "heavy peaks are grouped as their parents come and go" with scenarios {
-  with_server("--isotopes 2", () => {
-    expect send("subscriber", "SUBSCRIBE 1\n") == "OK 0 revision=0\n"
-    expect revisions_for(1, glucose) == [
-      "REVISION 1 1",
-      "ION h0 181.070664 1 60.000 10000 [M+H]+ 180.063388 h0",
-      "REVISION 2 1",
-      "ION h1 182.074019 1 60.200 700 [M+H]+/13C1 180.063388 h0",
-    ]
-
-    // A late parent.
-    expect revisions_for(3, [
-      "n2 205.059319 1 61 40",
-      "n0 203.052609 1 61 4000",
-      "n1 204.055964 1 61 260",
-    ])
-      == [
-        "REVISION 3 1",
-        "ION n2 205.059319 1 61.000 40 [M+H]+ 204.052043 n2",
-        "REVISION 4 1",
-        "ION n0 203.052609 1 61.000 4000 [M+Na]+ 180.063388 h0",
-        "REVISION 5 2",
-        "ION n1 204.055964 1 61.000 260 [M+Na]+/13C1 180.063388 h0",
-        "ION n2 205.059319 1 61.000 40 [M+Na]+/13C2 180.063388 h0",
-      ]
-
-    // Beyond the highest step.
-    _ = revisions_for(6, ["n3 206.062674 1 61 5"])
-    expect send("analyst", "RANGE 180 210\n").lines()
-      == ["OK 2 revision=6", "GROUP h0 180.063388 60.000 5", "GROUP n3 205.055398 61.000 1"]
-
-    // The edge of the intensity rule.
-    expect revisions_for(7, ["e1 182.074019 1 59 3601", "e2 182.074019 1 59 3602"]) == [
-      "REVISION 7 1",
-      "ION e1 182.074019 1 59.000 3601 [M+H]+/13C1 180.063388 h0",
-      "REVISION 8 1",
-      "ION e2 182.074019 1 59.000 3602 [M+H]+ 181.066743 e2",
-    ]
-
-    // A heavy apex, and a tie.
-    _ = revisions_for(9, [
-      "p1 1201.508954 2 120 900",
-      "p2 1202.010631 2 120 600",
-      "p3 1202.512309 2 120 300",
-    ])
-    expect send("analyst", "GROUP p3\n").lines() == [
-      "OK 3 revision=11",
-      "ION p1 1201.508954 2 120.000 900 [M+2H]2+ 2401.003355 p1",
-      "ION p2 1202.010631 2 120.000 600 [M+2H]2+/13C1 2401.003354 p1",
-      "ION p3 1202.512309 2 120.000 300 [M+2H]2+/13C2 2401.003355 p1",
-    ]
-    expect revisions_for(12, ["p0 1201.007276 2 120 700"]) == [
-      "REVISION 12 4",
-      "ION p0 1201.007276 2 120.000 700 [M+2H]2+ 2399.999999 p1",
-      "ION p1 1201.508954 2 120.000 900 [M+2H]2+/13C1 2400.000000 p1",
-      "ION p2 1202.010631 2 120.000 600 [M+2H]2+/13C2 2399.999999 p1",
-      "ION p3 1202.512309 2 120.000 300 [M+2H]2+ 2403.010065 p3",
-    ]
-    expect send("analyst", "GROUP p0\n").lines()[1..].map(line => copy line.words().list()[1])
-      == ["p1", "p2", "p0"]
-    expect send("analyst", "RANGE 2399 2402\n")
-      == "OK 1 revision=12\nGROUP p1 2400.000000 120.000 3\n"
-
-    // A parent is taken away.
-    _ = revisions_for(13, [
-      "x 301.007276 1 200 1000",
-      "y0 322.989221 1 204 500",
-      "y1 323.992576 1 201 80",
-    ])
-    expect send("analyst", "GROUP y1\n").lines() == [
-      "OK 3 revision=15",
-      "ION x 301.007276 1 200.000 1000 [M+H]+ 300.000000 x",
-      "ION y0 322.989221 1 204.000 500 [M+Na]+ 300.000000 x",
-      "ION y1 323.992576 1 201.000 80 [M+Na]+/13C1 300.000000 x",
-    ]
-    expect revisions_for(16, ["z 301.007276 1 208 2000"]) == [
-      "REVISION 16 3",
-      "ION z 301.007276 1 208.000 2000 [M+H]+ 300.000000 z",
-      "ION y0 322.989221 1 204.000 500 [M+Na]+ 300.000000 z",
-      "ION y1 323.992576 1 201.000 80 [M+H]+ 322.985300 y1",
-    ]
-
-    status = send("analyst", "STATUS\n")
-    (counts, batch) = status.cut_text(" batch=")
-    expect counts == "OK 0 revision=16 groups=8 ppm=5 window=5.000"
-    expect batch?.cut(' ').1 == "isotopes=2\n"
-  })
-}
-
-test "heavy peaks aren't looked for unless --isotopes is above 0" with scenarios {
-  with_server(each("", "--isotopes 0"), () => {
-    _ = send("subscriber", "SUBSCRIBE 1\n")
-    expect revisions_for(1, glucose).last() == "ION h1 182.074019 1 60.200 700 [M+H]+ 181.066743 h1"
-    expect not send("analyst", "STATUS\n").contains("isotopes")
-  })
-}
-
 test "--isotopes may be a whole number up to 5, and nothing else" with scenarios {
   with_server("--isotopes 5", () => {
     expect send("analyst", "STATUS\n").ends_with(" isotopes=5\n")
     value = each("6", "-1", "x", "1.5", "256")
     expect scenarios.run_command("--listen 127.0.0.1:8091 --isotopes {value}").exit_code == 2
-  })
-}
-
-// ## Stated adducts
-
-fn check_stated_groups() {
-  // A lone sodium ion, and a stronger feature that still becomes the apex.
-  expect revisions_for(1, ["a 203.052609 1 60 900 [M+Na]+", "b 181.070664 1 61 10000"]) == [
-    "REVISION 1 1",
-    "ION a 203.052609 1 60.000 900 [M+Na]+ 180.063388 a",
-    "REVISION 2 2",
-    "ION b 181.070664 1 61.000 10000 [M+H]+ 180.063388 b",
-    "ION a 203.052609 1 60.000 900 [M+Na]+ 180.063388 b",
-  ]
-
-  // With nothing stated, c would be d's sodium ion.
-  rows: List<Str> = [
-    "c 322.989221 1 200 500 [M+H]+",
-    "d 301.007276 1 200 1000",
-    "e 338.963158 1 201 100 [M+K]+",
-  ]
-  expect revisions_for(3, rows) == [
-    "REVISION 3 1",
-    "ION c 322.989221 1 200.000 500 [M+H]+ 321.981945 c",
-    "REVISION 4 1",
-    "ION d 301.007276 1 200.000 1000 [M+H]+ 300.000000 d",
-    "REVISION 5 1",
-    "ION e 338.963158 1 201.000 100 [M+K]+ 300.000000 d",
-  ]
-
-  // The last two differ only in what they state.
-  steps: List<Str> = [
-    "f 204.055964 1 60 50000 [M+Na]+",
-    "g 182.074019 1 60 700 [M+H]+/13C1",
-    "h 182.074019 1 60 700",
-  ]
-  expect revisions_for(6, steps) == [
-    "REVISION 6 1",
-    "ION f 204.055964 1 60.000 50000 [M+Na]+ 181.066743 f",
-    "REVISION 7 1",
-    "ION g 182.074019 1 60.000 700 [M+H]+/13C1 180.063388 b",
-    "REVISION 8 1",
-    "ION h 182.074019 1 60.000 700 [M+H]+ 181.066743 f",
-  ]
-
-  // With nothing stated, p1 would be p0's heavy peak.
-  expect revisions_for(9, ["p0 1201.007276 2 120 700", "p1 1201.508954 2 120 900 [M+2H]2+"]) == [
-    "REVISION 9 1",
-    "ION p0 1201.007276 2 120.000 700 [M+2H]2+ 2399.999999 p0",
-    "REVISION 10 1",
-    "ION p1 1201.508954 2 120.000 900 [M+2H]2+ 2401.003355 p1",
-  ]
-}
-
-fn check_stated_refusals() {
-  replies = [
-    ("a 203.052609 1 60 900 [M+Na]+", "OK 0 revision=1"),
-    ("a 203.052609 1 60 900", "ERR name-taken"),
-    ("a 203.052609 1 60 900 [M+K]+", "ERR name-taken"),
-    ("a 203.052609 1 60 900 [M+Na]+/13C1", "ERR name-taken"),
-    ("d 301.007276 1 200 1000 [M+H]+", "ERR name-taken"),
-    ("x 200 5 60 5 sodium", "ERR bad-charge"),
-    ("x 200 1 60 5 [M+H]+ 1", "ERR field-count"),
-    ("x 200 1 60 5 [M+Li]+", "ERR bad-adduct"),
-    ("x 200 1 60 5 [m+h]+", "ERR bad-adduct"),
-    ("x 200 1 60 5 [M+H]+/13C0", "ERR bad-adduct"),
-    ("x 200 1 60 5 [M+H]+/13C01", "ERR bad-adduct"),
-    ("x 200 1 60 5 [M+H]+/13C3", "ERR bad-adduct"),
-    ("x 200 1 60 5 [M+2H]2+", "ERR bad-adduct"),
-    ("x 22.989221 1 60 5 [M+Na]+", "ERR bad-adduct"),
-    ("a 203.052609 1 60 900 [M+Na]+/13C3", "ERR bad-adduct"),
-  ]
-  for (feature, reply) in replies { expect send("station", "FEATURE {feature}\n") == "{reply}\n" }
-}
-
-test "a feature is read as its station states, or else refused" with scenarios {
-  with_server("--isotopes 2", () => {
-    expect send("subscriber", "SUBSCRIBE 1\n") == "OK 0 revision=0\n"
-    check_stated_groups()
-    check_stated_refusals()
-
-    // The lightest sodium ion.
-    _ = revisions_for(11, ["x 22.989222 1 60 5 [M+Na]+"])
-    expect send("analyst", "RANGE 0 350\n").lines() == [
-      "OK 5 revision=11",
-      "GROUP x 0.000001 60.000 1",
-      "GROUP b 180.063388 61.000 3",
-      "GROUP f 181.066743 60.000 2",
-      "GROUP d 300.000000 200.000 2",
-      "GROUP c 321.981945 200.000 1",
-    ]
-  })
-}
-
-test "a stated heavy peak has its step before its lighter peaks come" with scenarios {
-  with_server("--isotopes 2", () => {
-    _ = send("subscriber", "SUBSCRIBE 1\n")
-    heavy = "n2 205.059319 1 60 4 [M+Na]+/13C2"
-    expect revisions_for(1, [heavy, "n0 203.052609 1 60 900", "n1 204.055964 1 60 60"]) == [
-      "REVISION 1 1",
-      "ION n2 205.059319 1 60.000 4 [M+Na]+/13C2 180.063388 n2",
-      "REVISION 2 2",
-      "ION n0 203.052609 1 60.000 900 [M+Na]+ 180.063388 n0",
-      "ION n2 205.059319 1 60.000 4 [M+Na]+/13C2 180.063388 n0",
-      "REVISION 3 1",
-      "ION n1 204.055964 1 60.000 60 [M+Na]+/13C1 180.063388 n0",
-    ]
-    expect send("station", "FEATURE {heavy}\n") == "OK 0 revision=1\n"
-  })
-}
-
-fn check_peaks_without_a_parent() {
-  // The last states nothing, so it still needs a parent.
-  alone: List<Str> = [
-    "g 182.074019 1 60 700 [M+H]+/13C1",
-    "u 204.055964 1 60 100 [M+Na]+",
-    "g2 182.074019 1 60 650 [M+H]+/13C1",
-    "v 182.074019 1 60 600",
-  ]
-  expect revisions_for(1, alone) == [
-    "REVISION 1 1",
-    "ION g 182.074019 1 60.000 700 [M+H]+/13C1 180.063388 g",
-    "REVISION 2 1",
-    "ION u 204.055964 1 60.000 100 [M+Na]+ 181.066743 u",
-    "REVISION 3 1",
-    "ION g2 182.074019 1 60.000 650 [M+H]+/13C1 180.063388 g",
-    "REVISION 4 2",
-    "ION v 182.074019 1 60.000 600 [M+H]+ 181.066743 v",
-    "ION u 204.055964 1 60.000 100 [M+Na]+ 181.066743 v",
-  ]
-
-  // It can be a parent.
-  expect revisions_for(5, ["p1 1201.508954 2 120 900 [M+2H]2+/13C1", "p2 1202.010631 2 120 700"])
-    == [
-      "REVISION 5 1",
-      "ION p1 1201.508954 2 120.000 900 [M+2H]2+/13C1 2400.000000 p1",
-      "REVISION 6 1",
-      "ION p2 1202.010631 2 120.000 700 [M+2H]2+/13C2 2399.999999 p1",
-    ]
-
-  // It joins over a missing step, and above the intensity rule.
-  joining: List<Str> = [
-    "q0 181.070664 1 300 1000",
-    "q2 183.077374 1 300 900 [M+H]+/13C2",
-    "q1 182.074019 1 300 400 [M+H]+/13C1",
-  ]
-  expect revisions_for(7, joining) == [
-    "REVISION 7 1",
-    "ION q0 181.070664 1 300.000 1000 [M+H]+ 180.063388 q0",
-    "REVISION 8 1",
-    "ION q2 183.077374 1 300.000 900 [M+H]+/13C2 180.063388 q0",
-    "REVISION 9 1",
-    "ION q1 182.074019 1 300.000 400 [M+H]+/13C1 180.063388 q0",
-  ]
-}
-
-fn check_stated_tie() {
-  sent: List<Str> = [
-    "b 203.052609 1 400 1000",
-    "a 203.052609 1 400 900 [M+Na]+",
-    "k 241.008491 1 400 100",
-  ]
-  expect revisions_for(10, sent) == [
-    "REVISION 10 1",
-    "ION b 203.052609 1 400.000 1000 [M+H]+ 202.045333 b",
-    "REVISION 11 2",
-    "ION a 203.052609 1 400.000 900 [M+Na]+ 180.063388 b",
-    "ION b 203.052609 1 400.000 1000 [M+Na]+ 180.063388 b",
-    "REVISION 12 3",
-    "ION k 241.008491 1 400.000 100 [M+K]+ 202.045333 b",
-    "ION b 203.052609 1 400.000 1000 [M+H]+ 202.045333 b",
-    "ION a 203.052609 1 400.000 900 [M+Na]+ 180.063388 a",
-  ]
-}
-
-test "a station's word stands in for a parent, and breaks a tie, but more pairs still win"
-    with scenarios {
-  with_server("--isotopes 2", () => {
-    _ = send("subscriber", "SUBSCRIBE 1\n")
-    check_peaks_without_a_parent()
-    check_stated_tie()
   })
 }

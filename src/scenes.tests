@@ -18,6 +18,20 @@ pub fn receive(connection: Str) -> Text { send(connection, "") }
 
 pub fn is_closed(connection: Str) -> Bool { write_bytes(connection, "", 1s).is_closed() }
 
+// Sends features, which have to make the revisions from `first` on, and returns the lines that a
+// subscriber is sent as they arrive. They have to be the history's too.
+pub fn revisions_for(first: Size, sent: [Str]) -> List<Text> {
+  subscriber = "subscriber-from-{first}"
+  expect send(subscriber, "SUBSCRIBE {first}\n") == "OK 0 revision={first - 1}\n"
+  for at, feature in sent {
+    expect send("station", "FEATURE {feature}\n") == "OK 0 revision={first + at}\n"
+  }
+
+  pushed = receive(subscriber)
+  expect send("analyst", "HISTORY {first}\n").cut('\n').1 == pushed
+  pushed.lines().map(line => copy line)
+}
+
 // The numbers of the revisions in some text.
 pub fn revision_numbers(text: Str) -> List<Int> {
   text.lines().filter_map(line => (try line.strip_prefix("REVISION ")).cut(' ').0.to_int())
