@@ -103,13 +103,20 @@ test "the groups are the model's at the narrowest and widest tolerances" (seed: 
 }
 
 // Arrivals in rising intensity make the most moves, and those in falling intensity the fewest.
-test "a dense crowd ends in the model's groups, in any order of arrival" {
-  crowd = model.crowded_features(each(1, 2, 3), 300)
+// Returns the model's groups, so that a test can check that its crowd has the cases that it's
+// about.
+fn check_in_any_order(crowd: [Feature], limits: Tolerances) -> Map<Text, Assignment> {
+  expected = model.assign(crowd, limits)
   rising = crowd.sorted_by(feature => feature.intensity)
-  expected = model.assign(crowd, tolerances)
-  for arrivals in [crowd, rising, rising.reversed()] {
-    expect grouper_of(arrivals).assignments() == expected
+  for arrivals in [copy crowd, rising, rising.reversed()] {
+    expect grouper_of(arrivals, limits).assignments() == expected
   }
+
+  expected
+}
+
+test "a dense crowd ends in the model's groups, in any order of arrival" {
+  _ = check_in_any_order(model.crowded_features(each(1, 2, 3), 300), tolerances)
 }
 
 // The batch refuses a step above `--isotopes`, so the grouper never gets one.
@@ -191,13 +198,8 @@ test "peaks that fit at several steps are grouped as in the model" (seed: u64) {
 test "a dense crowd of peaks ends in the model's groups, in any order of arrival" {
   limits = Tolerances { ..tolerances, isotopes: each(1, 3, 5) }
   (seed, base) = each((3, 200_000_000), (0, 900_000_000))
-  crowd = model.crowded_peaks(u64(seed), 200, base)
-  rising = crowd.sorted_by(feature => feature.intensity)
-  expected = model.assign(crowd, limits)
+  expected = check_in_any_order(model.crowded_peaks(u64(seed), 200, base), limits)
   expect expected.any((_, own) => own.step == limits.isotopes)
-  for arrivals in [crowd, rising, rising.reversed()] {
-    expect grouper_of(arrivals, limits).assignments() == expected
-  }
 }
 
 // A peak of a molecule of 2,400 Da.
@@ -300,8 +302,7 @@ test "with stated steps, the groups are the model's and every move is reported" 
 test "a dense crowd with stated steps ends in the model's groups, in any order of arrival" {
   (seed, base) = each((u64(3), 200_000_000), (u64(0), 900_000_000), (u64(1), 2_400_000_000))
   crowd = model.with_statements(seed, model.crowded_peaks(seed, 200, base), three_steps)
-  rising = crowd.sorted_by(feature => feature.intensity)
-  expected = model.assign(crowd, three_steps)
+  expected = check_in_any_order(crowd, three_steps)
 
   // Some stated heavy peaks have a parent, and some don't.
   heavy = crowd.filter(feature => (feature.stated?.step else 0) > 0)
@@ -315,9 +316,6 @@ test "a dense crowd with stated steps ends in the model's groups, in any order o
   })
 
   expect 0 < with_parent < heavy.size
-  for arrivals in [crowd, rising, rising.reversed()] {
-    expect grouper_of(arrivals, three_steps).assignments() == expected
-  }
 }
 
 test "sightings of a stated heavy peak share a group, before and after its parent comes" {
