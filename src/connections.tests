@@ -89,6 +89,18 @@ test "a station or a subscriber may be silent for a minute in the middle of a li
   })
 }
 
+test "the minute in the middle of a line counts from its latest byte" with scenarios {
+  with_server(() => {
+    if each(false, true) { _ = send("client", "SUBSCRIBE 1\n") }
+    for letters in ["ST", "AT", "US"] {
+      expect send("client", letters) == ""
+      wait(25s)
+    }
+
+    expect send("client", "\n").starts_with("OK 0 revision=0 groups=0 ")
+  })
+}
+
 test "the revisions that a subscriber is sent don't extend its minute for a line" with scenarios {
   with_server(() => {
     _ = send("subscriber", "SUBSCRIBE 1\nSTA")

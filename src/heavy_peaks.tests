@@ -98,3 +98,55 @@ test "heavy peaks aren't looked for unless --isotopes is above 0" with scenarios
     expect not send("analyst", "STATUS\n").contains("isotopes")
   })
 }
+
+test "a heavy peak and its parent may be at opposite edges of their group" with scenarios {
+  with_server("--isotopes 1", () => {
+    _ = revisions_for(1, [
+      "a 201.007276 1 60 1000",
+      "n0 222.988221 1 55 500",
+      "n1 223.993576 1 65 50",
+    ])
+    expect send("analyst", "GROUP n1\n").lines() == [
+      "OK 3 revision=3",
+      "ION a 201.007276 1 60.000 1000 [M+H]+ 200.000000 a",
+      "ION n0 222.988221 1 55.000 500 [M+Na]+ 199.999000 a",
+      "ION n1 223.993576 1 65.000 50 [M+Na]+/13C1 200.001000 a",
+    ]
+  })
+}
+
+// ## Limits that README.md gives
+
+// The molecule weighs 2,400 Da.
+test "a weak adduct whose lightest peak was missed makes a molecule 1 Da too heavy" with scenarios {
+  with_server("--isotopes 5", () => {
+    _ = revisions_for(1, [
+      "h0 2401.007276 1 60 770",
+      "h1 2402.010631 1 60 1000",
+      "h2 2403.013986 1 60 650",
+      "h3 2404.017341 1 60 280",
+      "n1 2423.992576 1 60 100",
+      "n2 2424.995931 1 60 65",
+    ])
+    expect send("analyst", "RANGE 0 5000\n").lines()
+      == ["OK 2 revision=6", "GROUP h0 2400.000000 60.000 1", "GROUP h1 2401.003355 60.000 5"]
+  })
+}
+
+// The molecule weighs 4,000 Da.
+test "an apex beyond --isotopes takes peaks from its own molecule" with scenarios {
+  with_server("--isotopes 1", () => {
+    _ = revisions_for(1, [
+      "h0 4001.007276 1 60 430",
+      "h1 4002.010631 1 60 930",
+      "h2 4003.013986 1 60 1000",
+      "h3 4004.017341 1 60 720",
+    ])
+    expect send("analyst", "RANGE 0 5000\n").lines() == [
+      "OK 3 revision=4",
+      "GROUP h0 4000.000000 60.000 1",
+      "GROUP h2 4001.003355 60.000 2",
+      "GROUP h3 4003.010065 60.000 1",
+    ]
+  })
+}

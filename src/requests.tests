@@ -21,6 +21,21 @@ test "features from two stations are grouped, and an analyst can query the group
   })
 }
 
+test "a number may have a sign, and an m/z, a mass or a time an exponent" with scenarios {
+  with_server(() => {
+    expect send("station", "FEATURE e +1.81070664e2 +1 6e1 +900\n") == "OK 0 revision=1\n"
+    expect send("analyst", "GROUP e\nRANGE 1.8e2 +181\n").lines() == [
+      "OK 1 revision=1",
+      "ION e 181.070664 1 60.000 900 [M+H]+ 180.063388 e",
+      "OK 1 revision=1",
+      "GROUP e 180.063388 60.000 1",
+    ]
+    for intensity in ["9e2", "900.0"] {
+      expect send("station", "FEATURE x 200 1 60 {intensity}\n") == "ERR bad-intensity\n"
+    }
+  })
+}
+
 test "a refusal changes nothing, and the station can carry on" with scenarios {
   with_server(() => {
     lines = "{sodiated}FEATURE na 200 1 60 900\nFEATURE x 200 5 60 900\nGROUP x\n{protonated}"
@@ -153,5 +168,22 @@ test "a long reply is of the revision that it names, however slowly it's read" w
     _ = send("station", "FEATURE last 181.070664 1 {1499 * gap} 900\n")
     expect start.size < expected.size / 2 and start + receive("slow") == expected
     expect send("prompt", query).lines()[1..] != expected.lines()[1..]
+  })
+}
+
+test "a group that changes between two pages may be in neither" with scenarios {
+  with_server(() => {
+    lines = List.filled_by(1000, at => "FEATURE f{at} 191 1 {6 * at} 5\n")
+    expect send("station", "{lines.join("")}{sodiated}")
+      == List.filled_by(1001, at => "OK 0 revision={at + 1}\n").join("")
+
+    groups = List.filled_by(1000, at => "GROUP f{at} 189.992724 {6 * at}.000 1\n")
+    expect send("analyst", "RANGE 0 300\n")
+      == "OK 1000 revision=1001 next=202.045333\n{groups.join("")}"
+
+    expect send("station", "FEATURE h 181.070664 1 60 100\n") == "OK 0 revision=1002\n"
+    expect send("analyst", "RANGE 202.045333 300\n") == "OK 0 revision=1002\n"
+    expect send("analyst", "RANGE 180 181\n")
+      == "OK 1 revision=1002\nGROUP na 180.063388 60.000 2\n"
   })
 }
