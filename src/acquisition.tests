@@ -32,8 +32,9 @@ fn WatchedBatch.has_one_group_each(self) -> Bool {
   var listed = List<Text>()
   {
     page = @batch.groups_between(0, 1 << 50, 1000, 1000)
-    for group in @batch.describe_groups(page.items) {
-      members = @batch.describe_members(@batch.group_of(group.apex, 1000))
+    lines = @batch.describe_groups(page.items) else return false
+    for group in lines {
+      members = @batch.describe_members(@batch.group_of(group.apex, 1000)) else return false
       for member in members { listed.push(member.feature.name) }
     }
   } catch _ {

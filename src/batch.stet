@@ -253,16 +253,16 @@ pub fn Batch.group_of(self, name: Str, max_ions: Size) -> List<Change> fails Ref
 }
 
 // Features never change, so this shows the members as they were when they were listed.
-pub fn Batch.describe_members(self, members: [Change]) -> List<Ion> fails Refusal {
+pub fn Batch.describe_members(self, members: [Change]) -> List<Ion>? {
   spec count = @grouper.groups.features.size
-  claim succeeds
+  claim (result is not none)
     == every member in members { member.id < count and member.placement().apex < count }
-  claim if succeeds { @shows_all(result, members) }
+  claim if result is some(ions) { @shows_all(ions, members) }
 
   if members.any(
     member => max(member.id, member.placement().apex) >= @grouper.groups.features.size
   ) {
-    fail Refusal.unknown_feature
+    return none
   }
 
   @ions(members)
@@ -358,14 +358,15 @@ pub fn Batch.groups_between(
 }
 
 // Gives each group its apex's name and time, which never change.
-pub fn Batch.describe_groups(self, entries: [Entry]) -> List<Summary> fails Refusal {
-  claim succeeds == every entry in entries { entry.apex < @grouper.groups.features.size }
-  claim if succeeds {
-    result.size == entries.size and every at, entry in entries { @summarizes(result[at], entry) }
+pub fn Batch.describe_groups(self, entries: [Entry]) -> List<Summary>? {
+  claim (result is not none)
+    == every entry in entries { entry.apex < @grouper.groups.features.size }
+  claim if result is some(lines) {
+    lines.size == entries.size and every at, entry in entries { @summarizes(lines[at], entry) }
   }
 
   all = @grouper.groups.features
-  if entries.any(entry => entry.apex >= all.size) { fail Refusal.unknown_feature }
+  if entries.any(entry => entry.apex >= all.size) { return none }
   entries.map(entry => Summary {
     apex: all[entry.apex].name,
     mass: entry.mass,
@@ -428,15 +429,15 @@ pub fn Batch.updates(self, first: RevisionNumber, last: Size, max_ions: Size) ->
 }
 
 // Returns up to `max_ions` of a revision's ions, from the one at `start`.
-pub fn Batch.ions_of(self, number: RevisionNumber, start: Size, max_ions: Size) -> List<Ion> {
-  claim succeeds
+pub fn Batch.ions_of(self, number: RevisionNumber, start: Size, max_ions: Size) -> List<Ion>? {
+  claim (result is not none)
     == (number <= @history.latest() and start < @history.revisions[number - 1].changes.size)
-  claim if succeeds {
-    @shows_all(result, @history.revisions[number - 1].changes[start..].first_items(max_ions))
+  claim if result is some(ions) {
+    @shows_all(ions, @history.revisions[number - 1].changes[start..].first_items(max_ions))
   }
 
-  revision = @history.revisions.get(number - 1) else fail Refusal.future_revision
-  if start >= revision.changes.size { fail Refusal.bad_range }
+  revision = try @history.revisions.get(number - 1)
+  if start >= revision.changes.size { return none }
   @ions(revision.changes[start..].first_items(max_ions))
 }
 

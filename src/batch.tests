@@ -10,7 +10,9 @@ fn batch_of(arrivals: [Feature]) -> Batch {
   batch
 }
 
-fn Batch.ions_with(self, name: Str) -> List<Ion> { @describe_members(@group_of(name, 1000)) }
+fn Batch.ions_with(self, name: Str) -> List<Ion> {
+  @describe_members(@group_of(name, 1000)) else panic("not listed")
+}
 
 fn Ion.assignment(self) -> Assignment {
   Assignment { adduct: @reading.adduct, step: @reading.step, mass: @reading.mass, apex: @apex }
@@ -141,7 +143,7 @@ test "the pages of a mass range have each of the model's groups once" (seed: u64
   var listed = List<Summary>(), next: Int? = 0
   while next is some(low) {
     page = batch.groups_between(low, masses.max_mass, 2, 1000)
-    listed.extend(batch.describe_groups(page.items))
+    listed.extend(batch.describe_groups(page.items) else panic("not listed"))
     next = page.next
   }
 
@@ -162,8 +164,9 @@ test "groups of equal mass stay on one page, in the order that their apexes arri
     Feature { ..protonated, name: "b", time: 600_000, intensity: 1 },
   ])
   page = batch.groups_between(0, masses.max_mass, 1, 3)
-  expect batch.describe_groups(page.items).map(group => "{group.apex} {group.time}")
-    == ["c 900000", "a 300000", "b 600000"]
+  expect (batch.describe_groups(page.items) else panic("not listed")).map(
+    group => "{group.apex} {group.time}"
+  ) == ["c 900000", "a 300000", "b 600000"]
   expect page.next == 180_063_389
   expect batch.groups_between(0, masses.max_mass, 1, 2) fails :too_large
 }
@@ -174,6 +177,7 @@ test "what was listed is described as it was, however it has been regrouped sinc
   members = batch.group_of(arrivals[0].name, 1000)
   entries = batch.groups_between(0, masses.max_mass, 1000, 1000).items
   before = (batch.describe_members(members), batch.describe_groups(entries))
+  expect before is (some(_), some(_))
   for feature in arrivals[20..] { _ = batch.accept(feature, :open) }
   expect (batch.describe_members(members), batch.describe_groups(entries)) == before
 }

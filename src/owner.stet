@@ -5,33 +5,26 @@ import sorted
 import tasks
 import server/listener
 import server/mailbox
-import ./batch { Batch, Entry, Intake, Ion, Page, Span, Status, Summary, Update }
+import ./batch { Batch, Entry, Intake, Page, Span, Status }
 import ./features { Feature, Name, Tolerances }
 import ./history { Change, RevisionNumber }
+import ./pieces { Fetch, Piece }
 import ./refusal { Refusal }
 import ./room
 
 // A long answer comes in pages of about this many lines, so that it doesn't hold up the stations.
 const page_size = 1000
 
-// A connection fetches a page's ions this many at a time, so that it holds little while it waits
-// for its client to read.
-pub const piece_size = 64
-
-// The requests after `status` fetch the pieces of a reply.
+// What a client asks of the batch.
 pub type Request =
   | add(Feature)
   | group(Name)
   | range(low: Size, high: Size)
   | history(first: RevisionNumber, last: Size)
   | status
-  | updates(first: RevisionNumber, last: Size)
-  | more_ions(RevisionNumber, start: Size)
-  | members(List<Change>)
-  | groups(List<Entry>)
 
-// Each answer that begins a reply says which revision it's about. A list that may be long is
-// frozen, so it's not copied, and counts with the batch's memory and not against its connection's.
+// An answer has a reply's first line, and lists what to fetch for the rest. A list that may be long
+// is frozen, so it's not copied, and counts with the batch's memory and not its connection's.
 pub type Answer =
   | added(revision: Size)
   | group(revision: Size, Frozen<List<Change>>)
@@ -39,23 +32,36 @@ pub type Answer =
   | history(revision: Size, Span)
   | status(revision: Size, Status)
   | refused(Refusal)
-  | updates(List<Update>)
-  | ions(List<Ion>)
-  | groups(List<Summary>)
 
-// True if an answer has at most a piece of ions or groups in full, and lists at most `max_items`.
+// True if an answer lists at most `max_items` members or groups.
 spec fn Answer.fits(self, max_items: Int) -> Bool {
   match self {
     :added(_) | :history(_, _) | :status(_, _) | :refused(_) => true
     :group(_, members) => members.size <= max_items
     :range(_, page) => page.items.size <= max_items
-    :updates(updates) => updates.sum(update => update.ions.size) <= piece_size
-    :ions(ions) => ions.size <= piece_size
-    :groups(summaries) => summaries.size <= piece_size
   }
 }
 
-pub shared port Owner = mailbox.Mailbox<Request, Answer>
+// Requests and fetches wait in one line. `ask` and `fetch` pair each with its own kind of response.
+pub type Call = request(Request) | fetch(Fetch)
+pub type Response = answer(Answer) | piece(Piece?)
+pub shared port Owner = mailbox.Mailbox<Call, Response>
+
+pub fn ask(take request: Request) -> Answer {
+  :answer(reply) = call(:request(request)) else panic("a request gets an answer")
+  reply
+}
+
+pub fn fetch(take wanted: Fetch) -> Piece {
+  :piece(some(piece)) = call(:fetch(wanted)) else panic("the owner has whatever it has listed")
+  piece
+}
+
+// This only fails as the connection or the server is stopped. A feature may have been added by
+// then, so the client gets no reply, and not a refusal.
+fn call(take message: Call) -> Response fails listener.EndReason {
+  mailbox.call(Owner, message) catch _ { fail listener.EndReason.aborted }
+}
 
 // The number of the latest revision, which subscribers can watch without troubling the owner.
 pub shared port Latest = Announcement { number, announce }
@@ -73,14 +79,17 @@ pub fn Announcement.announce(edit self, revision: Size) {
 // Runs until it's canceled. `watch` lets a test see the batch after each request.
 pub fn run(tolerances: Tolerances, watch: nonblocking fn(Batch)) {
   var current = Batch(codec.hex(Random.bytes(8)), tolerances)
-  mailbox.serve(Owner, request => {
-    // Nothing may wait between here and the announcement. A subscriber that sees the server
-    // stopping takes the announced revision for the batch's last.
-    intake = intake_now(edit current)
-    reply = answer(edit current, request, intake, max(page_size, room.items_that_fit()))
-    watch(current)
-    Latest.announce(current.history.latest())
-    reply
+  mailbox.serve(Owner, message => match message {
+    :request(request) => {
+      // Nothing may wait between here and the announcement. A subscriber that sees the server
+      // stopping takes the announced revision for the batch's last.
+      intake = intake_now(edit current)
+      reply = answer(edit current, request, intake, max(page_size, room.items_that_fit()))
+      watch(current)
+      Latest.announce(current.history.latest())
+      Response.answer(reply)
+    }
+    :fetch(wanted) => Response.piece(pieces.make(current, wanted))
   })
 }
 
@@ -149,24 +158,6 @@ fn answer(edit current: Batch, request: Request, intake: Intake, max_items: Size
       result == :refused(:future_revision)
     }
     :status => result == :status(now, current.status())
-    :updates(first, last) => result == :updates(current.updates(first, last, piece_size))
-    :more_ions(number, start) => if current.ions_of(number, start, piece_size) returns ions {
-      result == :ions(ions)
-    } else {
-      result is :refused(_)
-    }
-    :members(listed) => if current.describe_members(listed.first_items(piece_size)) returns ions {
-      result == :ions(ions)
-    } else {
-      result is :refused(_)
-    }
-    :groups(listed) => if current.describe_groups(
-      listed.first_items(piece_size)
-    ) returns summaries {
-      result == :groups(summaries)
-    } else {
-      result is :refused(_)
-    }
   }
 
   latest = current.history.latest()
@@ -177,10 +168,6 @@ fn answer(edit current: Batch, request: Request, intake: Intake, max_items: Size
       Answer.range(latest, Frozen.of(current.groups_between(low, high, page_size, max_items)))
     :history(first, last) => Answer.history(latest, current.span(first, last, page_size))
     :status => Answer.status(latest, current.status())
-    :updates(first, last) => Answer.updates(current.updates(first, last, piece_size))
-    :more_ions(number, start) => Answer.ions(current.ions_of(number, start, piece_size))
-    :members(listed) => Answer.ions(current.describe_members(listed.first_items(piece_size)))
-    :groups(listed) => Answer.groups(current.describe_groups(listed.first_items(piece_size)))
   } catch reason {
     :refused(reason)
   }

@@ -5,6 +5,7 @@ import ./features { Feature, Intensity, Millis, Name, Reading, Statement, Tolera
 import ./history { RevisionNumber }
 import ./masses { Mz, Step }
 import ./owner { Answer, Request }
+import ./pieces { Piece }
 import ./refusal { Refusal }
 
 type Daltons = Decimal(6)
@@ -113,19 +114,17 @@ pub fn first_line(answer: Answer) -> Text {
       "OK 0 revision={revision} groups={status.group_count} {limits} batch={status.id}{heavy}\n"
     }
     :refused(reason) => error_line(reason)
-    :updates(_) | :ions(_) | :groups(_) => ""  // They were counted in the reply that they continue.
   }
 }
 
 // Passes `write` each line of a piece.
-pub fn each_line<E>(answer: Answer, write: fn(Str) fails E) {
-  match answer {
-    :added(_) | :group(_, _) | :range(_, _) | :history(_, _) | :status(_, _) | :refused(_) => {}
+pub fn each_line<E>(piece: Piece, write: fn(Str) fails E) {
+  match piece {
     :ions(ions) => for ion in ions { write(ion_line(ion)) }
-    :groups(summaries) => for summary in summaries { write(summary_line(summary)) }
-    :updates(updates) => for update in updates {
-      write("REVISION {update.number} {update.ion_count}\n")
-      for ion in update.ions { write(ion_line(ion)) }
+    :range_lines(summaries) => for summary in summaries { write(summary_line(summary)) }
+    :revisions(revisions) => for revision in revisions {
+      write("REVISION {revision.number} {revision.ion_count}\n")
+      for ion in revision.ions { write(ion_line(ion)) }
     }
   }
 }

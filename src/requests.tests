@@ -1,7 +1,7 @@
 // What each request gets from the server. subscribers.tests has SUBSCRIBE.
 import tasks
 import server/scenarios { write_bytes }
-import ./owner
+import ./pieces { piece_size }
 import ./scenes { ammoniated, protonated, receive, send, sodiated, with_server }
 
 // ## FEATURE
@@ -138,7 +138,7 @@ test "ADDUCTS lists the table, in the order that settles ties" with scenarios {
 // The features pair off from the strong end, so one more there gives each of them another partner.
 test "a revision that's longer than a page is sent whole, in its place" with scenarios {
   with_server(() => {
-    size = each(1000, 1001, 16 * owner.piece_size, 16 * owner.piece_size + 1, 2001)
+    size = each(1000, 1001, 16 * piece_size, 16 * piece_size + 1, 2001)
     chain = List.filled_by(size - 1, at => "FEATURE f{at + 1} 200 1 {4 + 4 * at} {size - 1 - at}\n")
     _ = send("station", "{chain.join("")}FEATURE f0 200 1 0 {size}\nFEATURE x 300 1 0 0\n")
 

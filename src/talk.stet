@@ -1,19 +1,15 @@
 // Handles one connection: it reads each line, parses it, and sends the reply.
 import net
 import server/listener
-import server/mailbox
 import ./history { RevisionNumber }
 import ./lines { Line }
-import ./owner { Answer, Latest, Owner, Request, revision_added }
+import ./owner { Latest, revision_added }
 import ./protocol
+import ./replies
 import ./room
-
-// A long reply is formatted this many bytes at a time.
-const write_size = 4 << 10
 
 // While more requests are waiting, the listener would hold back up to 64 KB of replies. So it's
 // only left to gather a few short ones.
-const short_size = 512
 const requests_per_flush = 16
 
 pub const options: listener.Options = listener.Options {
@@ -43,7 +39,7 @@ fn prepare_to_close(edit connection: listener.Connection, unsent: RevisionNumber
   first = unsent else return
   connection.flush()  // This comes first, since a shutdown may begin while it waits.
   if listener.is_stopping() {
-    _ = send_revisions(edit connection, first)
+    _ = catch_up(edit connection, first)
     connection.mark_idle()
     connection.flush()
   }
@@ -69,7 +65,7 @@ fn answer_requests(edit connection: listener.Connection, edit unsent: RevisionNu
     match command {
       :adducts => connection.send(protocol.adduct_table())
       :subscribe(first) => subscribe(edit connection, edit unsent, first)
-      :ask(request) => send_reply(edit connection, ask(request))
+      :ask(request) => replies.send(edit connection, owner.ask(request))
     }
   }
 }
@@ -79,7 +75,7 @@ fn next_line(edit connection: listener.Connection, edit unsent: RevisionNumber?)
   connection.mark_idle()
   var line = Line()
   while unsent is some(first) {
-    next = send_revisions(edit connection, first)
+    next = catch_up(edit connection, first)
     unsent = next
     if not line.has_begun() { connection.mark_idle() }
     whole = line.read_or(
@@ -88,7 +84,7 @@ fn next_line(edit connection: listener.Connection, edit unsent: RevisionNumber?)
       () => Latest.number() >= next,
     ) catch reason {
       // A normal close tells a subscriber that it has every revision so far.
-      if reason is :closed | :draining { unsent = send_revisions(edit connection, next) }
+      if reason is :closed | :draining { unsent = catch_up(edit connection, next) }
       connection.mark_idle()
       fail reason
     }
@@ -108,8 +104,8 @@ fn subscribe(
   if unsent is not none { return connection.send(protocol.error_line(:subscribed)) }
 
   // Asking for no revisions just checks that the history can be read from there.
-  answer = ask(:history(first, first - 1))
-  send_reply(edit connection, answer)
+  answer = owner.ask(:history(first, first - 1))
+  replies.send(edit connection, answer)
   if answer is :refused(_) { return }
   unsent = first
 
@@ -118,79 +114,10 @@ fn subscribe(
   connection.idle_timeout = forever  // It may only listen. TCP keepalive drops a dead one.
 }
 
-// Sends the revisions from `first` to the one that's the latest now, and returns the next number.
-fn send_revisions(edit connection: listener.Connection, first: RevisionNumber) -> RevisionNumber {
-  last = Latest.number()
-  var next = first
-  while next <= last { next = send_some_revisions(edit connection, next, last) }
-  next
-}
-
-fn send_reply(edit connection: listener.Connection, answer: Answer) {
-  connection.send(protocol.first_line(answer))
-  match answer {
-    :group(_, members) => for piece in members.chunks(owner.piece_size) {
-      send_lines(edit connection, ask(:members(piece)))
-    }
-    :range(_, page) => for piece in page.items.chunks(owner.piece_size) {
-      send_lines(edit connection, ask(:groups(piece)))
-    }
-    :history(_, span) => {
-      last = span.first + span.count - 1
-      var next = span.first
-      while next <= last { next = send_some_revisions(edit connection, next, last) }
-    }
-    else => {}
-  }
-}
-
-// Sends whole revisions from `first`, about a piece's worth, and returns the next number.
-fn send_some_revisions(
-  edit connection: listener.Connection,
-  first: RevisionNumber,
-  last: Size,
-) -> RevisionNumber {
-  answer = ask(:updates(first, last))
-  :updates(updates) = answer else panic("an announced revision can be read")
-  send_lines(edit connection, answer)
-
-  // One revision can be as large as the batch, so the rest of a long one is fetched as it's sent.
-  if updates is [update] {
-    var sent = update.ions.size
-    while sent < update.ion_count {
-      more = ask(:more_ions(update.number, sent))
-      :ions(ions) = more else panic("a revision never changes")
-      send_lines(edit connection, more)
-      sent += ions.size
-    }
-  }
-
-  first + updates.size
-}
-
-fn send_lines(edit connection: listener.Connection, piece: Answer) {
-  if piece is :refused(_) { panic("the owner has whatever it has listed") }
-  var text = ""
-  protocol.each_line(piece, line => {
-    text.add(line)
-    if text.size >= write_size {
-      write(edit connection, text)
-      text.clear()
-    }
-  })
-
-  write(edit connection, text)
-}
-
-fn write(edit connection: listener.Connection, text: Str) {
-  connection.send(text)
-  if text.size > short_size { connection.flush() }
-}
-
-// The call only fails as this connection or the server is stopped. A feature may have been added by
-// then, so the client gets no reply, and not a refusal.
-fn ask(request: Request) -> Answer fails listener.EndReason {
-  mailbox.call(Owner, request) catch _ { fail listener.EndReason.aborted }
+// Sends a subscriber the revisions from `first` to the one that's the latest now, and returns the
+// next number.
+fn catch_up(edit connection: listener.Connection, first: RevisionNumber) -> RevisionNumber {
+  replies.send_revisions(edit connection, first, Latest.number())
 }
 
 // The listener calls this whenever a connection ends, unless handle_connection returned normally.
