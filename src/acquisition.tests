@@ -6,7 +6,7 @@ import sim
 import test_peers { Client, Step, with_peers }
 import ./adducts { Adduct }
 import ./batch { Batch }
-import ./features { Feature, Tolerances }
+import ./features { Feature, Settings }
 import ./main
 import ./model
 
@@ -15,13 +15,13 @@ type Seconds = Decimal(3)
 
 const port = 7000
 const first_dial_ms = 2000  // well after the server listens, even if the simulator starts it late
-const tolerances = Tolerances { ppm: 5, window: 5000 }
+const defaults = Settings { ppm: 5, window: 5000 }
 
 // ## The server
 
 // A copy of the owner's batch as of its last request, where `always` can see it.
 shared port Watched = WatchedBatch { replace, latest, has_one_group_each }
-data WatchedBatch { batch: Batch = Batch("test", tolerances) }
+data WatchedBatch { batch: Batch = Batch("test", defaults) }
 
 fn WatchedBatch.replace(edit self, batch: Batch) { @batch = batch }
 
@@ -45,8 +45,8 @@ fn WatchedBatch.has_one_group_each(self) -> Bool {
   listed.sorted() == arrived.sorted() and Set.of(listed).size == @latest()
 }
 
-fn run_server(limits: Tolerances) -> Bool {
-  main.serve("127.0.0.1", port, limits, _ => {}, batch => Watched.replace(batch))
+fn run_server(settings: Settings) -> Bool {
+  main.serve("127.0.0.1", port, settings, _ => {}, batch => Watched.replace(batch))
 }
 
 // ## The clients
@@ -101,7 +101,7 @@ fn slow_subscriber() -> Client {
 
 // Applies each revision that a subscriber received, and compares the result with the model's groups
 // for the features that had arrived by then. Returns their names, in the order of arrival.
-fn check_revisions(lines: [Str], detected: [Feature], limits: Tolerances) -> List<Text> {
+fn check_revisions(lines: [Str], detected: [Feature], settings: Settings) -> List<Text> {
   var arrived = List<Feature>(), replica = Map<Text, Text>(), at = 0
   while at < lines.size {
     ["REVISION", number, count] = lines[at].words().list() else panic("not a revision")
@@ -115,7 +115,7 @@ fn check_revisions(lines: [Str], detected: [Feature], limits: Tolerances) -> Lis
     name = ions[0].words().list()[1]
     arrived.push(detected.first_where(feature => feature.name == name) else panic("never sent"))
 
-    expected = model.assign(arrived, limits).map((each_name, own) => {
+    expected = model.assign(arrived, settings).map((each_name, own) => {
       (copy each_name, "{adduct_word(own.adduct, own.step)} {Daltons.units(own.mass)} {own.apex}")
     })
 
@@ -126,7 +126,7 @@ fn check_revisions(lines: [Str], detected: [Feature], limits: Tolerances) -> Lis
   arrived.map(feature => Text(feature.name))
 }
 
-fn check_acquisition(seed: u64, detected: [Feature], limits: Tolerances, replay: Str = "") {
+fn check_acquisition(seed: u64, detected: [Feature], settings: Settings, replay: Str = "") {
   var heard = Map<Text, Text>()
   outcome = always(
     () => Watched.has_one_group_each(),
@@ -143,7 +143,7 @@ fn check_acquisition(seed: u64, detected: [Feature], limits: Tolerances, replay:
           received.clear()
           []
         },
-        () => run_server(limits),
+        () => run_server(settings),
       ),
     ),
   )
@@ -152,7 +152,7 @@ fn check_acquisition(seed: u64, detected: [Feature], limits: Tolerances, replay:
 
   pushed = heard["subscriber"].lines()
   expect pushed[0].starts_with("OK 0 revision=")
-  arrived = check_revisions(pushed[1..], detected, limits)
+  arrived = check_revisions(pushed[1..], detected, settings)
   expect arrived.size == detected.size
 
   // Each station was told the revision in which each of its features arrived.
@@ -167,23 +167,23 @@ fn check_acquisition(seed: u64, detected: [Feature], limits: Tolerances, replay:
 with fake_net, Watched = WatchedBatch {}
 
 test "each feature is in exactly one group throughout an acquisition" (seed: u64) {
-  check_acquisition(seed, model.crowded_features(seed, 15), tolerances)
+  check_acquisition(seed, model.crowded_features(seed, 15), defaults)
 }
 
 test "stations race to send heavy peaks and their parents" (seed: u64) {
   peaks = model.crowded_peaks(seed, 18, 2_400_000_000)
-  check_acquisition(seed, peaks, Tolerances { ..tolerances, isotopes: 3 })
+  check_acquisition(seed, peaks, Settings { ..defaults, isotopes: 3 })
 }
 
 test "stations race to send peaks, some of which state their adducts" (seed: u64) {
-  limits = Tolerances { ..tolerances, isotopes: 3 }
+  settings = Settings { ..defaults, isotopes: 3 }
   peaks = model.crowded_peaks(seed, 15, 2_400_000_000)
-  check_acquisition(seed, model.with_statements(seed, peaks, limits), limits)
+  check_acquisition(seed, model.with_statements(seed, peaks, settings), settings)
 }
 
 // In this order of tasks, the server only listens after 114 ms.
 test "an acquisition whose server is slow to start" {
-  check_acquisition(0, model.crowded_features(0, 15), tolerances, "order(125763139)")
+  check_acquisition(0, model.crowded_features(0, 15), defaults, "order(125763139)")
 }
 
 // ## A subscriber that leaves
@@ -233,7 +233,7 @@ fn check_leaving(reads_at_ms: Size, leaves_at_ms: Size, last_words: Str) {
       received.clear()
       []
     },
-    () => main.serve("127.0.0.1", port, tolerances, _ => {}, _ => {}),
+    () => main.serve("127.0.0.1", port, defaults, _ => {}, _ => {}),
   )
 
   ions = heard.lines().filter_map(line => copy (try line.strip_prefix("ION ")).cut(' ').0)

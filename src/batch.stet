@@ -1,6 +1,6 @@
 // One sample batch: its features, their groups and every revision so far. Nothing here waits.
 import sorted { SortedMap }
-import ./features { Feature, Millis, Name, Reading, Tolerances }
+import ./features { Feature, Millis, Name, Reading, Settings }
 import ./grouper { Grouper }
 import ./groups { FeatureId, Placement }
 import ./history { Change, History, Revision, RevisionNumber }
@@ -25,7 +25,7 @@ pub type Batch {
   // **Statements.** No feature states a step above `--isotopes`, so a repeat is never refused for
   // it.
   claim every feature in @grouper.groups.features {
-    not feature.states_step_above(@grouper.groups.tolerances.isotopes)
+    not feature.states_step_above(@grouper.groups.settings.isotopes)
   }
 
   // **Masses.** The index has each group under the mass that it has now, and nothing else.
@@ -39,11 +39,7 @@ pub type Batch {
 
   // **At every revision.** Wherever a client stops replaying, its groups keep the rules.
   claim every count in 0..=@history.revisions.size {
-    keeps_the_rules(
-      @history.revisions[..count],
-      @grouper.groups.features,
-      @grouper.groups.tolerances,
-    )
+    keeps_the_rules(@history.revisions[..count], @grouper.groups.features, @grouper.groups.settings)
   }
 
   // **Just what changed.** A revision has the new feature, and then only those that it moved.
@@ -55,7 +51,7 @@ pub type Batch {
   claim every method {
     (old @history.revisions).is_prefix_of(@history.revisions)
       and (old @grouper.groups.features).is_prefix_of(@grouper.groups.features)
-      and @grouper.groups.tolerances == old @grouper.groups.tolerances
+      and @grouper.groups.settings == old @grouper.groups.settings
       and @id == old @id
   }
 
@@ -74,18 +70,18 @@ spec fn is_exact(changes: [Change], earlier: [Revision]) -> Bool {
 
 // True if the revisions place each feature that had arrived by then, and no other, in a group that
 // it fits, as any adduct that it states, and with any parent that it needs.
-spec fn keeps_the_rules(revisions: [Revision], all: [Feature], tolerances: Tolerances) -> Bool {
+spec fn keeps_the_rules(revisions: [Revision], all: [Feature], settings: Settings) -> Bool {
   every id: FeatureId {
     if history.replayed(revisions, id) is some(own) {
       id < revisions.size <= all.size
         and own.apex < revisions.size
         and own.reading.is_true_of(all[id])
         and own.reading.is_as_stated(all[id])
-        and own.reading.step <= tolerances.isotopes
-        and groups.is_near(all[id], all[own.apex], tolerances)
+        and own.reading.step <= settings.isotopes
+        and groups.is_near(all[id], all[own.apex], settings)
         and history.replayed(revisions, own.apex) is some(leader)
         and leader.apex == own.apex
-        and masses.are_within(own.reading.mass, leader.reading.mass, tolerances.ppm)
+        and masses.are_within(own.reading.mass, leader.reading.mass, settings.ppm)
         and (not own.reading.needs_parent(all[id]) or any other in 0..revisions.size {
           history.replayed(revisions, other) is some(parent)
             and parent.apex == own.apex
@@ -123,22 +119,22 @@ pub data Page<T> { items: List<T>, next: Int? }
 // A page of the history: `count` revisions from `first`, which have `ion_count` ions between them.
 pub data Span { first: RevisionNumber, count: Size, ion_count: Size, next: Int? }
 
-pub data Status { id: Text, group_count: Size, tolerances: Tolerances }
+pub data Status { id: Text, group_count: Size, settings: Settings }
 
 // Whether a new feature can be taken now, or else why not.
 pub type Intake = open | full | stopping
 
-pub fn Batch.new(id: Str, tolerances: Tolerances) -> Batch {
-  claim result.history.latest() == 0 and result.grouper.groups.tolerances == tolerances
+pub fn Batch.new(id: Str, settings: Settings) -> Batch {
+  claim result.history.latest() == 0 and result.grouper.groups.settings == settings
 
-  Batch { id, grouper: Grouper(tolerances) }
+  Batch { id, grouper: Grouper(settings) }
 }
 
 pub fn Batch.status(self) -> Status {
   claim result.group_count == mass_index.apexes_of(@grouper.groups.placements).size
 
   proof mass_index.has_an_entry_for_each_group(@by_mass, @grouper.groups.placements)
-  Status { id: @id, group_count: @by_mass.size, tolerances: @grouper.groups.tolerances }
+  Status { id: @id, group_count: @by_mass.size, settings: @grouper.groups.settings }
 }
 
 // Grows the lists if the next feature wouldn't fit. They'd double if they were left to themselves,
@@ -165,7 +161,7 @@ pub fn Batch.accept(edit self, feature: Feature, intake: Intake) -> Size fails R
 
   // **A step above `--isotopes` is refused,** before anything else is looked at.
   spec is_too_heavy =
-    feature.stated is some(statement) and statement.step > old @grouper.groups.tolerances.isotopes
+    feature.stated is some(statement) and statement.step > old @grouper.groups.settings.isotopes
   claim (fails :bad_adduct) == is_too_heavy
 
   // **Nothing is lost.** Any other new name is accepted if intake is open, and makes exactly one
@@ -200,7 +196,7 @@ pub fn Batch.accept(edit self, feature: Feature, intake: Intake) -> Size fails R
     }
   }
 
-  if feature.states_step_above(@grouper.groups.tolerances.isotopes) { fail Refusal.bad_adduct }
+  if feature.states_step_above(@grouper.groups.settings.isotopes) { fail Refusal.bad_adduct }
   if @ids.get(feature.name) is some(known) {
     if @grouper.groups.features[known] != feature { fail Refusal.name_taken }
     return known + 1  // Each feature makes one revision.
@@ -224,7 +220,7 @@ pub fn Batch.accept(edit self, feature: Feature, intake: Intake) -> Size fails R
     history.replayed(@history.revisions, other) == placements.get(other)
   }
 
-  prove keeps_the_rules(@history.revisions, @grouper.groups.features, @grouper.groups.tolerances)
+  prove keeps_the_rules(@history.revisions, @grouper.groups.features, @grouper.groups.settings)
   @history.latest()
 }
 

@@ -1,11 +1,11 @@
 import ./model { Assignment }
 
-const tolerances = Tolerances { ppm: 5, window: 5000 }
+const settings = Settings { ppm: 5, window: 5000 }
 const sodiated = Feature { name: "na", mz: 203_052_609, charge: 1, time: 60_000, intensity: 900 }
 const protonated = Feature { name: "h", mz: 181_070_664, charge: 1, time: 61_000, intensity: 100 }
 
 fn batch_of(arrivals: [Feature]) -> Batch {
-  var batch = Batch("test", tolerances)
+  var batch = Batch("test", settings)
   for feature in arrivals { _ = batch.accept(feature, :open) }
   batch
 }
@@ -19,7 +19,7 @@ fn Ion.assignment(self) -> Assignment {
 }
 
 test "each new feature makes the next revision, and one that's sent again makes none" {
-  var batch = Batch("test", tolerances)
+  var batch = Batch("test", settings)
   expect batch.accept(sodiated, :open) == 1
   expect batch.accept(protonated, :open) == 2
   expect batch.accept(sodiated, :open) == 1
@@ -85,7 +85,7 @@ test "a group is listed whole if there's room, and otherwise refused" {
 test "each group is the model's, with its apex and then the rest as they arrived" (seed: u64) {
   arrivals = model.crowded_features(seed, 40)
   batch = batch_of(arrivals)
-  assigned = model.assign(arrivals, tolerances)
+  assigned = model.assign(arrivals, settings)
   for name, own in assigned {
     followers = arrivals
       .map(feature => Text(feature.name))
@@ -102,7 +102,7 @@ test "a revision has the new feature, and then those that it moved as they arriv
   updates = batch_of(arrivals).updates(1, 25, 1000)
   expect updates.size == 25
   for at, update in updates {
-    after = model.assign(arrivals[..at + 1], tolerances)
+    after = model.assign(arrivals[..at + 1], settings)
     moved = arrivals[..at].filter(feature => before[feature.name] != after[feature.name])
     expect update.ions.map(ion => copy ion.feature) == [arrivals[at]] + moved
     expect update.ions.all(ion => ion.assignment() == after[ion.feature.name])
@@ -111,7 +111,7 @@ test "a revision has the new feature, and then those that it moved as they arriv
 }
 
 test "replaying the revisions gives the placements as they were at each" (seed: u64) {
-  var batch = Batch("test", tolerances), replica = Map<FeatureId, Placement>()
+  var batch = Batch("test", settings), replica = Map<FeatureId, Placement>()
   for feature in model.crowded_features(seed, 30) {
     number = batch.accept(feature, :open)
     for change in batch.history.revisions[number - 1].changes {
@@ -147,7 +147,7 @@ test "the pages of a mass range have each of the model's groups once" (seed: u64
     next = page.next
   }
 
-  assigned = model.assign(arrivals, tolerances)
+  assigned = model.assign(arrivals, settings)
   expected = assigned
     .filter((name, assignment) => assignment.apex == name)
     .map((name, own) => (own.mass, name, assigned.count((_, other) => other.apex == name)))

@@ -3,7 +3,7 @@
 must only panic explicitly
 
 import ./adducts { Adduct }
-import ./features { Feature, Intensity, Reading, Tolerances }
+import ./features { Feature, Intensity, Reading, Settings }
 import ./groups { FeatureId }
 import ./masses { Mass, Step }
 
@@ -21,8 +21,8 @@ pub type Merit = (Size, Bool)
 data Peak { adduct: Adduct, step: u8, intensity: Intensity }
 
 // True if each member fits the apex, is read in just one way, and has any parent that it needs.
-pub spec fn is_sound(apex: Member, members: [Member], all: [Feature], limits: Tolerances) -> Bool {
-  is_sound_but_for_apex(apex, members, all, limits)
+pub spec fn is_sound(apex: Member, members: [Member], all: [Feature], settings: Settings) -> Bool {
+  is_sound_but_for_apex(apex, members, all, settings)
     and has_parent(apex, members, all, apex.reading.mass)
 }
 
@@ -31,15 +31,15 @@ spec fn is_sound_but_for_apex(
   apex: Member,
   members: [Member],
   all: [Feature],
-  limits: Tolerances,
+  settings: Settings,
 ) -> Bool {
   apex.id < all.size and members.has(apex) and every member in members {
     member.id < all.size
       and member.reading.is_true_of(all[member.id])
       and member.reading.is_as_stated(all[member.id])
-      and member.reading.step <= limits.isotopes
-      and groups.is_near(all[member.id], all[apex.id], limits)
-      and masses.are_within(member.reading.mass, apex.reading.mass, limits.ppm)
+      and member.reading.step <= settings.isotopes
+      and groups.is_near(all[member.id], all[apex.id], settings)
+      and masses.are_within(member.reading.mass, apex.reading.mass, settings.ppm)
       and (member == apex or has_parent(member, members, all, apex.reading.mass))
       and every other in members { other.id != member.id or other == member }
   }
@@ -79,13 +79,13 @@ pub fn gather(
   apex: Member,
   take candidates: List<FeatureId>,
   all: [Feature],
-  limits: Tolerances,
+  settings: Settings,
 ) -> Draft? {
   proved require apex.id < all.size and apex.reading.is_true_of(all[apex.id])
   proved require apex.reading.is_as_stated(all[apex.id])
-  proved require apex.reading.step <= limits.isotopes and every id in candidates { id < all.size }
+  proved require apex.reading.step <= settings.isotopes and every id in candidates { id < all.size }
   claim if result is some(draft) {
-    draft.apex == apex and is_sound(apex, draft.members, all, limits)
+    draft.apex == apex and is_sound(apex, draft.members, all, settings)
   } else {
     apex.reading.needs_parent(all[apex.id])
   }
@@ -99,16 +99,16 @@ pub fn gather(
   var members: List<Member> = [apex], peaks: List<Peak> = [peak_of(leader, apex.reading)]
   var has_statement = leader.stated is not none
   members.reserve(candidates.size)
-  for step in 0..limits.isotopes + 1 {
-    invariant is_sound_but_for_apex(apex, members, all, limits)
+  for step in 0..settings.isotopes + 1 {
+    invariant is_sound_but_for_apex(apex, members, all, settings)
     invariant are_of_members(peaks, members, all)
     invariant are_marked(apex, members, candidates, has_joined)
 
     for at, id in candidates {
       feature = all[id]
       if has_joined[at] or not leader.is_stronger_than(feature) { continue }
-      if not feature.elutes_with(leader, limits.window) { continue }
-      reading = feature.explain(mass, limits.ppm, step, adduct => {
+      if not feature.elutes_with(leader, settings.window) { continue }
+      reading = feature.explain(mass, settings.ppm, step, adduct => {
         is_supported(feature, adduct, step, peaks, mass)
       }) else continue
 

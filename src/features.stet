@@ -30,9 +30,12 @@ pub fn Statement.fits(self, mz: Mz, charge: Charge) -> Bool {
     and masses.without_carbon_13(mass, @step) is not none
 }
 
-// `window` is how far a member's retention time may be from its apex's, either way. `isotopes` is
-// the highest step that a member may have.
-pub data Tolerances { ppm: Ppm, window: Millis, isotopes: Step = 0 }
+// The options that decide a batch's groups.
+pub data Settings {
+  ppm: Ppm,            // how far a member's mass may be from its apex's
+  window: Millis,      // how far its retention time may be from its apex's, either way
+  isotopes: Step = 0,  // the highest step that it may have
+}
 
 // An adduct and a step that a feature might be, and the neutral mass that follows.
 pub data Reading { adduct: Adduct, step: Step, mass: Mass }

@@ -14,7 +14,7 @@
 // ones. Settling them from the strongest down visits each at most once.
 import sorted { SortedMap }
 import ./drafts { Draft, Member }
-import ./features { Feature, Reading, Tolerances }
+import ./features { Feature, Reading, Settings }
 import ./groups { FeatureId, Groups, Move, Placement }
 import ./ion_index { IonIndex }
 import ./masses { Step }
@@ -54,8 +54,8 @@ spec fn is_all_after(queue: Queue, all: [Feature], id: Int) -> Bool {
   every entry in queue.entries() { is_after(all, entry.key.2, id) }
 }
 
-pub fn Grouper.new(tolerances: Tolerances) -> Grouper {
-  Grouper { groups: Groups(tolerances), all: IonIndex(tolerances), apexes: IonIndex(tolerances) }
+pub fn Grouper.new(settings: Settings) -> Grouper {
+  Grouper { groups: Groups(settings), all: IonIndex(settings), apexes: IonIndex(settings) }
 }
 
 pub fn Grouper.reserve(edit self, more: Size) { @groups.reserve(more) }
@@ -63,9 +63,9 @@ pub fn Grouper.reserve(edit self, more: Size) { @groups.reserve(more) }
 // Adds a feature, whose name has to be new. Returns a move for each earlier feature that now has
 // another group or reading, in the order of their ids.
 pub fn Grouper.add(edit self, feature: Feature) -> List<Move> {
-  require not feature.states_step_above(@groups.tolerances.isotopes)
+  require not feature.states_step_above(@groups.settings.isotopes)
   claim @groups.features == old @groups.features + [feature]
-  claim @groups.tolerances == old @groups.tolerances
+  claim @groups.settings == old @groups.settings
 
   // **Every move is reported,** and nothing else is.
   claim every id, before in old @groups.placements {
@@ -95,7 +95,7 @@ pub fn Grouper.add(edit self, feature: Feature) -> List<Move> {
 fn Grouper.regroup(edit self, new_id: FeatureId) -> Map<FeatureId, Placement> {
   proved require new_id == @groups.features.size - 1
   spec before = old @groups.placements
-  claim @groups.features == old @groups.features and @groups.tolerances == old @groups.tolerances
+  claim @groups.features == old @groups.features and @groups.settings == old @groups.settings
   claim every id, from in result { id < new_id and from == before[id] }
   claim every id in 0..new_id { result.has(id) or @groups.placements[id] == before[id] }
 
@@ -119,7 +119,7 @@ fn Grouper.regroup(edit self, new_id: FeatureId) -> Map<FeatureId, Placement> {
 
     invariant is_sound(unsettled, @groups.features)
     invariant @groups.features == old @groups.features
-    invariant @groups.tolerances == old @groups.tolerances
+    invariant @groups.settings == old @groups.settings
     invariant every id, from in origins { id < new_id and from == before[id] }
     invariant every id in 0..new_id { origins.has(id) or @groups.placements[id] == before[id] }
 
@@ -169,7 +169,7 @@ fn net_moves(origins: Map<FeatureId, Placement>, placements: [Placement]) -> Lis
 // Gives an apex its best reading, and all the features that fit it and are free to join.
 fn Grouper.settle(edit self, apex: FeatureId) -> List<Move> {
   require apex < @groups.features.size and @groups.is_apex(apex)
-  claim @groups.features == old @groups.features and @groups.tolerances == old @groups.tolerances
+  claim @groups.features == old @groups.features and @groups.settings == old @groups.settings
   claim groups.accounts_for(result, old @groups.placements, @groups.placements)
 
   var moves = List<Move>()
@@ -182,15 +182,15 @@ fn Grouper.settle(edit self, apex: FeatureId) -> List<Move> {
 fn Grouper.best_draft(self, apex: FeatureId) -> Draft {
   require apex < @groups.features.size
   claim result.apex.id == apex
-  claim drafts.is_sound(result.apex, result.members, @groups.features, @groups.tolerances)
+  claim drafts.is_sound(result.apex, result.members, @groups.features, @groups.settings)
 
   spec plain_step = @groups.features[apex].stated?.step else 0
   var best: Draft? = none
-  for step in reverse 0..@groups.tolerances.isotopes + 1 {
+  for step in reverse 0..@groups.settings.isotopes + 1 {
     invariant step > plain_step or best is not none
     invariant if best is some(draft) {
       draft.apex.id == apex
-        and drafts.is_sound(draft.apex, draft.members, @groups.features, @groups.tolerances)
+        and drafts.is_sound(draft.apex, draft.members, @groups.features, @groups.settings)
     }
 
     if not @groups.features[apex].allows_step(step) { continue }
@@ -201,7 +201,7 @@ fn Grouper.best_draft(self, apex: FeatureId) -> Draft {
       if best is some(rival) and not @could_beat(candidates, rival.merit) { continue }
 
       leader = Member { id: apex, reading }
-      draft = drafts.gather(leader, candidates, @groups.features, @groups.tolerances) else continue
+      draft = drafts.gather(leader, candidates, @groups.features, @groups.settings) else continue
       if best is some(rival) and draft.merit <= rival.merit { continue }
       best = draft
     }
@@ -225,7 +225,7 @@ fn Grouper.free_features(self, apex: FeatureId, reading: Reading) -> List<Featur
   claim every id in result { id < @groups.features.size }
 
   var found = List<FeatureId>(), has_no_parents = false
-  for step in 0..=@groups.tolerances.isotopes {
+  for step in 0..=@groups.settings.isotopes {
     if has_no_parents and step > @highest_stated_step { break }
 
     // After an empty step, only a feature that states this one can do without a parent.
@@ -286,7 +286,7 @@ fn Grouper.apexes_near(self, id: FeatureId) -> List<FeatureId> {
   claim every other in result { other < @groups.features.size }
 
   feature = @groups.features[id]
-  most = Int(@groups.tolerances.isotopes)
+  most = Int(@groups.settings.isotopes)
   var found = List<FeatureId>()
   for reading in feature.readings() {
     invariant every apex in found { apex < @groups.features.size }
@@ -310,7 +310,7 @@ fn Grouper.may_affect(self, feature: Feature, apex: FeatureId) -> Bool {
   step = feature.stated?.step else return true
   mass = @groups.placements[apex].reading.mass
   @groups.features[apex].stated is none
-    or feature.explain(mass, @groups.tolerances.ppm, step, _ => true) is not none
+    or feature.explain(mass, @groups.settings.ppm, step, _ => true) is not none
 }
 
 fn Grouper.is_stronger(self, id: FeatureId, other: FeatureId) -> Bool {

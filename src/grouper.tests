@@ -4,7 +4,7 @@ import ./masses { Mz }
 import ./model { Assignment }
 import ./adducts { Adduct }
 
-const tolerances = Tolerances { ppm: 5, window: 5000 }
+const defaults = Settings { ppm: 5, window: 5000 }
 
 // Glucose, as three adducts.
 const protonated = 181_070_664
@@ -15,8 +15,8 @@ fn ion(name: features.Name, mz: Mz, seconds: u8, intensity: u16) -> Feature {
   Feature { name, mz, charge: 1, time: Int(seconds) * 1000, intensity }
 }
 
-fn grouper_of(arrivals: [Feature], limits: Tolerances = tolerances) -> Grouper {
-  var grouper = Grouper(limits)
+fn grouper_of(arrivals: [Feature], settings: Settings = defaults) -> Grouper {
+  var grouper = Grouper(settings)
   for feature in arrivals { _ = grouper.add(feature) }
   grouper
 }
@@ -80,12 +80,12 @@ fn Grouper.assignments(self) -> Map<Text, Assignment> {
   assigned
 }
 
-fn check_each_arrival(arrivals: [Feature], limits: Tolerances) {
-  var grouper = Grouper(limits)
+fn check_each_arrival(arrivals: [Feature], settings: Settings) {
+  var grouper = Grouper(settings)
   for at, feature in arrivals {
     before = copy grouper.groups.placements
     moves = grouper.add(feature)
-    expect grouper.assignments() == model.assign(arrivals[..at + 1], limits)
+    expect grouper.assignments() == model.assign(arrivals[..at + 1], settings)
 
     everyone = List.filled_by(at, id => Move { id, from: before[id] })
     expect moves == everyone.filter(move => move.from != grouper.groups.placements[move.id])
@@ -94,50 +94,50 @@ fn check_each_arrival(arrivals: [Feature], limits: Tolerances) {
 
 // The model ignores the order of arrival, so this also shows that the order doesn't matter.
 test "after each arrival, the groups are the model's and every move is reported" (seed: u64) {
-  check_each_arrival(model.crowded_features(seed, 40), tolerances)
+  check_each_arrival(model.crowded_features(seed, 40), defaults)
 }
 
 test "the groups are the model's at the narrowest and widest tolerances" (seed: u64) {
-  limits = Tolerances { ppm: each(0, 1000), window: each(0, 1_000_000_000) }
-  check_each_arrival(model.crowded_features(seed, 15), limits)
+  settings = Settings { ppm: each(0, 1000), window: each(0, 1_000_000_000) }
+  check_each_arrival(model.crowded_features(seed, 15), settings)
 }
 
 // Arrivals in rising intensity make the most moves, and those in falling intensity the fewest.
 // Returns the model's groups, so that a test can check that its crowd has the cases that it's
 // about.
-fn check_in_any_order(crowd: [Feature], limits: Tolerances) -> Map<Text, Assignment> {
-  expected = model.assign(crowd, limits)
+fn check_in_any_order(crowd: [Feature], settings: Settings) -> Map<Text, Assignment> {
+  expected = model.assign(crowd, settings)
   rising = crowd.sorted_by(feature => feature.intensity)
   for arrivals in [copy crowd, rising, rising.reversed()] {
-    expect grouper_of(arrivals, limits).assignments() == expected
+    expect grouper_of(arrivals, settings).assignments() == expected
   }
 
   expected
 }
 
 test "a dense crowd ends in the model's groups, in any order of arrival" {
-  _ = check_in_any_order(model.crowded_features(each(1, 2, 3), 300), tolerances)
+  _ = check_in_any_order(model.crowded_features(each(1, 2, 3), 300), defaults)
 }
 
 // The batch refuses a step above `--isotopes`, so the grouper never gets one.
-test "the groups are the model's for any features" (drawn: List<Feature>, limits: Tolerances) {
+test "the groups are the model's for any features" (drawn: List<Feature>, settings: Settings) {
   named = List.filled_by(drawn.size, at => Feature { ..drawn[at], name: "f{at}" })
   check_each_arrival(
-    named.filter(feature => not feature.states_step_above(limits.isotopes)),
-    limits,
+    named.filter(feature => not feature.states_step_above(settings.isotopes)),
+    settings,
   )
 }
 
 // Sodium and ammonium differ by 5 Da, which is within 1,000 ppm of such a mass.
 test "a feature that fits as several adducts is read as the first" {
   heavy = [ion("a", 9_000_000_000, 60, 900), ion("b", 9_020_000_000, 60, 100)]
-  check_each_arrival(heavy, Tolerances { ppm: 1000, window: 0 })
+  check_each_arrival(heavy, Settings { ppm: 1000, window: 0 })
 }
 
 // Each ion is within a window of just its neighbors, so the pairs form from the strong end.
 test "one arrival can regroup a whole chain" {
   chain = List.filled_by(30, at => ion("f{at}", protonated, u8(at * 4), u16(at)))
-  check_each_arrival(chain, tolerances)
+  check_each_arrival(chain, defaults)
 
   var grouper = grouper_of(chain[..29])
   expect grouper.add(chain[29]).size == 29
@@ -177,29 +177,29 @@ test "an arrival finds its group among scores of nearby apexes" {
   grouper = grouper_of(crowd + [partner, last])
   expect grouper.apexes_near(crowd.size + 1).size > 60
   expect grouper.assignments()["last"].apex == partner.name
-  expect grouper.assignments() == model.assign(crowd + [partner, last], tolerances)
+  expect grouper.assignments() == model.assign(crowd + [partner, last], defaults)
 }
 
 // ## Heavy peaks
 
 // Heavy apexes begin at about 500 Da. At 2 Da, a step may leave no mass.
 test "with heavy peaks, the groups are the model's and every move is reported" (seed: u64) {
-  limits = Tolerances { ..tolerances, isotopes: u8(1 + seed % 5) }
+  settings = Settings { ..defaults, isotopes: u8(1 + seed % 5) }
   base = each(2_000_000, 200_000_000, 497_000_000, 2_400_000_000)
-  check_each_arrival(model.crowded_peaks(seed, 24, base), limits)
+  check_each_arrival(model.crowded_peaks(seed, 24, base), settings)
 }
 
 // At 1,000 ppm, a feature agrees at two steps from about 500 Da, and as two adducts from 2,500.
 test "peaks that fit at several steps are grouped as in the model" (seed: u64) {
-  limits = Tolerances { ppm: 1000, window: 5000, isotopes: u8(1 + seed % 5) }
-  check_each_arrival(model.crowded_peaks(seed, 20, each(990_000_000, 4_000_000_000)), limits)
+  settings = Settings { ppm: 1000, window: 5000, isotopes: u8(1 + seed % 5) }
+  check_each_arrival(model.crowded_peaks(seed, 20, each(990_000_000, 4_000_000_000)), settings)
 }
 
 test "a dense crowd of peaks ends in the model's groups, in any order of arrival" {
-  limits = Tolerances { ..tolerances, isotopes: each(1, 3, 5) }
+  settings = Settings { ..defaults, isotopes: each(1, 3, 5) }
   (seed, base) = each((3, 200_000_000), (0, 900_000_000))
-  expected = check_in_any_order(model.crowded_peaks(u64(seed), 200, base), limits)
-  expect expected.any((_, own) => own.step == limits.isotopes)
+  expected = check_in_any_order(model.crowded_peaks(u64(seed), 200, base), settings)
+  expect expected.any((_, own) => own.step == settings.isotopes)
 }
 
 // A peak of a molecule of 2,400 Da.
@@ -211,7 +211,7 @@ fn Grouper.steps(self) -> List<Text> {
   @assignments().map((name, own) => "{name} {own.step} {own.apex}").sorted()
 }
 
-const three_steps = Tolerances { ..tolerances, isotopes: 3 }
+const three_steps = Settings { ..defaults, isotopes: 3 }
 
 test "a heavy apex whose parent is taken away is read afresh, and so are its heavier peaks" {
   var grouper =
@@ -233,10 +233,10 @@ test "a heavy peak stays while any station's parent is strong enough, and no lon
 // At 1,000 ppm, each of these agrees with the others as four adducts at six steps.
 test "features that are found at every step aren't listed again for each" {
   same = List.filled_by(20, at => ion("f{at}", 900_000_000_000, 60, u16(20 - at)))
-  limits = Tolerances { ppm: 1000, window: 5000, isotopes: 5 }
-  check_each_arrival(same, limits)
+  settings = Settings { ppm: 1000, window: 5000, isotopes: 5 }
+  check_each_arrival(same, settings)
 
-  grouper = grouper_of(same, limits)
+  grouper = grouper_of(same, settings)
   expect grouper.free_features(0, same[0].plain_reading()).size <= 5 * same.size
 }
 
@@ -289,14 +289,14 @@ test "an apex keeps its stated step, though another would bring in more" {
 
 test "with stated adducts, the groups are the model's and every move is reported" (seed: u64) {
   crowd = model.crowded_features(seed, 30)
-  check_each_arrival(model.with_statements(seed, crowd, tolerances), tolerances)
+  check_each_arrival(model.with_statements(seed, crowd, defaults), defaults)
 }
 
 test "with stated steps, the groups are the model's and every move is reported" (seed: u64) {
   (ppm, base) = each((5, 2_000_000), (5, 200_000_000), (5, 2_400_000_000), (1000, 4_000_000_000))
-  limits = Tolerances { ppm, window: 5000, isotopes: u8(1 + seed % 5) }
+  settings = Settings { ppm, window: 5000, isotopes: u8(1 + seed % 5) }
   crowd = model.crowded_peaks(seed, 20, base)
-  check_each_arrival(model.with_statements(seed, crowd, limits), limits)
+  check_each_arrival(model.with_statements(seed, crowd, settings), settings)
 }
 
 test "a dense crowd with stated steps ends in the model's groups, in any order of arrival" {
@@ -339,7 +339,7 @@ test "a molecule whose ions one station states is listed once, at its mass" (see
   }
 
   rng.shuffle(edit sightings)
-  division = grouper_of(sightings, each(tolerances, three_steps)).groups
+  division = grouper_of(sightings, each(defaults, three_steps)).groups
   apex = division.placements[0].apex
   expect division.member_count(apex) == sightings.size
   expect masses.agree(division.placements[apex].reading.mass, masses.Mass(mass), 5)

@@ -3,7 +3,7 @@
 must only panic explicitly
 
 import ./drafts { Draft, Member }
-import ./features { Feature, Reading, Statement, Tolerances }
+import ./features { Feature, Reading, Statement, Settings }
 import ./masses
 
 // Features are numbered from 0 as they arrive. A group goes by the id of its apex.
@@ -16,7 +16,7 @@ pub data Move { id: FeatureId, from: Placement }
 
 // Each list has an item for each feature. A group is an apex and its followers.
 pub type Groups {
-  pub readonly tolerances: Tolerances,
+  pub readonly settings: Settings,
   pub readonly features: List<Feature> = [],
   pub readonly placements: List<Placement> = [],
   followers: List<Set<FeatureId>> = [],
@@ -35,7 +35,7 @@ pub type Groups {
   // **Adducts.** A feature's adduct has its charge, and its mass is the one that the table and its
   // step imply.
   claim every id, placement in @placements {
-    placement.reading.is_true_of(@features[id]) and placement.reading.step <= @tolerances.isotopes
+    placement.reading.is_true_of(@features[id]) and placement.reading.step <= @settings.isotopes
   }
 
   // **Stated adducts.** A feature has any row and step that it states.
@@ -44,11 +44,11 @@ pub type Groups {
   // **Co-elution and agreement.** Every member fits its group's apex.
   claim every id, placement in @placements {
     placement.apex < @features.size
-      and is_near(@features[id], @features[placement.apex], @tolerances)
+      and is_near(@features[id], @features[placement.apex], @settings)
       and masses.are_within(
         placement.reading.mass,
         @placements[placement.apex].reading.mass,
-        @tolerances.ppm,
+        @settings.ppm,
       )
   }
 
@@ -85,9 +85,9 @@ pub spec fn is_parent(
     and heavy.intensity * 500 * 1_000_000 <= parent.intensity * mass
 }
 
-pub spec fn is_near(member: Feature, apex: Feature, tolerances: Tolerances) -> Bool {
+pub spec fn is_near(member: Feature, apex: Feature, settings: Settings) -> Bool {
   member.intensity <= apex.intensity
-    and apex.time - tolerances.window <= member.time <= apex.time + tolerances.window
+    and apex.time - settings.window <= member.time <= apex.time + settings.window
 }
 
 // Where a feature was before some moves, given where it is after them.
@@ -152,11 +152,11 @@ pub proof fn has_its_stated_mass(division: Groups, id: FeatureId, statement: Sta
   claim masses.are_within(
     feature.mz * feature.charge - statement.adduct.shift - Int(statement.step) * 1_003_355,
     division.placements[division.placements[id].apex].reading.mass,
-    division.tolerances.ppm,
+    division.settings.ppm,
   )
 }
 
-pub fn Groups.new(tolerances: Tolerances) -> Groups { Groups { tolerances } }
+pub fn Groups.new(settings: Settings) -> Groups { Groups { settings } }
 
 pub fn Groups.is_apex(self, id: FeatureId) -> Bool {
   require id < @placements.size
@@ -226,7 +226,7 @@ pub fn Groups.reserve(edit self, more: Size) {
 
 // Adds a feature in a group of its own.
 pub fn Groups.add(edit self, take feature: Feature) -> FeatureId {
-  require not feature.states_step_above(@tolerances.isotopes)
+  require not feature.states_step_above(@settings.isotopes)
   claim @features == old @features + [old feature] and result == (old @features).size
   claim @placements[..result] == old @placements
 
@@ -239,9 +239,9 @@ pub fn Groups.add(edit self, take feature: Feature) -> FeatureId {
 
 // Makes an apex's group the one that was drafted. A feature that loses its own place is left alone.
 pub fn Groups.adopt(edit self, draft: Draft, edit moves: List<Move>) {
-  proved require drafts.is_sound(draft.apex, draft.members, @features, @tolerances)
+  proved require drafts.is_sound(draft.apex, draft.members, @features, @settings)
   require @placements[draft.apex.id].apex == draft.apex.id
-  claim @features == old @features and @tolerances == old @tolerances
+  claim @features == old @features and @settings == old @settings
   claim keeps_track(old moves, old @placements, moves, @placements)
 
   apex = draft.apex.id
@@ -273,7 +273,7 @@ fn Groups.make_way_for(edit self, draft: Draft, edit moves: List<Move>) -> List<
   proved require draft.members.has(draft.apex)
     and every member in draft.members { member.id < @placements.size }
   require @placements[draft.apex.id].apex == draft.apex.id
-  claim @features == old @features and @tolerances == old @tolerances
+  claim @features == old @features and @settings == old @settings
   claim keeps_track(old moves, old @placements, moves, @placements)
   claim every member in draft.members {
     result.has(member) or is_placed(member, draft.apex.id, @placements)
@@ -325,7 +325,7 @@ spec fn is_alone(id: Int, placements: [Placement]) -> Bool {
 // Leaves a feature in a group of its own, and the rest of its group too if they might depend on it.
 fn Groups.release(edit self, id: FeatureId, edit moves: List<Move>) {
   require id < @placements.size
-  claim @features == old @features and @tolerances == old @tolerances
+  claim @features == old @features and @settings == old @settings
   claim keeps_track(old moves, old @placements, moves, @placements)
   claim (old moves).is_prefix_of(moves) and moves.any(move => move.id == id)
   claim is_alone(id, @placements)
@@ -336,7 +336,7 @@ fn Groups.release(edit self, id: FeatureId, edit moves: List<Move>) {
 
   // Below the highest step it may be a parent, without which others couldn't stay.
   from = @placements[id]
-  if from.apex == id or from.reading.step < @tolerances.isotopes {
+  if from.apex == id or from.reading.step < @settings.isotopes {
     return @disband(from.apex, edit moves)
   }
 
@@ -348,7 +348,7 @@ fn Groups.release(edit self, id: FeatureId, edit moves: List<Move>) {
 // Leaves each member of a group in a group of its own.
 fn Groups.disband(edit self, apex: FeatureId, edit moves: List<Move>) {
   require apex < @placements.size and @placements[apex].apex == apex
-  claim @features == old @features and @tolerances == old @tolerances
+  claim @features == old @features and @settings == old @settings
   claim keeps_track(old moves, old @placements, moves, @placements)
   claim (old moves).is_prefix_of(moves)
   claim every id, placement in old @placements {

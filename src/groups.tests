@@ -6,7 +6,7 @@ const sodiated = 203_052_609
 
 // The first feature is the strongest, and so on.
 fn groups_of(ions: [(Mz, features.Millis)]) -> Groups {
-  var groups = Groups(Tolerances { ppm: 5, window: 5000 })
+  var groups = Groups(Settings { ppm: 5, window: 5000 })
   for at, (mz, time) in ions {
     _ = groups.add(Feature { name: "f{at}", mz, charge: 1, time, intensity: 100 - at })
   }
@@ -19,8 +19,7 @@ fn Groups.apexes(self) -> List<FeatureId> { @placements.map(placement => placeme
 // Offers some features to an apex that's read as `adduct`.
 fn Groups.draft(self, apex: FeatureId, adduct: Adduct, offered: [FeatureId]) -> Draft {
   reading = @features[apex].read_as(adduct, 0) else panic("not a reading")
-  drafts.gather(Member { id: apex, reading }, offered, @features, @tolerances)
-    else panic("no parent")
+  drafts.gather(Member { id: apex, reading }, offered, @features, @settings) else panic("no parent")
 }
 
 test "a feature joins a stronger one that it fits, and no other" {

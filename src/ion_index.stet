@@ -1,13 +1,13 @@
 // Finds the features that elute near a time and could have a neutral mass.
 import sorted { SortedMap }
-import ./features { Feature, Millis, Tolerances }
+import ./features { Feature, Millis, Settings }
 import ./groups { FeatureId }
 import ./masses { Mass }
 
 // There's an entry for each reading of a feature at step 0, which is its time slot, that mass and
 // its id. Other steps are found by shifting the search, so they take no memory.
 pub type IonIndex {
-  tolerances: Tolerances,
+  settings: Settings,
   entries: SortedMap<(Int, Int, FeatureId), ()> = SortedMap.new(),
 }
   claim @entries.is_valid()
@@ -19,7 +19,7 @@ pub spec fn IonIndex.has_only_ids_below(self, count: Int) -> Bool {
   every entry in @entries.entries() { entry.key.2 < count }
 }
 
-pub fn IonIndex.new(tolerances: Tolerances) -> IonIndex { IonIndex { tolerances } }
+pub fn IonIndex.new(settings: Settings) -> IonIndex { IonIndex { settings } }
 
 pub fn IonIndex.add(edit self, id: FeatureId, feature: Feature) {
   claim every count: Size {
@@ -48,10 +48,10 @@ pub fn IonIndex.near(self, time: Millis, mass: Mass, steps: Steps = 0) -> List<F
     }
   }
 
-  (lightest, heaviest) = masses.agreeing_range(mass, @tolerances.ppm)
+  (lightest, heaviest) = masses.agreeing_range(mass, @settings.ppm)
   (low, high) = (lightest + steps * masses.step_mass, heaviest + steps * masses.step_mass)
   var found = List<FeatureId>()
-  for slot in @slot(time - @tolerances.window)..=@slot(time + @tolerances.window) {
+  for slot in @slot(time - @settings.window)..=@slot(time + @settings.window) {
     invariant every count: Size {
       if @has_only_ids_below(count) {
         every id in found { id < count }
@@ -74,4 +74,4 @@ pub fn IonIndex.near(self, time: Millis, mass: Mass, steps: Steps = 0) -> List<F
 }
 
 // A slot is as long as a window on both sides of an apex, so a search looks in two at most.
-fn IonIndex.slot(self, time: Int) -> Int { time.floor_div(2 * @tolerances.window + 1) }
+fn IonIndex.slot(self, time: Int) -> Int { time.floor_div(2 * @settings.window + 1) }

@@ -1,10 +1,10 @@
 type Small = Int where 0 <= it <= 12
 
-const tolerances = Tolerances { ppm: 5, window: 5000 }
+const settings = Settings { ppm: 5, window: 5000 }
 const sodiated = Feature { name: "f", mz: 203_052_609, charge: 1, time: 60_000, intensity: 1 }
 
 test "a feature is found by each of its masses, until it's removed" {
-  var index = IonIndex(tolerances)
+  var index = IonIndex(settings)
   index.add(7, sodiated)
   mass = each(180_063_388, 202_045_333, 180_063_388 - 900, 180_063_388 + 900)
   expect index.near(60_000, mass) == [7]
@@ -15,7 +15,7 @@ test "a feature is found by each of its masses, until it's removed" {
 }
 
 test "a search can be shifted by carbon-13 atoms, either way" {
-  var index = IonIndex(tolerances)
+  var index = IonIndex(settings)
   index.add(7, sodiated)
   steps = each(-5, -1, 1, 5)
   mass = 180_063_388 - steps * 1_003_355
@@ -23,7 +23,7 @@ test "a search can be shifted by carbon-13 atoms, either way" {
 }
 
 test "nothing within a window is missed" (window: Small, time: Small, other_time: Small) {
-  var index = IonIndex(Tolerances { ppm: 0, window })
+  var index = IonIndex(Settings { ppm: 0, window })
   index.add(7, Feature { ..sodiated, time })
   if (time - other_time).abs() <= window { expect index.near(other_time, 180_063_388) == [7] }
 }

@@ -6,7 +6,7 @@ import tasks
 import server/listener
 import server/mailbox
 import ./batch { Batch }
-import ./features { Tolerances }
+import ./features { Settings }
 import ./masses { Ppm }
 import ./owner { Announcement, Latest, Owner }
 import ./room { SeatCount, Seats }
@@ -32,7 +32,7 @@ pub fn main() {
   has_listened = serve(
     address.host,
     address.port,
-    Tolerances { ppm, window: window.ms(), isotopes: u8(isotopes) },
+    Settings { ppm, window: window.ms(), isotopes: u8(isotopes) },
     on_ready: port => Console.line("listening on {address.line_with_port(port)}"),
     watch: _ => {},
   )
@@ -43,7 +43,7 @@ pub fn main() {
 pub fn serve(
   host: net.Host,
   port: net.Port,
-  tolerances: Tolerances,
+  settings: Settings,
   on_ready: concurrent fn(Int),
   watch: concurrent nonblocking fn(Batch),
 ) -> Bool {
@@ -55,7 +55,7 @@ pub fn serve(
       on_ready,
       connection => talk.handle_connection(edit connection),
       talk.send_goodbye,
-      background: () => owner.run(tolerances, watch),
+      background: () => owner.run(settings, watch),
     )
   }
 }

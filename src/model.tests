@@ -2,7 +2,7 @@
 // only the adduct table with the real code.
 import random
 import ./adducts { Adduct }
-import ./features { Feature, Statement, Tolerances }
+import ./features { Feature, Statement, Settings }
 
 pub data Assignment { adduct: Adduct, step: Int, mass: Int, apex: Text }
 
@@ -31,15 +31,15 @@ fn lacks_parent(member: Member, group: [Member], mass: Int) -> Bool {
   })
 }
 
-fn group_of(apex: Member, free: [Feature], limits: Tolerances) -> List<Member> {
+fn group_of(apex: Member, free: [Feature], settings: Settings) -> List<Member> {
   mass = apex.own.mass
   var group: List<Member> = [apex]
-  for step in 0..=Int(limits.isotopes) {
+  for step in 0..=Int(settings.isotopes) {
     for feature in free {
-      if (feature.time - apex.feature.time).abs() > limits.window { continue }
+      if (feature.time - apex.feature.time).abs() > settings.window { continue }
       for (adduct, own) in implied_masses(feature, step) {
         if not is_as_stated(feature, adduct, step) { continue }
-        if (own - mass).abs() * 1_000_000 > limits.ppm * max(own, mass) { continue }
+        if (own - mass).abs() * 1_000_000 > settings.ppm * max(own, mass) { continue }
         if group.any(member => member.feature.name == feature.name) { continue }
         member = Member {
           feature,
@@ -55,17 +55,17 @@ fn group_of(apex: Member, free: [Feature], limits: Tolerances) -> List<Member> {
 }
 
 // Returns what each feature should be assigned, by its name.
-pub fn assign(all: [Feature], limits: Tolerances) -> Map<Text, Assignment> {
+pub fn assign(all: [Feature], settings: Settings) -> Map<Text, Assignment> {
   var assigned = Map<Text, Assignment>()
   var free = all.sorted_by(feature => (-feature.intensity, feature.name[..]))
   while not free.is_empty() {
     feature = free.remove(0)
     var best = List<Member>(), best_score = (0, false, 0)
-    for step in 0..=Int(limits.isotopes) {
+    for step in 0..=Int(settings.isotopes) {
       for (adduct, mass) in implied_masses(feature, step) {
         if not is_as_stated(feature, adduct, step) { continue }
         apex = Member { feature, own: Assignment { adduct, step, mass, apex: feature.name } }
-        group = group_of(apex, free, limits)
+        group = group_of(apex, free, settings)
         pairs = Set.of(group.map(member => (member.own.adduct, member.own.step)))
         score = (Int(pairs.size), group.any(member => member.feature.stated is not none), step)
         if score > best_score and not lacks_parent(apex, group, mass) {
@@ -129,13 +129,13 @@ pub fn crowded_peaks(seed: u64, count: Size, base: Int) -> List<Feature> {
 
 // Has from a quarter to all of the features state an adduct. Most state the one that they'd be
 // given anyway, so that they still fit each other, and the rest have a wrong row or a wrong step.
-pub fn with_statements(seed: u64, detected: [Feature], limits: Tolerances) -> List<Feature> {
+pub fn with_statements(seed: u64, detected: [Feature], settings: Settings) -> List<Feature> {
   var rng = random.new(seed)
   quarters = 1 + rng.below(4)
-  unstated = assign(detected, limits)
+  unstated = assign(detected, settings)
   detected.map(feature => {
     own = unstated[feature.name]
-    step = if rng.below(4) == 0 { rng.below(Int(limits.isotopes) + 1) } else { own.step }
+    step = if rng.below(4) == 0 { rng.below(Int(settings.isotopes) + 1) } else { own.step }
     rows = implied_masses(feature, step).map(((adduct, _)) => adduct)
     if rows.is_empty() or rng.below(4) >= quarters { return feature }
     is_own_row = rows.has(own.adduct) and rng.below(4) > 0

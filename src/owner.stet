@@ -6,7 +6,7 @@ import tasks
 import server/listener
 import server/mailbox
 import ./batch { Batch, Entry, Intake, Page, Span, Status }
-import ./features { Feature, Name, Tolerances }
+import ./features { Feature, Name, Settings }
 import ./history { Change, RevisionNumber }
 import ./pieces { Fetch, Piece }
 import ./refusal { Refusal }
@@ -77,8 +77,8 @@ pub fn Announcement.announce(edit self, revision: Size) {
 }
 
 // Runs until it's canceled. `watch` lets a test see the batch after each request.
-pub fn run(tolerances: Tolerances, watch: nonblocking fn(Batch)) {
-  var current = Batch(codec.hex(Random.bytes(8)), tolerances)
+pub fn run(settings: Settings, watch: nonblocking fn(Batch)) {
+  var current = Batch(codec.hex(Random.bytes(8)), settings)
   mailbox.serve(Owner, message => match message {
     :request(request) => {
       // Nothing may wait between here and the announcement. A subscriber that sees the server
@@ -124,7 +124,7 @@ fn answer(edit current: Batch, request: Request, intake: Intake, max_items: Size
   claim (result is :refused(:stopping))
     == (intake is :stopping
       and request is :add(feature)
-      and not feature.states_step_above(current.grouper.groups.tolerances.isotopes)
+      and not feature.states_step_above(current.grouper.groups.settings.isotopes)
       and every other in current.grouper.groups.features { other.name != feature.name })
 
   // **Each request gets the batch's own answer,** so that the batch's claims are about replies.
@@ -132,7 +132,7 @@ fn answer(edit current: Batch, request: Request, intake: Intake, max_items: Size
   claim match request {
     :add(feature) => {
       is_new = every other in old current.grouper.groups.features { other.name != feature.name }
-      if feature.states_step_above(current.grouper.groups.tolerances.isotopes) {
+      if feature.states_step_above(current.grouper.groups.settings.isotopes) {
         result == :refused(:bad_adduct)
       } else if is_new {
         (result is :added(_)) == (intake is :open)

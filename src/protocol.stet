@@ -1,7 +1,7 @@
 // The line protocol, which README.md describes: how commands are read and replies are written.
 import ./adducts { Adduct, Charge }
 import ./batch { Ion, Summary }
-import ./features { Feature, Intensity, Millis, Name, Reading, Statement, Tolerances }
+import ./features { Feature, Intensity, Millis, Name, Reading, Statement, Settings }
 import ./history { RevisionNumber }
 import ./masses { Mz, Step }
 import ./owner { Answer, Request }
@@ -108,10 +108,10 @@ pub fn first_line(answer: Answer) -> Text {
       "OK {span.count + span.ion_count} revision={revision}{next}\n"
     }
     :status(revision, status) => {
-      Tolerances { ppm, window, isotopes } = status.tolerances
-      limits = "ppm={ppm} window={Seconds.units(window)}"
+      Settings { ppm, window, isotopes } = status.settings
+      tolerances = "ppm={ppm} window={Seconds.units(window)}"
       heavy = if isotopes == 0 { "" } else { " isotopes={isotopes}" }
-      "OK 0 revision={revision} groups={status.group_count} {limits} batch={status.id}{heavy}\n"
+      "OK 0 revision={revision} groups={status.group_count} {tolerances} batch={status.id}{heavy}\n"
     }
     :refused(reason) => error_line(reason)
   }

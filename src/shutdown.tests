@@ -5,7 +5,7 @@ import tasks
 import test_peers { Client, EventKind, Step, with_peers }
 import server/fakes { FakeSignal }
 import server/scenarios { checkpoint, send_sigterm, write_bytes }
-import ./features { Tolerances }
+import ./features { Settings }
 import ./main
 import ./scenes {
   protonated, receive, revision_numbers, send, separate_features, sodiated, with_server,
@@ -173,7 +173,7 @@ fn run_shutdown(signal_ms: SignalTime, subscribers: [Client]) -> Map<Text, Heard
         if event.kind is :ended | :reset { own.end = event.kind }
         []
       },
-      () => main.serve("127.0.0.1", port, Tolerances { ppm: 5, window: 5000 }, _ => {}, _ => {}),
+      () => main.serve("127.0.0.1", port, Settings { ppm: 5, window: 5000 }, _ => {}, _ => {}),
     )
     expect outcome.result == true
     for _, edit own in heard {
