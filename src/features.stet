@@ -56,34 +56,52 @@ pub spec fn Reading.needs_parent(self, feature: Feature) -> Bool {
   @step > 0 and feature.stated is none
 }
 
-// It's none for any row but a stated one. The step is left to the caller, since an index keeps
-// every feature under its masses at step 0.
-pub fn Feature.read_as(self, adduct: Adduct, step: Step) -> Reading? {
-  claim if result is some(reading) {
-    reading.adduct == adduct and reading.step == step and reading.is_true_of(self)
-  }
+// ## What a statement allows
+//
+// A feature that states its adduct is only read as that row at that step. Every reading comes from
+// `read_as`, which sees to both.
 
-  claim if result is not none and @stated is some(statement) { adduct == statement.adduct }
+fn Feature.allows_row(self, adduct: Adduct) -> Bool { (@stated?.adduct else adduct) == adduct }
+fn Feature.allows_step(self, step: Step) -> Bool { (@stated?.step else step) == step }
 
-  if @stated is some(statement) and statement.adduct != adduct { return none }
-  mass = try masses.neutral_mass(@mz, @charge, adduct)
-  Reading { adduct, step, mass: try masses.without_carbon_13(mass, step) }
+// This is also the only step at which the feature needs no parent.
+pub fn Feature.lowest_step(self) -> Step { @stated?.step else 0 }
+
+pub fn Feature.states_step_above(self, most: Step) -> Bool { @lowest_step() > most }
+
+// ## Readings
+
+// What the molecule would weigh with any carbon-13 still in it.
+fn Feature.mass_as(self, adduct: Adduct) -> Mass? {
+  if @allows_row(adduct) { masses.neutral_mass(@mz, @charge, adduct) } else { none }
 }
 
-pub fn Feature.allows_step(self, step: Step) -> Bool { (@stated?.step else step) == step }
+// That mass for each row that the feature may be. It's the same at every step, so an index can keep
+// the feature under it.
+pub fn Feature.masses_with_carbon_13(self) -> List<Mass> {
+  Adduct.all.filter_map(adduct => @mass_as(adduct))
+}
 
-pub fn Feature.states_step_above(self, most: Step) -> Bool {
-  @stated is some(statement) and statement.step > most
+pub fn Feature.read_as(self, adduct: Adduct, step: Step) -> Reading? {
+  claim if result is some(reading) {
+    reading.adduct == adduct
+      and reading.step == step
+      and reading.is_true_of(self)
+      and reading.is_as_stated(self)
+  }
+
+  if not @allows_step(step) { return none }
+  Reading { adduct, step, mass: try masses.without_carbon_13(try @mass_as(adduct), step) }
 }
 
 // All of the feature's readings at a step, in the order of the adduct table.
-pub fn Feature.readings(self, step: Step = 0) -> List<Reading> {
-  claim if step == (@stated?.step else 0) { not result.is_empty() }
-  claim every reading in result { reading.step == step and reading.is_true_of(self) }
-  claim if @stated is some(statement) {
-    every reading in result { reading.adduct == statement.adduct }
+pub fn Feature.readings(self, step: Step) -> List<Reading> {
+  claim if step == @lowest_step() { not result.is_empty() }
+  claim every reading in result {
+    reading.step == step and reading.is_true_of(self) and reading.is_as_stated(self)
   }
 
+  if not @allows_step(step) { return [] }  // This saves trying each row.
   Adduct.all.filter_map(adduct => @read_as(adduct, step))
 }
 
@@ -98,12 +116,12 @@ pub fn Feature.plain_reading(self) -> Reading {
     else => :four_protons
   }
 
-  @read_as(@stated?.adduct else protonated, @stated?.step else 0)
+  @read_as(@stated?.adduct else protonated, @lowest_step())
     else panic("every m/z is above a proton's, and fits any stated adduct")
 }
 
 // Returns the feature's first reading at a step that agrees with `mass`, of the adducts that it may
-// be. One that states its adduct is only explained as just that, at the stated step.
+// be.
 pub fn Feature.explain(
   self,
   mass: Mass,
@@ -119,7 +137,7 @@ pub fn Feature.explain(
       and may_be(reading.adduct)
   }
 
-  claim if result is none and @allows_step(step) {
+  claim if result is none {
     every adduct: Adduct {
       if @read_as(adduct, step) is some(other) and may_be(adduct) {
         not masses.are_within(other.mass, mass, tolerance)
@@ -127,7 +145,7 @@ pub fn Feature.explain(
     }
   }
 
-  if not @allows_step(step) { return none }
+  if not @allows_step(step) { return none }  // This saves trying each row.
   for adduct in Adduct.all {
     reading = @read_as(adduct, step) else continue
     if masses.agree(reading.mass, mass, tolerance) and may_be(adduct) { return reading }
@@ -135,6 +153,8 @@ pub fn Feature.explain(
 
   none
 }
+
+// ## Comparing features
 
 pub fn Feature.elutes_with(self, apex: Feature, window: Millis) -> Bool {
   claim result == (apex.time - window <= @time <= apex.time + window)

@@ -3,13 +3,13 @@ fn feature(mz: Mz, charge: Charge) -> Feature {
 }
 
 test "a feature is read as each adduct of its charge that leaves it a mass" {
-  adducts = feature(20_000_000, 1).readings().map(reading => reading.adduct)
+  adducts = feature(20_000_000, 1).readings(0).map(reading => reading.adduct)
   expect adducts == [:proton, :ammonium]
   expect feature(20_000_000, 1).readings(2).map(reading => reading.adduct) == [:proton]
 }
 
 test "a feature's plain reading is the table's first for its charge" (mz: Mz, charge: Charge) {
-  expect feature(mz, charge).plain_reading() == feature(mz, charge).readings()[0]
+  expect feature(mz, charge).plain_reading() == feature(mz, charge).readings(0)[0]
 }
 
 test "a feature is explained by the adduct that gives the mass" {
@@ -58,10 +58,12 @@ test is_weak_enough {
   Int.max_value(), Int.max_value() - 1, 500_000_000 => false
 }
 
-test "a feature that states an adduct has no other row, and is explained at no other step" {
+test "a feature that states an adduct is read as no other row, and at no other step" {
   heavy = Feature { ..feature(204_055_964, 1), stated: Statement { adduct: :sodium, step: 1 } }
-  expect heavy.readings() == [Reading { adduct: :sodium, step: 0, mass: 181_066_743 }]
-  expect heavy.plain_reading() == Reading { adduct: :sodium, step: 1, mass: 180_063_388 }
+  stated = Reading { adduct: :sodium, step: 1, mass: 180_063_388 }
+  expect heavy.masses_with_carbon_13() == [181_066_743]
+  expect heavy.readings(1) == [stated] and heavy.readings(each(0, 2)).is_empty()
+  expect heavy.plain_reading() == stated
   expect heavy.explain(180_063_388, 5, 1, _ => true)?.adduct == :sodium
   expect heavy.explain(181_066_743, 5, 0, _ => true) is none
   expect heavy.explain(202_045_333, 5, 1, _ => true) is none

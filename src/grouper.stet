@@ -84,7 +84,7 @@ pub fn Grouper.add(edit self, feature: Feature) -> List<Move> {
 
   new_id = @groups.add(feature)
   @all.add(new_id, feature)
-  @highest_stated_step = max(@highest_stated_step, feature.stated?.step else 0)
+  @highest_stated_step = max(@highest_stated_step, feature.lowest_step())
   moves = net_moves(@regroup(new_id), @groups.placements)
   @update_apexes(new_id, moves)
   moves
@@ -184,18 +184,17 @@ fn Grouper.best_draft(self, apex: FeatureId) -> Draft {
   claim result.apex.id == apex
   claim drafts.is_sound(result.apex, result.members, @groups.features, @groups.settings)
 
-  spec plain_step = @groups.features[apex].stated?.step else 0
+  spec lowest_step = @groups.features[apex].lowest_step()
   var best: Draft? = none
   for step in reverse 0..@groups.settings.isotopes + 1 {
-    invariant step > plain_step or best is not none
+    invariant step > lowest_step or best is not none
     invariant if best is some(draft) {
       draft.apex.id == apex
         and drafts.is_sound(draft.apex, draft.members, @groups.features, @groups.settings)
     }
 
-    if not @groups.features[apex].allows_step(step) { continue }
     for at, reading in @groups.features[apex].readings(step) {
-      invariant step > plain_step or (step == plain_step and at == 0) or best is not none
+      invariant step > lowest_step or (step == lowest_step and at == 0) or best is not none
 
       candidates = @free_features(apex, reading)
       if best is some(rival) and not @could_beat(candidates, rival.merit) { continue }
@@ -207,7 +206,7 @@ fn Grouper.best_draft(self, apex: FeatureId) -> Draft {
     }
   }
 
-  best else panic("a feature needs no parent at its stated step, or else at step 0")
+  best else panic("a feature needs no parent at its lowest step")
 }
 
 // The apex is one of the candidates, so they're enough for at most as many pairs.
@@ -288,13 +287,13 @@ fn Grouper.apexes_near(self, id: FeatureId) -> List<FeatureId> {
   feature = @groups.features[id]
   most = Int(@groups.settings.isotopes)
   var found = List<FeatureId>()
-  for reading in feature.readings() {
+  for mass in feature.masses_with_carbon_13() {
     invariant every apex in found { apex < @groups.features.size }
 
     for steps in -most..=most {
       invariant every apex in found { apex < @groups.features.size }
 
-      found.append(@apexes.near(feature.time, reading.mass, steps))
+      found.append(@apexes.near(feature.time, mass, steps))
     }
   }
 

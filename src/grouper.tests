@@ -152,12 +152,12 @@ fn ion_of(number: Size, mass: Int, adduct: Adduct, seconds: u8, intensity: u16) 
 // followers of another mass, which keep most of them from joining each other.
 fn lookalikes(feature: Feature) -> List<Feature> {
   var crowd = List<Feature>()
-  for own in feature.readings() {
+  for own in feature.readings(0) {
     for adduct in Adduct.all.filter(each_one => each_one.charge == 1) {
       for spot in 0..8 {
         seconds = u8(51 + spot / 2 * 6)
         apex = ion_of(crowd.size, own.mass + spot % 2 * 4000 - 2000, adduct, seconds, 1000)
-        other = apex.readings().last_where(reading => reading.adduct != adduct)
+        other = apex.readings(0).last_where(reading => reading.adduct != adduct)
           else panic("there are four adducts of one charge")
         crowd.push(apex)
         for follower in Adduct.all.filter(each_one => each_one.charge > 1) {
@@ -173,7 +173,7 @@ fn lookalikes(feature: Feature) -> List<Feature> {
 test "an arrival finds its group among scores of nearby apexes" {
   last = ion("last", 500_000_000, 60, 0)
   crowd = lookalikes(last)
-  partner = ion_of(crowd.size, last.readings()[each(0..4)].mass, :four_protons, 60, 2000)
+  partner = ion_of(crowd.size, last.readings(0)[each(0..4)].mass, :four_protons, 60, 2000)
   grouper = grouper_of(crowd + [partner, last])
   expect grouper.apexes_near(crowd.size + 1).size > 60
   expect grouper.assignments()["last"].apex == partner.name
@@ -305,7 +305,7 @@ test "a dense crowd with stated steps ends in the model's groups, in any order o
   expected = check_in_any_order(crowd, three_steps)
 
   // Some stated heavy peaks have a parent, and some don't.
-  heavy = crowd.filter(feature => (feature.stated?.step else 0) > 0)
+  heavy = crowd.filter(feature => feature.states_step_above(0))
   with_parent = heavy.count(feature => {
     own = expected[feature.name]
     expected.any(

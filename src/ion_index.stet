@@ -4,8 +4,8 @@ import ./features { Feature, Millis, Settings }
 import ./groups { FeatureId }
 import ./masses { Mass }
 
-// There's an entry for each reading of a feature at step 0, which is its time slot, that mass and
-// its id. Other steps are found by shifting the search, so they take no memory.
+// There's an entry for each row that a feature may be, which is its time slot, its mass with any
+// carbon-13 and its id. Steps are found by shifting the search, so they take no memory.
 pub type IonIndex {
   settings: Settings,
   entries: SortedMap<(Int, Int, FeatureId), ()> = SortedMap.new(),
@@ -27,7 +27,7 @@ pub fn IonIndex.add(edit self, id: FeatureId, feature: Feature) {
   }
 
   slot = @slot(feature.time)
-  for reading in feature.readings() { _ = @entries.put((slot, reading.mass, id), ()) }
+  for mass in feature.masses_with_carbon_13() { _ = @entries.put((slot, mass, id), ()) }
 }
 
 pub fn IonIndex.remove(edit self, id: FeatureId, feature: Feature) {
@@ -36,7 +36,7 @@ pub fn IonIndex.remove(edit self, id: FeatureId, feature: Feature) {
   }
 
   slot = @slot(feature.time)
-  for reading in feature.readings() { _ = @entries.remove((slot, reading.mass, id)) }
+  for mass in feature.masses_with_carbon_13() { _ = @entries.remove((slot, mass, id)) }
 }
 
 // Returns every feature within a window of `time` that has a reading which, less `steps` carbon-13

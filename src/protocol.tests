@@ -89,7 +89,7 @@ test "a byte that isn't UTF-8 is blamed on the field that it's in" {
 }
 
 test "a feature is shown as a station could send it" (drawn: Feature) {
-  reading = drawn.readings(drawn.stated?.step else 0)[0]
+  reading = drawn.readings(drawn.lowest_step())[0]
   line = ion_line(Ion { feature: drawn, reading, apex: drawn.name })
   fields = line.words().list()[1..if drawn.stated is none { 6 } else { 7 }].join(" ")
   expect parse("FEATURE {fields}") == :ask(:add(drawn))
