@@ -12,9 +12,16 @@ pub data Member { id: FeatureId, reading: Reading }
 // `members` includes the apex.
 pub data Draft { apex: Member, members: List<Member>, merit: Merit }
 
-// How many different pairs of adduct and step there are, and whether any member states its own.
-// Of two drafts, the one with the greater merit is the better.
-pub type Merit = (Size, Bool)
+pub data Merit {
+  pair_count: Size,     // how many different pairs of adduct and step the members have
+  has_statement: Bool,  // whether any of them states its own
+}
+
+// A statement only breaks a tie.
+pub fn Merit.beats(self, rival: Merit) -> Bool {
+  if @pair_count != rival.pair_count { return @pair_count > rival.pair_count }
+  @has_statement and not rival.has_statement
+}
 
 // The highest intensity among the members with an adduct and a step. If any of them can be a heavy
 // peak's parent, the one with that intensity can.
@@ -120,7 +127,7 @@ pub fn gather(
   }
 
   if not is_supported(leader, apex.reading.adduct, apex.reading.step, peaks, mass) { return none }
-  Draft { apex, members, merit: (peaks.size, has_statement) }
+  Draft { apex, members, merit: Merit { pair_count: peaks.size, has_statement } }
 }
 
 fn peak_of(feature: Feature, reading: Reading) -> Peak {

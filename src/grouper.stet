@@ -11,24 +11,17 @@
 //
 // An apex's choice depends only on the features near it that no stronger apex has taken. So an
 // arrival only unsettles the apexes near it, and each feature that they move only unsettles weaker
-// ones. Settling them from the strongest down visits each at most once.
+// ones. Settling them from the strongest down visits each at most once. Every other way
+// of saving time is in `shortcuts`.
 import sorted { SortedMap }
 import ./drafts { Draft, Member }
 import ./features { Feature, Reading, Settings }
 import ./groups { FeatureId, Groups, Move, Placement }
-import ./ion_index { IonIndex }
-import ./masses { Step }
+import ./shortcuts { Finder }
 
-pub type Grouper {
-  pub readonly groups: Groups,
-  all: IonIndex,
-  // The apexes as of the last arrival. Any that this one makes are queued as they're moved.
-  apexes: IonIndex,
-  highest_stated_step: Step = 0,
-}
-  // The indexes only have the ids of features that have arrived.
-  claim @all.has_only_ids_below(@groups.features.size)
-  claim @apexes.has_only_ids_below(@groups.features.size)
+pub type Grouper { pub readonly groups: Groups, finder: Finder }
+  // The finder only has the ids of features that have arrived.
+  claim @finder.has_only_ids_below(@groups.features.size)
 
 // Features that may have to choose again, with the strongest first.
 type Queue = SortedMap<(Int, Text, FeatureId), ()>
@@ -55,7 +48,7 @@ spec fn is_all_after(queue: Queue, all: [Feature], id: Int) -> Bool {
 }
 
 pub fn Grouper.new(settings: Settings) -> Grouper {
-  Grouper { groups: Groups(settings), all: IonIndex(settings), apexes: IonIndex(settings) }
+  Grouper { groups: Groups(settings), finder: Finder(settings) }
 }
 
 pub fn Grouper.reserve(edit self, more: Size) { @groups.reserve(more) }
@@ -83,10 +76,9 @@ pub fn Grouper.add(edit self, feature: Feature) -> List<Move> {
   }
 
   new_id = @groups.add(feature)
-  @all.add(new_id, feature)
-  @highest_stated_step = max(@highest_stated_step, feature.lowest_step())
+  @finder.add(new_id, feature)
   moves = net_moves(@regroup(new_id), @groups.placements)
-  @update_apexes(new_id, moves)
+  @finder.update_apexes(@groups, new_id, moves)
   moves
 }
 
@@ -100,7 +92,7 @@ fn Grouper.regroup(edit self, new_id: FeatureId) -> Map<FeatureId, Placement> {
   claim every id in 0..new_id { result.has(id) or @groups.placements[id] == before[id] }
 
   var unsettled: Queue = SortedMap.new(), origins = Map<FeatureId, Placement>()
-  for id in [new_id] + @apexes_near(new_id) {
+  for id in [new_id] + @finder.apexes_near(@groups, new_id) {
     invariant is_sound(unsettled, @groups.features)
 
     @enqueue(edit unsettled, id)
@@ -197,11 +189,14 @@ fn Grouper.best_draft(self, apex: FeatureId) -> Draft {
       invariant step > lowest_step or (step == lowest_step and at == 0) or best is not none
 
       candidates = @free_features(apex, reading)
-      if best is some(rival) and not @could_beat(candidates, rival.merit) { continue }
+      if best is some(rival)
+          and not shortcuts.could_beat(candidates, rival.merit, @groups.features) {
+        continue
+      }
 
       leader = Member { id: apex, reading }
       draft = drafts.gather(leader, candidates, @groups.features, @groups.settings) else continue
-      if best is some(rival) and draft.merit <= rival.merit { continue }
+      if best is some(rival) and not draft.merit.beats(rival.merit) { continue }
       best = draft
     }
   }
@@ -209,42 +204,17 @@ fn Grouper.best_draft(self, apex: FeatureId) -> Draft {
   best else panic("a feature needs no parent at its lowest step")
 }
 
-// The apex is one of the candidates, so they're enough for at most as many pairs.
-fn Grouper.could_beat(self, candidates: [FeatureId], rival: drafts.Merit) -> Bool {
-  proved require every id in candidates { id < @groups.features.size }
-
-  (pairs, has_statement) = rival
-  if candidates.size != pairs { return candidates.size > pairs }
-  not has_statement and candidates.any(id => @groups.features[id].stated is not none)
-}
-
 // Returns the features that might fit a reading of an apex, apart from those of stronger apexes.
 fn Grouper.free_features(self, apex: FeatureId, reading: Reading) -> List<FeatureId> {
   require apex < @groups.features.size
   claim every id in result { id < @groups.features.size }
 
-  var found = List<FeatureId>(), has_no_parents = false
-  for step in 0..=@groups.settings.isotopes {
-    if has_no_parents and step > @highest_stated_step { break }
-
-    // After an empty step, only a feature that states this one can do without a parent.
-    free = @all.near(@groups.features[apex].time, reading.mass, step).filter(id => {
-      (not has_no_parents or @groups.features[id].stated?.step == step)
-        and not @is_stronger(@groups.placements[id].apex, apex)
-    })
-
-    has_no_parents = free.is_empty()
-
-    // At a wide tolerance each step finds the same features again, which mustn't fill the memory.
-    if found.size > @groups.features.size {
-      found.sort()
-      found.dedup()
-    }
-
-    found.append(free)
-  }
-
-  found
+  @finder.candidates(
+    @groups,
+    apex,
+    reading.mass,
+    id => not @is_stronger(@groups.placements[id].apex, apex),
+  )
 }
 
 // Queues whichever features could choose differently, now that `mover` has moved the feature `id`.
@@ -257,7 +227,7 @@ fn Grouper.enqueue_affected(self, edit unsettled: Queue, id: FeatureId, mover: F
 
   claim if is_sound(old unsettled, @groups.features) { is_sound(unsettled, @groups.features) }
 
-  for other in [id] + @apexes_near(id) {
+  for other in [id] + @finder.apexes_near(@groups, id) {
     invariant if is_sound(old unsettled, @groups.features)
         and is_all_after(old unsettled, @groups.features, mover) {
       is_all_after(unsettled, @groups.features, mover)
@@ -277,57 +247,8 @@ fn Grouper.enqueue(self, edit unsettled: Queue, id: FeatureId) {
   _ = unsettled.put((-feature.intensity, feature.name, id), ())
 }
 
-// Returns the apexes that could share a group with a feature, however either was read.
-// Only the difference between their steps matters, since two masses that agree still do with the
-// same weight added to both.
-fn Grouper.apexes_near(self, id: FeatureId) -> List<FeatureId> {
-  require id < @groups.features.size
-  claim every other in result { other < @groups.features.size }
-
-  feature = @groups.features[id]
-  most = Int(@groups.settings.isotopes)
-  var found = List<FeatureId>()
-  for mass in feature.masses_with_carbon_13() {
-    invariant every apex in found { apex < @groups.features.size }
-
-    for steps in -most..=most {
-      invariant every apex in found { apex < @groups.features.size }
-
-      found.append(@apexes.near(feature.time, mass, steps))
-    }
-  }
-
-  if feature.stated is not none { found.retain(apex => @may_affect(feature, apex)) }
-  found
-}
-
-// An apex that states its adduct has just one mass, so a stated feature only matters if it fits
-// that.
-fn Grouper.may_affect(self, feature: Feature, apex: FeatureId) -> Bool {
-  require apex < @groups.features.size
-
-  step = feature.stated?.step else return true
-  mass = @groups.placements[apex].reading.mass
-  @groups.features[apex].stated is none
-    or feature.explain(mass, @groups.settings.ppm, step, _ => true) is not none
-}
-
 fn Grouper.is_stronger(self, id: FeatureId, other: FeatureId) -> Bool {
   require id < @groups.features.size and other < @groups.features.size
 
   id != other and @groups.features[id].is_stronger_than(@groups.features[other])
-}
-
-fn Grouper.update_apexes(edit self, new_id: FeatureId, moves: [Move]) {
-  proved require new_id < @groups.features.size
-    and every move in moves { move.id < @groups.features.size }
-
-  if @groups.is_apex(new_id) { @apexes.add(new_id, @groups.features[new_id]) }
-  for move in moves {
-    if @groups.is_apex(move.id) {
-      @apexes.add(move.id, @groups.features[move.id])
-    } else if move.from.apex == move.id {
-      @apexes.remove(move.id, @groups.features[move.id])
-    }
-  }
 }

@@ -175,7 +175,7 @@ test "an arrival finds its group among scores of nearby apexes" {
   crowd = lookalikes(last)
   partner = ion_of(crowd.size, last.readings(0)[each(0..4)].mass, :four_protons, 60, 2000)
   grouper = grouper_of(crowd + [partner, last])
-  expect grouper.apexes_near(crowd.size + 1).size > 60
+  expect grouper.finder.apexes_near(grouper.groups, crowd.size + 1).size > 60
   expect grouper.assignments()["last"].apex == partner.name
   expect grouper.assignments() == model.assign(crowd + [partner, last], defaults)
 }
