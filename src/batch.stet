@@ -7,6 +7,7 @@ import ./history { Change, History, Revision, RevisionNumber }
 import ./mass_index
 import ./masses { Mass }
 import ./refusal { Refusal }
+import ./revision_rules
 
 pub type Batch {
   id: Text,  // lets a client that reconnects tell whether its revision numbers still apply
@@ -39,12 +40,16 @@ pub type Batch {
 
   // **At every revision.** Wherever a client stops replaying, its groups keep the rules.
   claim every count in 0..=@history.revisions.size {
-    keeps_the_rules(@history.revisions[..count], @grouper.groups.features, @grouper.groups.settings)
+    revision_rules.keeps_the_rules(
+      @history.revisions[..count],
+      @grouper.groups.features,
+      @grouper.groups.settings,
+    )
   }
 
   // **Just what changed.** A revision has the new feature, and then only those that it moved.
   claim every at, revision in @history.revisions {
-    is_exact(revision.changes, @history.revisions[..at])
+    revision_rules.is_exact(revision.changes, @history.revisions[..at])
   }
 
   // **The past stays.** Nothing changes a revision that has been made, or a feature that arrived.
@@ -54,50 +59,6 @@ pub type Batch {
       and @grouper.groups.settings == old @grouper.groups.settings
       and @id == old @id
   }
-
-// True if the changes are for the feature that came after the earlier revisions, and then for ones
-// that those had put somewhere else, in their order of arrival.
-spec fn is_exact(changes: [Change], earlier: [Revision]) -> Bool {
-  changes.size > 0
-    and changes[0].id == earlier.size
-    and (every change in changes { change.placement().apex <= earlier.size })
-    and every j in 1..changes.size {
-      changes[j].id < earlier.size
-        and history.replayed(earlier, changes[j].id) != changes[j].placement()
-        and every i in 1..j { changes[i].id < changes[j].id }
-    }
-}
-
-// True if the revisions place each feature that had arrived by then, and no other, in a group that
-// it fits, as any adduct that it states, and with any parent that it needs.
-spec fn keeps_the_rules(revisions: [Revision], all: [Feature], settings: Settings) -> Bool {
-  every id: FeatureId {
-    if history.replayed(revisions, id) is some(own) {
-      id < revisions.size <= all.size
-        and own.apex < revisions.size
-        and own.reading.is_true_of(all[id])
-        and own.reading.is_as_stated(all[id])
-        and own.reading.step <= settings.isotopes
-        and groups.is_near(all[id], all[own.apex], settings)
-        and history.replayed(revisions, own.apex) is some(leader)
-        and leader.apex == own.apex
-        and masses.are_within(own.reading.mass, leader.reading.mass, settings.ppm)
-        and (not own.reading.needs_parent(all[id]) or any other in 0..revisions.size {
-          history.replayed(revisions, other) is some(parent)
-            and parent.apex == own.apex
-            and groups.is_parent(
-              all[other],
-              parent.reading,
-              all[id],
-              own.reading,
-              leader.reading.mass,
-            )
-        })
-    } else {
-      id >= revisions.size
-    }
-  }
-}
 
 // A feature and its place in a group, as clients see it.
 pub data Ion { feature: Feature, reading: Reading, apex: Name }
@@ -220,7 +181,9 @@ pub fn Batch.accept(edit self, feature: Feature, intake: Intake) -> Size fails R
     history.replayed(@history.revisions, other) == placements.get(other)
   }
 
-  prove keeps_the_rules(@history.revisions, @grouper.groups.features, @grouper.groups.settings)
+  prove revision_rules.keeps_the_rules(
+    @history.revisions, @grouper.groups.features, @grouper.groups.settings,
+  )
   @history.latest()
 }
 
