@@ -9,6 +9,8 @@ import ./batch { Batch }
 import ./features { Feature, Settings }
 import ./main
 import ./model
+import ./pieces
+import ./queries
 
 type Daltons = Decimal(6)
 type Seconds = Decimal(3)
@@ -31,10 +33,11 @@ fn WatchedBatch.latest(self) -> Size { @batch.history.latest() }
 fn WatchedBatch.has_one_group_each(self) -> Bool {
   var listed = List<Text>()
   {
-    page = @batch.groups_between(0, 1 << 50, 1000, 1000)
-    lines = @batch.describe_groups(page.items) else return false
+    page = queries.groups_between(@batch, 0, 1 << 50, 1000, 1000)
+    lines = pieces.describe_groups(@batch, page.items) else return false
     for group in lines {
-      members = @batch.describe_members(@batch.group_of(group.apex, 1000)) else return false
+      members = pieces.describe_members(@batch, queries.group_of(@batch, group.apex, 1000))
+        else return false
       for member in members { listed.push(member.feature.name) }
     }
   } catch _ {

@@ -5,10 +5,11 @@ import sorted
 import tasks
 import server/listener
 import server/mailbox
-import ./batch { Batch, Entry, Intake, Page, Span, Status }
+import ./batch { Batch, Intake }
 import ./features { Feature, Name, Settings }
 import ./history { Change, RevisionNumber }
 import ./pieces { Fetch, Piece }
+import ./queries { Entry, Page, Span, Status }
 import ./refusal { Refusal }
 import ./room
 
@@ -140,34 +141,38 @@ fn answer(edit current: Batch, request: Request, intake: Intake, max_items: Size
         (result is :added(_)) == (old current.grouper.groups.features).has(feature)
       }
     }
-    :group(name) => if current.group_of(name, max_items) returns members {
+    :group(name) => if queries.group_of(current, name, max_items) returns members {
       result is :group(revision, listed) and revision == now and listed.value == members
     } else if current.grouper.groups.features.any(feature => feature.name == name) {
       result == :refused(:too_large)
     } else {
       result == :refused(:unknown_feature)
     }
-    :range(low, high) => if current.groups_between(low, high, page_size, max_items) returns page {
+    :range(low, high) => if queries.groups_between(
+      current, low, high, page_size, max_items,
+    ) returns page {
       result is :range(revision, listed) and revision == now and listed.value == page
     } else {
       result == :refused(:too_large)
     }
-    :history(first, last) => if current.span(first, last, page_size) returns span {
+    :history(first, last) => if queries.span(current, first, last, page_size) returns span {
       result == :history(now, span)
     } else {
       result == :refused(:future_revision)
     }
-    :status => result == :status(now, current.status())
+    :status => result == :status(now, queries.status(current))
   }
 
   latest = current.history.latest()
   match request {
     :add(feature) => Answer.added(current.accept(feature, intake))
-    :group(name) => Answer.group(latest, Frozen.of(current.group_of(name, max_items)))
-    :range(low, high) =>
-      Answer.range(latest, Frozen.of(current.groups_between(low, high, page_size, max_items)))
-    :history(first, last) => Answer.history(latest, current.span(first, last, page_size))
-    :status => Answer.status(latest, current.status())
+    :group(name) => Answer.group(latest, Frozen.of(queries.group_of(current, name, max_items)))
+    :range(low, high) => Answer.range(
+      latest,
+      Frozen.of(queries.groups_between(current, low, high, page_size, max_items)),
+    )
+    :history(first, last) => Answer.history(latest, queries.span(current, first, last, page_size))
+    :status => Answer.status(latest, queries.status(current))
   } catch reason {
     :refused(reason)
   }

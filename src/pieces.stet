@@ -1,8 +1,12 @@
 // The pieces of a reply. An answer only lists what its lines are about, and the connection then
 // fetches those a piece at a time, so that it holds little while it waits for its client to read.
 // Features and past revisions never change, so a piece is the same whenever it's fetched.
-import ./batch { Batch, Entry, Ion, Summary, Update }
-import ./history { Change, RevisionNumber }
+import ./batch { Batch }
+import ./features { Feature, Millis, Name, Reading }
+import ./groups { FeatureId, Placement }
+import ./history { Change, Revision, RevisionNumber }
+import ./masses { Mass }
+import ./queries { Entry }
 
 // The most ions or groups in a piece.
 pub const piece_size = 64
@@ -25,7 +29,7 @@ spec fn Piece.item_count(self) -> Int {
 }
 
 // It's none for something that the batch doesn't have, and so can't have listed.
-pub fn make(current: Batch, fetch: Fetch) -> Piece? {
+pub fn make(batch: Batch, fetch: Fetch) -> Piece? {
   // **Every fetch is answered.** A panic or an endless loop here would lose the batch.
   claim never panics
   claim terminates
@@ -35,21 +39,20 @@ pub fn make(current: Batch, fetch: Fetch) -> Piece? {
 
   // **Each fetch gets the batch's own lines,** so that the claims about those are about replies.
   claim match fetch {
-    :part_of_group(members) => if current.describe_members(members.first_items(piece_size))
+    :part_of_group(members) => if describe_members(batch, members.first_items(piece_size))
         is some(ions) {
       result == Piece.ions(ions)
     } else {
       result is none
     }
-    :part_of_range(entries) => if current.describe_groups(entries.first_items(piece_size))
+    :part_of_range(entries) => if describe_groups(batch, entries.first_items(piece_size))
         is some(lines) {
       result == Piece.range_lines(lines)
     } else {
       result is none
     }
-    :revisions(first, last) => result == Piece.revisions(current.updates(first, last, piece_size))
-    :part_of_revision(number, start) => if current.ions_of(number, start, piece_size)
-        is some(ions) {
+    :revisions(first, last) => result == Piece.revisions(updates(batch, first, last, piece_size))
+    :part_of_revision(number, start) => if ions_of(batch, number, start, piece_size) is some(ions) {
       result == Piece.ions(ions)
     } else {
       result is none
@@ -58,10 +61,149 @@ pub fn make(current: Batch, fetch: Fetch) -> Piece? {
 
   match fetch {
     :part_of_group(members) =>
-      Piece.ions(try current.describe_members(members.first_items(piece_size)))
+      Piece.ions(try describe_members(batch, members.first_items(piece_size)))
     :part_of_range(entries) =>
-      Piece.range_lines(try current.describe_groups(entries.first_items(piece_size)))
-    :revisions(first, last) => Piece.revisions(current.updates(first, last, piece_size))
-    :part_of_revision(number, start) => Piece.ions(try current.ions_of(number, start, piece_size))
+      Piece.range_lines(try describe_groups(batch, entries.first_items(piece_size)))
+    :revisions(first, last) => Piece.revisions(updates(batch, first, last, piece_size))
+    :part_of_revision(number, start) => Piece.ions(try ions_of(batch, number, start, piece_size))
   }
+}
+
+// ## Ions
+
+// A feature and its place in a group, as clients see it.
+pub data Ion { feature: Feature, reading: Reading, apex: Name }
+
+// True if the ion tells a client that this feature has this placement.
+spec fn shows(batch: Batch, ion: Ion, id: Int, placement: Placement) -> Bool {
+  all = batch.grouper.groups.features
+  0 <= id < all.size
+    and placement.apex < all.size
+    and ion.feature == all[id]
+    and ion.reading == placement.reading
+    and ion.apex == all[placement.apex].name
+}
+
+spec fn shows_all(batch: Batch, ions: [Ion], changes: [Change]) -> Bool {
+  ions.size == changes.size
+    and every at, change in changes { shows(batch, ions[at], change.id, change.placement()) }
+}
+
+fn make_ion(batch: Batch, id: FeatureId, placement: Placement) -> Ion {
+  require id < batch.grouper.groups.features.size
+    and placement.apex < batch.grouper.groups.features.size
+
+  all = batch.grouper.groups.features
+  Ion { feature: all[id], reading: placement.reading, apex: all[placement.apex].name }
+}
+
+fn make_ions(batch: Batch, changes: [Change]) -> List<Ion> {
+  changes.map(change => make_ion(batch, change.id, change.placement()))
+}
+
+// ## For GROUP
+
+// Features never change, so this shows the members as they were when they were listed.
+pub fn describe_members(batch: Batch, members: [Change]) -> List<Ion>? {
+  spec count = batch.grouper.groups.features.size
+  claim (result is not none)
+    == every member in members { member.id < count and member.placement().apex < count }
+  claim if result is some(ions) { shows_all(batch, ions, members) }
+
+  if members.any(
+    member => max(member.id, member.placement().apex) >= batch.grouper.groups.features.size
+  ) {
+    return none
+  }
+
+  make_ions(batch, members)
+}
+
+// ## For RANGE
+
+// An entry as clients see it.
+pub data Summary { apex: Name, mass: Mass, time: Millis, member_count: Size }
+
+// Gives each group its apex's name and time, which never change.
+pub fn describe_groups(batch: Batch, entries: [Entry]) -> List<Summary>? {
+  claim (result is not none)
+    == every entry in entries { entry.apex < batch.grouper.groups.features.size }
+  claim if result is some(lines) {
+    lines.size == entries.size
+      and every at, entry in entries { summarizes(batch, lines[at], entry) }
+  }
+
+  all = batch.grouper.groups.features
+  if entries.any(entry => entry.apex >= all.size) { return none }
+  entries.map(entry => Summary {
+    apex: all[entry.apex].name,
+    mass: entry.mass,
+    time: all[entry.apex].time,
+    member_count: entry.member_count,
+  })
+}
+
+spec fn summarizes(batch: Batch, summary: Summary, group: Entry) -> Bool {
+  batch.grouper.groups.features.get(group.apex) is some(apex)
+    and summary.apex == apex.name
+    and summary.time == apex.time
+    and summary.mass == group.mass
+    and summary.member_count == group.member_count
+}
+
+// ## For HISTORY and SUBSCRIBE
+
+// A revision as clients see it. The first ion is the feature that arrived. If the revision is too
+// large for a piece, `ions` has only the first of them, and `ions_of` gives the rest.
+pub data Update { number: Size, ion_count: Size, ions: List<Ion> }
+
+// Returns the revisions from `first` through `last`, or those that fit in `max_ions`.
+pub fn updates(batch: Batch, first: RevisionNumber, last: Size, max_ions: Size) -> List<Update> {
+  // **Revisions are read as they were made,** in order and with none left out.
+  claim result.is_empty() == (first > min(last, batch.history.latest()))
+  claim every at, update in result {
+    update.number == first + at
+      and update.number <= min(last, batch.history.latest())
+      and shows_start(batch, update, batch.history.revisions[update.number - 1].changes, max_ions)
+  }
+
+  // A revision that doesn't fit comes by itself.
+  claim result.sum(update => update.ions.size) <= max_ions
+    and (result.size == 1 or every update in result { update.ions.size == update.ion_count })
+
+  batch.history.page(first, last, max_ions).map(revision => make_update(batch, revision, max_ions))
+}
+
+fn make_update(batch: Batch, revision: Revision, max_ions: Size) -> Update {
+  proved require batch.history.revisions.get(revision.number - 1) == revision
+  claim never panics
+  claim result.number == revision.number and shows_start(batch, result, revision.changes, max_ions)
+
+  Update {
+    number: revision.number,
+    ion_count: revision.changes.size,
+    ions: make_ions(batch, revision.changes.first_items(max_ions)),
+  }
+}
+
+spec fn shows_start(batch: Batch, update: Update, changes: [Change], max_ions: Size) -> Bool {
+  update.ion_count == changes.size and shows_all(batch, update.ions, changes.first_items(max_ions))
+}
+
+// Returns up to `max_ions` of a revision's ions, from the one at `start`.
+pub fn ions_of(batch: Batch, number: RevisionNumber, start: Size, max_ions: Size) -> List<Ion>? {
+  claim (result is not none)
+    == (number <= batch.history.latest()
+      and start < batch.history.revisions[number - 1].changes.size)
+  claim if result is some(ions) {
+    shows_all(
+      batch,
+      ions,
+      batch.history.revisions[number - 1].changes[start..].first_items(max_ions),
+    )
+  }
+
+  revision = try batch.history.revisions.get(number - 1)
+  if start >= revision.changes.size { return none }
+  make_ions(batch, revision.changes[start..].first_items(max_ions))
 }

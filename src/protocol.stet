@@ -1,11 +1,10 @@
 // The line protocol, which README.md describes: how commands are read and replies are written.
 import ./adducts { Adduct, Charge }
-import ./batch { Ion, Summary }
 import ./features { Feature, Intensity, Millis, Name, Reading, Statement, Settings }
 import ./history { RevisionNumber }
 import ./masses { Mz, Step }
 import ./owner { Answer, Request }
-import ./pieces { Piece }
+import ./pieces { Ion, Piece, Summary }
 import ./refusal { Refusal }
 
 type Daltons = Decimal(6)
