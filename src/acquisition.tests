@@ -33,11 +33,11 @@ fn WatchedBatch.latest(self) -> Size { @batch.history.latest() }
 fn WatchedBatch.has_one_group_each(self) -> Bool {
   var listed = List<Text>()
   {
-    page = queries.groups_between(@batch, 0, 1 << 50, 1000, 1000)
-    lines = pieces.describe_groups(@batch, page.items) else return false
+    page = queries.range_page(@batch, 0, 1 << 50, 1000, 1000)
+    lines = pieces.range_lines(@batch, page.items) else return false
     for group in lines {
-      members = pieces.describe_members(@batch, queries.group_of(@batch, group.apex, 1000))
-        else return false
+      members =
+        pieces.group_lines(@batch, queries.group_of(@batch, group.apex, 1000)) else return false
       for member in members { listed.push(member.feature.name) }
     }
   } catch _ {

@@ -9,7 +9,7 @@ import ./batch { Batch, Intake }
 import ./features { Feature, Name, Settings }
 import ./history { Change, RevisionNumber }
 import ./pieces { Fetch, Piece }
-import ./queries { Entry, Page, Span, Status }
+import ./queries { HistoryPage, RangePage, Status }
 import ./refusal { Refusal }
 import ./room
 
@@ -29,8 +29,8 @@ pub type Request =
 pub type Answer =
   | added(revision: Size)
   | group(revision: Size, Frozen<List<Change>>)
-  | range(revision: Size, Frozen<Page<Entry>>)
-  | history(revision: Size, Span)
+  | range(revision: Size, Frozen<RangePage>)
+  | history(revision: Size, HistoryPage)
   | status(revision: Size, Status)
   | refused(Refusal)
 
@@ -148,15 +148,15 @@ fn answer(edit current: Batch, request: Request, intake: Intake, max_items: Size
     } else {
       result == :refused(:unknown_feature)
     }
-    :range(low, high) => if queries.groups_between(
+    :range(low, high) => if queries.range_page(
       current, low, high, page_size, max_items,
     ) returns page {
       result is :range(revision, listed) and revision == now and listed.value == page
     } else {
       result == :refused(:too_large)
     }
-    :history(first, last) => if queries.span(current, first, last, page_size) returns span {
-      result == :history(now, span)
+    :history(first, last) => if queries.history_page(current, first, last, page_size) returns page {
+      result == :history(now, page)
     } else {
       result == :refused(:future_revision)
     }
@@ -167,11 +167,10 @@ fn answer(edit current: Batch, request: Request, intake: Intake, max_items: Size
   match request {
     :add(feature) => Answer.added(current.accept(feature, intake))
     :group(name) => Answer.group(latest, Frozen.of(queries.group_of(current, name, max_items)))
-    :range(low, high) => Answer.range(
-      latest,
-      Frozen.of(queries.groups_between(current, low, high, page_size, max_items)),
-    )
-    :history(first, last) => Answer.history(latest, queries.span(current, first, last, page_size))
+    :range(low, high) =>
+      Answer.range(latest, Frozen.of(queries.range_page(current, low, high, page_size, max_items)))
+    :history(first, last) =>
+      Answer.history(latest, queries.history_page(current, first, last, page_size))
     :status => Answer.status(latest, queries.status(current))
   } catch reason {
     :refused(reason)

@@ -6,7 +6,7 @@ import ./features { Feature, Millis, Name, Reading }
 import ./groups { FeatureId, Placement }
 import ./history { Change, Revision, RevisionNumber }
 import ./masses { Mass }
-import ./queries { Entry }
+import ./queries { RangeEntry }
 
 // The most ions or groups in a piece.
 pub const piece_size = 64
@@ -14,11 +14,11 @@ pub const piece_size = 64
 // What a connection needs next. The last two are for HISTORY and SUBSCRIBE.
 pub type Fetch =
   | part_of_group(List<Change>)
-  | part_of_range(List<Entry>)
+  | part_of_range(List<RangeEntry>)
   | revisions(first: RevisionNumber, last: Size)
   | part_of_revision(RevisionNumber, start: Size)
 
-pub type Piece = ions(List<Ion>) | range_lines(List<Summary>) | revisions(List<Update>)
+pub type Piece = ions(List<Ion>) | range_lines(List<RangeLine>) | revisions(List<RevisionLines>)
 
 spec fn Piece.item_count(self) -> Int {
   match self {
@@ -39,20 +39,22 @@ pub fn make(batch: Batch, fetch: Fetch) -> Piece? {
 
   // **Each fetch gets the batch's own lines,** so that the claims about those are about replies.
   claim match fetch {
-    :part_of_group(members) => if describe_members(batch, members.first_items(piece_size))
+    :part_of_group(members) => if group_lines(batch, members.first_items(piece_size))
         is some(ions) {
       result == Piece.ions(ions)
     } else {
       result is none
     }
-    :part_of_range(entries) => if describe_groups(batch, entries.first_items(piece_size))
+    :part_of_range(entries) => if range_lines(batch, entries.first_items(piece_size))
         is some(lines) {
       result == Piece.range_lines(lines)
     } else {
       result is none
     }
-    :revisions(first, last) => result == Piece.revisions(updates(batch, first, last, piece_size))
-    :part_of_revision(number, start) => if ions_of(batch, number, start, piece_size) is some(ions) {
+    :revisions(first, last) =>
+      result == Piece.revisions(revision_lines(batch, first, last, piece_size))
+    :part_of_revision(number, start) => if revision_ions(batch, number, start, piece_size)
+        is some(ions) {
       result == Piece.ions(ions)
     } else {
       result is none
@@ -60,18 +62,18 @@ pub fn make(batch: Batch, fetch: Fetch) -> Piece? {
   }
 
   match fetch {
-    :part_of_group(members) =>
-      Piece.ions(try describe_members(batch, members.first_items(piece_size)))
+    :part_of_group(members) => Piece.ions(try group_lines(batch, members.first_items(piece_size)))
     :part_of_range(entries) =>
-      Piece.range_lines(try describe_groups(batch, entries.first_items(piece_size)))
-    :revisions(first, last) => Piece.revisions(updates(batch, first, last, piece_size))
-    :part_of_revision(number, start) => Piece.ions(try ions_of(batch, number, start, piece_size))
+      Piece.range_lines(try range_lines(batch, entries.first_items(piece_size)))
+    :revisions(first, last) => Piece.revisions(revision_lines(batch, first, last, piece_size))
+    :part_of_revision(number, start) =>
+      Piece.ions(try revision_ions(batch, number, start, piece_size))
   }
 }
 
 // ## Ions
 
-// A feature and its place in a group, as clients see it.
+// A feature and its place in a group, as an ION line shows it.
 pub data Ion { feature: Feature, reading: Reading, apex: Name }
 
 // True if the ion tells a client that this feature has this placement.
@@ -104,7 +106,7 @@ fn make_ions(batch: Batch, changes: [Change]) -> List<Ion> {
 // ## For GROUP
 
 // Features never change, so this shows the members as they were when they were listed.
-pub fn describe_members(batch: Batch, members: [Change]) -> List<Ion>? {
+pub fn group_lines(batch: Batch, members: [Change]) -> List<Ion>? {
   spec count = batch.grouper.groups.features.size
   claim (result is not none)
     == every member in members { member.id < count and member.placement().apex < count }
@@ -121,21 +123,21 @@ pub fn describe_members(batch: Batch, members: [Change]) -> List<Ion>? {
 
 // ## For RANGE
 
-// An entry as clients see it.
-pub data Summary { apex: Name, mass: Mass, time: Millis, member_count: Size }
+// A group, as a line of the reply to RANGE shows it.
+pub data RangeLine { apex: Name, mass: Mass, time: Millis, member_count: Size }
 
 // Gives each group its apex's name and time, which never change.
-pub fn describe_groups(batch: Batch, entries: [Entry]) -> List<Summary>? {
+pub fn range_lines(batch: Batch, entries: [RangeEntry]) -> List<RangeLine>? {
   claim (result is not none)
     == every entry in entries { entry.apex < batch.grouper.groups.features.size }
   claim if result is some(lines) {
     lines.size == entries.size
-      and every at, entry in entries { summarizes(batch, lines[at], entry) }
+      and every at, entry in entries { shows_entry(batch, lines[at], entry) }
   }
 
   all = batch.grouper.groups.features
   if entries.any(entry => entry.apex >= all.size) { return none }
-  entries.map(entry => Summary {
+  entries.map(entry => RangeLine {
     apex: all[entry.apex].name,
     mass: entry.mass,
     time: all[entry.apex].time,
@@ -143,55 +145,65 @@ pub fn describe_groups(batch: Batch, entries: [Entry]) -> List<Summary>? {
   })
 }
 
-spec fn summarizes(batch: Batch, summary: Summary, group: Entry) -> Bool {
+spec fn shows_entry(batch: Batch, line: RangeLine, group: RangeEntry) -> Bool {
   batch.grouper.groups.features.get(group.apex) is some(apex)
-    and summary.apex == apex.name
-    and summary.time == apex.time
-    and summary.mass == group.mass
-    and summary.member_count == group.member_count
+    and line.apex == apex.name
+    and line.time == apex.time
+    and line.mass == group.mass
+    and line.member_count == group.member_count
 }
 
 // ## For HISTORY and SUBSCRIBE
 
 // A revision as clients see it. The first ion is the feature that arrived. If the revision is too
-// large for a piece, `ions` has only the first of them, and `ions_of` gives the rest.
-pub data Update { number: Size, ion_count: Size, ions: List<Ion> }
+// large for a piece, `ions` has only the first of them, and `revision_ions` gives the rest.
+pub data RevisionLines { number: Size, ion_count: Size, ions: List<Ion> }
 
 // Returns the revisions from `first` through `last`, or those that fit in `max_ions`.
-pub fn updates(batch: Batch, first: RevisionNumber, last: Size, max_ions: Size) -> List<Update> {
+pub fn revision_lines(
+  batch: Batch,
+  first: RevisionNumber,
+  last: Size,
+  max_ions: Size,
+) -> List<RevisionLines> {
   // **Revisions are read as they were made,** in order and with none left out.
   claim result.is_empty() == (first > min(last, batch.history.latest()))
-  claim every at, update in result {
-    update.number == first + at
-      and update.number <= min(last, batch.history.latest())
-      and shows_start(batch, update, batch.history.revisions[update.number - 1].changes, max_ions)
+  claim every at, lines in result {
+    lines.number == first + at
+      and lines.number <= min(last, batch.history.latest())
+      and shows_start(batch, lines, batch.history.revisions[lines.number - 1].changes, max_ions)
   }
 
   // A revision that doesn't fit comes by itself.
-  claim result.sum(update => update.ions.size) <= max_ions
-    and (result.size == 1 or every update in result { update.ions.size == update.ion_count })
+  claim result.sum(lines => lines.ions.size) <= max_ions
+    and (result.size == 1 or every lines in result { lines.ions.size == lines.ion_count })
 
-  batch.history.page(first, last, max_ions).map(revision => make_update(batch, revision, max_ions))
+  batch.history.page(first, last, max_ions).map(revision => start_of(batch, revision, max_ions))
 }
 
-fn make_update(batch: Batch, revision: Revision, max_ions: Size) -> Update {
+fn start_of(batch: Batch, revision: Revision, max_ions: Size) -> RevisionLines {
   proved require batch.history.revisions.get(revision.number - 1) == revision
   claim never panics
   claim result.number == revision.number and shows_start(batch, result, revision.changes, max_ions)
 
-  Update {
+  RevisionLines {
     number: revision.number,
     ion_count: revision.changes.size,
     ions: make_ions(batch, revision.changes.first_items(max_ions)),
   }
 }
 
-spec fn shows_start(batch: Batch, update: Update, changes: [Change], max_ions: Size) -> Bool {
-  update.ion_count == changes.size and shows_all(batch, update.ions, changes.first_items(max_ions))
+spec fn shows_start(batch: Batch, lines: RevisionLines, changes: [Change], max_ions: Size) -> Bool {
+  lines.ion_count == changes.size and shows_all(batch, lines.ions, changes.first_items(max_ions))
 }
 
 // Returns up to `max_ions` of a revision's ions, from the one at `start`.
-pub fn ions_of(batch: Batch, number: RevisionNumber, start: Size, max_ions: Size) -> List<Ion>? {
+pub fn revision_ions(
+  batch: Batch,
+  number: RevisionNumber,
+  start: Size,
+  max_ions: Size,
+) -> List<Ion>? {
   claim (result is not none)
     == (number <= batch.history.latest()
       and start < batch.history.revisions[number - 1].changes.size)

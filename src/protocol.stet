@@ -4,7 +4,7 @@ import ./features { Feature, Intensity, Millis, Name, Reading, Statement, Settin
 import ./history { RevisionNumber }
 import ./masses { Mz, Step }
 import ./owner { Answer, Request }
-import ./pieces { Ion, Piece, Summary }
+import ./pieces { Ion, Piece, RangeLine }
 import ./refusal { Refusal }
 
 type Daltons = Decimal(6)
@@ -102,9 +102,9 @@ pub fn first_line(answer: Answer) -> Text {
       next = if page.next is some(mass) { " next={Daltons.units(mass)}" } else { "" }
       "OK {page.items.size} revision={revision}{next}\n"
     }
-    :history(revision, span) => {
-      next = if span.next is some(number) { " next={number}" } else { "" }
-      "OK {span.count + span.ion_count} revision={revision}{next}\n"
+    :history(revision, page) => {
+      next = if page.next is some(number) { " next={number}" } else { "" }
+      "OK {page.count + page.ion_count} revision={revision}{next}\n"
     }
     :status(revision, status) => {
       Settings { ppm, window, isotopes } = status.settings
@@ -120,7 +120,7 @@ pub fn first_line(answer: Answer) -> Text {
 pub fn each_line<E>(piece: Piece, write: fn(Str) fails E) {
   match piece {
     :ions(ions) => for ion in ions { write(ion_line(ion)) }
-    :range_lines(summaries) => for summary in summaries { write(summary_line(summary)) }
+    :range_lines(lines) => for line in lines { write(range_line(line)) }
     :revisions(revisions) => for revision in revisions {
       write("REVISION {revision.number} {revision.ion_count}\n")
       for ion in revision.ions { write(ion_line(ion)) }
@@ -139,8 +139,8 @@ pub fn adduct_table() -> Text {
 
 pub fn error_line(reason: Refusal) -> Text { "ERR {reason.word}\n" }
 
-fn summary_line(summary: Summary) -> Text {
-  Summary { apex, mass, time, member_count } = summary
+fn range_line(line: RangeLine) -> Text {
+  RangeLine { apex, mass, time, member_count } = line
   "GROUP {apex} {Daltons.units(mass)} {Seconds.units(time)} {member_count}\n"
 }
 

@@ -21,7 +21,7 @@ pub fn status(batch: Batch) -> Status {
 // ## GROUP
 
 // Returns the members of the group that the named feature is in. Its apex comes first, and then the
-// others in the order that they arrived. `pieces.describe_members` makes ions of them.
+// others in the order that they arrived. `pieces.group_lines` makes ions of them.
 pub fn group_of(batch: Batch, name: Str, max_ions: Size) -> List<Change> fails Refusal {
   claim (fails :unknown_feature)
     == batch.grouper.groups.features.all(feature => feature.name != name)
@@ -58,21 +58,21 @@ spec fn lists_group(batch: Batch, listed: [Change], apex: Int) -> Bool {
 
 // A group as it was when a range was asked for. It has no name, so that a long list of them is
 // small.
-pub data Entry { apex: FeatureId, mass: Mass, member_count: Size }
+pub data RangeEntry { apex: FeatureId, mass: Mass, member_count: Size }
 
-// Part of a long answer. If there's more, `next` is where to begin the next query.
-pub data Page<T> { items: List<T>, next: Int? }
+// If there's more, `next` is the mass at which to begin the next page.
+pub data RangePage { items: List<RangeEntry>, next: Int? }
 
 // Returns the groups whose masses are from `low` through `high`, lightest first. After
 // `page_size`, the page ends as soon as the mass changes, so that the next one can begin at a
 // mass. It's refused if that would take it past `max_groups`.
-pub fn groups_between(
+pub fn range_page(
   batch: Batch,
   low: Size,
   high: Size,
   page_size: Size,
   max_groups: Size,
-) -> Page<Entry> fails Refusal {
+) -> RangePage fails Refusal {
   proved require 1 <= page_size <= max_groups
 
   // **Just the groups in the range,** as far as the page goes.
@@ -110,7 +110,7 @@ pub fn groups_between(
       and entries[max_groups].key.0 == entries[page_size - 1].key.0
   }
 
-  var items = List<Entry>()
+  var items = List<RangeEntry>()
   in_range = batch.by_mass.iter().at_least((low, 0)).less_than((high + 1, 0))
   proof in_range.is_ascending_when_valid()
   prove every j in 0..entries.size {
@@ -144,21 +144,21 @@ pub fn groups_between(
         if passed.key.0 < mass { at < items.size and items[at].apex == passed.key.1 }
       }
 
-      return Page { items, next: mass }
+      return RangePage { items, next: mass }
     }
 
     if items.size == max_groups { fail Refusal.too_large }
     items.push(entry_for(batch, apex))
   }
 
-  Page { items, next: none }
+  RangePage { items, next: none }
 }
 
-fn entry_for(batch: Batch, apex: FeatureId) -> Entry {
+fn entry_for(batch: Batch, apex: FeatureId) -> RangeEntry {
   proved require batch.grouper.groups.placements.get(apex)?.apex == apex
   claim is_current(batch, result) and result.apex == apex
 
-  Entry {
+  RangeEntry {
     apex,
     mass: batch.grouper.groups.placements[apex].reading.mass,
     member_count: batch.grouper.groups.member_count(apex),
@@ -166,7 +166,7 @@ fn entry_for(batch: Batch, apex: FeatureId) -> Entry {
 }
 
 // True if the entry is that of a group which the batch has now.
-spec fn is_current(batch: Batch, group: Entry) -> Bool {
+spec fn is_current(batch: Batch, group: RangeEntry) -> Bool {
   placements = batch.grouper.groups.placements
   group.apex < placements.size
     and placements[group.apex].apex == group.apex
@@ -174,16 +174,22 @@ spec fn is_current(batch: Batch, group: Entry) -> Bool {
     and group.member_count == 1 + groups.followers_of(placements, group.apex).size
 }
 
-spec fn comes_before(a: Entry, b: Entry) -> Bool { (a.mass, a.apex) < (b.mass, b.apex) }
+spec fn comes_before(a: RangeEntry, b: RangeEntry) -> Bool { (a.mass, a.apex) < (b.mass, b.apex) }
 
 // ## HISTORY
 
-// A page of the history: `count` revisions from `first`, which have `ion_count` ions between them.
-pub data Span { first: RevisionNumber, count: Size, ion_count: Size, next: Int? }
+// `count` revisions from `first`, which have `ion_count` ions between them. If there are more,
+// `next` is the revision at which to begin the next page.
+pub data HistoryPage { first: RevisionNumber, count: Size, ion_count: Size, next: Int? }
 
 // Measures the revisions from `first` through `last`, or those that fit in `max_ions`. The one
 // after the latest may be asked for, since that's where a reader that's up to date would begin.
-pub fn span(batch: Batch, first: RevisionNumber, last: Size, max_ions: Size) -> Span {
+pub fn history_page(
+  batch: Batch,
+  first: RevisionNumber,
+  last: Size,
+  max_ions: Size,
+) -> HistoryPage {
   claim fails == (first > batch.history.latest() + 1)
   claim if succeeds {
     result.first == first
@@ -209,7 +215,7 @@ pub fn span(batch: Batch, first: RevisionNumber, last: Size, max_ions: Size) -> 
   if first > batch.history.latest() + 1 { fail Refusal.future_revision }
   page = batch.history.page(first, last, max_ions)
   next = first + page.size
-  Span {
+  HistoryPage {
     first,
     count: page.size,
     ion_count: page.sum(revision => revision.changes.size),

@@ -1,10 +1,10 @@
 import ./batch { batch_of, protonated, settings, sodiated }
 import ./features { Feature }
 import ./model { Assignment }
-import ./pieces { Ion, Summary }
+import ./pieces { Ion, RangeLine }
 
 fn ions_with(batch: Batch, name: Str) -> List<Ion> {
-  pieces.describe_members(batch, group_of(batch, name, 1000)) else panic("not listed")
+  pieces.group_lines(batch, group_of(batch, name, 1000)) else panic("not listed")
 }
 
 fn Ion.assignment(self) -> Assignment {
@@ -45,10 +45,10 @@ test "each group is the model's, with its apex and then the rest as they arrived
 test "the pages of a mass range have each of the model's groups once" (seed: u64) {
   arrivals = model.crowded_features(seed, 40)
   batch = batch_of(arrivals)
-  var listed = List<Summary>(), next: Int? = 0
+  var listed = List<RangeLine>(), next: Int? = 0
   while next is some(low) {
-    page = groups_between(batch, low, masses.max_mass, 2, 1000)
-    listed.extend(pieces.describe_groups(batch, page.items) else panic("not listed"))
+    page = range_page(batch, low, masses.max_mass, 2, 1000)
+    listed.extend(pieces.range_lines(batch, page.items) else panic("not listed"))
     next = page.next
   }
 
@@ -68,23 +68,23 @@ test "groups of equal mass stay on one page, in the order that their apexes arri
     Feature { ..protonated, name: "a", time: 300_000, intensity: 3 },
     Feature { ..protonated, name: "b", time: 600_000, intensity: 1 },
   ])
-  page = groups_between(batch, 0, masses.max_mass, 1, 3)
-  expect (pieces.describe_groups(batch, page.items) else panic("not listed")).map(
+  page = range_page(batch, 0, masses.max_mass, 1, 3)
+  expect (pieces.range_lines(batch, page.items) else panic("not listed")).map(
     group => "{group.apex} {group.time}"
   ) == ["c 900000", "a 300000", "b 600000"]
   expect page.next == 180_063_389
-  expect groups_between(batch, 0, masses.max_mass, 1, 2) fails :too_large
+  expect range_page(batch, 0, masses.max_mass, 1, 2) fails :too_large
 }
 
 test "what was listed is described as it was, however it has been regrouped since" (seed: u64) {
   arrivals = model.crowded_features(seed, 40)
   var batch = batch_of(arrivals[..20])
   members = group_of(batch, arrivals[0].name, 1000)
-  entries = groups_between(batch, 0, masses.max_mass, 1000, 1000).items
-  before = (pieces.describe_members(batch, members), pieces.describe_groups(batch, entries))
+  entries = range_page(batch, 0, masses.max_mass, 1000, 1000).items
+  before = (pieces.group_lines(batch, members), pieces.range_lines(batch, entries))
   expect before is (some(_), some(_))
   for feature in arrivals[20..] { _ = batch.accept(feature, :open) }
-  expect (pieces.describe_members(batch, members), pieces.describe_groups(batch, entries)) == before
+  expect (pieces.group_lines(batch, members), pieces.range_lines(batch, entries)) == before
 }
 
 // ## HISTORY
@@ -92,28 +92,31 @@ test "what was listed is described as it was, however it has been regrouped sinc
 test "a revision has the new feature, and then those that it moved as they arrived" (seed: u64) {
   arrivals = model.crowded_features(seed, 25)
   var before = Map<Text, Assignment>()
-  updates = pieces.updates(batch_of(arrivals), 1, 25, 1000)
-  expect updates.size == 25
-  for at, update in updates {
+  revisions = pieces.revision_lines(batch_of(arrivals), 1, 25, 1000)
+  expect revisions.size == 25
+  for at, revision in revisions {
     after = model.assign(arrivals[..at + 1], settings)
     moved = arrivals[..at].filter(feature => before[feature.name] != after[feature.name])
-    expect update.ions.map(ion => copy ion.feature) == [arrivals[at]] + moved
-    expect update.ions.all(ion => ion.assignment() == after[ion.feature.name])
+    expect revision.ions.map(ion => copy ion.feature) == [arrivals[at]] + moved
+    expect revision.ions.all(ion => ion.assignment() == after[ion.feature.name])
     before = after
   }
 }
 
 test "a page of history says where the next one begins, until the last" {
   batch = batch_of([sodiated, protonated])
-  expect span(batch, 1, 9, 2).next == 2
-  expect span(batch, 2, 9, 2).next is none
-  expect span(batch, 1, 1, 2).next is none
+  expect history_page(batch, 1, 9, 2).next == 2
+  expect history_page(batch, 2, 9, 2).next is none
+  expect history_page(batch, 1, 1, 2).next is none
 }
 
 test "a page of history counts its revisions and their ions" {
   batch = batch_of([sodiated, protonated])
-  expect span(batch, 1, 9, 3) == Span { first: 1, count: 2, ion_count: 3, next: none }
-  expect span(batch, 2, 9, 1) == Span { first: 2, count: 1, ion_count: 2, next: none }
-  expect span(batch, 3, 9, 3) == Span { first: 3, count: 0, ion_count: 0, next: none }
-  expect span(batch, 4, 9, 3) fails :future_revision
+  expect history_page(batch, 1, 9, 3)
+    == HistoryPage { first: 1, count: 2, ion_count: 3, next: none }
+  expect history_page(batch, 2, 9, 1)
+    == HistoryPage { first: 2, count: 1, ion_count: 2, next: none }
+  expect history_page(batch, 3, 9, 3)
+    == HistoryPage { first: 3, count: 0, ion_count: 0, next: none }
+  expect history_page(batch, 4, 9, 3) fails :future_revision
 }
