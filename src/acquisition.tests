@@ -36,8 +36,8 @@ fn WatchedBatch.has_one_group_each(self) -> Bool {
     page = queries.range_page(@batch, 0, 1 << 50, 1000, 1000)
     lines = pieces.range_lines(@batch, page.items) else return false
     for group in lines {
-      members =
-        pieces.group_lines(@batch, queries.group_of(@batch, group.apex, 1000)) else return false
+      list = queries.group_of(@batch, group.apex, 1000)
+      members = pieces.group_lines(@batch, list.apex, list.members) else return false
       for member in members { listed.push(member.feature.name) }
     }
   } catch _ {

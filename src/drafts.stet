@@ -4,10 +4,8 @@ must only panic explicitly
 
 import ./adducts { Adduct }
 import ./features { Feature, Intensity, Reading, Settings }
-import ./groups { FeatureId }
+import ./groups { FeatureId, Member }
 import ./masses { Mass, Step }
-
-pub data Member { id: FeatureId, reading: Reading }
 
 // `members` includes the apex.
 pub data Draft { apex: Member, members: List<Member>, merit: Merit }

@@ -14,9 +14,9 @@
 // ones. Settling them from the strongest down visits each at most once. Every other way
 // of saving time is in `shortcuts`.
 import sorted { SortedMap }
-import ./drafts { Draft, Member }
+import ./drafts { Draft }
 import ./features { Feature, Reading, Settings }
-import ./groups { FeatureId, Groups, Move, Placement }
+import ./groups { FeatureId, Groups, Member, Move, Placement }
 import ./shortcuts { Finder }
 
 pub type Grouper { pub readonly groups: Groups, finder: Finder }

@@ -2,7 +2,7 @@
 // the choice of a good one to its caller.
 must only panic explicitly
 
-import ./drafts { Draft, Member }
+import ./drafts { Draft }
 import ./features { Feature, Reading, Statement, Settings }
 import ./masses
 
@@ -10,6 +10,9 @@ import ./masses
 pub type FeatureId = Size
 
 pub data Placement { apex: FeatureId, reading: Reading }
+
+// A feature, and how its group reads it.
+pub data Member { id: FeatureId, reading: Reading }
 
 // A record that a feature was moved, and of where it had been.
 pub data Move { id: FeatureId, from: Placement }

@@ -7,9 +7,9 @@ import server/listener
 import server/mailbox
 import ./batch { Batch, Intake }
 import ./features { Feature, Name, Settings }
-import ./history { Change, RevisionNumber }
+import ./history { RevisionNumber }
 import ./pieces { Fetch, Piece }
-import ./queries { HistoryPage, RangePage, Status }
+import ./queries { GroupList, HistoryPage, RangePage, Status }
 import ./refusal { Refusal }
 import ./room
 
@@ -28,7 +28,7 @@ pub type Request =
 // is frozen, so it's not copied, and counts with the batch's memory and not its connection's.
 pub type Answer =
   | added(revision: Size)
-  | group(revision: Size, Frozen<List<Change>>)
+  | group(revision: Size, Frozen<GroupList>)
   | range(revision: Size, Frozen<RangePage>)
   | history(revision: Size, HistoryPage)
   | status(revision: Size, Status)
@@ -38,7 +38,7 @@ pub type Answer =
 spec fn Answer.fits(self, max_items: Int) -> Bool {
   match self {
     :added(_) | :history(_, _) | :status(_, _) | :refused(_) => true
-    :group(_, members) => members.size <= max_items
+    :group(_, group) => group.members.size <= max_items
     :range(_, page) => page.items.size <= max_items
   }
 }
@@ -141,8 +141,8 @@ fn answer(edit current: Batch, request: Request, intake: Intake, max_items: Size
         (result is :added(_)) == (old current.grouper.groups.features).has(feature)
       }
     }
-    :group(name) => if queries.group_of(current, name, max_items) returns members {
-      result is :group(revision, listed) and revision == now and listed.value == members
+    :group(name) => if queries.group_of(current, name, max_items) returns group {
+      result is :group(revision, listed) and revision == now and listed.value == group
     } else if current.grouper.groups.features.any(feature => feature.name == name) {
       result == :refused(:too_large)
     } else {

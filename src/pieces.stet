@@ -3,7 +3,7 @@
 // Features and past revisions never change, so a piece is the same whenever it's fetched.
 import ./batch { Batch }
 import ./features { Feature, Millis, Name, Reading }
-import ./groups { FeatureId, Placement }
+import ./groups { FeatureId, Member, Placement }
 import ./history { Change, Revision, RevisionNumber }
 import ./masses { Mass }
 import ./queries { RangeEntry }
@@ -13,7 +13,7 @@ pub const piece_size = 64
 
 // What a connection needs next. The last two are for HISTORY and SUBSCRIBE.
 pub type Fetch =
-  | part_of_group(List<Change>)
+  | part_of_group(apex: FeatureId, List<Member>)
   | part_of_range(List<RangeEntry>)
   | revisions(first: RevisionNumber, last: Size)
   | part_of_revision(RevisionNumber, start: Size)
@@ -39,7 +39,7 @@ pub fn make(batch: Batch, fetch: Fetch) -> Piece? {
 
   // **Each fetch gets the batch's own lines,** so that the claims about those are about replies.
   claim match fetch {
-    :part_of_group(members) => if group_lines(batch, members.first_items(piece_size))
+    :part_of_group(apex, members) => if group_lines(batch, apex, members.first_items(piece_size))
         is some(ions) {
       result == Piece.ions(ions)
     } else {
@@ -62,7 +62,8 @@ pub fn make(batch: Batch, fetch: Fetch) -> Piece? {
   }
 
   match fetch {
-    :part_of_group(members) => Piece.ions(try group_lines(batch, members.first_items(piece_size)))
+    :part_of_group(apex, members) =>
+      Piece.ions(try group_lines(batch, apex, members.first_items(piece_size)))
     :part_of_range(entries) =>
       Piece.range_lines(try range_lines(batch, entries.first_items(piece_size)))
     :revisions(first, last) => Piece.revisions(revision_lines(batch, first, last, piece_size))
@@ -86,11 +87,6 @@ spec fn shows(batch: Batch, ion: Ion, id: Int, placement: Placement) -> Bool {
     and ion.apex == all[placement.apex].name
 }
 
-spec fn shows_all(batch: Batch, ions: [Ion], changes: [Change]) -> Bool {
-  ions.size == changes.size
-    and every at, change in changes { shows(batch, ions[at], change.id, change.placement()) }
-}
-
 fn make_ion(batch: Batch, id: FeatureId, placement: Placement) -> Ion {
   require id < batch.grouper.groups.features.size
     and placement.apex < batch.grouper.groups.features.size
@@ -99,26 +95,23 @@ fn make_ion(batch: Batch, id: FeatureId, placement: Placement) -> Ion {
   Ion { feature: all[id], reading: placement.reading, apex: all[placement.apex].name }
 }
 
-fn make_ions(batch: Batch, changes: [Change]) -> List<Ion> {
-  changes.map(change => make_ion(batch, change.id, change.placement()))
-}
-
 // ## For GROUP
 
-// Features never change, so this shows the members as they were when they were listed.
-pub fn group_lines(batch: Batch, members: [Change]) -> List<Ion>? {
-  spec count = batch.grouper.groups.features.size
-  claim (result is not none)
-    == every member in members { member.id < count and member.placement().apex < count }
-  claim if result is some(ions) { shows_all(batch, ions, members) }
+// Shows the members as they were when they were listed.
+pub fn group_lines(batch: Batch, apex: FeatureId, members: [Member]) -> List<Ion>? {
+  spec known = batch.grouper.groups.features.size
+  claim (result is not none) == every member in members { member.id < known and apex < known }
+  claim if result is some(ions) {
+    ions.size == members.size and every at, member in members {
+      shows(batch, ions[at], member.id, Placement { apex, reading: member.reading })
+    }
+  }
 
-  if members.any(
-    member => max(member.id, member.placement().apex) >= batch.grouper.groups.features.size
-  ) {
+  if members.any(member => max(member.id, apex) >= batch.grouper.groups.features.size) {
     return none
   }
 
-  make_ions(batch, members)
+  members.map(member => make_ion(batch, member.id, Placement { apex, reading: member.reading }))
 }
 
 // ## For RANGE
@@ -218,4 +211,13 @@ pub fn revision_ions(
   revision = try batch.history.revisions.get(number - 1)
   if start >= revision.changes.size { return none }
   make_ions(batch, revision.changes[start..].first_items(max_ions))
+}
+
+fn make_ions(batch: Batch, changes: [Change]) -> List<Ion> {
+  changes.map(change => make_ion(batch, change.id, change.placement()))
+}
+
+spec fn shows_all(batch: Batch, ions: [Ion], changes: [Change]) -> Bool {
+  ions.size == changes.size
+    and every at, change in changes { shows(batch, ions[at], change.id, change.placement()) }
 }

@@ -97,7 +97,7 @@ fn parse_intensity(text: Str) -> Intensity? { Intensity.of(try text.to_int()) }
 pub fn first_line(answer: Answer) -> Text {
   match answer {
     :added(revision) => "OK 0 revision={revision}\n"
-    :group(revision, members) => "OK {members.size} revision={revision}\n"
+    :group(revision, group) => "OK {group.members.size} revision={revision}\n"
     :range(revision, page) => {
       next = if page.next is some(mass) { " next={Daltons.units(mass)}" } else { "" }
       "OK {page.items.size} revision={revision}{next}\n"

@@ -1,8 +1,8 @@
 // Works out what a query's reply lists, all at one revision. `pieces` then makes lines of that.
 import ./batch { Batch }
 import ./features { Settings }
-import ./groups { FeatureId }
-import ./history { Change, RevisionNumber }
+import ./groups { FeatureId, Member, Placement }
+import ./history { RevisionNumber }
 import ./mass_index
 import ./masses { Mass }
 import ./refusal { Refusal }
@@ -20,12 +20,15 @@ pub fn status(batch: Batch) -> Status {
 
 // ## GROUP
 
-// Returns the members of the group that the named feature is in. Its apex comes first, and then the
-// others in the order that they arrived. `pieces.group_lines` makes ions of them.
-pub fn group_of(batch: Batch, name: Str, max_ions: Size) -> List<Change> fails Refusal {
+// `members` has the apex first, and then the others in the order that they arrived. It has no
+// names, so that a long list is small.
+pub data GroupList { apex: FeatureId, members: List<Member> }
+
+// Lists the group that the named feature is in.
+pub fn group_of(batch: Batch, name: Str, max_ions: Size) -> GroupList fails Refusal {
   claim (fails :unknown_feature)
     == batch.grouper.groups.features.all(feature => feature.name != name)
-  claim if succeeds { result.size <= max_ions }
+  claim if succeeds { result.members.size <= max_ions }
 
   // **The whole group, and nothing else.**
   claim every id, feature in batch.grouper.groups.features {
@@ -40,17 +43,22 @@ pub fn group_of(batch: Batch, name: Str, max_ions: Size) -> List<Change> fails R
   }
 
   id = batch.ids.get(name) else fail Refusal.unknown_feature
-  apex = batch.grouper.groups.placements[id].apex
+  placements = batch.grouper.groups.placements
+  apex = placements[id].apex
   if batch.grouper.groups.member_count(apex) > max_ions { fail Refusal.too_large }
-  batch.grouper.groups.members(apex)
-    .map(member => Change(member, batch.grouper.groups.placements[member]))
+  ids = batch.grouper.groups.members(apex)
+  GroupList {
+    apex,
+    members: ids.map(member => Member { id: member, reading: placements[member].reading }),
+  }
 }
 
-spec fn lists_group(batch: Batch, listed: [Change], apex: Int) -> Bool {
+spec fn lists_group(batch: Batch, listed: GroupList, apex: Int) -> Bool {
   placements = batch.grouper.groups.placements
-  members = [apex] + groups.followers_of(placements, apex)
-  listed.size == members.size and every at, id in members {
-    listed[at].id == id and placements.get(id) == listed[at].placement()
+  ids = [apex] + groups.followers_of(placements, apex)
+  listed.members.size == ids.size and every at, id in ids {
+    listed.members[at].id == id
+      and placements.get(id) == Placement { apex: listed.apex, reading: listed.members[at].reading }
   }
 }
 

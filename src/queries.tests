@@ -4,7 +4,8 @@ import ./model { Assignment }
 import ./pieces { Ion, RangeLine }
 
 fn ions_with(batch: Batch, name: Str) -> List<Ion> {
-  pieces.group_lines(batch, group_of(batch, name, 1000)) else panic("not listed")
+  group = group_of(batch, name, 1000)
+  pieces.group_lines(batch, group.apex, group.members) else panic("not listed")
 }
 
 fn Ion.assignment(self) -> Assignment {
@@ -22,7 +23,7 @@ test "a group is found by any of its members, and lists its apex first" {
 
 test "a group is listed whole if there's room, and otherwise refused" {
   batch = batch_of([protonated, sodiated])
-  expect group_of(batch, "h", 2).size == 2
+  expect group_of(batch, "h", 2).members.size == 2
   expect group_of(batch, "h", 1) fails :too_large
 }
 
@@ -79,12 +80,12 @@ test "groups of equal mass stay on one page, in the order that their apexes arri
 test "what was listed is described as it was, however it has been regrouped since" (seed: u64) {
   arrivals = model.crowded_features(seed, 40)
   var batch = batch_of(arrivals[..20])
-  members = group_of(batch, arrivals[0].name, 1000)
+  GroupList { apex, members } = group_of(batch, arrivals[0].name, 1000)
   entries = range_page(batch, 0, masses.max_mass, 1000, 1000).items
-  before = (pieces.group_lines(batch, members), pieces.range_lines(batch, entries))
+  before = (pieces.group_lines(batch, apex, members), pieces.range_lines(batch, entries))
   expect before is (some(_), some(_))
   for feature in arrivals[20..] { _ = batch.accept(feature, :open) }
-  expect (pieces.group_lines(batch, members), pieces.range_lines(batch, entries)) == before
+  expect (pieces.group_lines(batch, apex, members), pieces.range_lines(batch, entries)) == before
 }
 
 // ## HISTORY

@@ -14,8 +14,8 @@ const short_size = 512
 pub fn send(edit connection: listener.Connection, answer: Answer) {
   connection.send(protocol.first_line(answer))
   match answer {
-    :group(_, members) => for part in members.chunks(piece_size) {
-      send_piece(edit connection, owner.fetch(:part_of_group(part)))
+    :group(_, group) => for part in group.members.chunks(piece_size) {
+      send_piece(edit connection, owner.fetch(:part_of_group(group.apex, part)))
     }
     :range(_, page) => for part in page.items.chunks(piece_size) {
       send_piece(edit connection, owner.fetch(:part_of_range(part)))
