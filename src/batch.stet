@@ -72,7 +72,7 @@ pub fn Batch.new(id: Str, settings: Settings) -> Batch {
 
 // Grows the lists if the next feature wouldn't fit. They'd double if they were left to themselves,
 // which can take a sixth of a small memory limit at once.
-pub fn Batch.make_room(edit self) {
+pub fn Batch.grow_lists(edit self) {
   claim never panics
   claim @grouper.groups.placements == old @grouper.groups.placements
   claim @grouper.groups.features == old @grouper.groups.features

@@ -9,7 +9,7 @@ import ./batch { Batch }
 import ./features { Settings }
 import ./masses { Ppm }
 import ./owner { Announcement, Latest, Owner }
-import ./room { SeatCount, Seats }
+import ./budget { SeatCount, Seats }
 import ./talk
 
 type Window = Duration

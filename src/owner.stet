@@ -11,7 +11,7 @@ import ./history { RevisionNumber }
 import ./pieces { Fetch, Piece }
 import ./queries { GroupList, HistoryPage, RangePage, Status }
 import ./refusal { Refusal }
-import ./room
+import ./budget
 
 // A long answer comes in pages of about this many lines, so that it doesn't hold up the stations.
 const page_size = 1000
@@ -82,25 +82,29 @@ pub fn run(settings: Settings, watch: nonblocking fn(Batch)) {
   var current = Batch(codec.hex(Random.bytes(8)), settings)
   mailbox.serve(Owner, message => match message {
     :request(request) => {
-      // Nothing may wait between here and the announcement. A subscriber that sees the server
-      // stopping takes the announced revision for the batch's last.
-      intake = intake_now(edit current)
-      reply = answer(edit current, request, intake, max(page_size, room.items_that_fit()))
+      reply = handle_request(edit current, request)
       watch(current)
-      Latest.announce(current.history.latest())
       Response.answer(reply)
     }
     :fetch(wanted) => Response.piece(pieces.make(current, wanted))
   })
 }
 
-fn intake_now(edit current: Batch) -> Intake {
-  if listener.is_stopping() { return :stopping }
+fn handle_request(edit current: Batch, request: Request) -> Answer {
+  // There may not be memory both to grow the lists and to regroup the whole batch. So the lists
+  // grow first, and that counts against the next feature.
+  if intake_now() is :open { current.grow_lists() }
 
-  // There may not be room both to grow the lists and to regroup the whole batch. So the lists grow
-  // first, and that counts against the next feature.
-  if room.can_take_feature() { current.make_room() }
-  if room.can_take_feature() { :open } else { :full }
+  // Nothing may wait between here and the announcement. A subscriber that sees the server stopping
+  // takes the announced revision for the batch's last.
+  reply = answer(edit current, request, intake_now(), max(page_size, budget.items_that_fit()))
+  Latest.announce(current.history.latest())
+  reply
+}
+
+fn intake_now() -> Intake {
+  if listener.is_stopping() { return :stopping }
+  if budget.can_take_feature() { :open } else { :full }
 }
 
 fn answer(edit current: Batch, request: Request, intake: Intake, max_items: Size) -> Answer {

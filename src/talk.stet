@@ -6,21 +6,20 @@ import ./lines { Line }
 import ./owner { Latest, revision_added }
 import ./protocol
 import ./replies
-import ./room
+import ./budget
 
 // While more requests are waiting, the listener would hold back up to 64 KB of replies. So it's
 // only left to gather a few short ones.
 const requests_per_flush = 16
 
 pub const options: listener.Options = listener.Options {
-  // This is about three seats, so that connections can't take more than a sixth of the memory.
-  memory_per_connection: 256 << 10,
+  memory_per_connection: budget.bytes_per_listener_slot,
   idle_timeout: 1h,  // A station may be silent for a whole injection.
   shutdown_timeout: 4s,
 }
 
 pub fn handle_connection(edit connection: listener.Connection) {
-  _seat = room.take_seat() else fail listener.EndReason.full
+  _seat = budget.take_seat() else fail listener.EndReason.full
 
   // A subscriber's next revision. It reads the history at its own pace, so a slow one misses
   // nothing, and holds up nobody.

@@ -2,7 +2,9 @@ import server/mailbox
 import server/scenarios { write_bytes }
 
 fn serve_one_client() -> u8 {
-  with owner.Owner = mailbox.new(), Latest = owner.Announcement {}, room.Seats = room.SeatCount {} {
+  with owner.Owner = mailbox.new(),
+      Latest = owner.Announcement {},
+      budget.Seats = budget.SeatCount {} {
     _ = listener.serve(
       "127.0.0.1",
       scenarios.port,
