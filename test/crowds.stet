@@ -4,7 +4,7 @@ import net
 import random
 import settings
 import tasks
-import ./clients { Client, until_full }
+import ./clients { Client, subscribe, until_full }
 import ./harness { check, with_server }
 
 // Each of these makes the largest answers of one kind. A chain's last feature regroups all the
@@ -58,7 +58,7 @@ fn read_replies(edit client: Client, demand: Demand, is_long: Bool, latest: Size
   }
 
   if demand.request == "SUBSCRIBE 1" { client.read_revisions(1, latest) }
-  check(client.next_line() is none, "a normal close after the last reply")
+  client.check_closed()
 }
 
 fn is_long(shape: Shape, demand: Demand) -> Bool {
@@ -97,7 +97,7 @@ fn check_crowd(port: net.Port, seed: Size, shape: Shape, size: Size) {
 // them. `rising` of the features are there to take up memory, since each adds all the others to the
 // history.
 fn check_costliest_arrival(port: net.Port, rising: Size) {
-  var station = Client(port), subscriber = Client(port)
+  var station = Client(port)
   latest = station.acquire(0, 16_384, number => {
     if number < rising {
       "r{number} 900 1 0 {number}"
@@ -106,7 +106,7 @@ fn check_costliest_arrival(port: net.Port, rising: Size) {
     }
   })
 
-  check(subscriber.ask("SUBSCRIBE {latest + 1}").starts_with("OK 0 "), "a subscription")
+  var subscriber = subscribe(port, latest + 1)
   if station.acquire(0, 1, _ => "last 200 1 0 {until_full + 1}") == 1 {
     subscriber.read_revisions(latest + 1, latest + 1)
   }

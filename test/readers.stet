@@ -2,7 +2,7 @@
 import net
 import settings
 import tasks
-import ./clients { Client, until_full, while_reading_slowly }
+import ./clients { Client, subscribe, until_full, while_reading_slowly }
 import ./harness { check, with_server }
 
 fn late_feature(number: Size) -> Text {
@@ -15,8 +15,7 @@ fn lone_feature(name: Str, number: Size) -> Text {
 
 // Fills a batch of `count` features, while a subscriber reads each thousand revisions as they come.
 fn fill_with_subscriber(port: net.Port, edit station: Client, count: Size) {
-  var subscriber = Client(port), latest = count
-  check(subscriber.ask("SUBSCRIBE {count + 1}").starts_with("OK 0 "), "a subscription")
+  var subscriber = subscribe(port, count + 1), latest = count
   for first in 0..until_full by 1000 {
     added = station.acquire(first, first + 1000, late_feature)
     subscriber.read_revisions(latest + 1, latest + added)
@@ -79,7 +78,7 @@ fn slow_subscribers(port: net.Port) {
   for edit subscriber in subscribers {
     subscriber.finish()
     subscriber.read_revisions(1, count + added)
-    check(subscriber.next_line() is none, "a normal close")
+    subscriber.check_closed()
   }
 
   check(station.acquire(100_000, until_full, late_feature) > 1000, "their room to go to the batch")

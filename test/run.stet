@@ -5,11 +5,8 @@ import random
 import settings
 import tasks
 import unix
-import ./clients { Client }
-import ./harness {
-  Received, check, check_revisions, connect_and_ask, exchange, read_lines, read_to_end,
-  start_server, stop_server, with_server,
-}
+import ./clients { Client, Received, exchange, subscribe }
+import ./harness { check, start_server, stop_server, with_server }
 
 type Daltons = Decimal(6)
 
@@ -61,13 +58,11 @@ fn large_batch_of_stated_peaks(port: net.Port) {
 
 fn large_batch(port: net.Port, requests: concurrent fn(Size) -> Text) {
   total = shifts.size * molecule_count
-  subscriber = net.connect("127.0.0.1", port)
-  subscriber.add("SUBSCRIBE 1\n")
-  (pushed, replies) = tasks.all(
-    () => read_lines(subscriber, line => line.starts_with("REVISION {total} ")),
+  var subscriber = subscribe(port, 1)
+  (_, replies) = tasks.all(
+    () => subscriber.read_revisions(1, total),
     () => tasks.map_index(shifts.size, station => exchange(port, requests(station))),
   )
-  check_revisions(pushed, total)
   check(Set.of(replies.join([])).size == total, "a different revision for each feature")
 
   var groups = List<Text>(), next: Text? = "0"
@@ -91,7 +86,10 @@ fn full_batch(port: net.Port) {
   check(replies.count(line => line == "ERR full") == count - accepted, "the rest to be refused")
 
   check(exchange(port, "GROUP f0\n").size == 1 + accepted, "a full batch to list its group")
-  check_revisions(exchange(port, "SUBSCRIBE 1\n"), accepted)
+  var subscriber = subscribe(port, 1)
+  subscriber.finish()
+  subscriber.read_revisions(1, accepted)
+  subscriber.check_closed()
 }
 
 // Each feature is within a window of just its neighbors, so they pair off from the strong end. One
@@ -162,11 +160,9 @@ fn separate_features(station: Size, count: Size) -> Text {
   lines.join("")
 }
 
-// Like `exchange`, for a server that may stop before it has read all the requests.
-fn send_until_stopped(port: net.Port, requests: Str) -> List<Text> {
-  connection = net.connect("127.0.0.1", port)
-  (replies, _) = tasks.all(() => read_to_end(connection), () => Net.write(connection, requests))
-  replies.lines
+fn check_revisions(lines: [Text], count: Size) {
+  numbers = lines.filter_map(line => (try line.strip_prefix("REVISION ")).cut(' ').0.to_int())
+  check(numbers == List.filled_by(count, at => at + 1), "every revision once, in order")
 }
 
 // Returns the name of the feature in each revision that a station was told of, in order.
@@ -191,15 +187,14 @@ fn acknowledged_names(replies: [List<Text>]) -> List<Text> {
 fn shutdown_under_load(port: net.Port, station_count: Size) {
   requests = List.filled_by(station_count, station => separate_features(station, 400_000))
   server = start_server(port, "1G")
-  prompt = connect_and_ask(port, "SUBSCRIBE 1\n")
-  late = connect_and_ask(port, "SUBSCRIBE 1\n")
+  (prompt, late) = (subscribe(port, 1), subscribe(port, 1))
   (pushed_late, pushed, replies) = tasks.all(
     () => {
       while exchange(port, "HISTORY 20000 20000\n").size < 3 { _ = tasks.sleep(10ms) }
-      stop_and_then(server, () => read_to_end(late))
+      stop_and_then(server, () => late.rest())
     },
-    () => read_to_end(prompt),
-    () => tasks.map(requests, own => send_until_stopped(port, own)),
+    () => prompt.rest(),
+    () => tasks.map(requests, own => Client(port).send_until_ended(own).lines),
   )
   check(replies.any(own => own.has("ERR stopping")), "the signal to come among the features")
 
@@ -226,10 +221,12 @@ fn stop_and_then(server: exec.Child, client: concurrent fn() -> Received) -> Rec
 fn shutdown_when_full(port: net.Port) {
   server = start_server(port, "16M")
   fill_with_one_ion(port, 1)
-  station = connect_and_ask(port, "STATUS\nFEATU")
+  var station = Client(port)
+  station.send("STATUS\nFEATU")
+  check(station.line().starts_with("OK 0 "), "an answer to STATUS")
   reply = stop_and_then(server, () => {
-    _ = Net.write(station, "RE new 300 1 60 5\n")
-    read_to_end(station)
+    station.send("RE new 300 1 60 5\n")
+    station.rest()
   })
 
   check(reply.lines == ["ERR stopping"], "a full batch to say that it's stopping")
@@ -237,34 +234,36 @@ fn shutdown_when_full(port: net.Port) {
 
 fn shutdown_with_stalled_subscriber(port: net.Port) {
   server = start_server(port, "1G")
-  stalled = connect_and_ask(port, "SUBSCRIBE 1\n")
+  stalled = subscribe(port, 1)
   replies = exchange(port, separate_features(0, 200_000))
   check(replies.last() == "OK 0 revision=200000", "every feature to be acknowledged")
 
   stop_server(server, :term, 5s)
-  check(read_to_end(stalled).was_reset, "a reset, and not a normal close")
+  check(stalled.rest().was_reset, "a reset, and not a normal close")
 }
 
 // A second Ctrl-C, or a supervisor's SIGKILL, ends the process in the middle of its shutdown.
 fn shutdown_cut_short(port: net.Port, second_signal: unix.SignalKind) {
   server = start_server(port, "1G")
-  stalled = connect_and_ask(port, "SUBSCRIBE 1\n")
+  stalled = subscribe(port, 1)
   _ = exchange(port, separate_features(0, 100_000))
 
   check(Exec.signal(server, :int, false) is :done, "the first signal to be sent")
   _ = tasks.sleep(500ms)
   check(exec.stop(server, second_signal, 10s) is not :exited(0), "the shutdown to be cut short")
-  check(read_to_end(stalled).was_reset, "a reset from a server that was killed")
+  check(stalled.rest().was_reset, "a reset from a server that was killed")
 }
 
 fn interrupt_when_idle(port: net.Port) {
   server = start_server(port, "1G")
-  station = connect_and_ask(port, separate_features(0, 1))
-  subscriber = connect_and_ask(port, "SUBSCRIBE 2\n")
+  var station = Client(port)
+  station.send(separate_features(0, 1))
+  check(station.line() == "OK 0 revision=1", "the feature to be acknowledged")
+  var subscriber = subscribe(port, 2)
 
   stop_server(server, :int, 1s)
-  closed = Received { lines: [], was_reset: false }
-  check(read_to_end(station) == closed and read_to_end(subscriber) == closed, "normal closes")
+  station.check_closed()
+  subscriber.check_closed()
 }
 
 fn main() {

@@ -2,7 +2,8 @@
 import net
 import settings
 import tasks
-import ./harness { check, exchange, start_server, stop_server }
+import ./clients { exchange }
+import ./harness { check, start_server, stop_server }
 
 // Glucose and its second heavy peak, with the first one missed. Every `stride`th pair states what
 // it is.
