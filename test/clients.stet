@@ -71,7 +71,7 @@ pub fn Client.check_closed(edit self) {
 }
 
 // Reads until the server ends the connection.
-pub fn Client.rest(self) -> Received { @inbox.rest(@connection) }
+pub fn Client.rest(self) -> Received { (copy @inbox).rest(@connection) }
 
 pub fn Client.ask(edit self, request: Str) -> Text {
   @send("{request}\n")

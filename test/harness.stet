@@ -25,8 +25,8 @@ pub fn stop_server(server: exec.Child, signal: unix.SignalKind, limit: Duration)
   check(exec.stop(server, signal, limit) is :exited(0), "the server to stop cleanly in {limit}")
 }
 
-pub fn with_server(port: net.Port, memory: Setting, scenario: fn()) {
-  server = start_server(port, memory)
+pub fn with_server(port: net.Port, memory: Setting, isotopes: u8 = 0, scenario: fn()) {
+  server = start_server(port, memory, isotopes)
   scenario()
   stop_server(server, :term, 10s)
 }

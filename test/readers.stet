@@ -3,21 +3,18 @@ import net
 import settings
 import tasks
 import ./clients { Client, subscribe, until_full, while_reading_slowly }
+import ./grid { Grid }
 import ./harness { check, with_server }
 
-fn late_feature(number: Size) -> Text {
-  "s:{number} {300 + number % 1000} 1 {number / 1000 * 20} 5"
-}
-
-fn lone_feature(name: Str, number: Size) -> Text {
-  "{name} {200 + number % 1000 * 7} 1 {number / 1000 * 20} 5"
-}
+// The features that a batch begins with, and those that a station adds while others read it.
+const early = Grid { mz_gap: 7 }
+const late = Grid { first_mz: 300 }
 
 // Fills a batch of `count` features, while a subscriber reads each thousand revisions as they come.
 fn fill_with_subscriber(port: net.Port, edit station: Client, count: Size) {
   var subscriber = subscribe(port, count + 1), latest = count
   for first in 0..until_full by 1000 {
-    added = station.acquire(first, first + 1000, late_feature)
+    added = station.acquire(first, first + 1000, at => late.feature("s:{at}", at))
     subscriber.read_revisions(latest + 1, latest + added)
     latest += added
     if added < 1000 { break }
@@ -61,7 +58,7 @@ fn slow_analysts(port: net.Port) {
 fn slow_subscribers(port: net.Port) {
   count = 40_000
   var station = Client(port), subscribers = List<Client>(), added = 0
-  check(station.acquire(0, count, at => lone_feature("f{at}", at)) == count, "the features to fit")
+  check(station.acquire(0, count, at => early.feature("f{at}", at)) == count, "the features to fit")
   for _ in 0..100 {
     var subscriber = Client(port)
     reply = subscriber.ask("SUBSCRIBE 1")
@@ -71,7 +68,7 @@ fn slow_subscribers(port: net.Port) {
   }
 
   while_reading_slowly(edit subscribers, () => {
-    added = station.acquire(0, until_full, late_feature)
+    added = station.acquire(0, until_full, at => late.feature("s:{at}", at))
     check(station.ask("STATUS").starts_with("OK 0 "), "the station to stay connected")
   })
 
@@ -81,12 +78,15 @@ fn slow_subscribers(port: net.Port) {
     subscriber.check_closed()
   }
 
-  check(station.acquire(100_000, until_full, late_feature) > 1000, "their room to go to the batch")
+  check(
+    station.acquire(100_000, until_full, at => late.feature("s:{at}", at)) > 1000,
+    "their room to go to the batch",
+  )
 }
 
 fn catching_up(port: net.Port) {
   var station = Client(port)
-  count = station.acquire(0, until_full, number => lone_feature(number.zero_pad(64), number))
+  count = station.acquire(0, until_full, number => early.feature(number.zero_pad(64), number))
   check(count > 15_000, "a batch with no readers to hold over 15,000 features, and not {count}")
   for _ in 0..4 {
     _ = tasks.map_index(12, _ => {
@@ -101,7 +101,7 @@ fn catching_up(port: net.Port) {
 // send.
 fn pausing_in_a_line(port: net.Port) {
   var station = Client(port)
-  count = station.acquire(0, until_full, number => lone_feature(number.zero_pad(64), number))
+  count = station.acquire(0, until_full, number => early.feature(number.zero_pad(64), number))
   _ = tasks.map_index(15, at => {
     var client = Client(port)
     first = if at % 2 == 0 { "STATUS" } else { "SUBSCRIBE {count + 1}" }

@@ -6,6 +6,7 @@ import settings
 import tasks
 import unix
 import ./clients { Client, Received, exchange, subscribe }
+import ./grid { Grid }
 import ./harness { check, start_server, stop_server, with_server }
 
 type Daltons = Decimal(6)
@@ -41,19 +42,11 @@ fn peak_requests(station: Size, adduct: Str = "") -> Text {
   lines.join("")
 }
 
-fn large_batch_of_peaks(port: net.Port) {
-  server = start_server(port, "1G", isotopes: 3)
-  large_batch(port, station => peak_requests(station))
-  stop_server(server, :term, 10s)
-}
-
 // Two of the stations say that their peaks are sodium ions, which have to bring in the other two's.
 fn large_batch_of_stated_peaks(port: net.Port) {
-  server = start_server(port, "1G", isotopes: 3)
   adducts: List<Text> = ["", " [M+Na]+/13C1", "", " [M+Na]+/13C3"]
   large_batch(port, station => peak_requests(station, adducts[station]))
   check(exchange(port, "RANGE 2378 3000\n").size == 1, "no molecule to be 22 Da too heavy")
-  stop_server(server, :term, 10s)
 }
 
 fn large_batch(port: net.Port, requests: concurrent fn(Size) -> Text) {
@@ -151,13 +144,10 @@ fn most_groups_of_one_mass(port: net.Port) {
 
 // ## Shutdowns
 
-// Features that each stay in a group of their own.
-fn separate_features(station: Size, count: Size) -> Text {
-  lines = List.filled_by(count, at => {
-    "FEATURE s{station}:{at} {200 + at % 1000} 1 {at / 1000 * 60 + station * 20} 5\n"
-  })
-
-  lines.join("")
+// Each of up to three stations has times of its own, so that no feature is ever regrouped.
+fn requests_of(station: Size, count: Size) -> Text {
+  own = Grid { first_time: 20 * station, time_gap: 60 }
+  List.filled_by(count, at => "FEATURE {own.feature("s{station}:{at}", at)}\n").join("")
 }
 
 fn check_revisions(lines: [Text], count: Size) {
@@ -185,7 +175,7 @@ fn acknowledged_names(replies: [List<Text>]) -> List<Text> {
 // SIGTERM comes while the stations are being answered. One subscriber keeps reading, and the other
 // begins half a second after the signal.
 fn shutdown_under_load(port: net.Port, station_count: Size) {
-  requests = List.filled_by(station_count, station => separate_features(station, 400_000))
+  requests = List.filled_by(station_count, station => requests_of(station, 400_000))
   server = start_server(port, "1G")
   (prompt, late) = (subscribe(port, 1), subscribe(port, 1))
   (pushed_late, pushed, replies) = tasks.all(
@@ -235,7 +225,7 @@ fn shutdown_when_full(port: net.Port) {
 fn shutdown_with_stalled_subscriber(port: net.Port) {
   server = start_server(port, "1G")
   stalled = subscribe(port, 1)
-  replies = exchange(port, separate_features(0, 200_000))
+  replies = exchange(port, requests_of(0, 200_000))
   check(replies.last() == "OK 0 revision=200000", "every feature to be acknowledged")
 
   stop_server(server, :term, 5s)
@@ -246,7 +236,7 @@ fn shutdown_with_stalled_subscriber(port: net.Port) {
 fn shutdown_cut_short(port: net.Port, second_signal: unix.SignalKind) {
   server = start_server(port, "1G")
   stalled = subscribe(port, 1)
-  _ = exchange(port, separate_features(0, 100_000))
+  _ = exchange(port, requests_of(0, 100_000))
 
   check(Exec.signal(server, :int, false) is :done, "the first signal to be sent")
   _ = tasks.sleep(500ms)
@@ -257,7 +247,7 @@ fn shutdown_cut_short(port: net.Port, second_signal: unix.SignalKind) {
 fn interrupt_when_idle(port: net.Port) {
   server = start_server(port, "1G")
   var station = Client(port)
-  station.send(separate_features(0, 1))
+  station.send(requests_of(0, 1))
   check(station.line() == "OK 0 revision=1", "the feature to be acknowledged")
   var subscriber = subscribe(port, 2)
 
@@ -269,8 +259,8 @@ fn interrupt_when_idle(port: net.Port) {
 fn main() {
   port = settings.port("PORT") else panic("PORT isn't set")
   with_server(port, "1G", () => large_batch(port, station_requests))
-  large_batch_of_peaks(port)
-  large_batch_of_stated_peaks(port)
+  with_server(port, "1G", isotopes: 3, () => large_batch(port, station => peak_requests(station)))
+  with_server(port, "1G", isotopes: 3, () => large_batch_of_stated_peaks(port))
   with_server(port, "40M", () => full_batch(port))
   with_server(port, "40M", () => largest_revision(port))
   with_server(port, "16M", () => largest_group(port))
