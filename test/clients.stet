@@ -122,6 +122,16 @@ pub fn Client.acquire(edit self, first: Size, end: Size, feature: fn(Size) -> Te
 // More features than any batch here can hold.
 pub const until_full = 10_000_000
 
+// Fills the batch with one ion, under the longest names. The first `together` sightings make one
+// group, and each of the rest is a group of its own.
+pub fn fill_with_one_ion(port: net.Port, together: Size) {
+  lines = List.filled_by(30_000, at => {
+    "FEATURE {at.zero_pad(64)} 200 4 {if at < together { 0 } else { 6 * at }} {30_000 - at}\n"
+  })
+
+  check(exchange(port, lines.join("")).last() == "ERR full", "the memory to fill")
+}
+
 // ## Subscribers and slow readers
 
 pub fn subscribe(port: net.Port, first: Size) -> Client {
