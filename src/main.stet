@@ -6,10 +6,10 @@ import tasks
 import server/listener
 import server/mailbox
 import ./batch { Batch }
+import ./budget { SeatCount, Seats }
 import ./features { Settings }
 import ./masses { Ppm }
 import ./owner { Announcement, Latest, Owner }
-import ./budget { SeatCount, Seats }
 import ./talk
 
 type Window = Duration

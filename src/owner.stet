@@ -6,12 +6,12 @@ import tasks
 import server/listener
 import server/mailbox
 import ./batch { Batch, Intake }
+import ./budget
 import ./features { Feature, Name, Settings }
 import ./history { RevisionNumber }
 import ./pieces { Fetch, Piece }
 import ./queries { GroupList, HistoryPage, RangePage, Status }
 import ./refusal { Refusal }
-import ./budget
 
 // A long answer comes in pages of about this many lines, so that it doesn't hold up the stations.
 const page_size = 1000

@@ -1,4 +1,8 @@
 // Sends a reply from its first line to its last, fetching each piece once the one before has gone.
+//
+// Take a GROUP. `protocol.parse` makes it a Request, and the owner's Answer has the members that
+// `queries.group_of` listed. `send` writes the first line, and then has the owner turn each part of
+// that list into a Piece, with `pieces.group_lines`. Other clients are served in between.
 import server/listener
 import ./history { RevisionNumber }
 import ./owner { Answer }

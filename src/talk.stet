@@ -1,12 +1,12 @@
 // Handles one connection: it reads each line, parses it, and sends the reply.
 import net
 import server/listener
+import ./budget
 import ./history { RevisionNumber }
 import ./lines { Line }
 import ./owner { Latest, revision_added }
 import ./protocol
 import ./replies
-import ./budget
 
 // While more requests are waiting, the listener would hold back up to 64 KB of replies. So it's
 // only left to gather a few short ones.
