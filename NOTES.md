@@ -25,10 +25,8 @@
 ## Other rules
 **Groups**
 - The adduct table is fixed. It has positive ions of one molecule.
-- Of two equally intense features, the one whose name sorts first is the stronger.
-- A member's mass and time are compared with its apex's, and not with the other members'. So two
-  members, even a heavy peak and its parent, may be up to twice the tolerance apart, and twice the
-  window.
+- Members' masses and times aren't compared with each other's. So two members, even a heavy peak and
+  its parent, may be up to twice the tolerance apart, and twice the window.
 - A group may have the same adduct several times, as when several stations see one ion.
 - A stated heavy peak is no parent for another sighting of itself. So one that states nothing, and has
   no parent, is listed as another molecule.
